@@ -1,0 +1,15 @@
+# Notes
+
+## Open questions about the spec
+- **Is the allowance for each entrant, or for each ant?** Both: every entrant fields the same number of ants, and every ant gets the same fuel. A stopped ant's fuel isn't passed to its sisters.
+- **Does acting end an ant's turn?** No. If it did, many small helpings would allow more actions than one large one. Actions just cost more than thinking does.
+- **What does "the same state" mean when the world changes between turns?** The state is the same as long as the world gives the same answers to the same requests.
+- **What does a block cost if it faults partway?** Its whole price, which was paid on entry. The instructions before the faulty one take effect.
+
+## Rules that must always hold
+1. How my fuel is divided makes no difference: many small helpings leave my ant just as the same total at once would.
+2. Nobody thinks or acts on credit: no block starts until it's paid for in full, so no program can hold up the tournament.
+3. I'm charged exactly what my completed blocks' instructions cost one by one, and the fuel that I haven't spent is kept for me.
+4. A program with a bad jump is refused at loading, and a sound one is accepted. No bytes can crash the loader.
+5. A stack fault stops only the ant that made it, and nothing that an entrant's program does can crash the host.
+6. Every entrant gets the same fuel in every round.
