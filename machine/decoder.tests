@@ -1,0 +1,57 @@
+const halt: u8 = 0x35
+
+test "each kind of operand is read, low byte first" {
+  expect decode([0x01, 0xfe, 0xff, 0xff, 0xff, 0x11, 200, 0x40, 8, 0x02, 0x30, 5, 0]) == [
+    Instruction { offset: 0, opcode: :push, operand: -2 },
+    Instruction { offset: 5, opcode: :store, operand: 200 },
+    Instruction { offset: 7, opcode: :sense, operand: 8 },
+    Instruction { offset: 9, opcode: :drop, operand: 0 },
+    Instruction { offset: 10, opcode: :jump, operand: 5 },
+  ]
+}
+
+test "no two opcodes share a byte" {
+  opcode = each(Opcode.all)
+  expect Opcode.from_code(opcode.code) == opcode
+}
+
+test "bytes that aren't whole instructions are refused" {
+  expect decode([]) fails :empty
+  expect decode([halt, 0x00]) fails :unknown_opcode(1)
+  expect decode([halt, 0x01, 1, 2, 3]) fails :cut_short(1)
+  expect decode([0x30, 0]) fails :cut_short(0)
+  expect decode([0x10]) fails :cut_short(0)
+  expect decode([0x40, 9, halt]) fails :bad_operand(0)
+  expect decode([0x41, 6, halt]) fails :bad_operand(0)
+}
+
+test "a jump or a call is accepted only if it lands on the start of an instruction" {
+  code: u8 = each(0x30, 0x31, 0x32, 0x33)
+  target = u8(each(0..12))
+
+  // The push's operand is made to look like four halts.
+  bytes: List<u8> = [0x01, halt, halt, halt, halt, code, target, 0, halt]
+  if target is 0 | 5 | 8 {
+    expect decode(bytes) succeeds
+  } else {
+    expect decode(bytes) fails :bad_jump(5)
+  }
+}
+
+test "a bad jump is refused even if it can't be reached" {
+  expect decode([halt, 0x30, 0xff, 0xff]) fails :bad_jump(1)
+}
+
+test "a program can't run off its end" {
+  expect decode([halt, 0x02]) fails :runs_off_end(1)
+  expect decode([each(0x31, 0x32, 0x33), 0, 0]) fails :runs_off_end(0)
+  expect decode([each(0x34, halt)]) succeeds
+}
+
+test "a jump can reach the last byte of the largest program" {
+  var bytes = List.filled(65_536, halt)
+  bytes[..3].copy_from([0x30, 0xff, 0xff])
+  expect decode(bytes).last()?.offset == 65_535
+  bytes.push(halt)
+  expect decode(bytes) fails :too_large
+}
