@@ -2,10 +2,17 @@
 
 pub module
 
+import ./machine/assembler
 import ./machine/decoder
 import ./machine/instructions
+
+pub type Mistake = assembler.Mistake
 
 pub type Word = instructions.Word
 pub type Sense = instructions.Sense
 pub type Action = instructions.Action
 pub type LoadError = decoder.LoadError
+pub type AssemblyError = assembler.AssemblyError
+
+// Turns a program's text into bytes. README.md describes the language.
+pub fn assemble(source: Str) -> List<u8> fails AssemblyError { assembler.assemble(source) }

@@ -1,0 +1,94 @@
+// Turns a program's text into bytes, so that entrants needn't work out offsets by hand.
+
+import ./instructions { Action, Opcode, Operand, Sense, max_program_size }
+
+pub type Mistake =
+  | unknown_instruction
+  | wrong_operand_count
+  | bad_operand
+  | bad_label
+  | repeated_label
+  | unknown_label
+  | too_large
+
+// Lines are numbered from 1.
+pub data AssemblyError { line: Int, mistake: Mistake }
+
+pub AssemblyError is Shown {
+  fn text(self) -> Text {
+    reason = match @mistake {
+      :unknown_instruction => "there's no such instruction"
+      :wrong_operand_count => "the instruction has too many or too few operands"
+      :bad_operand => "the instruction can't take that operand"
+      :bad_label => "a label has to be one word"
+      :repeated_label => "that label is already in use"
+      :unknown_label => "there's no such label"
+      :too_large => "this reaches past the {max_program_size} bytes that a program can have"
+    }
+
+    "line {@line}: {reason}"
+  }
+}
+
+// An instruction whose operand is still a word of the source, or "" if it has none.
+type Statement { line: Int, opcode: Opcode, operand: Str }
+
+// A line may have a "label:", an instruction and a "; comment", in that order. The bytes still have
+// to be loaded, which is what checks the program as a whole.
+pub fn assemble(source: Str) -> List<u8> fails AssemblyError {
+  var statements = List<Statement>(), labels = Map<Str, Int>(), size = 0
+  for index, text in source.lines() {
+    line = index + 1
+    (code, _) = text.cut(';')
+    (before_colon, after_colon) = code.cut(':')
+    if after_colon is not none {
+      [label] = before_colon.words().list() else fail AssemblyError { line, mistake: :bad_label }
+      if labels.has(label) { fail AssemblyError { line, mistake: :repeated_label } }
+      labels[label] = size
+    }
+
+    statement = parse_statement(line, after_colon else before_colon) else continue
+    size += statement.opcode.size()
+    if size > max_program_size { fail AssemblyError { line, mistake: :too_large } }
+    statements.push(statement)
+  }
+
+  var bytes = List<u8>()
+  for statement in statements {
+    opcode = statement.opcode
+    operand = operand_number(opcode.operand, statement.operand, labels) catch mistake {
+      fail AssemblyError { line: statement.line, mistake }
+    }
+
+    bytes.push(opcode.code)
+    bytes.extend(u32.wrap(operand).le_bytes()[..opcode.operand.size])
+  }
+
+  bytes
+}
+
+// Returns none if the text is blank.
+fn parse_statement(line: Int, text: Str) -> Statement? fails AssemblyError {
+  words = text.words().list()
+  opcode = Opcode.from_name(try words.first())
+    else fail AssemblyError { line, mistake: :unknown_instruction }
+
+  match words {
+    [_] if opcode.operand is :absent => Statement { line, opcode, operand: "" }
+    [_, operand] if opcode.operand is not :absent => Statement { line, opcode, operand }
+    else => fail AssemblyError { line, mistake: :wrong_operand_count }
+  }
+}
+
+fn operand_number(kind: Operand, word: Str, labels: Map<Str, Int>) -> Int fails Mistake {
+  number = match kind {
+    :absent => 0
+    :word | :cell => word.to_int() else fail :bad_operand
+    :target => labels.get(word) else fail :unknown_label
+    :sense => Int(Sense.from_name(word) else fail :bad_operand)
+    :action => Int(Action.from_name(word) else fail :bad_operand)
+  }
+
+  if not kind.allows(number) { fail :bad_operand }
+  number
+}

@@ -1,0 +1,57 @@
+import ./decoder { decode }
+
+test "a program is assembled, with labels before and after their uses" {
+  source = """
+    ; Walks until it finds food.
+    look:  sense food_here
+           jump_if found   ; Nearly there: just pick it up.
+
+           act move
+           jump look
+    found:
+           act pick_up
+           push -2
+           store 255
+           halt
+    """
+
+  expect assemble(source) == [
+    0x40, 0, 0x31, 10, 0, 0x41, 0, 0x30, 0, 0, 0x41, 3, 0x01, 254, 255, 255, 255, 0x11, 255, 0x35,
+  ]
+}
+
+test "any word that's pushed is decoded as itself" (word: i32) {
+  expect decode(assemble("push {word}\nhalt"))[0].operand == word
+}
+
+test "a mistake is reported with its line" {
+  (text, mistake) = each(
+    ("fly", Mistake.unknown_instruction),
+    ("push", Mistake.wrong_operand_count),
+    ("push 1 2", Mistake.wrong_operand_count),
+    ("add 1", Mistake.wrong_operand_count),
+    ("push one", Mistake.bad_operand),
+    ("push 2147483648", Mistake.bad_operand),
+    ("load 256", Mistake.bad_operand),
+    ("store -1", Mistake.bad_operand),
+    ("sense move", Mistake.bad_operand),
+    ("act food_here", Mistake.bad_operand),
+    (": halt", Mistake.bad_label),
+    ("two words: halt", Mistake.bad_label),
+    ("start: halt", Mistake.repeated_label),
+    ("jump nowhere", Mistake.unknown_label),
+  )
+
+  _ = assemble("start:\n{text}\nhalt") catch e {
+    expect e == AssemblyError { line: 2, mistake }
+    return
+  }
+
+  panic("it was accepted")
+}
+
+test "a program may be as large as jumps can reach, and no larger" {
+  largest = "push 0\n".repeat(13_107) + "halt\n"
+  expect assemble(largest).size == 65_536
+  expect assemble(largest + "halt") fails AssemblyError { line: 13_109, mistake: :too_large }
+}
