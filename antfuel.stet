@@ -5,6 +5,7 @@ pub module
 import ./machine/assembler
 import ./machine/decoder
 import ./machine/instructions
+import ./machine/program
 
 pub type Mistake = assembler.Mistake
 
@@ -12,6 +13,8 @@ pub type Word = instructions.Word
 pub type Sense = instructions.Sense
 pub type Action = instructions.Action
 pub type LoadError = decoder.LoadError
+pub type Program = program.Program
+pub type BlockCost = program.BlockCost
 pub type AssemblyError = assembler.AssemblyError
 
 // Turns a program's text into bytes. README.md describes the language.
