@@ -2,10 +2,12 @@
 
 pub module
 
+import ./machine/ant
 import ./machine/assembler
 import ./machine/decoder
 import ./machine/instructions
 import ./machine/program
+import ./machine/world
 
 pub type Mistake = assembler.Mistake
 
@@ -15,6 +17,12 @@ pub type Action = instructions.Action
 pub type LoadError = decoder.LoadError
 pub type Program = program.Program
 pub type BlockCost = program.BlockCost
+pub type Ant = ant.Ant
+pub type Fuel = ant.Fuel
+pub type Status = ant.Status
+pub type Fault = ant.Fault
+pub type AntId = world.AntId
+pub trait World = world.World
 pub type AssemblyError = assembler.AssemblyError
 
 // Turns a program's text into bytes. README.md describes the language.

@@ -31,6 +31,8 @@ pub type Program {
   internal readonly blocks: Frozen<List<Block>>,
 }
 
+pub Program is Equal
+
 // What entering the block that starts at an offset will cost.
 pub data BlockCost { offset: Offset, cost: Int }
 

@@ -1,0 +1,76 @@
+import ./helpers { Recorder, program_of }
+
+// Runs a program whose instructions are separated by commas.
+fn ant_after(source: Str, fuel: Fuel = 10_000) -> Ant {
+  var ant = Ant(program_of(source.replace(",", "\n"))), recorder = Recorder {}
+  ant.run(fuel, edit recorder)
+  ant
+}
+
+fn stack_after(source: Str) -> List<Word> { ant_after("{source}, halt").stack() }
+
+test stack_after {
+  "push 1, push 2, drop, dup"                                        => [1, 1]
+  "push 1, push 2, swap, over"                                       => [2, 1, 2]
+  "push 7, store 255, load 0, load 255"                              => [0, 7]
+  "push 7, push 259, store_at, load 3, push -253, load_at"           => [7, 7]
+  "push 7, push 2, sub, push 3, mul, push 1, add"                    => [16]
+  "push 2147483647, push 1, add"                                     => [-2_147_483_648]
+  "push -7, push 2, div, push -7, push 2, rem"                       => [-3, -1]
+  "push 7, push 0, div, push 7, push 0, rem"                         => [0, 7]
+  "push -2147483648, push -1, div, push -2147483648, push -1, rem"   => [-2_147_483_648, 0]
+  "push 12, push 10, bit_and, push 3, bit_or, push 6, bit_xor"       => [13]
+  "push 3, push 33, shl, push -8, push 1, shr, push 1, push -1, shl" => [6, -4, -2_147_483_648]
+  "push -1, push 1, less, push -1, push 1, greater, push 1, push 1, equal" => [1, 0, 1]
+  "push 5, jump_if a, push 1, a: push 5, jump_unless b, push 2, b: push 3" => [2, 3]
+  "push 4, call twice, call twice, halt, twice: dup, add, ret"       => [16]
+}
+
+test "an ant suspends at a block that it can't pay for, and keeps the remainder" {
+  // The first block costs 3, and the loop costs 23.
+  var ant = Ant(program_of("push 9\nstore 0\nwalk: act move\ndrop\njump walk"))
+  var recorder = Recorder {}
+  ant.run(25, edit recorder)
+  expect ant.status == :suspended and ant.position() == 7 and ant.fuel == 22
+  expect ant.memory[0] == 9 and recorder.requests.is_empty()
+
+  ant.run(1, edit recorder)
+  expect ant.fuel == 0 and ant.spent() == 26 and recorder.requests.size == 1
+}
+
+test "the world is told which ant is asking, and its answers are pushed" {
+  id = AntId { colony: 2, number: 5 }
+  var ant = Ant(program_of("sense carrying\nact mark\nact move\nhalt"), id), recorder = Recorder {}
+  ant.run(46, edit recorder)
+  expect recorder.requests == [:sensed(id, :carrying), :acted(id, :mark), :acted(id, :move)]
+  expect ant.status == :halted and ant.stack() == [4, 1, 0]
+}
+
+test "a fault stops an ant at the faulty instruction, in a block that it has paid for" {
+  ant = ant_after("push 7, store 0, drop, push 8, store 0, halt")
+  expect ant.status == :faulted(:stack_underflow, 7) and ant.memory[0] == 7 and ant.spent() == 8
+}
+
+test "a block that would fault waits for its fuel like any other" {
+  expect ant_after("drop, halt", fuel: 1).status == :suspended
+}
+
+test "the stack holds exactly 256 words" {
+  expect ant_after("push 1,".repeat(256) + "halt").status == :halted
+  ant = ant_after("again: push 1, jump again")
+  expect ant.status == :faulted(:stack_overflow, 0) and ant.stack().size == 256
+}
+
+test "calls nest exactly 64 deep" {
+  ant = ant_after("again: push 1, call again, halt")
+  expect ant.status == :faulted(:too_many_calls, 5) and ant.stack().size == 65
+  expect ant_after("push 1, ret").status == :faulted(:return_without_call, 5)
+}
+
+test "a stopped ant keeps its fuel, and never runs again" {
+  var ant = Ant(program_of(each("act move\nhalt", "act move\nret"))), recorder = Recorder {}
+  ant.run(100, edit recorder)
+  spent = ant.spent()
+  ant.run(Int.max_value() - 100, edit recorder)
+  expect ant.spent() == spent and ant.granted == Int.max_value() and recorder.requests.size == 1
+}

@@ -1,0 +1,24 @@
+import ./assembler { assemble }
+import ./instructions { Action, Sense, Word }
+import ./program { Program }
+import ./world { AntId, World }
+
+pub fn program_of(source: Str) -> Program { Program.load(assemble(source)) }
+
+pub type Request = sensed(AntId, Sense) | acted(AntId, Action)
+
+// A world that notes each request. Its answers depend on how many came before, so a request that's
+// lost or repeated changes the rest.
+pub data Recorder { requests: List<Request> = [] }
+
+pub Recorder is World {
+  fn sense(edit self, ant: AntId, sense: Sense) -> Word {
+    @requests.push(:sensed(ant, sense))
+    i32((@requests.size * 7 + Int(sense)) % 5)
+  }
+
+  fn act(edit self, ant: AntId, action: Action) -> Bool {
+    @requests.push(:acted(ant, action))
+    @requests.size % 3 != 0
+  }
+}
