@@ -1,0 +1,58 @@
+// Makes sound programs at random. Plain random bytes rarely load, and those that do soon fault.
+
+import antfuel { Action, Sense, assemble }
+import random { Rng }
+
+const operators = "add sub mul div rem bit_and bit_or bit_xor shl shr equal less greater"
+const edge_words = [0, 1, -1, 2, 31, 32, 255, 256, 2_147_483_647, -2_147_483_648]
+
+pub fn random_program(edit rng: Rng) -> List<u8> {
+  // The stack starts nearly empty, nearly full or in between.
+  var source = "push 1\n".repeat([0, 3, 40, 252][rng.below(4)])
+  labels = rng.between(1, 16)
+  for label in 0..labels {
+    source.add("l{label}:\n")
+    source.add(statement(edit rng, "l{rng.below(labels)}").replace(",", "\n"))
+    source.add("\n")
+  }
+
+  source.add(["jump l0", "jump l0", "halt", "ret"][rng.below(4)])
+  assemble(source)
+}
+
+// Most statements leave the stack as deep as it was, so that a program can run for a while.
+fn statement(edit rng: Rng, target: Str) -> Text {
+  match rng.below(16) {
+    0..=3 => "{expression(edit rng, 2)}, store {rng.below(4)}"
+    4..=6 => "{expression(edit rng, 2)}, {word_of(edit rng, "jump_if jump_unless")} {target}"
+    7 => "{expression(edit rng, 1)}, {expression(edit rng, 1)}, store_at"
+    8 => "{expression(edit rng, 1)}, {word_of(edit rng, operators)}"
+    9 => "{word_of(edit rng, "jump call call jump_if jump_unless")} {target}"
+    10 => word_of(edit rng, "drop swap load_at store_at ret halt")
+    11 => word_of(edit rng, operators)
+    12 => "store {rng.below(4)}"
+    13 => "{expression(edit rng, 1)}, swap, drop"
+    else => expression(edit rng, 1)
+  }
+}
+
+// Code that adds one word to the stack.
+fn expression(edit rng: Rng, depth: Int) -> Text {
+  if depth > 0 and rng.chance(0.6) {
+    operator = word_of(edit rng, operators)
+    return "{expression(edit rng, depth - 1)}, {expression(edit rng, depth - 1)}, {operator}"
+  }
+
+  match rng.below(10) {
+    0 | 1 => "push {rng.between(-3, 9)}"
+    2 | 3 => "push {edge_words[rng.below(edge_words.size)]}"
+    4..=6 => "load {rng.below(4)}"
+    7 => "sense {Sense.all[rng.below(Sense.all.size)].name}"
+    8 => "act {Action.all[rng.below(Action.all.size)].name}"
+    else => word_of(edit rng, "dup over")
+  }
+}
+
+fn word_of(edit rng: Rng, choices: Str) -> Text {
+  rng.choice(choices.words().list()) else panic("there are no choices")
+}

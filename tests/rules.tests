@@ -1,0 +1,85 @@
+// Tries the rules in NOTES.md on generated programs, through the package's public names.
+
+import antfuel { Ant, Program }
+import random
+import /machine/helpers { Recorder }
+import ./model { Model, is_sound }
+import ./programs { random_program }
+
+test "many small helpings reach the same state as their total" (seed: u64, helpings: List<u8>) {
+  var rng = random.new(seed)
+  program = Program.load(random_program(edit rng))
+
+  var sipper = Ant(program), sipper_world = Recorder {}
+  for helping in helpings { sipper.run(helping, edit sipper_world) }
+  for _ in 0..1000 { sipper.run(1, edit sipper_world) }
+
+  var gulper = Ant(program), gulper_world = Recorder {}
+  gulper.run(helpings.sum(helping => Int(helping)) + 1000, edit gulper_world)
+  expect sipper == gulper and sipper_world == gulper_world
+}
+
+// Runs a random program on both machines, and compares them after every turn.
+fn ant_checked_against_model(seed: u64) -> Ant {
+  var rng = random.new(seed)
+  bytes = random_program(edit rng)
+  var ant = Ant(Program.load(bytes)), ant_world = Recorder {}
+  var model = Model { bytes }, model_world = Recorder {}
+  for _ in 0..12 {
+    allowance = rng.below(if rng.chance(0.5) { 10 } else { 400 })
+    ant.run(allowance, edit ant_world)
+    model.run(allowance, edit model_world)
+
+    expect ant.status == model.status and ant.position() == model.position
+    expect ant.fuel == model.fuel
+    expect ant.stack() == model.stack and ant.memory[..] == model.memory[..]
+    expect ant_world == model_world
+  }
+
+  ant
+}
+
+test "an ant does and pays what one that's counted by the instruction does" (seed: u64) {
+  _ = ant_checked_against_model(seed)
+}
+
+test "the programs that are compared with the model end in every way" {
+  var endings = Map<Text, Int>()
+  for seed in 0..1000 {
+    endings.increment(match ant_checked_against_model(u64(seed)).status {
+      :suspended => "suspended"
+      :halted => "halted"
+      :faulted(fault, _) => fault.name
+    })
+  }
+
+  expect endings.size == 6 and endings.all((_, count) => count >= 5)
+  expect endings.get("suspended") is some(count) and count >= 250
+}
+
+fn expect_loaded_only_if_sound(bytes: [u8]) {
+  program = Program.load(bytes) catch _ {
+    expect not is_sound(bytes)
+    return
+  }
+
+  expect is_sound(bytes)
+  var ant = Ant(program), world = Recorder {}
+  ant.run(500, edit world)
+}
+
+test "any bytes are loaded exactly when they're sound" (bytes: List<u8>) {
+  expect_loaded_only_if_sound(bytes)
+}
+
+test "a damaged program is loaded exactly when it's still sound" (seed: u64) {
+  var rng = random.new(seed)
+  bytes = random_program(edit rng)
+  for _ in 0..10 {
+    var damaged = copy bytes
+    at = bytes.size - 1 - rng.below(min(bytes.size, 100))
+    damaged[at] = if rng.chance(0.5) { u8(rng.below(0x43)) } else { damaged[at] +% 1 }
+    expect_loaded_only_if_sound(damaged)
+    expect_loaded_only_if_sound(bytes[..at])
+  }
+}
