@@ -7,6 +7,7 @@ import ./machine/assembler
 import ./machine/decoder
 import ./machine/instructions
 import ./machine/program
+import ./machine/tournament
 import ./machine/world
 
 pub type Mistake = assembler.Mistake
@@ -21,6 +22,7 @@ pub type Ant = ant.Ant
 pub type Fuel = ant.Fuel
 pub type Status = ant.Status
 pub type Fault = ant.Fault
+pub type Tournament = tournament.Tournament
 pub type AntId = world.AntId
 pub trait World = world.World
 pub type AssemblyError = assembler.AssemblyError

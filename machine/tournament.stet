@@ -1,0 +1,37 @@
+// Gives the ants of several colonies their turns, all with the same allowance.
+
+import ./ant { Ant, Fuel }
+import ./program { Program }
+import ./world { AntId, World }
+
+pub type Tournament {
+  // Each colony's first ant, then each one's second, and so on.
+  pub readonly ants: List<Ant>,
+  pub readonly granted: Fuel = 0,  // The fuel that each ant has been given so far.
+  is_reversed: Bool = false,
+}
+
+// Makes a colony for each entrant, which is numbered by the entrant's position.
+pub fn Tournament.new(entrants: [Program], ants_per_colony: Size) -> Tournament {
+  var ants = List<Ant>()
+  for number in 0..ants_per_colony {
+    for colony, entrant in entrants { ants.push(Ant(entrant, AntId { colony, number })) }
+  }
+
+  Tournament { ants }
+}
+
+// Gives every ant one turn. The order is reversed in every other round, so that when two ants want
+// the same crumb, each is ahead of the other half of the time.
+pub fn Tournament.play_round(edit self, allowance: Fuel, edit world: any World) {
+  require allowance <= Int.max_value() - @granted
+
+  if @is_reversed {
+    for index in reverse 0..@ants.size { @ants[index].run(allowance, edit world) }
+  } else {
+    for index in 0..@ants.size { @ants[index].run(allowance, edit world) }
+  }
+
+  @granted += allowance
+  @is_reversed = not @is_reversed
+}

@@ -1,0 +1,53 @@
+import ./helpers { Recorder, program_of }
+
+const walker = "walk: act move\ndrop\njump walk"  // Each step costs 23.
+const counter = "count: load 0\npush 1\nadd\nstore 0\njump count"
+
+test "the colonies take turns, in an order that's reversed in every other round" {
+  var tournament = Tournament([program_of(walker), program_of(walker)], 2), recorder = Recorder {}
+  for _ in 0..3 { tournament.play_round(23, edit recorder) }
+  order = recorder.requests.map(request => match request {
+    :sensed(id, _) | :acted(id, _) => "{id.colony}.{id.number}"
+  })
+
+  expect order.join(" ") == "0.0 1.0 0.1 1.1 1.1 0.1 1.0 0.0 0.0 1.0 0.1 1.1"
+}
+
+test "an ant fares as it would alone, whatever a rival does" (allowances: List<u8>) {
+  rival = each(
+    "drop\nhalt",
+    "ret",
+    "again: push 1\njump again",
+    "again: call again\nhalt",
+    "again: jump again",
+    "again: push -1\npush 256\nstore_at\njump again",
+  )
+
+  entrants = [program_of(rival), program_of(counter), program_of(rival)]
+  var tournament = Tournament(entrants, 2), recorder = Recorder {}
+  for allowance in allowances { tournament.play_round(allowance, edit recorder) }
+  tournament.play_round(1000, edit recorder)
+
+  expect tournament.ants.size == 6
+  for ant in tournament.ants {
+    var alone = Ant(entrants[ant.id.colony], ant.id)
+    alone.run(1000 + allowances.sum(allowance => Int(allowance)), edit recorder)
+    expect ant == alone
+  }
+}
+
+test "a fault doesn't stop the ant's sisters, who run the same program" {
+  // The recorder's first answer is 0, and its second is 2.
+  picky = program_of("sense random\npush 0\nequal\njump_unless fine\ndrop\nfine: jump fine")
+  var tournament = Tournament([picky], 2), recorder = Recorder {}
+  tournament.play_round(99, edit recorder)
+  expect tournament.ants.map(ant => ant.status) == [:faulted(:stack_underflow, 11), :suspended]
+  expect tournament.ants[1].spent() == 99
+}
+
+test "a tournament may have no ants" {
+  var recorder = Recorder {}
+  var tournament = each(Tournament([], 3), Tournament([program_of(walker)], 0))
+  for _ in 0..2 { tournament.play_round(100, edit recorder) }
+  expect recorder.requests.is_empty()
+}
