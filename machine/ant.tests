@@ -1,8 +1,7 @@
 import ./helpers { Recorder, program_of }
 
-// Runs a program whose instructions are separated by commas.
 fn ant_after(source: Str, fuel: Fuel = 10_000) -> Ant {
-  var ant = Ant(program_of(source.replace(",", "\n"))), recorder = Recorder {}
+  var ant = Ant(program_of(source)), recorder = Recorder {}
   ant.run(fuel, edit recorder)
   ant
 }
@@ -22,13 +21,13 @@ test stack_after {
   "push 12, push 10, bit_and, push 3, bit_or, push 6, bit_xor"       => [13]
   "push 3, push 33, shl, push -8, push 1, shr, push 1, push -1, shl" => [6, -4, -2_147_483_648]
   "push -1, push 1, less, push -1, push 1, greater, push 1, push 1, equal" => [1, 0, 1]
-  "push 5, jump_if a, push 1, a: push 5, jump_unless b, push 2, b: push 3" => [2, 3]
-  "push 4, call twice, call twice, halt, twice: dup, add, ret"       => [16]
+  "push 5, jump_if a, push 1\na: push 5, jump_unless b, push 2\nb: push 3" => [2, 3]
+  "push 4, call twice, call twice, halt\ntwice: dup, add, ret"       => [16]
 }
 
 test "an ant suspends at a block that it can't pay for, and keeps the remainder" {
   // The first block costs 3, and the loop costs 23.
-  var ant = Ant(program_of("push 9\nstore 0\nwalk: act move\ndrop\njump walk"))
+  var ant = Ant(program_of("push 9, store 0\nwalk: act move, drop, jump walk"))
   var recorder = Recorder {}
   ant.run(25, edit recorder)
   expect ant.status == :suspended and ant.position() == 7 and ant.fuel == 22
@@ -40,7 +39,7 @@ test "an ant suspends at a block that it can't pay for, and keeps the remainder"
 
 test "the world is told which ant is asking, and its answers are pushed" {
   id = AntId { colony: 2, number: 5 }
-  var ant = Ant(program_of("sense carrying\nact mark\nact move\nhalt"), id), recorder = Recorder {}
+  var ant = Ant(program_of("sense carrying, act mark, act move, halt"), id), recorder = Recorder {}
   ant.run(46, edit recorder)
   expect recorder.requests == [:sensed(id, :carrying), :acted(id, :mark), :acted(id, :move)]
   expect ant.status == :halted and ant.stack() == [4, 1, 0]
@@ -68,7 +67,7 @@ test "calls nest exactly 64 deep" {
 }
 
 test "a stopped ant keeps its fuel, and never runs again" {
-  var ant = Ant(program_of(each("act move\nhalt", "act move\nret"))), recorder = Recorder {}
+  var ant = Ant(program_of(each("act move, halt", "act move, ret"))), recorder = Recorder {}
   ant.run(100, edit recorder)
   spent = ant.spent()
   ant.run(Int.max_value() - 100, edit recorder)

@@ -33,8 +33,8 @@ pub AssemblyError is Shown {
 // An instruction whose operand is still a word of the source, or "" if it has none.
 type Statement { line: Int, opcode: Opcode, operand: Str }
 
-// A line may have a "label:", an instruction and a "; comment", in that order. The bytes still have
-// to be loaded, which is what checks the program as a whole.
+// A line may have a "label:", instructions that are separated by commas, and a "; comment", in that
+// order. The bytes still have to be loaded, which is what checks the program as a whole.
 pub fn assemble(source: Str) -> List<u8> fails AssemblyError {
   var statements = List<Statement>(), labels = Map<Str, Int>(), size = 0
   for index, text in source.lines() {
@@ -47,10 +47,12 @@ pub fn assemble(source: Str) -> List<u8> fails AssemblyError {
       labels[label] = size
     }
 
-    statement = parse_statement(line, after_colon else before_colon) else continue
-    size += statement.opcode.size()
-    if size > max_program_size { fail AssemblyError { line, mistake: :too_large } }
-    statements.push(statement)
+    for piece in (after_colon else before_colon).split(',') {
+      statement = parse_statement(line, piece) else continue
+      size += statement.opcode.size()
+      if size > max_program_size { fail AssemblyError { line, mistake: :too_large } }
+      statements.push(statement)
+    }
   }
 
   var bytes = List<u8>()

@@ -20,6 +20,10 @@ test "a program is assembled, with labels before and after their uses" {
   ]
 }
 
+test "commas put several instructions on a line" {
+  expect assemble("top: dup,add, jump top ; dup, add") == [0x03, 0x20, 0x30, 0, 0]
+}
+
 test "any word that's pushed is decoded as itself" (word: i32) {
   expect decode(assemble("push {word}\nhalt"))[0].operand == word
 }

@@ -30,11 +30,11 @@ test "each block knows where control goes next" {
 test "a block knows how far down and up it takes the stack" {
   (source, needs, growth) = each(
     ("halt", 0, 0),
-    ("swap\nhalt", 2, 0),
-    ("over\nhalt", 2, 1),
-    ("push 1\npush 2\nadd\nadd\nadd\nhalt", 2, 2),
-    ("drop\npush 1\npush 1\nhalt", 1, 1),
-    ("top: jump_if top\nhalt", 1, 0),
+    ("swap, halt", 2, 0),
+    ("over, halt", 2, 1),
+    ("push 1, push 2, add, add, add, halt", 2, 2),
+    ("drop, push 1, push 1, halt", 1, 1),
+    ("top: jump_if top, halt", 1, 0),
   )
 
   block = blocks_of(source)[0]

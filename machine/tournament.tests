@@ -1,7 +1,7 @@
 import ./helpers { Recorder, program_of }
 
-const walker = "walk: act move\ndrop\njump walk"  // Each step costs 23.
-const counter = "count: load 0\npush 1\nadd\nstore 0\njump count"
+const walker = "walk: act move, drop, jump walk"  // Each step costs 23.
+const counter = "count: load 0, push 1, add, store 0, jump count"
 
 test "the colonies take turns, in an order that's reversed in every other round" {
   var tournament = Tournament([program_of(walker), program_of(walker)], 2), recorder = Recorder {}
@@ -15,12 +15,12 @@ test "the colonies take turns, in an order that's reversed in every other round"
 
 test "an ant fares as it would alone, whatever a rival does" (allowances: List<u8>) {
   rival = each(
-    "drop\nhalt",
+    "drop, halt",
     "ret",
-    "again: push 1\njump again",
-    "again: call again\nhalt",
+    "again: push 1, jump again",
+    "again: call again, halt",
     "again: jump again",
-    "again: push -1\npush 256\nstore_at\njump again",
+    "again: push -1, push 256, store_at, jump again",
   )
 
   entrants = [program_of(rival), program_of(counter), program_of(rival)]
@@ -38,7 +38,7 @@ test "an ant fares as it would alone, whatever a rival does" (allowances: List<u
 
 test "a fault doesn't stop the ant's sisters, who run the same program" {
   // The recorder's first answer is 0, and its second is 2.
-  picky = program_of("sense random\npush 0\nequal\njump_unless fine\ndrop\nfine: jump fine")
+  picky = program_of("sense random, push 0, equal, jump_unless fine, drop\nfine: jump fine")
   var tournament = Tournament([picky], 2), recorder = Recorder {}
   tournament.play_round(99, edit recorder)
   expect tournament.ants.map(ant => ant.status) == [:faulted(:stack_underflow, 11), :suspended]

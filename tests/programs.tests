@@ -11,9 +11,8 @@ pub fn random_program(edit rng: Rng) -> List<u8> {
   var source = "push 1\n".repeat([0, 3, 40, 252][rng.below(4)])
   labels = rng.between(1, 16)
   for label in 0..labels {
-    source.add("l{label}:\n")
-    source.add(statement(edit rng, "l{rng.below(labels)}").replace(",", "\n"))
-    source.add("\n")
+    target = "l{rng.below(labels)}"
+    source.add("l{label}: {statement(edit rng, target)}\n")
   }
 
   source.add(["jump l0", "jump l0", "halt", "ret"][rng.below(4)])
