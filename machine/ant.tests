@@ -25,13 +25,29 @@ test stack_after {
   "push 4, call twice, call twice, halt\ntwice: dup, add, ret"       => [16]
 }
 
+test "a word on the stack keeps its value when the cell that it came from changes" {
+  expect stack_after("load 0, push 5, store 0, load 0") == [0, 5]
+  expect stack_after("load 0, push 5, push 0, store_at, load 0") == [0, 5]
+  expect stack_after("load 0, push 2, push 3, mul, store 0, load 0") == [0, 6]
+}
+
+test "a branch on a comparison goes the right way, even at the ends of the range" {
+  edges = [-2_147_483_648, -1, 0, 1, 2_147_483_647]
+  (a, b) = (each(edges), each(edges))
+  (operator, is_taken) =
+    each(("equal", a == b), ("less", a < b), ("greater", a > b), ("sub", a != b))
+  right = each("push {b}", "load 1")
+  source = "push {b}, store 1, push {a}, {right}, {operator}, jump_if taken, push 0\ntaken: dup"
+  expect stack_after("push 1, {source}").last() == i32(is_taken)
+}
+
 test "an ant suspends at a block that it can't pay for, and keeps the remainder" {
   // The first block costs 3, and the loop costs 23.
   var ant = Ant(program_of("push 9, store 0\nwalk: act move, drop, jump walk"))
   var recorder = Recorder {}
   ant.run(25, edit recorder)
   expect ant.status == :suspended and ant.position() == 7 and ant.fuel == 22
-  expect ant.memory[0] == 9 and recorder.requests.is_empty()
+  expect ant.memory()[0] == 9 and recorder.requests.is_empty()
 
   ant.run(1, edit recorder)
   expect ant.fuel == 0 and ant.spent() == 26 and recorder.requests.size == 1
@@ -47,7 +63,7 @@ test "the world is told which ant is asking, and its answers are pushed" {
 
 test "a fault stops an ant at the faulty instruction, in a block that it has paid for" {
   ant = ant_after("push 7, store 0, drop, push 8, store 0, halt")
-  expect ant.status == :faulted(:stack_underflow, 7) and ant.memory[0] == 7 and ant.spent() == 8
+  expect ant.status == :faulted(:stack_underflow, 7) and ant.memory()[0] == 7 and ant.spent() == 8
 }
 
 test "a block that would fault waits for its fuel like any other" {

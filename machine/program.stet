@@ -3,6 +3,7 @@
 
 import ./decoder { LoadError, decode, index_at }
 import ./instructions { Instruction, Offset, Opcode }
+import ./translator { Condition, Step, Translation, translate }
 
 // A position in a program's list of blocks.
 pub type BlockIndex = u16
@@ -10,7 +11,7 @@ pub type BlockIndex = u16
 // Where control goes after a block. A block that just runs into the next one has a `jump`.
 pub type Exit =
   | jump(BlockIndex)
-  | branch(if_nonzero: BlockIndex, if_zero: BlockIndex)
+  | branch(condition: Condition, if_true: BlockIndex, if_false: BlockIndex)
   | call(target: BlockIndex, return_to: BlockIndex)
   | ret
   | halt
@@ -22,6 +23,7 @@ pub data Block {
   cost: Int,
   needs: Int,   // How many words the stack has to hold on entry.
   growth: Int,  // The most that the stack rises above its depth on entry.
+  steps: List<Step>,
   exit: Exit,
 }
 
@@ -52,14 +54,24 @@ internal fn Program.offset_of(self, block: Block) -> Offset {
   @instructions.value[block.first].offset
 }
 
+internal fn Program.exit_offset(self, block: Block) -> Offset {
+  @instructions.value[block.end - 1].offset
+}
+
+internal fn Program.instructions_of(self, block: Block) -> [Instruction] {
+  @instructions.value[block.first..block.end]
+}
+
 fn divide(decoded: [Instruction]) -> List<Block> {
   starts = block_starts(decoded)
   List.filled_by(starts.size, index => {
     first = starts[index]
     end = starts.get(index + 1) else decoded.size
-    (needs, growth) = stack_reach(decoded[first..end])
-    exit = exit_of(decoded[end - 1], index, target => block_at(decoded, starts, target))
-    Block { first, end, cost: total_price(decoded[first..end]), needs, growth, exit }
+    run = decoded[first..end]
+    (needs, growth) = stack_reach(run)
+    Translation { steps, condition } = translate(run)
+    exit = exit_of(decoded[end - 1], index, condition, target => block_at(decoded, starts, target))
+    Block { first, end, cost: total_price(run), needs, growth, steps, exit }
   })
 }
 
@@ -95,11 +107,16 @@ fn block_at(decoded: [Instruction], starts: [Size], target: Int) -> BlockIndex {
 
 // `last` is the last instruction of the block at `index`. If it can continue, decode has made sure
 // that another block follows.
-fn exit_of(last: Instruction, index: Size, block_at_target: fn(Int) -> BlockIndex) -> Exit {
+fn exit_of(
+  last: Instruction,
+  index: Size,
+  condition: Condition,
+  block_at_target: fn(Int) -> BlockIndex,
+) -> Exit {
   match last.opcode {
     :jump => :jump(block_at_target(last.operand))
-    :jump_if => :branch(block_at_target(last.operand), u16(index + 1))
-    :jump_unless => :branch(u16(index + 1), block_at_target(last.operand))
+    :jump_if => :branch(condition, block_at_target(last.operand), u16(index + 1))
+    :jump_unless => :branch(condition, u16(index + 1), block_at_target(last.operand))
     :call => :call(block_at_target(last.operand), u16(index + 1))
     :ret => :ret
     :halt => :halt

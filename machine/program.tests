@@ -24,7 +24,7 @@ test "a block starts at each target and after each jump, and costs its instructi
 
 test "each block knows where control goes next" {
   expect blocks_of(countdown).map(block => block.exit)
-    == [:jump(1), :call(4, 2), :branch(1, 3), :halt, :branch(5, 6), :jump(6), :ret]
+    is [:jump(1), :call(4, 2), :branch(_, 1, 3), :halt, :branch(_, 5, 6), :jump(6), :ret]
 }
 
 test "a block knows how far down and up it takes the stack" {

@@ -62,7 +62,7 @@ fn is_run_correctly(workload: Workload, allowance: Int) -> Bool {
   Console.print(
     "{workload.name}, {allowance} fuel a turn: {count} instructions in {elapsed.ms()} ms"
   )
-  tournament.ants.all(ant => ant.memory[0] == laps and ant.spent() == total)
+  tournament.ants.all(ant => ant.memory()[0] == laps and ant.spent() == total)
 }
 
 fn main() -> u8 {

@@ -21,7 +21,7 @@ pub fn random_program(edit rng: Rng) -> List<u8> {
 
 // Most statements leave the stack as deep as it was, so that a program can run for a while.
 fn statement(edit rng: Rng, target: Str) -> Text {
-  match rng.below(16) {
+  match rng.below(19) {
     0..=3 => "{expression(edit rng, 2)}, store {rng.below(4)}"
     4..=6 => "{expression(edit rng, 2)}, {word_of(edit rng, "jump_if jump_unless")} {target}"
     7 => "{expression(edit rng, 1)}, {expression(edit rng, 1)}, store_at"
@@ -31,8 +31,26 @@ fn statement(edit rng: Rng, target: Str) -> Text {
     11 => word_of(edit rng, operators)
     12 => "store {rng.below(4)}"
     13 => "{expression(edit rng, 1)}, swap, drop"
-    else => expression(edit rng, 1)
+    14 | 15 => expression(edit rng, 1)
+    else => juggling(edit rng)
   }
+}
+
+// Piles up words and works on them in any order, so that many are in flight in one block while the
+// cells that they came from are overwritten.
+fn juggling(edit rng: Rng) -> Text {
+  var parts = List.filled_by(rng.between(1, 16), _ => expression(edit rng, 1))
+  for _ in 0..rng.below(24) {
+    parts.push(match rng.below(6) {
+      0 | 1 => word_of(edit rng, "dup swap over drop load_at")
+      2 => word_of(edit rng, operators)
+      3 => "{word_of(edit rng, "load store store")} {rng.below(4)}"
+      4 => "push {rng.below(4)}, store_at"
+      else => expression(edit rng, 1)
+    })
+  }
+
+  parts.join(", ")
 }
 
 // Code that adds one word to the stack.

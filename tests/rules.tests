@@ -26,13 +26,13 @@ fn ant_checked_against_model(seed: u64) -> Ant {
   var ant = Ant(Program.load(bytes)), ant_world = Recorder {}
   var model = Model { bytes }, model_world = Recorder {}
   for _ in 0..12 {
-    allowance = rng.below(if rng.chance(0.5) { 10 } else { 400 })
+    allowance = rng.below(if rng.chance(0.5) { 10 } else { 800 })
     ant.run(allowance, edit ant_world)
     model.run(allowance, edit model_world)
 
     expect ant.status == model.status and ant.position() == model.position
     expect ant.fuel == model.fuel
-    expect ant.stack() == model.stack and ant.memory[..] == model.memory[..]
+    expect ant.stack() == model.stack and ant.memory() == model.memory
     expect ant_world == model_world
   }
 

@@ -1,0 +1,17 @@
+// That the steps do what the instructions would is tested in tests/rules.tests.
+
+import ./assembler { assemble }
+import ./decoder { decode }
+
+fn operations(source: Str) -> List<Operation> {
+  translate(decode(assemble("top: {source}, halt"))).steps.map(step => step.operation)
+}
+
+test operations {
+  "load 0, push 1, add, store 0"       => [:assign]
+  "load 0, load 1, swap, mul, store 2" => [:mul]
+  "load 0, push 9, less, jump_if top"  => []
+  "sense random, push 9, equal, jump_unless top" => [:sense]
+  "act move, drop"                     => [:act]
+  "add"                                => [:pop, :pop, :add, :push]
+}
