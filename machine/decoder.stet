@@ -31,10 +31,24 @@ pub LoadError is Shown {
 // Returns a program's instructions in order. All of them are checked, even if they can't be
 // reached.
 pub fn decode(bytes: [u8]) -> List<Instruction> fails LoadError {
+  claim terminates
+  claim if succeeds { is_laid_out(result, bytes.size) }
+  claim if succeeds {
+    every instruction in result { is_encoded(instruction, bytes) }
+  }
+
+  claim if succeeds { jumps_land(result) }
+  claim if succeeds {
+    result.last() is some(last) and last.opcode is :jump | :ret | :halt
+  }
+
   if bytes.size > max_program_size { fail :too_large }
 
   var decoded = List<Instruction>(), at = 0
   while at < bytes.size {
+    invariant at <= bytes.size and is_laid_out(decoded, at)
+    invariant every instruction in decoded { is_encoded(instruction, bytes) }
+
     instruction = read_instruction(bytes, u16(at))
     decoded.push(instruction)
     at += instruction.opcode.size()
@@ -48,6 +62,7 @@ pub fn decode(bytes: [u8]) -> List<Instruction> fails LoadError {
 
 fn read_instruction(bytes: [u8], offset: Offset) -> Instruction fails LoadError {
   require offset < bytes.size
+  claim if succeeds { result.offset == offset and is_encoded(result, bytes) }
 
   opcode = Opcode.from_code(bytes[offset]) else fail :unknown_opcode(offset)
   operand = read_operand(opcode.operand, bytes[Int(offset) + 1..]) else fail :cut_short(offset)
@@ -65,6 +80,8 @@ fn read_operand(kind: Operand, bytes: [u8]) -> Word? {
 }
 
 fn check_jumps(decoded: [Instruction]) fails LoadError {
+  claim if succeeds { jumps_land(decoded) }
+
   for instruction in decoded {
     if instruction.opcode.operand is :target and index_at(decoded, instruction.operand) is none {
       fail :bad_jump(instruction.offset)
@@ -74,6 +91,38 @@ fn check_jumps(decoded: [Instruction]) fails LoadError {
 
 // Finds the instruction that starts at an offset, among instructions that are in order.
 pub fn index_at(decoded: [Instruction], offset: Int) -> Size? {
+  claim if result is some(index) { index < decoded.size and decoded[index].offset == offset }
+
   index = decoded.partition_point(instruction => instruction.offset < offset)
   if (try decoded.get(index)).offset == offset { index } else { none }
+}
+
+// The claims above are written in these terms, which are never compiled.
+
+// The instructions cover the bytes before `end`, with no gap or overlap.
+spec fn is_laid_out(decoded: [Instruction], end: Int) -> Bool {
+  last = decoded.last() else return end == 0
+  decoded[0].offset == 0
+    and last.offset + last.opcode.size() == end
+    and every i in 1..decoded.size {
+      decoded[i].offset == decoded[i - 1].offset + decoded[i - 1].opcode.size()
+    }
+}
+
+// The bytes hold this instruction's opcode and, if it's a jump or a call, its target.
+spec fn is_encoded(instruction: Instruction, bytes: [u8]) -> Bool {
+  at = Int(instruction.offset)
+  at + instruction.opcode.size() <= bytes.size
+    and bytes[at] == instruction.opcode.code
+    and if instruction.opcode.operand is :target {
+      instruction.operand == Int(bytes[at + 1]) + 256 * Int(bytes[at + 2])
+    }
+}
+
+spec fn jumps_land(decoded: [Instruction]) -> Bool {
+  every jump in decoded {
+    if jump.opcode is :jump | :jump_if | :jump_unless | :call {
+      any target in decoded { target.offset == jump.operand }
+    }
+  }
 }
