@@ -27,6 +27,7 @@ pub type Ant {
   returns: [BlockIndex; max_call_depth] = [0; max_call_depth],
   call_depth: Int = 0,
 }
+  claim @fuel <= @granted
 
 pub Ant is Equal
 
@@ -50,6 +51,20 @@ pub fn Ant.memory(self) -> [Word] { @processor.registers[..memory_cells] }
 pub fn Ant.run(edit self, allowance: Fuel, edit world: any World) {
   require allowance <= Int.max_value() - @granted
 
+  claim terminates
+  claim @granted == old @granted + allowance and @id == old @id
+  claim @spent() >= (old self).spent()
+
+  // It's never suspended at a block that it could pay for.
+  claim if @status is :suspended { @next_block_costs_over(@fuel) }
+
+  // If it's stopped, or still can't pay, then it only gains the fuel, and the world hears nothing.
+  claim if old @status is not :suspended
+      or (old self).next_block_costs_over(old @fuel + allowance) {
+    identical(self, Ant { ..old self, granted: @granted, fuel: old @fuel + allowance })
+      and identical(world, old world)
+  }
+
   @granted += allowance
   @fuel += allowance
   if @status is not :suspended { return }
@@ -58,6 +73,8 @@ pub fn Ant.run(edit self, allowance: Fuel, edit world: any World) {
   var fuel = @fuel, index = @block
   blocks = @program.blocks.value[..]
   loop {
+    decreases fuel
+
     block = blocks[index]
     if fuel < block.cost { break }
     fuel -= block.cost
@@ -100,6 +117,10 @@ pub fn Ant.run(edit self, allowance: Fuel, edit world: any World) {
   }
 
   (@fuel, @block) = (fuel, index)
+}
+
+spec fn Ant.next_block_costs_over(self, fuel: Int) -> Bool {
+  @program.blocks.value.get(@block) is some(block) and block.cost > fuel
 }
 
 // Runs a block that doesn't suit the stack's depth, as far as the instruction that faults.

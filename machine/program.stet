@@ -8,6 +8,9 @@ import ./translator { Condition, Step, Translation, translate }
 // A position in a program's list of blocks.
 pub type BlockIndex = u16
 
+// No block is free, so every turn comes to an end.
+pub type Cost = Int where 1 <= it
+
 // Where control goes after a block. A block that just runs into the next one has a `jump`.
 pub type Exit =
   | jump(BlockIndex)
@@ -20,7 +23,7 @@ pub type Exit =
 pub data Block {
   first: Size,  // Its instructions are those in first..end.
   end: Size,
-  cost: Int,
+  cost: Cost,
   needs: Int,   // How many words the stack has to hold on entry.
   growth: Int,  // The most that the stack rises above its depth on entry.
   steps: List<Step>,
@@ -31,6 +34,14 @@ pub data Block {
 pub type Program {
   internal readonly instructions: Frozen<List<Instruction>>,
   internal readonly blocks: Frozen<List<Block>>,
+}
+  claim every block in @blocks.value { is_priced_fairly(block, @instructions.value) }
+
+// A block costs what its instructions cost one by one.
+spec fn is_priced_fairly(block: Block, decoded: [Instruction]) -> Bool {
+  block.first <= block.end <= decoded.size
+    and block.cost
+      == decoded[block.first..block.end].sum(instruction => Int(instruction.opcode.price))
 }
 
 pub Program is Equal
@@ -63,6 +74,8 @@ internal fn Program.instructions_of(self, block: Block) -> [Instruction] {
 }
 
 fn divide(decoded: [Instruction]) -> List<Block> {
+  claim every block in result { is_priced_fairly(block, decoded) }
+
   starts = block_starts(decoded)
   List.filled_by(starts.size, index => {
     first = starts[index]

@@ -10,9 +10,12 @@ pub type Tournament {
   pub readonly granted: Fuel = 0,  // The fuel that each ant has been given so far.
   is_reversed: Bool = false,
 }
+  claim every ant in @ants { ant.granted == @granted }
 
 // Makes a colony for each entrant, which is numbered by the entrant's position.
 pub fn Tournament.new(entrants: [Program], ants_per_colony: Size) -> Tournament {
+  claim result.ants.size == entrants.size * ants_per_colony and result.granted == 0
+
   var ants = List<Ant>()
   for number in 0..ants_per_colony {
     for colony, entrant in entrants { ants.push(Ant(entrant, AntId { colony, number })) }
@@ -25,6 +28,7 @@ pub fn Tournament.new(entrants: [Program], ants_per_colony: Size) -> Tournament 
 // the same crumb, each is ahead of the other half of the time.
 pub fn Tournament.play_round(edit self, allowance: Fuel, edit world: any World) {
   require allowance <= Int.max_value() - @granted
+  claim @granted == old @granted + allowance and @ants.size == old @ants.size
 
   if @is_reversed {
     for index in reverse 0..@ants.size { @ants[index].run(allowance, edit world) }
