@@ -1,6 +1,5 @@
 // Runs one ant's program, and charges it for each block on entry.
 
-import hint
 import ./instructions { Instruction, Offset, Word }
 import ./processor { Processor, stack_capacity }
 import ./program { BlockIndex, Program }
@@ -130,8 +129,6 @@ fn run_to_fault(
   id: AntId,
   edit world: any World,
 ) -> Status {
-  hint.no_inline()
-
   (index, fault) = first_fault(run, processor.depth)
   processor.execute(translate(run[..index]).steps, id, edit world)
   :faulted(fault, run[index].offset)
