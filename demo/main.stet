@@ -1,0 +1,33 @@
+// A foraging tournament between the programs in entrants/, which has room for four.
+
+import antfuel { Program, Tournament, assemble }
+import ./meadow { Meadow }
+
+const entrants = embed "entrants/"
+const ants_per_colony = 12
+const rounds = 300
+const allowance = 100
+
+fn main() {
+  programs = entrants.map(((_, source)) => Program.load(assemble(source.utf8_lossy())))
+  var tournament = Tournament(programs, ants_per_colony)
+  var meadow = Meadow(programs.size, ants_per_colony)
+  for _ in 0..rounds {
+    tournament.play_round(allowance, edit meadow)
+    meadow.end_round()
+  }
+
+  Console.print(meadow.picture())
+  for colony, (name, _) in entrants {
+    ants = tournament.ants.filter(ant => ant.id.colony == colony)
+    spent = ants.sum(ant => ant.spent()).with_commas()
+    granted = ants.sum(ant => ant.granted).with_commas()
+    letter = "ABCD"[colony..colony + 1]
+    Console.print("{letter} {name}: {meadow.score(colony)} food, {spent} of {granted} fuel")
+    for ant in ants.filter(ant => ant.status is :faulted(_, _)).first_items(1) {
+      if ant.status is :faulted(fault, at) {
+        Console.print("  its ant {ant.id.number} stopped with {fault.name} at byte {at}")
+      }
+    }
+  }
+}
