@@ -13,3 +13,9 @@
 4. A program with a bad jump is refused at loading, and a sound one is accepted. No bytes can crash the loader.
 5. A stack fault stops only the ant that made it, and nothing that an entrant's program does can crash the host.
 6. Every entrant gets the same fuel in every round.
+
+## Other rules
+- A block that's going to fault still waits for its fuel first. The faulty instruction itself has no effect.
+- A stopped ant goes on being given fuel, which it never spends.
+- An ant can be given at most 2^63 - 1 fuel in its life. Going past that is the organiser's mistake, and panics before anything changes.
+- Code that can't be reached is checked at loading like any other, and its jumps' targets start blocks.

@@ -1,3 +1,96 @@
 # antfuel
+A stack machine for ant-colony tournaments, which gives every entrant the same thinking time however fast the host is. It measures that time in fuel. Loading checks a program's bytes, divides them into basic blocks and totals each block's cost. A running ant pays once as it enters a block. If it can't, it suspends there, and keeps what it has for its next turn.
 
-A stack machine for ant-colony tournaments, which measures thinking time in fuel.
+Add the package with `stet add PATH/TO/antfuel local/antfuel`, and give it a world:
+
+```stet
+import local/antfuel { Action, AntId, Program, Sense, Tournament, Word, World, assemble }
+
+// A world with nothing in it, which counts each colony's actions.
+data Track { actions: [Int; 2] = [0, 0] }
+
+Track is World {
+  fn sense(edit self, _ant: AntId, _sense: Sense) -> Word { 0 }
+
+  fn act(edit self, ant: AntId, _action: Action) -> Bool {
+    @actions[ant.colony] += 1
+    true
+  }
+}
+
+fn main() {
+  hasty = Program.load(assemble("go: act move, drop, jump go"))  // 23 fuel a step
+  wary = Program.load(assemble("go: sense food_ahead, drop, act move, drop, jump go"))  // 29
+  var tournament = Tournament([hasty, wary], ants_per_colony: 1), track = Track {}
+  for _ in 0..100 { tournament.play_round(10, edit track) }
+  Console.print("{track.actions[0]} steps against {track.actions[1]}")  // 43 steps against 34
+}
+```
+
+demo/ is a whole tournament to start from, with a meadow and four entrants. Build and run it with `stet build demo/main.stet -o tmp/demo && tmp/demo`.
+
+| Call | What it does |
+|-|-|
+| `assemble(text)` | Returns a program's bytes, or fails with the line and the mistake. |
+| `Program.load(bytes)` | Checks and prepares a program, or fails with a `LoadError`. |
+| `program.block_costs()` | Lists where each block starts, and what it costs. |
+| `Ant(program, id)` | Makes an ant, if you'd rather arrange the turns yourself. |
+| `ant.run(allowance, edit world)` | Adds fuel, and runs the ant until it stops or can't pay. |
+| `ant.status` | `:suspended`, `:halted` or `:faulted(fault, at)`. There are also `fuel`, `granted`, `spent()`, `position()`, `stack()` and `memory()`. |
+| `Tournament(entrants, ants_per_colony)` | Makes a colony for each program. Read its ants in `tournament.ants`. |
+| `tournament.play_round(allowance, edit world)` | Gives every ant a turn. The order is reversed in every other round. |
+
+## The machine
+A word is a signed 32-bit integer, and arithmetic wraps. Each ant has its own stack of up to 256 words, 256 cells of memory that start at 0, and room for 64 nested calls. An instruction is one byte and then its operand, low byte first. Below, the top of the stack is on the right.
+
+| Instruction | Byte | Operand's bytes | Fuel | What it does |
+|-|-|-|-|-|
+| `push N` | 01 | 4 | 1 | → N |
+| `drop`, `dup` | 02, 03 | | 1 | a →, and a → a a |
+| `swap`, `over` | 04, 05 | | 1 | a b → b a, and a b → a b a |
+| `load CELL`, `store CELL` | 10, 11 | 1 | 2 | → word, and word → |
+| `load_at`, `store_at` | 12, 13 | | 3 | cell → word, and word cell →. They use the cell's low 8 bits. |
+| `add`, `sub` | 20, 21 | | 1 | a b → a + b, or a − b |
+| `mul` | 22 | | 3 | a b → a × b |
+| `div`, `rem` | 23, 24 | | 8 | a b → a ÷ b rounded toward 0, or the remainder. If b is 0, they give 0 and a. |
+| `bit_and`, `bit_or`, `bit_xor` | 25, 26, 27 | | 1 | a b → their bits combined |
+| `shl`, `shr` | 28, 29 | | 1 | a b → a shifted by b's low 5 bits. `shr` keeps the sign. |
+| `equal`, `less`, `greater` | 2a, 2b, 2c | | 1 | a b → 1 if a = b, a < b or a > b, and otherwise 0 |
+| `jump LABEL` | 30 | 2 | 2 | Goes to that offset from the program's start. |
+| `jump_if LABEL`, `jump_unless LABEL` | 31, 32 | 2 | 2 | a →, and jumps if a isn't 0, or if it is. |
+| `call LABEL`, `ret` | 33, 34 | 2 for `call` | 4 | Goes to a subroutine, or back from one. |
+| `halt` | 35 | | 1 | Stops the ant for good. |
+| `sense SENSE` | 40 | 1 | 5 | → the world's answer |
+| `act ACTION` | 41 | 1 | 20 | → 1 if it worked, and otherwise 0 |
+
+- **Senses,** numbered from 0: `food_here`, `food_ahead`, `carrying`, `at_nest`, `nest_bearing`, `blocked_ahead`, `scent_here`, `scent_ahead` and `random`. machine/instructions.stet says what each should answer.
+- **Actions,** numbered from 0: `move`, `turn_left`, `turn_right`, `pick_up`, `put_down` and `mark`.
+- **A line of assembly** may have a `label:`, instructions that are separated by commas, and a `; comment`.
+- **A block** starts at the program's start, at each target of a jump or a call, and after each of the instructions 30 to 35.
+- **Loading refuses** a jump or a call that doesn't land on the start of an instruction, an unknown opcode, sense or action, an instruction that's cut short, a program that doesn't end with `jump`, `ret` or `halt`, and one of over 65,536 bytes, which is as far as a jump can reach.
+- **A fault** is popping an empty stack, pushing on a full one, a 65th nested call or a `ret` with no call. It stops that ant for good.
+
+## Speed
+Each block is translated at loading into a few steps on registers, and its fuel and stack depth are checked once, on entry. test/full_size.stet runs 100 million instructions across 1,000 ants. Built with `stet build test/full_size.stet -o tmp/full_size`, it took about this long on one core of a shared Xeon:
+
+| Fuel for each turn | Arithmetic | Short blocks, calls and coin tosses |
+|-|-|-|
+| 10,000 | 0.11 s | 0.26 s |
+| 100 | 0.11 s | 0.27 s |
+| 10 | 0.18 s | 0.33 s |
+
+## What's proved
+- Decoding any bytes ends, without a panic. If they're accepted, every jump and call lands on the start of an instruction, and the last instruction is `jump`, `ret` or `halt`.
+- The cost that's stored for each block is the sum of its instructions' prices.
+- A turn always ends, and an ant's fuel never rises above what it was given.
+- An ant is never suspended at a block that it could pay for. One that has stopped, or still can't pay for the block that it's waiting at, only gains the allowance: nothing else about it changes, and nor does the world.
+- All the ants in a tournament have always been given the same fuel, and each round adds exactly its allowance.
+
+The proofs about turns and rounds are checked for the worlds in demo/ and test/. Yours has to return from its calls.
+
+## What's only tested
+- Many small helpings of fuel reach the same state as their total at once, on random programs.
+- Where blocks begin and end, what each instruction does, and that each block is charged its cost before it starts. Random programs are compared after every turn with a plain machine that counts one instruction at a time (tests/model.tests).
+- Sound programs are accepted, and no program makes the rest of loading, or a turn, panic. Indexes there that aren't proved are checked at run time.
+- A fault stops only its own ant.
+- The assembler, and the order of turns.

@@ -1,4 +1,7 @@
 // A stack machine for ant-colony tournaments, which measures thinking time in fuel.
+//
+// Load each entrant's bytes with `Program.load`, make a `Tournament` of them, and call `play_round`
+// with a `World` of your own. README.md has an example, and lists the instructions.
 
 pub module
 
@@ -10,22 +13,28 @@ import ./machine/program
 import ./machine/tournament
 import ./machine/world
 
-pub type Mistake = assembler.Mistake
-
-pub type Word = instructions.Word
-pub type Sense = instructions.Sense
-pub type Action = instructions.Action
-pub type LoadError = decoder.LoadError
+// Loading a program.
 pub type Program = program.Program
 pub type BlockCost = program.BlockCost
+pub type LoadError = decoder.LoadError
+
+// Running it.
+pub type Tournament = tournament.Tournament
 pub type Ant = ant.Ant
 pub type Fuel = ant.Fuel
 pub type Status = ant.Status
 pub type Fault = ant.Fault
-pub type Tournament = tournament.Tournament
-pub type AntId = world.AntId
+
+// The organiser's world.
 pub trait World = world.World
+pub type AntId = world.AntId
+pub type Sense = instructions.Sense
+pub type Action = instructions.Action
+pub type Word = instructions.Word
+
+// Writing a program as text.
 pub type AssemblyError = assembler.AssemblyError
+pub type Mistake = assembler.Mistake
 
 // Turns a program's text into bytes. README.md describes the language.
 pub fn assemble(source: Str) -> List<u8> fails AssemblyError { assembler.assemble(source) }
