@@ -32,6 +32,7 @@ pub LoadError is Shown {
 // reached.
 pub fn decode(bytes: [u8]) -> List<Instruction> fails LoadError {
   claim terminates
+  claim never panics
   claim if succeeds { is_laid_out(result, bytes.size) }
   claim if succeeds {
     every instruction in result { is_encoded(instruction, bytes) }
