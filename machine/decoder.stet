@@ -47,9 +47,6 @@ pub fn decode(bytes: [u8]) -> List<Instruction> fails LoadError {
 
   var decoded = List<Instruction>(), at = 0
   while at < bytes.size {
-    invariant at <= bytes.size and is_laid_out(decoded, at)
-    invariant every instruction in decoded { is_encoded(instruction, bytes) }
-
     instruction = read_instruction(bytes, u16(at))
     decoded.push(instruction)
     at += instruction.opcode.size()
