@@ -1,12 +1,11 @@
 // Runs one ant's program, and charges it for each block on entry.
 
 import ./instructions { Instruction, Offset, Word }
-import ./processor { Processor, stack_capacity }
-import ./program { BlockIndex, Program }
-import ./translator { memory_cells, translate }
+import ./processor { Outcome, Processor, stack_capacity }
+import ./program { Program }
+import ./steps { Step, StepIndex, memory_cells }
+import ./translator { translate }
 import ./world { AntId, World }
-
-pub const max_call_depth = 64
 
 pub type Fuel = Int where 0 <= it
 
@@ -21,10 +20,8 @@ pub type Ant {
   pub readonly granted: Fuel = 0,  // All the fuel that it has been given.
   pub readonly fuel: Fuel = 0,     // What's left of that.
   program: Program,
-  block: BlockIndex = 0,
+  at: StepIndex = 0,
   processor: Processor = Processor {},
-  returns: [BlockIndex; max_call_depth] = [0; max_call_depth],
-  call_depth: Int = 0,
 }
   claim @fuel <= @granted
 
@@ -38,10 +35,10 @@ pub fn Ant.new(take program: Program, id: AntId = AntId { colony: 0, number: 0 }
 pub fn Ant.spent(self) -> Int { @granted - @fuel }
 
 // Where the block starts that the ant is waiting to enter, or in which it stopped.
-pub fn Ant.position(self) -> Offset { @program.offset_of(@program.blocks.value[@block]) }
+pub fn Ant.position(self) -> Offset { @program.offset_of(@program.block_of(@at)) }
 
 // The words on the stack, with the top one last.
-pub fn Ant.stack(self) -> [Word] { @processor.stack[..@processor.depth] }
+pub fn Ant.stack(self) -> [Word] { @processor.stack }
 
 pub fn Ant.memory(self) -> [Word] { @processor.registers[..memory_cells] }
 
@@ -51,14 +48,14 @@ pub fn Ant.run(edit self, allowance: Fuel, edit world: any World) {
   require allowance <= Int.max_value() - @granted
 
   claim terminates
-  claim @granted == old @granted + allowance and @id == old @id
-  claim @spent() >= (old self).spent()
+  tested claim @granted == old @granted + allowance and @id == old @id
+  tested claim @spent() >= (old self).spent()
 
   // It's never suspended at a block that it could pay for.
-  claim if @status is :suspended { @next_block_costs_over(@fuel) }
+  tested claim if @status is :suspended { @next_block_costs_over(@fuel) }
 
   // If it's stopped, or still can't pay, then it only gains the fuel, and the world hears nothing.
-  claim if old @status is not :suspended
+  tested claim if old @status is not :suspended
       or (old self).next_block_costs_over(old @fuel + allowance) {
     identical(self, Ant { ..old self, granted: @granted, fuel: old @fuel + allowance })
       and identical(world, old world)
@@ -68,59 +65,23 @@ pub fn Ant.run(edit self, allowance: Fuel, edit world: any World) {
   @fuel += allowance
   if @status is not :suspended { return }
 
-  // These are locals so that they can stay in the host's registers.
-  var fuel = @fuel, index = @block
-  blocks = @program.blocks.value[..]
-  loop {
-    decreases fuel
+  (outcome, at, fuel) = @processor.execute(@program.code.steps, @at, @fuel, @id, edit world)
+  (@at, @fuel) = (u32(at), fuel)
+  if outcome is not :short_of_fuel { @status = @stop(outcome, edit world) }
+}
 
-    block = blocks[index]
-    if fuel < block.cost { break }
-    fuel -= block.cost
-
-    if @processor.depth < block.needs or @processor.depth > stack_capacity - block.growth {
-      @status = run_to_fault(edit @processor, @program.instructions_of(block), @id, edit world)
-      break
-    }
-
-    @processor.execute(block.steps, @id, edit world)
-    match block.exit {
-      :jump(target) => index = target
-      :branch(condition, if_true, if_false) => {
-        index = if @processor.holds(condition) { if_true } else { if_false }
-      }
-      :call(target, return_to) => {
-        if @call_depth == max_call_depth {
-          @status = :faulted(:too_many_calls, @program.exit_offset(block))
-          break
-        }
-
-        @returns[@call_depth] = return_to
-        @call_depth += 1
-        index = target
-      }
-      :ret => {
-        if @call_depth == 0 {
-          @status = :faulted(:return_without_call, @program.exit_offset(block))
-          break
-        }
-
-        @call_depth -= 1
-        index = @returns[@call_depth]
-      }
-      :halt => {
-        @status = :halted
-        break
-      }
-    }
+fn Ant.stop(edit self, outcome: Outcome, edit world: any World) -> Status {
+  block = @program.block_of(@at)
+  match outcome {
+    :short_of_fuel => :suspended
+    :halted => :halted
+    :too_many_calls => :faulted(:too_many_calls, @program.exit_offset(block))
+    :return_without_call => :faulted(:return_without_call, @program.exit_offset(block))
+    :wrong_depth => run_to_fault(edit @processor, @program.instructions_of(block), @id, edit world)
   }
-
-  (@fuel, @block) = (fuel, index)
 }
 
-spec fn Ant.next_block_costs_over(self, fuel: Int) -> Bool {
-  @program.blocks.value.get(@block) is some(block) and block.cost > fuel
-}
+spec fn Ant.next_block_costs_over(self, fuel: Int) -> Bool { @program.block_of(@at).cost > fuel }
 
 // Runs a block that doesn't suit the stack's depth, as far as the instruction that faults.
 fn run_to_fault(
@@ -129,8 +90,9 @@ fn run_to_fault(
   id: AntId,
   edit world: any World,
 ) -> Status {
-  (index, fault) = first_fault(run, processor.depth)
-  processor.execute(translate(run[..index]).steps, id, edit world)
+  (index, fault) = first_fault(run, processor.stack.size)
+  steps = translate(run[..index]).steps + [Step { operation: :halt }]
+  _ = processor.execute(steps, 0, 0, id, edit world)
   :faulted(fault, run[index].offset)
 }
 

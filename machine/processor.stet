@@ -1,63 +1,107 @@
-// An ant's registers and stack, and the inner loop that runs a block's steps on them.
+// An ant's registers and stacks, and the inner loop that runs steps on them.
 
-import ./instructions { Action, Sense, Word }
-import ./translator { Condition, Step, Value, register_count }
+import ./instructions { Word }
+import ./steps { Step, StepIndex, Value, register_count }
 import ./world { AntId, World }
 
 pub const stack_capacity = 256
+pub const max_call_depth = 64
 
 pub data Processor {
   registers: [Word; register_count] = [0; register_count],
-  depth: Int = 0,
-  stack: [Word; stack_capacity] = [0; stack_capacity],
+  stack: List<Word> = [],
+  returns: List<StepIndex> = [],
 }
 
-// The caller has made sure that these steps neither underflow nor overflow the stack.
-pub inline fn Processor.execute(edit self, steps: [Step], ant: AntId, edit world: any World) {
-  for step in steps {
-    a = @read(step.left)
-    b = @read(step.right)
-    word = match step.operation {
-      :push => {
-        @stack[@depth] = a
-        @depth += 1
-        continue
-      }
-      :pop => {
-        @depth -= 1
-        @stack[@depth]
-      }
-      :assign => a
-      :load_at => @registers[u8.wrap(a)]
-      :store_at => {
-        @registers[u8.wrap(b)] = a
-        continue
-      }
-      :sense => world.sense(ant, Sense.all[a])
-      :act => i32(world.act(ant, Action.all[a]))
-      :add => a +% b
-      :sub => a -% b
-      :mul => a *% b
+// Why the processor came to rest.
+pub type Outcome = short_of_fuel | halted | wrong_depth | too_many_calls | return_without_call
 
-      // Division by zero has an answer, so that only the stacks can fault.
-      :div => if b == 0 { 0 } else { i32.wrap(Int(a) / b) }
-      :rem => if b == 0 { a } else { i32(Int(a) % b) }
-      :bit_and => a & b
-      :bit_or => a | b
-      :bit_xor => a ^ b
-      :shl => a <<% (b & 31)
-      :shr => a >> (b & 31)
-      :equal => i32(a == b)
-      :less => i32(a < b)
-      :greater => i32(a > b)
+// Runs from a step until it can't go on. Returns why, the step that it's at, and the fuel that's
+// left.
+pub inline fn Processor.execute(
+  edit self,
+  steps: [Step],
+  start: StepIndex,
+  start_fuel: Int,
+  ant: AntId,
+  edit world: any World,
+) -> (Outcome, Int, Int) {
+  var at: Int = start, fuel = start_fuel
+  loop {
+    step = steps[at]
+    if fuel < step.cost { return (:short_of_fuel, at, fuel) }
+    fuel -= step.cost
+
+    word = match step.operation {
+      :assign => @read(step.left)
+      :load_at => @registers[u8.wrap(@read(step.left))]
+      :add => @read(step.left) +% @read(step.right)
+      :sub => @read(step.left) -% @read(step.right)
+      :mul => @read(step.left) *% @read(step.right)
+      :div => quotient(@read(step.left), @read(step.right))
+      :rem => remainder(@read(step.left), @read(step.right))
+      :bit_and => @read(step.left) & @read(step.right)
+      :bit_or => @read(step.left) | @read(step.right)
+      :bit_xor => @read(step.left) ^ @read(step.right)
+      :shl => @read(step.left) <<% (@read(step.right) & 31)
+      :shr => @read(step.left) >> (@read(step.right) & 31)
+      :equal => i32(@read(step.left) == @read(step.right))
+      :less => i32(@read(step.left) < @read(step.right))
+      :greater => i32(@read(step.left) > @read(step.right))
+      :sense(sense) => world.sense(ant, sense)
+      :act(action) => i32(world.act(ant, action))
+      :pop => @stack.pop() else panic("the depth was checked")
+      :store_at => {
+        @registers[u8.wrap(@read(step.right))] = @read(step.left)
+        at += 1
+        continue
+      }
+      :push => {
+        @stack.push(@read(step.left))
+        at += 1
+        continue
+      }
+      :check => {
+        if not step.left.constant <= @stack.size <= step.right.constant {
+          return (:wrong_depth, at, fuel)
+        }
+
+        at += 1
+        continue
+      }
+      :jump => {
+        at = step.if_true
+        continue
+      }
+      :branch_if_less => {
+        at = if @read(step.left) < @read(step.right) { step.if_true } else { step.if_false }
+        continue
+      }
+      :call => {
+        if @returns.size == max_call_depth { return (:too_many_calls, at, fuel) }
+        @returns.push(step.if_false)
+        at = step.if_true
+        continue
+      }
+      :ret => {
+        at = @returns.pop() else return (:return_without_call, at, fuel)
+        continue
+      }
+      :halt => return (:halted, at, fuel)
     }
 
     @registers[step.target] = word
+    at += 1
   }
 }
 
-pub fn Processor.holds(self, condition: Condition) -> Bool {
-  @read(condition.left) < @read(condition.right)
+fn Processor.read(self, value: Value) -> Word { @registers[value.register] +% value.constant }
+
+// Division by zero has an answer, so that only the stacks can fault.
+fn quotient(a: Word, b: Word) -> Word {
+  if b == 0 { 0 } else { i32.wrap(Int(a) / b) }
 }
 
-fn Processor.read(self, value: Value) -> Word { @registers[value.register] +% value.constant }
+fn remainder(a: Word, b: Word) -> Word {
+  if b == 0 { a } else { i32(Int(a) % b) }
+}

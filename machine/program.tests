@@ -24,7 +24,7 @@ test "a block starts at each target and after each jump, and costs its instructi
 
 test "each block knows where control goes next" {
   expect blocks_of(countdown).map(block => block.exit)
-    is [:jump(1), :call(4, 2), :branch(_, 1, 3), :halt, :branch(_, 5, 6), :jump(6), :ret]
+    is [:jump(1), :call(4, 2), :branch(1, 3), :halt, :branch(5, 6), :jump(6), :ret]
 }
 
 test "a block knows how far down and up it takes the stack" {
@@ -42,9 +42,9 @@ test "a block knows how far down and up it takes the stack" {
 }
 
 test "the largest programs load, as one block or as a block for each byte" {
-  halts = List.filled(65_536, Opcode.halt.code)
+  halts = List.filled(65_536, instructions.Opcode.halt.code)
   expect Program.load(halts).block_costs().size == 65_536
 
-  divisions = List.filled(65_535, Opcode.div.code) + [Opcode.halt.code]
+  divisions = List.filled(65_535, instructions.Opcode.div.code) + [instructions.Opcode.halt.code]
   expect Program.load(divisions).block_costs() == [BlockCost { offset: 0, cost: 65_535 * 8 + 1 }]
 }

@@ -2,52 +2,12 @@
 // shuffling and adding a constant usually need no step at all, and most blocks never touch the real
 // stack. Fuel is charged by the instructions, so nothing here changes what an entrant pays.
 
-import ./instructions { Instruction, Opcode, Word }
-
-// The first registers are the ant's memory, with a cell for each value of a byte. Next comes one
-// that always holds 0, and the rest are temporaries, which mean nothing outside their block.
-pub const memory_cells = 256
-const zero_register = memory_cells
-const first_temporary = zero_register + 1
+import ./instructions { Action, Instruction, Opcode, Sense, Word }
+import ./steps { Operation, Register, Step, Value }
+import ./steps { first_temporary, memory_cells, register_count, temporary_count }
 
 // How many words may be held back from the real stack. An instruction adds at most one.
-const max_pending = 12
-pub const register_count = first_temporary + max_pending + 1
-
-pub type Register = u16 where it < register_count
-
-// A register's word plus a constant, which wraps.
-pub data Value { register: Register = zero_register, constant: Word = 0 }
-
-pub type Operation =
-  | push
-  | pop
-  | assign
-  | load_at
-  | store_at
-  | sense
-  | act
-  | add
-  | sub
-  | mul
-  | div
-  | rem
-  | bit_and
-  | bit_or
-  | bit_xor
-  | shl
-  | shr
-  | equal
-  | less
-  | greater
-
-// Works on two values, and writes the result to a register. `push` and `store_at` have no result.
-pub data Step {
-  operation: Operation,
-  target: Register = first_temporary,
-  left: Value = Value {},
-  right: Value = Value {},
-}
+const max_pending = temporary_count - 1
 
 // It holds if left < right. Every branch is put in this form, so that testing it needs no dispatch.
 pub data Condition { left: Value = Value {}, right: Value = Value {} }
@@ -106,8 +66,8 @@ fn Translator.add(edit self, opcode: Opcode, operand: Word) {
     :equal => @combine(:equal)
     :less => @combine(:less)
     :greater => @combine(:greater)
-    :sense => @compute(:sense, Value { constant: operand })
-    :act => @compute(:act, Value { constant: operand })
+    :sense => @compute(:sense(Sense.all[operand]))
+    :act => @compute(:act(Action.all[operand]))
     :jump | :jump_if | :jump_unless | :call | :ret | :halt => {}  // The block's exit does these.
   }
 }
@@ -122,7 +82,12 @@ fn Translator.combine(edit self, operation: Operation) {
 }
 
 // A step reads its values before it writes, so its result may reuse one of their temporaries.
-fn Translator.compute(edit self, operation: Operation, left: Value, right: Value = Value {}) {
+fn Translator.compute(
+  edit self,
+  operation: Operation,
+  left: Value = Value {},
+  right: Value = Value {},
+) {
   target = @free_temporary()
   @steps.push(Step { operation, target, left, right })
   @pending.push(Value { register: target })
@@ -166,7 +131,7 @@ fn is_zero(value: Value) -> Condition {
 // Removes and returns the last step, if its only job is to work out this value.
 fn Translator.take_step_for(edit self, value: Value) -> Step? {
   last = try @steps.last()
-  if last.operation is :push | :store_at or last.target < first_temporary { return none }
+  if not last.has_result() or last.target < first_temporary { return none }
   if value != Value { register: last.target } or @is_pending(last.target) { return none }
   @steps.pop()
 }
@@ -204,7 +169,3 @@ fn Translator.pop_two(edit self) -> (Value, Value) {
   right = @pop()
   (@pop(), right)
 }
-
-fn Value.is_constant(self) -> Bool { @register == zero_register }
-
-fn Value.plus(self, word: Word) -> Value { Value { ..self, constant: @constant +% word } }

@@ -11,7 +11,7 @@ test operations {
   "load 0, push 1, add, store 0"       => [:assign]
   "load 0, load 1, swap, mul, store 2" => [:mul]
   "load 0, push 9, less, jump_if top"  => []
-  "sense random, push 9, equal, jump_unless top" => [:sense]
-  "act move, drop"                     => [:act]
+  "sense random, push 9, equal, jump_unless top" => [:sense(:random)]
+  "act move, drop"                     => [:act(:move)]
   "add"                                => [:pop, :pop, :add, :push]
 }
