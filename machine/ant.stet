@@ -1,10 +1,10 @@
 // Runs one ant's program, and charges it for each block on entry.
 
 import ./instructions { Instruction, Offset, Word }
+import ./linker { link_alone }
 import ./processor { Outcome, Processor, stack_capacity }
 import ./program { Program }
-import ./steps { Step, StepIndex, memory_cells }
-import ./translator { translate }
+import ./steps { StepIndex, memory_cells }
 import ./world { AntId, World }
 
 pub type Fuel = Int where 0 <= it
@@ -91,8 +91,7 @@ fn run_to_fault(
   edit world: any World,
 ) -> Status {
   (index, fault) = first_fault(run, processor.stack.size)
-  steps = translate(run[..index]).steps + [Step { operation: :halt }]
-  _ = processor.execute(steps, 0, 0, id, edit world)
+  _ = processor.execute(link_alone(run[..index]), 0, 0, id, edit world)
   :faulted(fault, run[index].offset)
 }
 

@@ -31,6 +31,10 @@ test "a word on the stack keeps its value when the cell that it came from change
   expect stack_after("load 0, push 2, push 3, mul, store 0, load 0") == [0, 6]
 }
 
+test "a branch on a word from deep in the stack leaves the words above it" {
+  expect stack_after("push 0, push 7, jump a\na: swap, jump_if b, push 1\nb: push 2") == [7, 1, 2]
+}
+
 test "a branch on a comparison goes the right way, even at the ends of the range" {
   edges = [-2_147_483_648, -1, 0, 1, 2_147_483_647]
   (a, b) = (each(edges), each(edges))

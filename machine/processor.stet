@@ -32,56 +32,37 @@ pub inline fn Processor.execute(
     if fuel < step.cost { return (:short_of_fuel, at, fuel) }
     fuel -= step.cost
 
-    word = match step.operation {
-      :assign => @read(step.left)
-      :load_at => @registers[u8.wrap(@read(step.left))]
-      :add => @read(step.left) +% @read(step.right)
-      :sub => @read(step.left) -% @read(step.right)
-      :mul => @read(step.left) *% @read(step.right)
-      :div => quotient(@read(step.left), @read(step.right))
-      :rem => remainder(@read(step.left), @read(step.right))
-      :bit_and => @read(step.left) & @read(step.right)
-      :bit_or => @read(step.left) | @read(step.right)
-      :bit_xor => @read(step.left) ^ @read(step.right)
-      :shl => @read(step.left) <<% (@read(step.right) & 31)
-      :shr => @read(step.left) >> (@read(step.right) & 31)
-      :equal => i32(@read(step.left) == @read(step.right))
-      :less => i32(@read(step.left) < @read(step.right))
-      :greater => i32(@read(step.left) > @read(step.right))
+    (a, b) = (@read(step.left), @read(step.right))
+    result = match step.operation {
+      :add => a +% b
+      :sub => a -% b
+      :mul => a *% b
+      :div => quotient(a, b)
+      :rem => remainder(a, b)
+      :bit_and => a & b
+      :bit_or => a | b
+      :bit_xor => a ^ b
+      :shl => a <<% (b & 31)
+      :shr => a >> (b & 31)
+      :equal => i32(a == b)
+      :less => i32(a < b)
+      :load_at => @registers[u8.wrap(a)]
+      :store_at => {
+        @registers[u8.wrap(b)] = a
+        0
+      }
       :sense(sense) => world.sense(ant, sense)
       :act(action) => i32(world.act(ant, action))
-      :pop => @stack.pop() else panic("the depth was checked")
-      :store_at => {
-        @registers[u8.wrap(@read(step.right))] = @read(step.left)
-        at += 1
-        continue
-      }
+      :check => if a <= @stack.size <= b { 0 } else { return (:wrong_depth, at, fuel) }
       :push => {
-        @stack.push(@read(step.left))
-        at += 1
-        continue
+        @stack.push(a)
+        0
       }
-      :check => {
-        if not step.left.constant <= @stack.size <= step.right.constant {
-          return (:wrong_depth, at, fuel)
-        }
-
-        at += 1
-        continue
-      }
-      :jump => {
-        at = step.if_true
-        continue
-      }
-      :branch_if_less => {
-        at = if @read(step.left) < @read(step.right) { step.if_true } else { step.if_false }
-        continue
-      }
+      :pop => @stack.pop() else panic("the depth was checked")
       :call => {
         if @returns.size == max_call_depth { return (:too_many_calls, at, fuel) }
-        @returns.push(step.if_false)
-        at = step.if_true
-        continue
+        @returns.push(step.if_true)
+        0
       }
       :ret => {
         at = @returns.pop() else return (:return_without_call, at, fuel)
@@ -90,8 +71,9 @@ pub inline fn Processor.execute(
       :halt => return (:halted, at, fuel)
     }
 
+    word = result & step.mask
     @registers[step.target] = word
-    at += 1
+    at = if step.test.passes(word) { step.if_true } else { step.if_false }
   }
 }
 

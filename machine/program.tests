@@ -1,4 +1,5 @@
 import ./assembler { assemble }
+import ./instructions { Opcode }
 
 fn blocks_of(source: Str) -> List<Block> { Program.load(assemble(source)).blocks.value }
 
@@ -42,9 +43,9 @@ test "a block knows how far down and up it takes the stack" {
 }
 
 test "the largest programs load, as one block or as a block for each byte" {
-  halts = List.filled(65_536, instructions.Opcode.halt.code)
+  halts = List.filled(65_536, Opcode.halt.code)
   expect Program.load(halts).block_costs().size == 65_536
 
-  divisions = List.filled(65_535, instructions.Opcode.div.code) + [instructions.Opcode.halt.code]
+  divisions = List.filled(65_535, Opcode.div.code) + [Opcode.halt.code]
   expect Program.load(divisions).block_costs() == [BlockCost { offset: 0, cost: 65_535 * 8 + 1 }]
 }

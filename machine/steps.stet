@@ -3,12 +3,14 @@
 
 import ./instructions { Action, Sense, Word }
 
-// The first registers are the ant's memory, with a cell for each value of a byte. Next comes one
-// that always holds 0, and the rest are temporaries, which mean nothing outside their block.
+// The first registers are the ant's memory, with a cell for each value of a byte. Then come one
+// that always holds 0, one that's never read, and temporaries, which mean nothing outside their
+// block.
 pub const memory_cells = 256
 const zero_register = memory_cells
-pub const first_temporary = zero_register + 1
-pub const temporary_count = 13
+pub const scrap_register = zero_register + 1
+pub const first_temporary = scrap_register + 1
+pub const temporary_count = 14
 pub const register_count = first_temporary + temporary_count
 
 pub type Register = u16 where it < register_count
@@ -23,10 +25,12 @@ pub fn Value.is_constant(self) -> Bool { @register == zero_register }
 
 pub fn Value.plus(self, word: Word) -> Value { Value { ..self, constant: @constant +% word } }
 
+// A word passes if it's under the limit once the bias is added. By default none does.
+pub data Test { bias: Word = 0, limit: Word = i32.min_value() }
+
+pub fn Test.passes(self, word: Word) -> Bool { word +% @bias < @limit }
+
 pub type Operation =
-  // These write a result to the target.
-  | assign
-  | load_at
   | add
   | sub
   | mul
@@ -39,33 +43,38 @@ pub type Operation =
   | shr
   | equal
   | less
-  | greater
+  | load_at
+  | store_at
   | sense(Sense)
   | act(Action)
-  | pop
-  // These have no result.
-  | store_at
+  | check  // Leaves the code unless the stack's depth is from `left` to `right`.
   | push
-  | check           // Leaves the code unless the stack's depth is from `left` to `right`.
-  // These end a block.
-  | jump            // Goes to `if_true`.
-  | branch_if_less  // Goes to `if_true` if left < right, and otherwise to `if_false`.
-  | call            // Goes to `if_true`, and returns to `if_false`.
+  | pop
+  | call  // Goes on to `if_false`, and comes back to `if_true`.
   | ret
   | halt
 
-// A block's first step has the block's cost, and the others have none.
+// Works on two values, masks the result, writes it to the target, and tests it to choose the next
+// step. So a branch rarely needs a step of its own, and a jump never does. By default a step just
+// copies `left`.
 pub data Step {
-  operation: Operation,
-  cost: u32 = 0,
-  target: Register = first_temporary,
+  operation: Operation = :add,
+  cost: u32 = 0,  // A block's first step has the block's cost, and the others have none.
+  target: Register = scrap_register,
   left: Value = Value {},
   right: Value = Value {},
   mask: Word = -1,
+  test: Test = Test {},
   if_true: StepIndex = 0,
   if_false: StepIndex = 0,
 }
 
-pub fn Step.has_result(self) -> Bool {
-  @operation is not (:store_at | :push | :check | :jump | :branch_if_less | :call | :ret | :halt)
+pub fn Step.is_copy(self) -> Bool { @operation is :add and @right == Value {} and @mask == -1 }
+
+// Whether it may read or write a register.
+pub fn Step.touches(self, register: Register) -> Bool {
+  @target == register
+    or @left.register == register
+    or @right.register == register
+    or (@operation is :load_at | :store_at and register < memory_cells)
 }

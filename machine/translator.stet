@@ -1,39 +1,38 @@
 // Translates a block's stack instructions into fewer steps on registers. Pushing, loading,
-// shuffling and adding a constant usually need no step at all, and most blocks never touch the real
-// stack. Fuel is charged by the instructions, so nothing here changes what an entrant pays.
+// shuffling, masking and adding a constant usually need no step at all. Fuel is charged by the
+// instructions, so nothing here changes what an entrant pays.
 
 import ./instructions { Action, Instruction, Opcode, Sense, Word }
-import ./steps { Operation, Register, Step, Value }
-import ./steps { first_temporary, memory_cells, register_count, temporary_count }
+import ./steps { Operation, Register, Step, Test, Value }
+import ./steps { first_temporary, memory_cells, scrap_register, temporary_count }
 
-// How many words may be held back from the real stack. An instruction adds at most one.
-const max_pending = temporary_count - 1
+// How many words may be held back from the real stack. An instruction adds at most one, a branch
+// may add another, and there's a temporary for each.
+const max_pending = temporary_count - 2
 
-// It holds if left < right. Every branch is put in this form, so that testing it needs no dispatch.
-pub data Condition { left: Value = Value {}, right: Value = Value {} }
-
-// If the instructions end with a branch, the condition says whether the word that it pops is
-// nonzero.
-pub data Translation { steps: List<Step>, condition: Condition }
+// If the instructions end with a branch, the last step tests the word that it pops. A nonzero word
+// passes, unless the test is inverted.
+pub data Translation { steps: List<Step>, is_inverted: Bool }
 
 // `pending` is the top of the stack as the program sees it, which isn't on the real stack yet.
 type Translator { steps: List<Step> = [], pending: List<Value> = [] }
 
-// The steps never take the real stack lower or higher than the instructions would.
+// The steps never take the real stack lower or higher than the instructions would. They don't yet
+// say where to go next.
 pub fn translate(run: [Instruction]) -> Translation {
-  var translator = Translator {}, condition = Condition {}
+  var translator = Translator {}, is_inverted = false
   for instruction in run {
     if translator.pending.size >= max_pending { translator.flush() }
     translator.fetch(instruction.opcode.pops)
     if instruction.opcode is :jump_if | :jump_unless {
-      condition = translator.pop_condition()
+      is_inverted = translator.branch()
     } else {
       translator.add(instruction.opcode, instruction.operand)
     }
   }
 
   translator.flush()
-  Translation { steps: translator.steps, condition }
+  Translation { steps: translator.steps, is_inverted }
 }
 
 // Translates an instruction whose inputs are pending.
@@ -46,11 +45,18 @@ fn Translator.add(edit self, opcode: Opcode, operand: Word) {
     :swap => @pending.swap(size - 1, size - 2)
     :over => @pending.push(@pending[size - 2])
     :load => @pending.push(Value { register: u16(operand) })
-    :store => @store(u16(operand))
-    :load_at => @compute(:load_at, @pop())
+    :store => {
+      @move_to(u16(operand), size - 1)
+      _ = @pop()
+    }
+    :load_at => @compute(Step { operation: :load_at, left: @pop() })
     :store_at => {
+      // A pending word that was loaded from memory has to keep what its cell held then.
+      for index in 0..size - 2 {
+        if @pending[index].register < memory_cells { @set_aside(@pending[index].register) }
+      }
+
       (value, address) = @pop_two()
-      if @pending.any(held => held.register < memory_cells) { @flush() }
       @steps.push(Step { operation: :store_at, left: value, right: address })
     }
     :add => @combine(:add)
@@ -65,10 +71,13 @@ fn Translator.add(edit self, opcode: Opcode, operand: Word) {
     :shr => @combine(:shr)
     :equal => @combine(:equal)
     :less => @combine(:less)
-    :greater => @combine(:greater)
-    :sense => @compute(:sense(Sense.all[operand]))
-    :act => @compute(:act(Action.all[operand]))
-    :jump | :jump_if | :jump_unless | :call | :ret | :halt => {}  // The block's exit does these.
+    :greater => {
+      @pending.swap(size - 1, size - 2)
+      @combine(:less)
+    }
+    :sense => @compute(Step { operation: :sense(Sense.all[operand]) })
+    :act => @compute(Step { operation: :act(Action.all[operand]) })
+    :jump | :jump_if | :jump_unless | :call | :ret | :halt => {}  // The linker does these.
   }
 }
 
@@ -76,64 +85,130 @@ fn Translator.combine(edit self, operation: Operation) {
   (left, right) = @pop_two()
   match operation {
     :add if right.is_constant() => @pending.push(left.plus(right.constant))
+    :add if left.is_constant() => @pending.push(right.plus(left.constant))
     :sub if right.is_constant() => @pending.push(left.plus(0 -% right.constant))
-    else => @compute(operation, left, right)
+    :bit_and if right.is_constant() => {
+      step = @take_step_for(left)
+      @compute(Step { ..step, mask: step.mask & right.constant })
+    }
+    else => @compute(Step { operation, left, right })
   }
 }
 
 // A step reads its values before it writes, so its result may reuse one of their temporaries.
-fn Translator.compute(
-  edit self,
-  operation: Operation,
-  left: Value = Value {},
-  right: Value = Value {},
-) {
+fn Translator.compute(edit self, step: Step) {
   target = @free_temporary()
-  @steps.push(Step { operation, target, left, right })
+  @steps.push(Step { ..step, target })
   @pending.push(Value { register: target })
 }
 
-fn Translator.store(edit self, cell: Register) {
-  value = @pop()
+// Ends the block with a step that tests the top word. Returns whether the test is inverted.
+fn Translator.branch(edit self) -> Bool {
+  (tested, test, is_inverted) = @pop_condition()
 
-  // A pending word that was loaded from this cell has to keep what the cell held then.
-  if @is_pending(cell) { @flush() }
+  // The other words go on the stack first, and this step's values have to outlast that.
+  @pending.extend([tested.left, tested.right])
+  @flush(kept: 2)
+  (left, right) = @pop_two()
+  step = Step { ..tested, target: scrap_register, left, right, test }
 
-  step = @take_step_for(value) else Step { operation: :assign, left: value }
-  @steps.push(Step { ..step, target: cell })
+  // If the last step already has the word, that can do the test.
+  if step.is_copy() and edit @steps.last() is some(last) and distance(last, left) is some(gap) {
+    last.test = Test { ..test, bias: test.bias +% gap }
+  } else {
+    @steps.push(step)
+  }
+
+  is_inverted
 }
 
-fn Translator.pop_condition(edit self) -> Condition {
-  value = @pop()
-  step = @take_step_for(value) else return is_nonzero(value)
+// Returns a step, a test of its result, and whether it's a zero on top of the stack that passes.
+fn Translator.pop_condition(edit self) -> (Step, Test, Bool) {
+  step = @take_step_for(@pop())
+  (left, right) = (step.left, step.right)
+  if step.mask != -1 { return (step, is_exactly(0), true) }
+
   match step.operation {
-    :less => Condition { left: step.left, right: step.right }
-    :greater => Condition { left: step.right, right: step.left }
-    :equal if step.right.is_constant() => is_zero(step.left.plus(0 -% step.right.constant))
-    else => {
-      @steps.push(step)
-      is_nonzero(value)
+    :equal if right.is_constant() => (Step { left }, is_exactly(right.constant), false)
+    :less if right.is_constant() => (Step { left }, Test { limit: right.constant }, false)
+    :less if left.is_constant() and left.constant < i32.max_value() => {
+      (Step { left: right }, Test { limit: left.constant + 1 }, true)
     }
+    else => (step, is_exactly(0), true)
   }
 }
 
-// Adding the lowest word turns 0 into that word, and anything else into a higher one.
-const lowest = Value { constant: i32.min_value() }
-
-fn is_nonzero(value: Value) -> Condition {
-  Condition { left: lowest, right: value.plus(lowest.constant) }
+// The bias turns this word into the lowest, and so any other into a higher one.
+fn is_exactly(word: Word) -> Test {
+  Test { bias: i32.min_value() -% word, limit: i32.min_value() + 1 }
 }
 
-fn is_zero(value: Value) -> Condition {
-  Condition { left: value.plus(lowest.constant), right: lowest.plus(1) }
+// What to add to a step's result to get a value that's read just after it, if that's known.
+fn distance(step: Step, value: Value) -> Word? {
+  if value.register == step.target { return value.constant }
+  if step.is_copy() and value.register == step.left.register {
+    return value.constant -% step.left.constant
+  }
+
+  none
 }
 
-// Removes and returns the last step, if its only job is to work out this value.
-fn Translator.take_step_for(edit self, value: Value) -> Step? {
-  last = try @steps.last()
-  if not last.has_result() or last.target < first_temporary { return none }
-  if value != Value { register: last.target } or @is_pending(last.target) { return none }
-  @steps.pop()
+// Returns a step that works out a value. That's the last one, removed, if it has no other job.
+// A pop has to stay ahead of any pushes.
+fn Translator.take_step_for(edit self, value: Value) -> Step {
+  if is_result(value) and not @is_pending(value.register) {
+    if @steps.last() is some(last)
+        and last.target == value.register
+        and last.operation is not :pop {
+      return @steps.pop() else panic("there's a last step")
+    }
+  }
+
+  Step { left: value }
+}
+
+// Puts a pending word in a register, and leaves the other pending words with the values they had.
+fn Translator.move_to(edit self, register: Register, index: Size) {
+  if @pending[index].register != register and @is_pending(register) { @set_aside(register) }
+
+  value = @pending[index]
+  if is_result(value) and @redirect(value.register, register) { return }
+
+  @steps.push(Step { target: register, left: value })
+  for edit held in @pending {
+    if held.register == register { held = held.plus(0 -% value.constant) }
+  }
+
+  @pending[index] = Value { register }
+}
+
+// Has the step that wrote a temporary write another register instead, unless a later step is in the
+// way. Returns whether it did.
+fn Translator.redirect(edit self, temporary: Register, register: Register) -> Bool {
+  at = @steps.find_last_where(step => step.target == temporary) else panic("it has been written")
+  if @steps[at + 1..].any(step => step.touches(register)) { return false }
+
+  @steps[at].target = register
+  for edit step in @steps[at + 1..] {
+    if step.left.register == temporary { step.left.register = register }
+    if step.right.register == temporary { step.right.register = register }
+  }
+
+  @rename(temporary, register)
+  true
+}
+
+// Copies a register to a temporary, so that no pending word depends on it.
+fn Translator.set_aside(edit self, register: Register) {
+  target = @free_temporary()
+  @steps.push(Step { target, left: Value { register } })
+  @rename(register, target)
+}
+
+fn Translator.rename(edit self, from: Register, to: Register) {
+  for edit value in @pending {
+    if value.register == from { value.register = to }
+  }
 }
 
 // Takes words off the real stack until this many are pending.
@@ -145,18 +220,24 @@ fn Translator.fetch(edit self, count: Int) {
   }
 }
 
-// Puts the pending words on the real stack.
-fn Translator.flush(edit self) {
-  for value in @pending { @steps.push(Step { operation: :push, left: value }) }
-  @pending.clear()
+// Puts the pending words on the real stack, apart from the top few.
+fn Translator.flush(edit self, kept: Size = 0) {
+  count = @pending.size - kept
+  for value in @pending[..count] { @steps.push(Step { operation: :push, left: value }) }
+  @pending.remove_range(0, count)
 }
 
 fn Translator.free_temporary(self) -> Register {
-  for register in first_temporary..register_count {
+  for register in first_temporary..first_temporary + temporary_count {
     if not @is_pending(u16(register)) { return u16(register) }
   }
 
   panic("there are more temporaries than pending words")
+}
+
+// Whether a value is just what some step of this block wrote to a temporary.
+fn is_result(value: Value) -> Bool {
+  value.constant == 0 and first_temporary <= value.register < first_temporary + temporary_count
 }
 
 fn Translator.is_pending(self, register: Register) -> Bool {

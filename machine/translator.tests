@@ -8,10 +8,12 @@ fn operations(source: Str) -> List<Operation> {
 }
 
 test operations {
-  "load 0, push 1, add, store 0"       => [:assign]
-  "load 0, load 1, swap, mul, store 2" => [:mul]
-  "load 0, push 9, less, jump_if top"  => []
+  "load 0, push 1, add, store 0"               => [:add]
+  "load 0, load 1, swap, mul, store 2"         => [:mul]
+  "load 0, push 9, less, jump_if top"          => [:add]
   "sense random, push 9, equal, jump_unless top" => [:sense(:random)]
-  "act move, drop"                     => [:act(:move)]
-  "add"                                => [:pop, :pop, :add, :push]
+  "sense random, push 7, bit_and, jump_if top" => [:sense(:random)]
+  "load 0, push 1, add, dup, store 0, push 9, less, jump_if top" => [:add]
+  "act move, drop"                             => [:act(:move)]
+  "add"                                        => [:pop, :pop, :add, :push]
 }

@@ -21,7 +21,7 @@ pub fn random_program(edit rng: Rng) -> List<u8> {
 
 // Most statements leave the stack as deep as it was, so that a program can run for a while.
 fn statement(edit rng: Rng, target: Str) -> Text {
-  match rng.below(19) {
+  match rng.below(21) {
     0..=3 => "{expression(edit rng, 2)}, store {rng.below(4)}"
     4..=6 => "{expression(edit rng, 2)}, {word_of(edit rng, "jump_if jump_unless")} {target}"
     7 => "{expression(edit rng, 1)}, {expression(edit rng, 1)}, store_at"
@@ -32,8 +32,20 @@ fn statement(edit rng: Rng, target: Str) -> Text {
     12 => "store {rng.below(4)}"
     13 => "{expression(edit rng, 1)}, swap, drop"
     14 | 15 => expression(edit rng, 1)
+    16 | 17 => "{shuffling(edit rng)}, {word_of(edit rng, "jump_if jump_unless")} {target}"
     else => juggling(edit rng)
   }
+}
+
+// Reorders and changes the words that were on the stack already, and adds one that's made from
+// them.
+fn shuffling(edit rng: Rng) -> Text {
+  moves = ["swap", "swap", "push 1, add", "over, add", "dup, store 1", "store 2, swap, load 2"]
+  endings = ["dup", "over", "over, over, less", "dup, push 3, less", "push 2, over, greater"]
+  var parts = List.filled_by(rng.below(5), _ => moves[rng.below(moves.size)])
+  parts.insert(rng.between(0, parts.size), endings[rng.below(endings.size)])
+  if rng.chance(0.2) { parts.push("drop, swap") }
+  parts.join(", ")
 }
 
 // Piles up words and works on them in any order, so that many are in flight in one block while the
