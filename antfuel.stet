@@ -23,7 +23,7 @@ pub type Tournament = tournament.Tournament
 pub type Ant = ant.Ant
 pub type Fuel = ant.Fuel
 pub type Status = ant.Status
-pub type Fault = ant.Fault
+pub type Fault = instructions.Fault
 
 // The organiser's world.
 pub trait World = world.World

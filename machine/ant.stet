@@ -1,15 +1,14 @@
 // Runs one ant's program, and charges it for each block on entry.
 
-import ./instructions { Instruction, Offset, Word }
+import ./blocks { first_fault }
+import ./instructions { Fault, Offset, Word }
 import ./linker { link_alone }
-import ./processor { Outcome, Processor, stack_capacity }
+import ./processor { Outcome, Processor }
 import ./program { Program }
-import ./steps { StepIndex, memory_cells }
+import ./steps { StepIndex, first_slot, memory_cells }
 import ./world { AntId, World }
 
 pub type Fuel = Int where 0 <= it
-
-pub type Fault = stack_underflow | stack_overflow | too_many_calls | return_without_call
 
 // A suspended ant is waiting for the fuel to enter its next block. The others never run again.
 pub type Status = suspended | halted | faulted(fault: Fault, at: Offset)
@@ -38,7 +37,10 @@ pub fn Ant.spent(self) -> Int { @granted - @fuel }
 pub fn Ant.position(self) -> Offset { @program.offset_of(@program.block_of(@at)) }
 
 // The words on the stack, with the top one last.
-pub fn Ant.stack(self) -> [Word] { @processor.stack }
+pub fn Ant.stack(self) -> [Word] {
+  depth = @program.code.places[@at].depth else return @processor.stack
+  @processor.registers[first_slot..][..depth]
+}
 
 pub fn Ant.memory(self) -> [Word] { @processor.registers[..memory_cells] }
 
@@ -70,39 +72,21 @@ pub fn Ant.run(edit self, allowance: Fuel, edit world: any World) {
   if outcome is not :short_of_fuel { @status = @stop(outcome, edit world) }
 }
 
+// Returns what has become of an ant whose processor has come to rest.
 fn Ant.stop(edit self, outcome: Outcome, edit world: any World) -> Status {
-  block = @program.block_of(@at)
   match outcome {
     :short_of_fuel => :suspended
     :halted => :halted
-    :too_many_calls => :faulted(:too_many_calls, @program.exit_offset(block))
-    :return_without_call => :faulted(:return_without_call, @program.exit_offset(block))
-    :wrong_depth => run_to_fault(edit @processor, @program.instructions_of(block), @id, edit world)
+    :faulted(fault) => :faulted(fault, u16(@program.code.steps[@at].left.constant))
+
+    // The block is run as far as the instruction that faults.
+    :wrong_depth => {
+      run = @program.instructions_of(@program.block_of(@at))
+      (index, fault, _) = first_fault(run, @processor.stack.size)
+      _ = @processor.execute(link_alone(run[..index]), 0, 0, @id, edit world)
+      :faulted(fault, run[index].offset)
+    }
   }
 }
 
 spec fn Ant.next_block_costs_over(self, fuel: Int) -> Bool { @program.block_of(@at).cost > fuel }
-
-// Runs a block that doesn't suit the stack's depth, as far as the instruction that faults.
-fn run_to_fault(
-  edit processor: Processor,
-  run: [Instruction],
-  id: AntId,
-  edit world: any World,
-) -> Status {
-  (index, fault) = first_fault(run, processor.stack.size)
-  _ = processor.execute(link_alone(run[..index]), 0, 0, id, edit world)
-  :faulted(fault, run[index].offset)
-}
-
-fn first_fault(run: [Instruction], entry_depth: Int) -> (Size, Fault) {
-  var depth = entry_depth
-  for index, instruction in run {
-    depth -= instruction.opcode.pops
-    if depth < 0 { return (index, :stack_underflow) }
-    depth += instruction.opcode.pushes
-    if depth > stack_capacity { return (index, :stack_overflow) }
-  }
-
-  panic("a block's needs and growth come from its instructions")
-}

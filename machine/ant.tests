@@ -81,6 +81,7 @@ test "the stack holds exactly 256 words" {
 }
 
 test "calls nest exactly 64 deep" {
+  expect ant_after("again: call again, halt").spent() == 65 * 4
   ant = ant_after("again: push 1, call again, halt")
   expect ant.status == :faulted(:too_many_calls, 5) and ant.stack().size == 65
   expect ant_after("push 1, ret").status == :faulted(:return_without_call, 5)

@@ -1,7 +1,7 @@
 // Divides a program into basic blocks, and works out beforehand what each one costs and needs.
 
 import ./decoder { index_at }
-import ./instructions { Instruction, Opcode }
+import ./instructions { Fault, Instruction, Opcode, stack_capacity }
 
 // A position in a program's list of blocks.
 pub type BlockIndex = u16
@@ -24,6 +24,7 @@ pub data Block {
   cost: Cost,
   needs: Int,   // How many words the stack has to hold on entry.
   growth: Int,  // The most that the stack rises above its depth on entry.
+  change: Int,  // How much deeper it's left.
   exit: Exit,
 }
 
@@ -42,9 +43,9 @@ pub fn divide(decoded: [Instruction]) -> List<Block> {
     first = starts[index]
     end = starts.get(index + 1) else decoded.size
     run = decoded[first..end]
-    (needs, growth) = stack_reach(run)
+    (needs, growth, change) = stack_reach(run)
     exit = exit_of(decoded[end - 1], index, target => block_at(decoded, starts, target))
-    Block { first, end, cost: total_price(run), needs, growth, exit }
+    Block { first, end, cost: total_price(run), needs, growth, change, exit }
   })
 }
 
@@ -94,8 +95,9 @@ fn exit_of(last: Instruction, index: Size, block_at_target: fn(Int) -> BlockInde
 
 fn total_price(run: [Instruction]) -> Int { run.sum(instruction => Int(instruction.opcode.price)) }
 
-// Returns how far below and how far above its starting depth a run of instructions takes the stack.
-fn stack_reach(run: [Instruction]) -> (Int, Int) {
+// Returns how far below and how far above its starting depth a run of instructions takes the stack,
+// and where it leaves it.
+fn stack_reach(run: [Instruction]) -> (Int, Int, Int) {
   var depth = 0, below = 0, above = 0
   for instruction in run {
     depth -= instruction.opcode.pops
@@ -104,5 +106,19 @@ fn stack_reach(run: [Instruction]) -> (Int, Int) {
     above = max(above, depth)
   }
 
-  (below, above)
+  (below, above, depth)
+}
+
+// For a run of instructions that doesn't suit the stack's depth, returns the index of the one that
+// faults, its fault, and the depth that it finds.
+pub fn first_fault(run: [Instruction], entry_depth: Int) -> (Size, Fault, Int) {
+  var depth = entry_depth
+  for index, instruction in run {
+    if depth < instruction.opcode.pops { return (index, :stack_underflow, depth) }
+    after = depth - instruction.opcode.pops + instruction.opcode.pushes
+    if after > stack_capacity { return (index, :stack_overflow, depth) }
+    depth = after
+  }
+
+  panic("a block's needs and growth come from its instructions")
 }

@@ -5,6 +5,8 @@ import ./world { AntId, World }
 
 pub fn program_of(source: Str) -> Program { Program.load(assemble(source)) }
 
+pub fn has_stack_in_slots(program: Program) -> Bool { program.code.places[0].depth is not none }
+
 pub type Request = sensed(AntId, Sense) | acted(AntId, Action)
 
 // A world that notes each request. Its answers depend on how many came before, so a request that's

@@ -7,6 +7,11 @@ pub type Word = i32
 // The most that jumps can address, since their targets take two bytes.
 pub const max_program_size = 1 << 16
 
+pub const stack_capacity = 256
+pub const max_call_depth = 64
+
+pub type Fault = stack_underflow | stack_overflow | too_many_calls | return_without_call
+
 // A position in a program, in bytes.
 pub type Offset = u16
 

@@ -1,11 +1,8 @@
 // An ant's registers and stacks, and the inner loop that runs steps on them.
 
-import ./instructions { Word }
+import ./instructions { Fault, Word, max_call_depth }
 import ./steps { Step, StepIndex, Value, register_count }
 import ./world { AntId, World }
-
-pub const stack_capacity = 256
-pub const max_call_depth = 64
 
 pub data Processor {
   registers: [Word; register_count] = [0; register_count],
@@ -14,7 +11,7 @@ pub data Processor {
 }
 
 // Why the processor came to rest.
-pub type Outcome = short_of_fuel | halted | wrong_depth | too_many_calls | return_without_call
+pub type Outcome = short_of_fuel | halted | faulted(Fault) | wrong_depth
 
 // Runs from a step until it can't go on. Returns why, the step that it's at, and the fuel that's
 // left.
@@ -51,6 +48,10 @@ pub inline fn Processor.execute(
         @registers[u8.wrap(b)] = a
         0
       }
+      :exchange => {
+        @registers[step.left.register] = b
+        a
+      }
       :sense(sense) => world.sense(ant, sense)
       :act(action) => i32(world.act(ant, action))
       :check => if a <= @stack.size <= b { 0 } else { return (:wrong_depth, at, fuel) }
@@ -60,15 +61,16 @@ pub inline fn Processor.execute(
       }
       :pop => @stack.pop() else panic("the depth was checked")
       :call => {
-        if @returns.size == max_call_depth { return (:too_many_calls, at, fuel) }
+        if @returns.size == max_call_depth { return (:faulted(:too_many_calls), at, fuel) }
         @returns.push(step.if_true)
         0
       }
       :ret => {
-        at = @returns.pop() else return (:return_without_call, at, fuel)
+        at = @returns.pop() else return (:faulted(:return_without_call), at, fuel)
         continue
       }
       :halt => return (:halted, at, fuel)
+      :fault(fault) => return (:faulted(fault), at, fuel)
     }
 
     word = result & step.mask

@@ -32,14 +32,12 @@ pub fn Program.block_costs(self) -> List<BlockCost> {
   @blocks.value.map(block => BlockCost { offset: @offset_of(block), cost: block.cost })
 }
 
-internal fn Program.block_of(self, step: StepIndex) -> Block { @blocks.value[@code.owners[step]] }
+internal fn Program.block_of(self, step: StepIndex) -> Block {
+  @blocks.value[@code.places[step].block]
+}
 
 internal fn Program.offset_of(self, block: Block) -> Offset {
   @instructions.value[block.first].offset
-}
-
-internal fn Program.exit_offset(self, block: Block) -> Offset {
-  @instructions.value[block.end - 1].offset
 }
 
 internal fn Program.instructions_of(self, block: Block) -> [Instruction] {

@@ -1,17 +1,19 @@
 // The code that an ant really runs: steps on registers, which a program is translated to at
 // loading.
 
-import ./instructions { Action, Sense, Word }
+import ./instructions { Action, Fault, Sense, Word }
 
 // The first registers are the ant's memory, with a cell for each value of a byte. Then come one
 // that always holds 0, one that's never read, and temporaries, which mean nothing outside their
-// block.
+// block. Last are the slots, which hold the stack if its depth is always known beforehand.
 pub const memory_cells = 256
 const zero_register = memory_cells
 pub const scrap_register = zero_register + 1
 pub const first_temporary = scrap_register + 1
 pub const temporary_count = 14
-pub const register_count = first_temporary + temporary_count
+pub const first_slot = first_temporary + temporary_count
+pub const slot_count = 48
+pub const register_count = first_slot + slot_count
 
 pub type Register = u16 where it < register_count
 
@@ -45,14 +47,17 @@ pub type Operation =
   | less
   | load_at
   | store_at
+  | exchange  // Writes `right` to the register of `left`, whose old value is the result.
   | sense(Sense)
   | act(Action)
-  | check  // Leaves the code unless the stack's depth is from `left` to `right`.
+  | halt
+  | fault(Fault)  // `left` is the faulty instruction's offset, as it is for `call` and `ret`.
+  // These are only for a program whose stack isn't in registers.
+  | check         // Leaves the code unless the stack's depth is from `left` to `right`.
   | push
   | pop
   | call  // Goes on to `if_false`, and comes back to `if_true`.
   | ret
-  | halt
 
 // Works on two values, masks the result, writes it to the target, and tests it to choose the next
 // step. So a branch rarely needs a step of its own, and a jump never does. By default a step just

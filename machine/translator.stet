@@ -4,7 +4,7 @@
 
 import ./instructions { Action, Instruction, Opcode, Sense, Word }
 import ./steps { Operation, Register, Step, Test, Value }
-import ./steps { first_temporary, memory_cells, scrap_register, temporary_count }
+import ./steps { first_slot, first_temporary, memory_cells, scrap_register, temporary_count }
 
 // How many words may be held back from the real stack. An instruction adds at most one, a branch
 // may add another, and there's a temporary for each.
@@ -14,13 +14,14 @@ const max_pending = temporary_count - 2
 // passes, unless the test is inverted.
 pub data Translation { steps: List<Step>, is_inverted: Bool }
 
-// `pending` is the top of the stack as the program sees it, which isn't on the real stack yet.
-type Translator { steps: List<Step> = [], pending: List<Value> = [] }
+// `pending` is the top of the stack as the program sees it, which isn't on the real stack yet. If
+// the real stack is in the slots, `depth` is how many it fills.
+type Translator { depth: Int?, steps: List<Step> = [], pending: List<Value> = [] }
 
 // The steps never take the real stack lower or higher than the instructions would. They don't yet
-// say where to go next.
-pub fn translate(run: [Instruction]) -> Translation {
-  var translator = Translator {}, is_inverted = false
+// say where to go next. Given the depth on entry, they use the slots and don't push or pop.
+pub fn translate(run: [Instruction], depth: Int?) -> Translation {
+  var translator = Translator { depth }, is_inverted = false
   for instruction in run {
     if translator.pending.size >= max_pending { translator.flush() }
     translator.fetch(instruction.opcode.pops)
@@ -169,7 +170,7 @@ fn Translator.take_step_for(edit self, value: Value) -> Step {
 
 // Puts a pending word in a register, and leaves the other pending words with the values they had.
 fn Translator.move_to(edit self, register: Register, index: Size) {
-  if @pending[index].register != register and @is_pending(register) { @set_aside(register) }
+  if not @can_overwrite(register, index) { @set_aside(register) }
 
   value = @pending[index]
   if is_result(value) and @redirect(value.register, register) { return }
@@ -180,6 +181,11 @@ fn Translator.move_to(edit self, register: Register, index: Size) {
   }
 
   @pending[index] = Value { register }
+}
+
+// Whether the other pending words could still be found, if this one were put in a register.
+fn Translator.can_overwrite(self, register: Register, index: Size) -> Bool {
+  @pending[index].register == register or not @is_pending(register)
 }
 
 // Has the step that wrote a temporary write another register instead, unless a later step is in the
@@ -214,21 +220,69 @@ fn Translator.rename(edit self, from: Register, to: Register) {
 // Takes words off the real stack until this many are pending.
 fn Translator.fetch(edit self, count: Int) {
   while @pending.size < count {
-    target = @free_temporary()
-    @steps.push(Step { operation: :pop, target })
-    @pending.insert(0, Value { register: target })
+    if edit @depth is some(depth) {
+      depth -= 1
+      @pending.insert(0, Value { register: slot(depth) })
+    } else {
+      target = @free_temporary()
+      @steps.push(Step { operation: :pop, target })
+      @pending.insert(0, Value { register: target })
+    }
   }
 }
 
 // Puts the pending words on the real stack, apart from the top few.
 fn Translator.flush(edit self, kept: Size = 0) {
   count = @pending.size - kept
-  for value in @pending[..count] { @steps.push(Step { operation: :push, left: value }) }
+  if @depth is some(depth) {
+    @fill_slots(depth, count)
+    @depth = depth + count
+  } else {
+    for value in @pending[..count] { @steps.push(Step { operation: :push, left: value }) }
+  }
+
   @pending.remove_range(0, count)
 }
 
+// Moves the lowest pending words to the slots from `depth` up. A slot whose old word is no longer
+// needed goes first, since nothing has to be set aside for it.
+fn Translator.fill_slots(edit self, depth: Int, count: Size) {
+  var left = List.filled_by(count, index => index)
+  loop {
+    left.retain(index => @pending[index] != Value { register: slot(depth + index) })
+    first = left.first() else return
+    if left.first_where(index => @can_overwrite(slot(depth + index), index)) is some(index) {
+      @move_to(slot(depth + index), index)
+    } else if not @exchange(depth, first, count) {
+      @move_to(slot(depth + first), first)
+    }
+  }
+}
+
+// Swaps two slots in one step, if this word and another are each in the other's place. Returns
+// whether it did.
+fn Translator.exchange(edit self, depth: Int, index: Size, count: Size) -> Bool {
+  (here, left) = (slot(depth + index), @pending[index])
+  other = Int(left.register) - first_slot - depth
+  if not 0 <= other < count or @pending[other].register != here { return false }
+
+  right = @pending[other]
+  @steps.push(Step { operation: :exchange, target: here, left, right })
+  for edit held in @pending {
+    if held.register == left.register {
+      held = Value { register: here, constant: held.constant -% left.constant }
+    } else if held.register == here {
+      held = Value { register: left.register, constant: held.constant -% right.constant }
+    }
+  }
+
+  true
+}
+
+fn slot(position: Int) -> Register { u16(first_slot + position) }
+
 fn Translator.free_temporary(self) -> Register {
-  for register in first_temporary..first_temporary + temporary_count {
+  for register in first_temporary..first_slot {
     if not @is_pending(u16(register)) { return u16(register) }
   }
 
@@ -237,7 +291,7 @@ fn Translator.free_temporary(self) -> Register {
 
 // Whether a value is just what some step of this block wrote to a temporary.
 fn is_result(value: Value) -> Bool {
-  value.constant == 0 and first_temporary <= value.register < first_temporary + temporary_count
+  value.constant == 0 and first_temporary <= value.register < first_slot
 }
 
 fn Translator.is_pending(self, register: Register) -> Bool {

@@ -4,7 +4,7 @@ import ./assembler { assemble }
 import ./decoder { decode }
 
 fn operations(source: Str) -> List<Operation> {
-  translate(decode(assemble("top: {source}, halt"))).steps.map(step => step.operation)
+  translate(decode(assemble("top: {source}, halt")), none).steps.map(step => step.operation)
 }
 
 test operations {
@@ -16,4 +16,16 @@ test operations {
   "load 0, push 1, add, dup, store 0, push 9, less, jump_if top" => [:add]
   "act move, drop"                             => [:act(:move)]
   "add"                                        => [:pop, :pop, :add, :push]
+}
+
+fn operations_on_slots(source: Str) -> List<Operation> {
+  translate(decode(assemble("top: {source}, halt")), 3).steps.map(step => step.operation)
+}
+
+test operations_on_slots {
+  "drop"                                        => []
+  "mul"                                         => [:mul]
+  "swap"                                        => [:exchange]
+  "swap, over, load_at, bit_xor, swap"          => [:load_at, :bit_xor]
+  "push 1, add, dup, push 9, less, jump_if top" => [:add]
 }

@@ -2,6 +2,7 @@
 
 import antfuel { Action, Sense, assemble }
 import random { Rng }
+import /machine/instructions { Opcode }
 
 const operators = "add sub mul div rem bit_and bit_or bit_xor shl shr equal less greater"
 const edge_words = [0, 1, -1, 2, 31, 32, 255, 256, 2_147_483_647, -2_147_483_648]
@@ -17,6 +18,44 @@ pub fn random_program(edit rng: Rng) -> List<u8> {
 
   source.add(["jump l0", "jump l0", "halt", "ret"][rng.below(4)])
   assemble(source)
+}
+
+// A program whose stack is equally deep at every label, so that it can be kept in registers. Each
+// routine jumps within itself, and calls only later ones.
+pub fn steady_program(edit rng: Rng) -> List<u8> {
+  var source = "{expression(edit rng, 0)}, push 1\n".repeat([0, 2, 2, 8, 22][rng.below(5)])
+  routines = rng.between(1, 4)
+  for routine in 0..routines {
+    labels = rng.between(1, 6)
+    for label in 0..labels {
+      var line = statement(edit rng, "r{routine}_{rng.below(labels)}")
+      if line.starts_with("call") or rng.chance(0.1) {
+        line = "call r{rng.between(routine + 1, routines)}_0"
+      }
+
+      source.add("r{routine}_{label}: {balanced(edit rng, line)}\n")
+    }
+
+    source.add(if routine == 0 { "jump r0_0\n" } else { "ret\n" })
+  }
+
+  assemble("push 5\n{source}r{routines}_0: ret")
+}
+
+// Adds what's needed for a statement to leave the stack as deep as it was.
+fn balanced(edit rng: Rng, line: Str) -> Text {
+  change = line.words().list().sum(word => {
+    opcode = Opcode.from_name(word.trim_suffix(",")) else return 0
+    Int(opcode.pushes) - opcode.pops
+  })
+
+  fix = List
+    .filled_by(change.abs(), _ => {
+      if change > 0 { word_of(edit rng, "add sub bit_xor drop") } else { expression(edit rng, 0) }
+    })
+    .join(", ")
+
+  if line.contains("jump") { "{fix}, {line}" } else { "{line}, {fix}" }
 }
 
 // Most statements leave the stack as deep as it was, so that a program can run for a while.

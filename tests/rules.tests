@@ -1,14 +1,16 @@
 // Tries the rules in NOTES.md on generated programs, through the package's public names.
 
 import antfuel { Ant, Program }
-import random
-import /machine/helpers { Recorder }
+import random { Rng }
+import /machine/helpers { Recorder, has_stack_in_slots }
 import ./model { Model, is_sound }
-import ./programs { random_program }
+import ./programs { random_program, steady_program }
 
 test "many small helpings reach the same state as their total" (seed: u64, helpings: List<u8>) {
   var rng = random.new(seed)
-  program = Program.load(random_program(edit rng))
+  program = Program.load(
+    if each(false, true) { steady_program(edit rng) } else { random_program(edit rng) }
+  )
 
   var sipper = Ant(program), sipper_world = Recorder {}
   for helping in helpings { sipper.run(helping, edit sipper_world) }
@@ -19,10 +21,8 @@ test "many small helpings reach the same state as their total" (seed: u64, helpi
   expect sipper == gulper and sipper_world == gulper_world
 }
 
-// Runs a random program on both machines, and compares them after every turn.
-fn ant_checked_against_model(seed: u64) -> Ant {
-  var rng = random.new(seed)
-  bytes = random_program(edit rng)
+// Runs a program on both machines, and compares them after every turn.
+fn ant_checked_against_model(bytes: [u8], edit rng: Rng) -> Ant {
   var ant = Ant(Program.load(bytes)), ant_world = Recorder {}
   var model = Model { bytes }, model_world = Recorder {}
   for _ in 0..12 {
@@ -40,13 +40,30 @@ fn ant_checked_against_model(seed: u64) -> Ant {
 }
 
 test "an ant does and pays what one that's counted by the instruction does" (seed: u64) {
-  _ = ant_checked_against_model(seed)
+  var rng = random.new(seed)
+  _ = ant_checked_against_model(random_program(edit rng), edit rng)
+}
+
+test "so does an ant whose stack is in registers" (seed: u64) {
+  var rng = random.new(seed)
+  _ = ant_checked_against_model(steady_program(edit rng), edit rng)
+}
+
+test "the programs that are compared with the model keep their stacks in both ways" {
+  var rng = random.new(1), random_count = 0, steady_count = 0
+  for _ in 0..100 {
+    random_count += Int(has_stack_in_slots(Program.load(random_program(edit rng))))
+    steady_count += Int(has_stack_in_slots(Program.load(steady_program(edit rng))))
+  }
+
+  expect random_count <= 60 and steady_count >= 75
 }
 
 test "the programs that are compared with the model end in every way" {
   var endings = Map<Text, Int>()
   for seed in 0..1000 {
-    endings.increment(match ant_checked_against_model(u64(seed)).status {
+    var rng = random.new(u64(seed))
+    endings.increment(match ant_checked_against_model(random_program(edit rng), edit rng).status {
       :suspended => "suspended"
       :halted => "halted"
       :faulted(fault, _) => fault.name

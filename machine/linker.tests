@@ -1,0 +1,15 @@
+import ./helpers { has_stack_in_slots, program_of }
+
+fn is_in_slots(source: Str) -> Bool { has_stack_in_slots(program_of(source)) }
+
+test "the stack is kept in registers if its depth is known on every path, and isn't great" {
+  expect is_in_slots("again: call two, push 1, call two, drop, jump again\ntwo: push 2, drop, ret")
+  expect is_in_slots("push 1,".repeat(48) + "halt")
+  expect not is_in_slots("push 1,".repeat(49) + "halt")
+  expect not is_in_slots("again: push 1, jump again")
+}
+
+test "calls that would multiply a program's size aren't laid out one by one" {
+  doubling = List.filled_by(60, n => "f{n}: call f{n + 1}, call f{n + 1}, ret\n").join("")
+  expect program_of(doubling + "f60: ret").code.steps.size == 181
+}
