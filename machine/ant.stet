@@ -5,7 +5,7 @@ import ./instructions { Fault, Offset, Word }
 import ./linker { link_alone }
 import ./processor { Outcome, Processor }
 import ./program { Program }
-import ./steps { StepIndex, first_slot, memory_cells }
+import ./steps { Link, first_slot, memory_cells }
 import ./world { AntId, World }
 
 pub type Fuel = Int where 0 <= it
@@ -19,7 +19,7 @@ pub type Ant {
   pub readonly granted: Fuel = 0,  // All the fuel that it has been given.
   pub readonly fuel: Fuel = 0,     // What's left of that.
   program: Program,
-  at: StepIndex = 0,
+  at: Link,
   processor: Processor = Processor {},
 }
   claim @fuel <= @granted
@@ -28,17 +28,17 @@ pub Ant is Equal
 
 // A new ant waits at the start of its program, with no fuel, an empty stack and zeros in memory.
 pub fn Ant.new(take program: Program, id: AntId = AntId { colony: 0, number: 0 }) -> Ant {
-  Ant { id, program }
+  Ant { id, at: program.code.entry, program }
 }
 
 pub fn Ant.spent(self) -> Int { @granted - @fuel }
 
 // Where the block starts that the ant is waiting to enter, or in which it stopped.
-pub fn Ant.position(self) -> Offset { @program.offset_of(@program.block_of(@at)) }
+pub fn Ant.position(self) -> Offset { @program.offset_of(@program.block_at(@at)) }
 
 // The words on the stack, with the top one last.
 pub fn Ant.stack(self) -> [Word] {
-  depth = @program.code.places[@at].depth else return @processor.stack
+  depth = @program.step_at(@at).depth else return @processor.stack
   @processor.registers[first_slot..][..depth]
 }
 
@@ -68,7 +68,7 @@ pub fn Ant.run(edit self, allowance: Fuel, edit world: any World) {
   if @status is not :suspended { return }
 
   (outcome, at, fuel) = @processor.execute(@program.code.steps, @at, @fuel, @id, edit world)
-  (@at, @fuel) = (u32(at), fuel)
+  (@at, @fuel) = (at, fuel)
   if outcome is not :short_of_fuel { @status = @stop(outcome, edit world) }
 }
 
@@ -77,16 +77,17 @@ fn Ant.stop(edit self, outcome: Outcome, edit world: any World) -> Status {
   match outcome {
     :short_of_fuel => :suspended
     :halted => :halted
-    :faulted(fault) => :faulted(fault, u16(@program.code.steps[@at].left.constant))
+    :faulted => :faulted(@program.step_at(@at).fault, @program.step_at(@at).fault_offset)
 
     // The block is run as far as the instruction that faults.
     :wrong_depth => {
-      run = @program.instructions_of(@program.block_of(@at))
+      run = @program.instructions_of(@program.block_at(@at))
       (index, fault, _) = first_fault(run, @processor.stack.size)
-      _ = @processor.execute(link_alone(run[..index]), 0, 0, @id, edit world)
+      code = link_alone(run[..index])
+      _ = @processor.execute(code.steps, code.entry, 0, @id, edit world)
       :faulted(fault, run[index].offset)
     }
   }
 }
 
-spec fn Ant.next_block_costs_over(self, fuel: Int) -> Bool { @program.block_of(@at).cost > fuel }
+spec fn Ant.next_block_costs_over(self, fuel: Int) -> Bool { @program.block_at(@at).cost > fuel }

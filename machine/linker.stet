@@ -1,38 +1,35 @@
 // Joins a program's translated blocks into one list of steps.
 
-import ./blocks { Block, BlockIndex, first_fault }
-import ./instructions { Instruction, stack_capacity }
-import ./steps { Operation, Step, StepIndex, Value }
+import ./blocks { Block, first_fault }
+import ./instructions { Fault, Instruction, stack_capacity }
+import ./steps { Link, Operation, Step, Value }
 import ./translator { Translation, translate }
 import ./visits { Visit, find_visits }
 
-// There's a place for each step.
-pub data Code { steps: List<Step>, places: List<Place> }
+pub data Code { entry: Link, steps: List<Step> }
 
-// The block that a step belongs to. If the stack is in the slots, `depth` is how many it fills when
-// an ant waits or stops at that step.
-pub data Place { block: BlockIndex, depth: u8? }
+// The steps are added in pieces, with one for each visit or else for each block.
+type Linker { steps: List<Step> = [], pieces: List<Piece> = [] }
 
-// The steps are added in pieces. Until `finish`, a piece's last step names pieces as what follows.
-type Linker { steps: List<Step> = [], places: List<Place> = [], starts: List<StepIndex> = [] }
+// `next` has the pieces to go to if its last step's test passes, and if it doesn't.
+data Piece { entry: Link, last: Size, next: (Size, Size) }
 
 pub fn link(decoded: [Instruction], blocks: [Block]) -> Code {
   var linker = Linker {}
   if find_visits(blocks, decoded.size) is some(visits) {
     for visit in visits { linker.add_visit(visit, blocks[visit.block], decoded) }
   } else {
-    for index, block in blocks { linker.add_checked(u16(index), block, decoded) }
+    for index, block in blocks { linker.add_checked(index, block, decoded) }
   }
 
   linker.finish()
 }
 
-// Returns steps that run some instructions for free, and then halt.
-pub fn link_alone(run: [Instruction]) -> List<Step> {
+// Returns code that runs some instructions for free, and then halts.
+pub fn link_alone(run: [Instruction]) -> Code {
   var linker = Linker {}
-  steps = translate(run, none).steps + [Step { operation: :halt }]
-  linker.add(steps, 0, Place { block: 0, depth: none }, (0, 0))
-  linker.finish().steps
+  linker.add(translate(run, none).steps + [Step { operation: :halt }], 0, 0, none, (0, 0))
+  linker.finish()
 }
 
 // Adds a block for one depth of the stack and one chain of calls. Its call or return is a jump.
@@ -45,29 +42,28 @@ fn Linker.add_visit(edit self, visit: Visit, block: Block, decoded: [Instruction
   }
 
   Translation { steps: body, is_inverted } = translate(run[..count], visit.depth)
-  var steps = body, next = (0, 0)
+  var steps = body, next: (Size, Size) = (0, 0)
   match visit.exit {
     :jump(target) => next = (target, target)
-    :branch(if_true, if_false) => next = if is_inverted {
-      (if_false, if_true)
-    } else {
-      (if_true, if_false)
-    }
+    :branch(if_true, if_false) if is_inverted => next = (if_false, if_true)
+    :branch(if_true, if_false) => next = (if_true, if_false)
     :halt => steps.push(Step { operation: :halt })
-    :fault(fault) => steps.push(blaming(last, :fault(fault)))
+    :fault(fault) => steps.push(faulting(:fault, fault, last))
   }
 
-  // A stopped ant's stack isn't the one that it waited with, so it stops at a step of its own.
+  // A stopped ant's stack isn't the one that it waited with, so it doesn't wait where it stops.
   does_stop = visit.exit is :halt | :fault(_)
-  if does_stop { steps.insert(0, Step {}) }
-  @add(steps, block.cost, Place { block: visit.block, depth: u8(visit.depth) }, next)
-  if does_stop { @places[@places.size - 1].depth = u8(depth) }
+  if does_stop and steps.size == 1 { steps.insert(0, Step {}) }
+  @add(steps, block.cost, visit.block, u8(visit.depth), next)
+  if does_stop { @steps[@steps.size - 1].depth = u8(depth) }
 }
 
 // Adds a block that suits any depth of the stack, since it checks that as it runs.
-fn Linker.add_checked(edit self, index: BlockIndex, block: Block, decoded: [Instruction]) {
-  Translation { steps: body, is_inverted } = translate(decoded[block.first..block.end], none)
-  var steps = body, next = (0, 0)
+fn Linker.add_checked(edit self, index: Size, block: Block, decoded: [Instruction]) {
+  run = decoded[block.first..block.end]
+  last = run[run.size - 1]
+  Translation { steps: body, is_inverted } = translate(run, none)
+  var steps = body, next: (Size, Size) = (0, 0)
   if block.needs > 0 or block.growth > 0 {
     left = Value { constant: i32(block.needs) }
     right = Value { constant: i32(stack_capacity - block.growth) }
@@ -76,44 +72,40 @@ fn Linker.add_checked(edit self, index: BlockIndex, block: Block, decoded: [Inst
 
   match block.exit {
     :jump(target) => next = (target, target)
-    :branch(if_true, if_false) => next = if is_inverted {
-      (if_false, if_true)
-    } else {
-      (if_true, if_false)
-    }
+    :branch(if_true, if_false) if is_inverted => next = (if_false, if_true)
+    :branch(if_true, if_false) => next = (if_true, if_false)
     :call(target, return_to) => {
-      steps.push(blaming(decoded[block.end - 1], :call))
+      steps.push(faulting(:call, :too_many_calls, last))
       next = (return_to, target)
     }
-    :ret => steps.push(blaming(decoded[block.end - 1], :ret))
+    :ret => steps.push(faulting(:ret, :return_without_call, last))
     :halt => steps.push(Step { operation: :halt })
   }
 
-  @add(steps, block.cost, Place { block: index, depth: none }, next)
+  @add(steps, block.cost, index, none, next)
 }
 
-fn blaming(instruction: Instruction, operation: Operation) -> Step {
-  Step { operation, left: Value { constant: instruction.offset } }
+fn faulting(operation: Operation, fault: Fault, instruction: Instruction) -> Step {
+  Step { operation, fault, fault_offset: instruction.offset }
 }
 
-// Adds a piece. Its first step gets the cost, so even a piece that does nothing needs one.
-fn Linker.add(edit self, steps: [Step], cost: Int, place: Place, next: (Int, Int)) {
-  start = @steps.size
-  @starts.push(u32(start))
+// Adds a piece. An ant pays on the way to its first step, so even one that does nothing needs one.
+fn Linker.add(edit self, steps: [Step], cost: Int, block: Size, depth: u8?, next: (Size, Size)) {
+  first = @steps.size
   if steps.is_empty() { @steps.push(Step {}) } else { @steps.extend(steps) }
-  @places.grow_to(@steps.size, place)
+  last = @steps.size - 1
 
-  @steps[start].cost = u32(cost)
-  for at in start..@steps.size - 1 { @steps[at].if_false = u32(at + 1) }
-  edit last = @steps[@steps.size - 1]
-  (last.if_true, last.if_false) = (u32(next.0), u32(next.1))
+  for edit step in @steps[first..] { (step.block, step.depth) = (block, depth) }
+  for at in first..last { @steps[at].if_false = Link(at + 1, @steps[at + 1].operation) }
+  @steps[last].ends_block = true
+  @pieces.push(Piece { entry: Link(first, @steps[first].operation, cost), last, next })
 }
 
 fn Linker.finish(take self) -> Code {
-  for piece in 0..@starts.size {
-    edit last = @steps[(@starts.get(piece + 1) else u32(@steps.size)) - 1]
-    (last.if_true, last.if_false) = (@starts[last.if_true], @starts[last.if_false])
+  for piece in @pieces {
+    @steps[piece.last].if_true = @pieces[piece.next.0].entry
+    @steps[piece.last].if_false = @pieces[piece.next.1].entry
   }
 
-  Code { steps: @steps, places: @places }
+  Code { entry: @pieces[0].entry, steps: @steps }
 }

@@ -1,91 +1,142 @@
-// An ant's registers and stacks, and the inner loop that runs steps on them.
+// An ant's registers and stacks, and the inner loops that run steps on them.
 
 import ./instructions { Fault, Word, max_call_depth }
-import ./steps { Step, StepIndex, Value, register_count }
+import ./steps { Link, Operation, Step, Value, register_count }
 import ./world { AntId, World }
 
+// The lists stay empty if the program keeps its stack in the slots.
 pub data Processor {
   registers: [Word; register_count] = [0; register_count],
   stack: List<Word> = [],
-  returns: List<StepIndex> = [],
+  returns: List<Link> = [],
 }
 
 // Why the processor came to rest.
-pub type Outcome = short_of_fuel | halted | faulted(Fault) | wrong_depth
+pub type Outcome = short_of_fuel | halted | faulted | wrong_depth
 
-// Runs from a step until it can't go on. Returns why, the step that it's at, and the fuel that's
-// left.
+// Runs steps until it can't go on. Returns why, the step that it's at, and the fuel that's left.
 pub inline fn Processor.execute(
   edit self,
   steps: [Step],
-  start: StepIndex,
+  start: Link,
   start_fuel: Int,
   ant: AntId,
   edit world: any World,
-) -> (Outcome, Int, Int) {
-  var at: Int = start, fuel = start_fuel
-  loop {
-    step = steps[at]
-    if fuel < step.cost { return (:short_of_fuel, at, fuel) }
-    fuel -= step.cost
+) -> (Outcome, Link, Int) {
+  var at = start, fuel = start_fuel
 
-    (a, b) = (@read(step.left), @read(step.right))
+  // Requests have this small loop to themselves, where the world's answer picks the next step with
+  // no branch. The host couldn't guess one, and a wrong guess costs as much as several steps.
+  while fuel >= at.cost() {
+    step = steps[at.step()]
+    fuel -= at.cost()
+    if at.leads_to(:sense) {
+      at = step.after(@write(step, world.sense(ant, step.sense)))
+    } else if at.leads_to(:act) {
+      at = step.after(@write(step, i32(world.act(ant, step.action))))
+    } else {
+      (ending, next, left) = @think(steps, at.step(), fuel)
+      if ending is some(outcome) { return (outcome, next, left) }
+      (at, fuel) = (next, left)
+    }
+  }
+
+  (:short_of_fuel, at, fuel)
+}
+
+// Runs from a step that has been paid for, as far as the next request. The outcome is none if it
+// gets there.
+fn Processor.think(edit self, steps: [Step], start: Int, start_fuel: Int) -> (Outcome?, Link, Int) {
+  var index = start, fuel = start_fuel
+  loop {
+    step = steps[index]
     result = match step.operation {
-      :add => a +% b
-      :sub => a -% b
-      :mul => a *% b
-      :div => quotient(a, b)
-      :rem => remainder(a, b)
-      :bit_and => a & b
-      :bit_or => a | b
-      :bit_xor => a ^ b
-      :shl => a <<% (b & 31)
-      :shr => a >> (b & 31)
-      :equal => i32(a == b)
-      :less => i32(a < b)
-      :load_at => @registers[u8.wrap(a)]
-      :store_at => {
-        @registers[u8.wrap(b)] = a
-        0
-      }
-      :exchange => {
-        @registers[step.left.register] = b
-        a
-      }
-      :sense(sense) => world.sense(ant, sense)
-      :act(action) => i32(world.act(ant, action))
-      :check => if a <= @stack.size <= b { 0 } else { return (:wrong_depth, at, fuel) }
+      :add => @calculate(:add, step)
+      :sub => @calculate(:sub, step)
+      :mul => @calculate(:mul, step)
+      :div => @calculate(:div, step)
+      :rem => @calculate(:rem, step)
+      :bit_and => @calculate(:bit_and, step)
+      :bit_or => @calculate(:bit_or, step)
+      :bit_xor => @calculate(:bit_xor, step)
+      :shl => @calculate(:shl, step)
+      :shr => @calculate(:shr, step)
+      :equal => @calculate(:equal, step)
+      :less => @calculate(:less, step)
+      :load_at => @calculate(:load_at, step)
+      :store_at => @calculate(:store_at, step)
+      :exchange => @calculate(:exchange, step)
+      :sense | :act => return (none, Link(index, step.operation), fuel)
+      :halt => return (:halted, Link(index, :halt), fuel)
+      :fault => return (:faulted, Link(index, :fault), fuel)
+      :check if step.left.constant <= @stack.size <= step.right.constant => 0
+      :check => return (:wrong_depth, Link(index, :check), fuel)
       :push => {
-        @stack.push(a)
+        @stack.push(@read(step.left))
         0
       }
       :pop => @stack.pop() else panic("the depth was checked")
+      :call if @returns.size == max_call_depth => return (:faulted, Link(index, :call), fuel)
       :call => {
-        if @returns.size == max_call_depth { return (:faulted(:too_many_calls), at, fuel) }
         @returns.push(step.if_true)
         0
       }
       :ret => {
-        at = @returns.pop() else return (:faulted(:return_without_call), at, fuel)
+        next = @returns.pop() else return (:faulted, Link(index, :ret), fuel)
+        if fuel < next.cost() { return (:short_of_fuel, next, fuel) }
+        (index, fuel) = (next.step(), fuel - next.cost())
         continue
       }
-      :halt => return (:halted, at, fuel)
-      :fault(fault) => return (:faulted(fault), at, fuel)
     }
 
-    word = result & step.mask
-    @registers[step.target] = word
-    at = if step.test.passes(word) { step.if_true } else { step.if_false }
+    // Within a block the link says the same, but adding 1 is quicker than loading it.
+    word = @write(step, result)
+    if step.ends_block {
+      next = step.after(word)
+      if fuel < next.cost() { return (:short_of_fuel, next, fuel) }
+      (index, fuel) = (next.step(), fuel - next.cost())
+    } else {
+      index += 1
+    }
+  }
+}
+
+// Each caller names the operation, so that its copy of this has just one arm.
+inline fn Processor.calculate(edit self, operation: Operation, step: Step) -> Word {
+  (a, b) = (@read(step.left), @read(step.right))
+  match operation {
+    :add => a +% b
+    :sub => a -% b
+    :mul => a *% b
+
+    // Division by zero has an answer, so that only the stacks can fault.
+    :div => if b == 0 { 0 } else if b == -1 { 0 -% a } else { a / b }
+    :rem => if b == 0 { a } else if b == -1 { 0 } else { a % b }
+    :bit_and => a & b
+    :bit_or => a | b
+    :bit_xor => a ^ b
+    :shl => a <<% (b & 31)
+    :shr => a >> (b & 31)
+    :equal => i32(a == b)
+    :less => i32(a < b)
+    :load_at => @registers[u8.wrap(a)]
+    :store_at => {
+      @registers[u8.wrap(b)] = a
+      0
+    }
+    :exchange => {
+      @registers[step.left.register] = b
+      a
+    }
+    else => panic("that isn't a calculation")
   }
 }
 
 fn Processor.read(self, value: Value) -> Word { @registers[value.register] +% value.constant }
 
-// Division by zero has an answer, so that only the stacks can fault.
-fn quotient(a: Word, b: Word) -> Word {
-  if b == 0 { 0 } else { i32.wrap(Int(a) / b) }
-}
-
-fn remainder(a: Word, b: Word) -> Word {
-  if b == 0 { a } else { i32(Int(a) % b) }
+// Masks a step's result, and writes it to the step's target. Returns what it wrote.
+fn Processor.write(edit self, step: Step, result: Word) -> Word {
+  word = result & step.mask
+  @registers[step.target] = word
+  word
 }

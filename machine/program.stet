@@ -4,7 +4,7 @@ import ./blocks { Block, divide, is_priced_fairly }
 import ./decoder { LoadError, decode }
 import ./instructions { Instruction, Offset }
 import ./linker { Code, link }
-import ./steps { StepIndex }
+import ./steps { Link, Step }
 
 // A program that has passed the loader's checks. Copies share their code, so they're cheap.
 pub type Program {
@@ -32,9 +32,9 @@ pub fn Program.block_costs(self) -> List<BlockCost> {
   @blocks.value.map(block => BlockCost { offset: @offset_of(block), cost: block.cost })
 }
 
-internal fn Program.block_of(self, step: StepIndex) -> Block {
-  @blocks.value[@code.places[step].block]
-}
+internal fn Program.step_at(self, link: Link) -> read Step { @code.steps[link.step()] }
+
+internal fn Program.block_at(self, link: Link) -> read Block { @blocks.value[@step_at(link).block] }
 
 internal fn Program.offset_of(self, block: Block) -> Offset {
   @instructions.value[block.first].offset

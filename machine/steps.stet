@@ -1,7 +1,7 @@
 // The code that an ant really runs: steps on registers, which a program is translated to at
 // loading.
 
-import ./instructions { Action, Fault, Sense, Word }
+import ./instructions { Action, Fault, Offset, Sense, Word }
 
 // The first registers are the ant's memory, with a cell for each value of a byte. Then come one
 // that always holds 0, one that's never read, and temporaries, which mean nothing outside their
@@ -17,9 +17,6 @@ pub const register_count = first_slot + slot_count
 
 pub type Register = u16 where it < register_count
 
-// A position in a list of steps.
-pub type StepIndex = u32
-
 // A register's word plus a constant, which wraps.
 pub data Value { register: Register = zero_register, constant: Word = 0 }
 
@@ -30,9 +27,8 @@ pub fn Value.plus(self, word: Word) -> Value { Value { ..self, constant: @consta
 // A word passes if it's under the limit once the bias is added. By default none does.
 pub data Test { bias: Word = 0, limit: Word = i32.min_value() }
 
-pub fn Test.passes(self, word: Word) -> Bool { word +% @bias < @limit }
-
 pub type Operation =
+  // Calculations, which only use the registers.
   | add
   | sub
   | mul
@@ -48,30 +44,62 @@ pub type Operation =
   | load_at
   | store_at
   | exchange  // Writes `right` to the register of `left`, whose old value is the result.
-  | sense(Sense)
-  | act(Action)
+  // Requests to the world, and ways to stop.
+  | sense
+  | act
   | halt
-  | fault(Fault)  // `left` is the faulty instruction's offset, as it is for `call` and `ret`.
-  // These are only for a program whose stack isn't in registers.
-  | check         // Leaves the code unless the stack's depth is from `left` to `right`.
+  | fault
+  // These are only for a program whose stack isn't in the slots.
+  | check  // Leaves the code unless the stack's depth is from `left` to `right`.
   | push
   | pop
   | call  // Goes on to `if_false`, and comes back to `if_true`.
   | ret
 
+// The way to a step: its index, its operation, and what has to be paid to go there. That's the
+// block's cost for a block's first step, and nothing for the others. They share one word, so that
+// the host can choose between two links with no branch, and can act on one before it has fetched
+// the step.
+pub type Link { bits: u64 }
+
+pub Link is Equal
+
+pub fn Link.new(step: Int, operation: Operation, cost: Int = 0) -> Link {
+  Link { bits: (u64(cost) << 32) | u64(u32(step << 8)) | u64(Int(operation)) }
+}
+
+pub fn Link.cost(self) -> Int { Int(@bits >> 32) }
+
+pub fn Link.step(self) -> Int { Int(u32.wrap(@bits) >> 8) }
+
+pub fn Link.leads_to(self, operation: Operation) -> Bool { u8.wrap(@bits) == Int(operation) }
+
 // Works on two values, masks the result, writes it to the target, and tests it to choose the next
 // step. So a branch rarely needs a step of its own, and a jump never does. By default a step just
-// copies `left`.
+// copies `left`. It takes 64 bytes, which is measurably quicker to index than a little less.
 pub data Step {
   operation: Operation = :add,
-  cost: u32 = 0,  // A block's first step has the block's cost, and the others have none.
+  sense: Sense = :random,
+  action: Action = :move,
   target: Register = scrap_register,
   left: Value = Value {},
   right: Value = Value {},
   mask: Word = -1,
   test: Test = Test {},
-  if_true: StepIndex = 0,
-  if_false: StepIndex = 0,
+  ends_block: Bool = false,
+  if_true: Link = Link(0, :halt),
+  if_false: Link = Link(0, :halt),
+
+  // The rest is only read when someone asks about an ant that's waiting or has stopped here.
+  block: Size = 0,
+  depth: u8? = none,                // How many slots its stack fills, if that's where it is.
+  fault: Fault = :stack_underflow,  // What went wrong and where, if this step faults.
+  fault_offset: Offset = 0,
+}
+
+// Where to go next, given the word that this step wrote.
+pub fn Step.after(self, word: Word) -> Link {
+  if word +% @test.bias < @test.limit { @if_true } else { @if_false }
 }
 
 pub fn Step.is_copy(self) -> Bool { @operation is :add and @right == Value {} and @mask == -1 }

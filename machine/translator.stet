@@ -76,8 +76,8 @@ fn Translator.add(edit self, opcode: Opcode, operand: Word) {
       @pending.swap(size - 1, size - 2)
       @combine(:less)
     }
-    :sense => @compute(Step { operation: :sense(Sense.all[operand]) })
-    :act => @compute(Step { operation: :act(Action.all[operand]) })
+    :sense => @compute(Step { operation: :sense, sense: Sense.all[operand] })
+    :act => @compute(Step { operation: :act, action: Action.all[operand] })
     :jump | :jump_if | :jump_unless | :call | :ret | :halt => {}  // The linker does these.
   }
 }

@@ -11,10 +11,10 @@ test operations {
   "load 0, push 1, add, store 0"               => [:add]
   "load 0, load 1, swap, mul, store 2"         => [:mul]
   "load 0, push 9, less, jump_if top"          => [:add]
-  "sense random, push 9, equal, jump_unless top" => [:sense(:random)]
-  "sense random, push 7, bit_and, jump_if top" => [:sense(:random)]
+  "sense random, push 9, equal, jump_unless top" => [:sense]
+  "sense random, push 7, bit_and, jump_if top" => [:sense]
   "load 0, push 1, add, dup, store 0, push 9, less, jump_if top" => [:add]
-  "act move, drop"                             => [:act(:move)]
+  "act move, drop"                             => [:act]
   "add"                                        => [:pop, :pop, :add, :push]
 }
 
