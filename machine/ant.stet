@@ -5,7 +5,7 @@ import ./instructions { Fault, Offset, Word }
 import ./linker { link_alone }
 import ./processor { Outcome, Processor }
 import ./program { Program }
-import ./steps { Link, first_slot, memory_cells }
+import ./steps { Link, Operation, first_slot, memory_cells }
 import ./world { AntId, World }
 
 pub type Fuel = Int where 0 <= it
@@ -19,8 +19,8 @@ pub type Ant {
   pub readonly granted: Fuel = 0,  // All the fuel that it has been given.
   pub readonly fuel: Fuel = 0,     // What's left of that.
   program: Program,
-  at: Link,
-  processor: Processor = Processor {},
+  internal readonly at: Link,
+  processor: Box<Processor> = Box.of(Processor {}),
 }
   claim @fuel <= @granted
 
@@ -28,7 +28,7 @@ pub Ant is Equal
 
 // A new ant waits at the start of its program, with no fuel, an empty stack and zeros in memory.
 pub fn Ant.new(take program: Program, id: AntId = AntId { colony: 0, number: 0 }) -> Ant {
-  Ant { id, at: program.code.entry, program }
+  Ant { id, at: program.parts.code.entry, program }
 }
 
 pub fn Ant.spent(self) -> Int { @granted - @fuel }
@@ -63,11 +63,24 @@ pub fn Ant.run(edit self, allowance: Fuel, edit world: any World) {
       and identical(world, old world)
   }
 
+  @grant(allowance)
+  if @status is :suspended { @resume(edit world) }
+}
+
+internal fn Ant.grant(edit self, allowance: Fuel) {
   @granted += allowance
   @fuel += allowance
-  if @status is not :suspended { return }
+}
 
-  (outcome, at, fuel) = @processor.execute(@program.code.steps, @at, @fuel, @id, edit world)
+// Pays for the next step and runs it. The caller knows that it's this calculation.
+internal inline fn Ant.calculate(edit self, operation: Operation) {
+  @fuel -= @at.cost()
+  @at = @processor.run_one(operation, @program.step_at(@at))
+}
+
+// Runs a suspended ant on the fuel that it has.
+internal inline fn Ant.resume(edit self, edit world: any World) {
+  (outcome, at, fuel) = @processor.execute(@program.parts.code.steps, @at, @fuel, @id, edit world)
   (@at, @fuel) = (at, fuel)
   if outcome is not :short_of_fuel { @status = @stop(outcome, edit world) }
 }

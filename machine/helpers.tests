@@ -5,7 +5,9 @@ import ./world { AntId, World }
 
 pub fn program_of(source: Str) -> Program { Program.load(assemble(source)) }
 
-pub fn has_stack_in_slots(program: Program) -> Bool { program.code.steps[0].depth is not none }
+pub fn has_stack_in_slots(program: Program) -> Bool {
+  program.parts.code.steps[0].depth is not none
+}
 
 pub type Request = sensed(AntId, Sense) | acted(AntId, Action)
 

@@ -11,5 +11,5 @@ test "the stack is kept in registers if its depth is known on every path, and is
 
 test "calls that would multiply a program's size aren't laid out one by one" {
   doubling = List.filled_by(60, n => "f{n}: call f{n + 1}, call f{n + 1}, ret\n").join("")
-  expect program_of(doubling + "f60: ret").code.steps.size == 181
+  expect program_of(doubling + "f60: ret").parts.code.steps.size == 181
 }

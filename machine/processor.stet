@@ -101,6 +101,11 @@ fn Processor.think(edit self, steps: [Step], start: Int, start_fuel: Int) -> (Ou
   }
 }
 
+// Runs one step, whose operation is this calculation. Returns where to go next.
+pub inline fn Processor.run_one(edit self, operation: Operation, step: Step) -> Link {
+  step.after(@write(step, @calculate(operation, step)))
+}
+
 // Each caller names the operation, so that its copy of this has just one arm.
 inline fn Processor.calculate(edit self, operation: Operation, step: Step) -> Word {
   (a, b) = (@read(step.left), @read(step.right))

@@ -7,12 +7,10 @@ import ./linker { Code, link }
 import ./steps { Link, Step }
 
 // A program that has passed the loader's checks. Copies share their code, so they're cheap.
-pub type Program {
-  internal readonly instructions: Frozen<List<Instruction>>,
-  internal readonly blocks: Frozen<List<Block>>,
-  internal readonly code: Frozen<Code>,
-}
-  claim every block in @blocks.value { is_priced_fairly(block, @instructions.value) }
+pub type Program { internal readonly parts: Frozen<Parts> }
+  claim every block in @parts.blocks { is_priced_fairly(block, @parts.instructions) }
+
+internal data Parts { instructions: List<Instruction>, blocks: List<Block>, code: Code }
 
 pub Program is Equal
 
@@ -24,22 +22,22 @@ pub fn Program.load(bytes: [u8]) -> Program fails LoadError {
   decoded = decode(bytes)
   blocks = divide(decoded)
   code = link(decoded, blocks)
-  Program { instructions: Frozen.of(decoded), blocks: Frozen.of(blocks), code: Frozen.of(code) }
+  Program { parts: Frozen.of(Parts { instructions: decoded, blocks, code }) }
 }
 
 // Lists the blocks in order. An ant has to save up for any that costs more than a turn's allowance.
 pub fn Program.block_costs(self) -> List<BlockCost> {
-  @blocks.value.map(block => BlockCost { offset: @offset_of(block), cost: block.cost })
+  @parts.blocks.map(block => BlockCost { offset: @offset_of(block), cost: block.cost })
 }
 
-internal fn Program.step_at(self, link: Link) -> read Step { @code.steps[link.step()] }
+internal fn Program.step_at(self, link: Link) -> read Step { @parts.code.steps[link.step()] }
 
-internal fn Program.block_at(self, link: Link) -> read Block { @blocks.value[@step_at(link).block] }
+internal fn Program.block_at(self, link: Link) -> read Block { @parts.blocks[@step_at(link).block] }
 
 internal fn Program.offset_of(self, block: Block) -> Offset {
-  @instructions.value[block.first].offset
+  @parts.instructions[block.first].offset
 }
 
 internal fn Program.instructions_of(self, block: Block) -> [Instruction] {
-  @instructions.value[block.first..block.end]
+  @parts.instructions[block.first..block.end]
 }

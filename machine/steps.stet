@@ -72,7 +72,9 @@ pub fn Link.cost(self) -> Int { Int(@bits >> 32) }
 
 pub fn Link.step(self) -> Int { Int(u32.wrap(@bits) >> 8) }
 
-pub fn Link.leads_to(self, operation: Operation) -> Bool { u8.wrap(@bits) == Int(operation) }
+pub fn Link.operation_number(self) -> Int { Int(u8.wrap(@bits)) }
+
+pub fn Link.leads_to(self, operation: Operation) -> Bool { @operation_number() == Int(operation) }
 
 // Works on two values, masks the result, writes it to the target, and tests it to choose the next
 // step. So a branch rarely needs a step of its own, and a jump never does. By default a step just

@@ -2,6 +2,7 @@
 
 import ./ant { Ant, Fuel }
 import ./program { Program }
+import ./round { give_turns }
 import ./world { AntId, World }
 
 pub type Tournament {
@@ -30,12 +31,7 @@ pub fn Tournament.play_round(edit self, allowance: Fuel, edit world: any World) 
   require allowance <= Int.max_value() - @granted
   claim @granted == old @granted + allowance and @ants.size == old @ants.size
 
-  if @is_reversed {
-    for index in reverse 0..@ants.size { @ants[index].run(allowance, edit world) }
-  } else {
-    for index in 0..@ants.size { @ants[index].run(allowance, edit world) }
-  }
-
+  give_turns(edit @ants, allowance, @is_reversed, edit world)
   @granted += allowance
   @is_reversed = not @is_reversed
 }

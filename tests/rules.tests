@@ -1,6 +1,6 @@
 // Tries the rules in NOTES.md on generated programs, through the package's public names.
 
-import antfuel { Ant, Program }
+import antfuel { Ant, Program, Tournament }
 import random { Rng }
 import /machine/helpers { Recorder, has_stack_in_slots }
 import ./model { Model, is_sound }
@@ -21,6 +21,12 @@ test "many small helpings reach the same state as their total" (seed: u64, helpi
   expect sipper == gulper and sipper_world == gulper_world
 }
 
+fn expect_alike(ant: Ant, model: Model) {
+  expect ant.status == model.status and ant.position() == model.position
+  expect ant.fuel == model.fuel
+  expect ant.stack() == model.stack and ant.memory() == model.memory
+}
+
 // Runs a program on both machines, and compares them after every turn.
 fn ant_checked_against_model(bytes: [u8], edit rng: Rng) -> Ant {
   var ant = Ant(Program.load(bytes)), ant_world = Recorder {}
@@ -30,9 +36,7 @@ fn ant_checked_against_model(bytes: [u8], edit rng: Rng) -> Ant {
     ant.run(allowance, edit ant_world)
     model.run(allowance, edit model_world)
 
-    expect ant.status == model.status and ant.position() == model.position
-    expect ant.fuel == model.fuel
-    expect ant.stack() == model.stack and ant.memory() == model.memory
+    expect_alike(ant, model)
     expect ant_world == model_world
   }
 
@@ -72,6 +76,32 @@ test "the programs that are compared with the model end in every way" {
 
   expect endings.size == 6 and endings.all((_, count) => count >= 5)
   expect endings.get("suspended") is some(count) and count >= 250
+}
+
+// The sizes and allowances fall on both sides of where a round starts to sort its ants, and of
+// where it takes them in several groups.
+test "a tournament goes as it would if each ant were counted by the instruction, in turn" (
+  seed: u64,
+) {
+  var rng = random.new(seed)
+  entrants = [steady_program(edit rng), random_program(edit rng), steady_program(edit rng)]
+  ants_per_colony = [2, 22, 22, 90][rng.below(4)]
+  var tournament = Tournament(entrants.map(bytes => Program.load(bytes)), ants_per_colony)
+  var models = tournament.ants.map(ant => Model { bytes: entrants[ant.id.colony], id: ant.id })
+  var ants_world = Recorder {}, models_world = Recorder {}
+  for round in 0..6 {
+    allowance = if rng.chance(0.2) { rng.below(300) } else { rng.below(50) }
+    tournament.play_round(allowance, edit ants_world)
+    for turn in 0..models.size {
+      models[if round % 2 == 0 { turn } else { models.size - 1 - turn }].run(
+        allowance,
+        edit models_world,
+      )
+    }
+
+    for index, ant in tournament.ants { expect_alike(ant, models[index]) }
+    expect ants_world == models_world
+  }
 }
 
 fn expect_loaded_only_if_sound(bytes: [u8]) {
