@@ -1,9 +1,9 @@
 // Runs one ant's program, and charges it for each block on entry.
 
 import ./blocks { first_fault }
-import ./instructions { Fault, Offset, Word }
+import ./instructions { Fault, Instruction, Offset, Word }
 import ./linker { link_alone }
-import ./processor { Outcome, Processor }
+import ./processor { Processor }
 import ./program { Program }
 import ./steps { Link, Operation, first_slot, memory_cells }
 import ./world { AntId, World }
@@ -20,7 +20,7 @@ pub type Ant {
   pub readonly fuel: Fuel = 0,     // What's left of that.
   program: Program,
   internal readonly at: Link,
-  processor: Box<Processor> = Box.of(Processor {}),
+  processor: Box<Processor>?,  // If its program has no state, it borrows one for each turn.
 }
   claim @fuel <= @granted
 
@@ -28,7 +28,8 @@ pub Ant is Equal
 
 // A new ant waits at the start of its program, with no fuel, an empty stack and zeros in memory.
 pub fn Ant.new(take program: Program, id: AntId = AntId { colony: 0, number: 0 }) -> Ant {
-  Ant { id, at: program.parts.code.entry, program }
+  processor = if program.parts.code.has_state { some(Box.of(Processor {})) } else { none }
+  Ant { id, at: program.parts.code.entry, program, processor }
 }
 
 pub fn Ant.spent(self) -> Int { @granted - @fuel }
@@ -38,11 +39,21 @@ pub fn Ant.position(self) -> Offset { @program.offset_of(@program.block_at(@at))
 
 // The words on the stack, with the top one last.
 pub fn Ant.stack(self) -> [Word] {
-  depth = @program.step_at(@at).depth else return @processor.stack
-  @processor.registers[first_slot..][..depth]
+  processor = @processor else return zeros[..0]
+  depth = @program.step_at(@at).depth else return processor.stack
+  processor.registers[first_slot..][..depth]
 }
 
-pub fn Ant.memory(self) -> [Word] { @processor.registers[..memory_cells] }
+pub fn Ant.memory(self) -> [Word] {
+  processor = @processor else return zeros
+  processor.registers[..memory_cells]
+}
+
+const zeros: [Word; memory_cells] = [0; memory_cells]
+
+internal fn Ant.has_state(self) -> Bool { @processor is not none }
+
+internal fn Ant.can_pay(self) -> Bool { @fuel >= @at.cost() }
 
 // Adds an allowance to the ant's fuel, and runs it until it stops or can't pay for its next block.
 // A stopped ant is still given the fuel, as it would have been had all of it come at once.
@@ -64,7 +75,10 @@ pub fn Ant.run(edit self, allowance: Fuel, edit world: any World) {
   }
 
   @grant(allowance)
-  if @status is :suspended { @resume(edit world) }
+  if @status is :suspended and @can_pay() {
+    var spare = Processor {}
+    @resume(edit spare, edit world)
+  }
 }
 
 internal fn Ant.grant(edit self, allowance: Fuel) {
@@ -75,32 +89,38 @@ internal fn Ant.grant(edit self, allowance: Fuel) {
 // Pays for the next step and runs it. The caller knows that it's this calculation.
 internal inline fn Ant.calculate(edit self, operation: Operation) {
   @fuel -= @at.cost()
-  @at = @processor.run_one(operation, @program.step_at(@at))
+  edit processor = @processor else panic("only an ant with state is sorted")
+  @at = processor.run_one(operation, @program.step_at(@at))
 }
 
-// Runs a suspended ant on the fuel that it has.
-internal inline fn Ant.resume(edit self, edit world: any World) {
-  (outcome, at, fuel) = @processor.execute(@program.parts.code.steps, @at, @fuel, @id, edit world)
+// Runs a suspended ant on the fuel that it has. The spare processor's memory has to be all zeros,
+// and is left so.
+internal inline fn Ant.resume(edit self, edit spare: Processor, edit world: any World) {
+  edit processor = if edit @processor is some(own) { own.value } else { spare }
+  (outcome, at, fuel) = processor.execute(@program.parts.code.steps, @at, @fuel, @id, edit world)
   (@at, @fuel) = (at, fuel)
-  if outcome is not :short_of_fuel { @status = @stop(outcome, edit world) }
-}
-
-// Returns what has become of an ant whose processor has come to rest.
-fn Ant.stop(edit self, outcome: Outcome, edit world: any World) -> Status {
   match outcome {
-    :short_of_fuel => :suspended
-    :halted => :halted
-    :faulted => :faulted(@program.step_at(@at).fault, @program.step_at(@at).fault_offset)
-
-    // The block is run as far as the instruction that faults.
+    :short_of_fuel => {}
+    :halted => @status = :halted
+    :faulted => @status = :faulted(@program.step_at(at).fault, @program.step_at(at).fault_offset)
     :wrong_depth => {
-      run = @program.instructions_of(@program.block_at(@at))
-      (index, fault, _) = first_fault(run, @processor.stack.size)
-      code = link_alone(run[..index])
-      _ = @processor.execute(code.steps, code.entry, 0, @id, edit world)
-      :faulted(fault, run[index].offset)
+      run = @program.instructions_of(@program.block_at(at))
+      @status = run_to_fault(edit processor, run, @id, edit world)
     }
   }
+}
+
+// Runs a block that doesn't suit the stack's depth, as far as the instruction that faults.
+fn run_to_fault(
+  edit processor: Processor,
+  run: [Instruction],
+  id: AntId,
+  edit world: any World,
+) -> Status {
+  (index, fault, _) = first_fault(run, processor.stack.size)
+  code = link_alone(run[..index])
+  _ = processor.execute(code.steps, code.entry, 0, id, edit world)
+  :faulted(fault, run[index].offset)
 }
 
 spec fn Ant.next_block_costs_over(self, fuel: Int) -> Bool { @program.block_at(@at).cost > fuel }

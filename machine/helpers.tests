@@ -9,6 +9,8 @@ pub fn has_stack_in_slots(program: Program) -> Bool {
   program.parts.code.steps[0].depth is not none
 }
 
+pub fn has_state(program: Program) -> Bool { program.parts.code.has_state }
+
 pub type Request = sensed(AntId, Sense) | acted(AntId, Action)
 
 // A world that notes each request. Its answers depend on how many came before, so a request that's

@@ -2,11 +2,12 @@
 
 import ./blocks { Block, first_fault }
 import ./instructions { Fault, Instruction, stack_capacity }
-import ./steps { Link, Operation, Step, Value }
+import ./steps { Link, Operation, Step, Value, memory_cells }
 import ./translator { Translation, translate }
 import ./visits { Visit, find_visits }
 
-pub data Code { entry: Link, steps: List<Step> }
+// A program has no state if it never writes its memory, and its stack is empty between blocks.
+pub data Code { entry: Link, steps: List<Step>, has_state: Bool }
 
 // The steps are added in pieces, with one for each visit or else for each block.
 type Linker { steps: List<Step> = [], pieces: List<Piece> = [] }
@@ -107,5 +108,9 @@ fn Linker.finish(take self) -> Code {
     @steps[piece.last].if_false = @pieces[piece.next.1].entry
   }
 
-  Code { entry: @pieces[0].entry, steps: @steps }
+  has_state = @steps.any(step => {
+    step.depth != 0 or step.target < memory_cells or step.operation is :store_at
+  })
+
+  Code { entry: @pieces[0].entry, steps: @steps, has_state }
 }

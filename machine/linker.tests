@@ -1,4 +1,4 @@
-import ./helpers { has_stack_in_slots, program_of }
+import ./helpers { has_stack_in_slots, has_state, program_of }
 
 fn is_in_slots(source: Str) -> Bool { has_stack_in_slots(program_of(source)) }
 
@@ -12,4 +12,10 @@ test "the stack is kept in registers if its depth is known on every path, and is
 test "calls that would multiply a program's size aren't laid out one by one" {
   doubling = List.filled_by(60, n => "f{n}: call f{n + 1}, call f{n + 1}, ret\n").join("")
   expect program_of(doubling + "f60: ret").parts.code.steps.size == 181
+}
+
+test "a program has state if it writes its memory, or leaves a block with words on its stack" {
+  expect not has_state(program_of("a: sense random, load 3, less, jump_if a, call b, halt\nb: ret"))
+  source = each("push 1, store 0", "push 1, dup, store_at", "push 1", "push 1, jump a\na: drop")
+  expect has_state(program_of("{source}, halt"))
 }

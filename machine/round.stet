@@ -6,6 +6,7 @@
 // by a loop that has nothing to guess. Then those that have requests finish their turns in order.
 
 import ./ant { Ant, Fuel }
+import ./processor { Processor }
 import ./steps { Operation }
 import ./world { World }
 
@@ -13,24 +14,41 @@ import ./world { World }
 const max_sorted_allowance = 48
 const min_sorted_ants = 64
 
-// The ants are sorted a group at a time, so that they stay in the host's cache.
+// The ants are sorted in groups that stay in the host's cache, and that a byte can number.
 const group_size = 256
 
-pub fn give_turns(edit ants: [Ant], allowance: Fuel, is_reversed: Bool, edit world: any World) {
+// The spare processor is lent to ants that have none.
+pub fn give_turns(
+  edit ants: [Ant],
+  allowance: Fuel,
+  is_reversed: Bool,
+  edit spare: Processor,
+  edit world: any World,
+) {
   if allowance > max_sorted_allowance or ants.size < min_sorted_ants {
     for turn in 0..ants.size {
-      ants[whose(turn, ants.size, is_reversed)].run(allowance, edit world)
+      edit ant = ants[whose(turn, ants.size, is_reversed)]
+      ant.grant(allowance)
+      if ant.status is :suspended { ant.resume(edit spare, edit world) }
     }
 
     return
   }
 
+  // An ant's number in its group and its place in the order of turns differ by these bits.
+  flip: u8 = if is_reversed { 255 } else { 0 }
   group_count = ants.size.ceil_div(group_size)
   for turn in 0..group_count {
     first = whose(turn, group_count, is_reversed) * group_size
     edit group = ants[first..min(first + group_size, ants.size)]
-    unfinished = start_turns(edit group, allowance)
-    finish_turns(edit group, unfinished, is_reversed, edit world)
+    unfinished = start_turns(edit group, allowance, flip)
+    for word in 0..unfinished.size {
+      var bits = unfinished[word]
+      while bits != 0 {
+        group[(64 * word + bits.trailing_zeros()) ^ flip].resume(edit spare, edit world)
+        bits &= bits - 1
+      }
+    }
   }
 }
 
@@ -38,109 +56,122 @@ fn whose(turn: Int, count: Size, is_reversed: Bool) -> Int {
   if is_reversed { count - 1 - turn } else { turn }
 }
 
-// A bit for each ant in a group.
+// A bit for each ant in a group, in the order of their turns.
 type AntSet = [u64; group_size / 64]
 
 // Gives each ant its fuel, and runs it for as long as it only calculates. Returns the ants that can
 // go on from there.
-fn start_turns(edit group: [Ant], allowance: Fuel) -> AntSet {
+fn start_turns(edit group: [Ant], allowance: Fuel, flip: u8) -> AntSet {
   require group.size <= group_size
 
-  var queues = Queues {}
-  for index in 0..group.size {
-    edit ant = group[index]
-    ant.grant(allowance)
-    if ant.status is :suspended { queues.add(index, ant) }
+  // An ant with no state has little to calculate, and no processor to do it on yet.
+  var queues = Queues {}, count = 0, unfinished: AntSet = [0; group_size / 64]
+  for word in 0..group.size.ceil_div(64) {
+    var bits: u64 = 0
+    for member in 64 * word..min(64 * word + 64, group.size) {
+      edit ant = group[member]
+      ant.grant(allowance)
+      if ant.status is not :suspended { continue }
+      if ant.has_state() {
+        count = queues.admit(count, u8(member), ant)
+      } else {
+        bits |= u64(ant.can_pay()) << ((member ^ flip) % 64)
+      }
+    }
+
+    unfinished[word ^ (flip / 64)] = bits
   }
 
-  loop {
-    var waiting: u32 = 0
-    for number in 0..16 { waiting |= u32(queues.firsts[number] != nobody) << number }
-    waiting &= (1 << calculation_count) - 1
-    if waiting == 0 { break }
-
+  while count > 0 {
+    var waiting = queues.sort(count)
+    count = 0
     while waiting != 0 {
-      queues.serve(Operation.all[waiting.trailing_zeros()], edit group)
+      count = queues.serve(Operation.all[waiting.trailing_zeros()], count, edit group)
       waiting &= waiting - 1
     }
   }
 
-  var unfinished: AntSet = [0; group_size / 64]
   for number in calculation_count..Operation.all.size {
-    var index = queues.firsts[number]
-    while index != nobody {
-      unfinished[index / 64] |= u64(1) << (index % 64)
-      index = queues.behind[index]
+    var member = queues.firsts[number]
+    while member < nobody {
+      unfinished[(member ^ flip) / 64] |= u64(1) << ((member ^ flip) % 64)
+      member = queues.behind[member]
     }
   }
 
   unfinished
 }
 
-inline fn finish_turns(
-  edit group: [Ant],
-  unfinished: AntSet,
-  is_reversed: Bool,
-  edit world: any World,
-) {
-  for turn in 0..unfinished.size {
-    word = whose(turn, unfinished.size, is_reversed)
-    var bits = unfinished[word]
-    while bits != 0 {
-      bit = if is_reversed { 63 - bits.leading_zeros() } else { bits.trailing_zeros() }
-      bits ^= u64(1) << bit
-      group[64 * word + bit].resume(edit world)
-    }
-  }
-}
-
-// An ant's position in its group.
-type Member = u16 where it <= nobody
-const nobody = group_size
-
 // The operations that come first are the calculations.
 const calculation_count = Int(Operation.sense)
 
-// There's a queue for each operation, and the last is for ants that are out of fuel. Each is a
-// chain that starts in `firsts`, and goes on in `behind`.
-data Queues { firsts: [Member; 32] = [nobody; 32], behind: [Member; group_size] = [0; group_size] }
+// There's a queue for each operation, which is a chain that starts in `firsts` and goes on in
+// `behind`. Ants wait in `arrivals` to be sorted, which is quicker in a loop of its own.
+data Queues {
+  arrivals: [Arrival; group_size] = [Arrival { member: 0, operation_number: 0 }; group_size],
+  firsts: [u16; Operation.all.size] = [nobody; Operation.all.size],
+  behind: [u16; group_size] = [0; group_size],
+}
 
-inline fn Queues.add(edit self, index: Int, ant: Ant) {
-  all_ones_if_short = (ant.fuel - ant.at.cost()) >> 63
-  number = (ant.at.operation_number() | all_ones_if_short) & 31
-  @behind[index] = replace(edit @firsts[number], u16(index))
+data Arrival { member: u8, operation_number: u8 }
+
+const nobody = group_size
+
+// Adds an ant to the arrivals if it can pay for its next step, and returns how many there are now.
+inline fn Queues.admit(edit self, count: Int, member: u8, ant: Ant) -> Int {
+  @arrivals[count] = Arrival { member, operation_number: ant.at.operation_number() }
+  count + Int(ant.can_pay())
+}
+
+// Puts the arrivals in their queues. Returns a bit for each calculation that any are waiting for.
+inline fn Queues.sort(edit self, count: Int) -> u32 {
+  var waiting: u32 = 0
+  for index in 0..count {
+    Arrival { member, operation_number } = @arrivals[index]
+    @behind[member] = @firsts[operation_number]
+    @firsts[operation_number] = member
+    waiting |= u32(1) << operation_number
+  }
+
+  waiting & ((1 << calculation_count) - 1)
 }
 
 // Each operation gets its own copy of the loop.
-inline fn Queues.serve(edit self, operation: Operation, edit group: [Ant]) {
+inline fn Queues.serve(edit self, operation: Operation, count: Int, edit group: [Ant]) -> Int {
   match operation {
-    :add => @calculate(:add, edit group)
-    :sub => @calculate(:sub, edit group)
-    :mul => @calculate(:mul, edit group)
-    :div => @calculate(:div, edit group)
-    :rem => @calculate(:rem, edit group)
-    :bit_and => @calculate(:bit_and, edit group)
-    :bit_or => @calculate(:bit_or, edit group)
-    :bit_xor => @calculate(:bit_xor, edit group)
-    :shl => @calculate(:shl, edit group)
-    :shr => @calculate(:shr, edit group)
-    :equal => @calculate(:equal, edit group)
-    :less => @calculate(:less, edit group)
-    :load_at => @calculate(:load_at, edit group)
-    :store_at => @calculate(:store_at, edit group)
-    :exchange => @calculate(:exchange, edit group)
+    :add => @calculate(:add, count, edit group)
+    :sub => @calculate(:sub, count, edit group)
+    :mul => @calculate(:mul, count, edit group)
+    :div => @calculate(:div, count, edit group)
+    :rem => @calculate(:rem, count, edit group)
+    :bit_and => @calculate(:bit_and, count, edit group)
+    :bit_or => @calculate(:bit_or, count, edit group)
+    :bit_xor => @calculate(:bit_xor, count, edit group)
+    :shl => @calculate(:shl, count, edit group)
+    :shr => @calculate(:shr, count, edit group)
+    :equal => @calculate(:equal, count, edit group)
+    :less => @calculate(:less, count, edit group)
+    :load_at => @calculate(:load_at, count, edit group)
+    :store_at => @calculate(:store_at, count, edit group)
+    :exchange => @calculate(:exchange, count, edit group)
     else => panic("that isn't a calculation")
   }
 }
 
-// Has each ant in a queue take one step, and join the queue for its next.
-inline fn Queues.calculate(edit self, operation: Operation, edit group: [Ant]) {
-  var index = replace(edit @firsts[Int(operation)], nobody)
-  while index < nobody {
-    next = @behind[index]
-    edit ant = group[index]
+// Has each ant in a queue take one step, and admits it again. Returns the new count of arrivals.
+inline fn Queues.calculate(
+  edit self,
+  operation: Operation,
+  old_count: Int,
+  edit group: [Ant],
+) -> Int {
+  var member = replace(edit @firsts[Int(operation)], nobody), count = old_count
+  while member < nobody {
+    edit ant = group[member]
     ant.calculate(operation)
-    @add(index, ant)
-    index = next
+    count = @admit(count, u8(member), ant)
+    member = @behind[member]
   }
+
+  count
 }

@@ -72,7 +72,7 @@ pub fn Link.cost(self) -> Int { Int(@bits >> 32) }
 
 pub fn Link.step(self) -> Int { Int(u32.wrap(@bits) >> 8) }
 
-pub fn Link.operation_number(self) -> Int { Int(u8.wrap(@bits)) }
+pub fn Link.operation_number(self) -> u8 { u8.wrap(@bits) }
 
 pub fn Link.leads_to(self, operation: Operation) -> Bool { @operation_number() == Int(operation) }
 

@@ -1,6 +1,7 @@
 // Gives the ants of several colonies their turns, all with the same allowance.
 
 import ./ant { Ant, Fuel }
+import ./processor { Processor }
 import ./program { Program }
 import ./round { give_turns }
 import ./world { AntId, World }
@@ -10,6 +11,7 @@ pub type Tournament {
   pub readonly ants: List<Ant>,
   pub readonly granted: Fuel = 0,  // The fuel that each ant has been given so far.
   is_reversed: Bool = false,
+  spare: Processor = Processor {},
 }
   claim every ant in @ants { ant.granted == @granted }
 
@@ -31,7 +33,7 @@ pub fn Tournament.play_round(edit self, allowance: Fuel, edit world: any World) 
   require allowance <= Int.max_value() - @granted
   claim @granted == old @granted + allowance and @ants.size == old @ants.size
 
-  give_turns(edit @ants, allowance, @is_reversed, edit world)
+  give_turns(edit @ants, allowance, @is_reversed, edit @spare, edit world)
   @granted += allowance
   @is_reversed = not @is_reversed
 }

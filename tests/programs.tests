@@ -42,6 +42,22 @@ pub fn steady_program(edit rng: Rng) -> List<u8> {
   assemble("push 5\n{source}r{routines}_0: ret")
 }
 
+// A program that senses, acts, calculates and calls, but usually keeps nothing between blocks.
+pub fn forgetful_program(edit rng: Rng) -> List<u8> {
+  labels = rng.between(1, 6)
+  lines = List.filled_by(labels, label => {
+    ending = match rng.below(4) {
+      0 => "drop, call rest"
+      1 => "load_at, jump_if l{rng.below(labels)}"
+      else => "{word_of(edit rng, "jump_if jump_unless")} l{rng.below(labels)}"
+    }
+
+    "l{label}: {expression(edit rng, rng.below(3))}, {ending}\n"
+  })
+
+  assemble("{lines.join("")}jump l0\nrest: act mark, drop, ret")
+}
+
 // Adds what's needed for a statement to leave the stack as deep as it was.
 fn balanced(edit rng: Rng, line: Str) -> Text {
   change = line.words().list().sum(word => {

@@ -2,9 +2,9 @@
 
 import antfuel { Ant, Program, Tournament }
 import random { Rng }
-import /machine/helpers { Recorder, has_stack_in_slots }
+import /machine/helpers { Recorder, has_stack_in_slots, has_state }
 import ./model { Model, is_sound }
-import ./programs { random_program, steady_program }
+import ./programs { forgetful_program, random_program, steady_program }
 
 test "many small helpings reach the same state as their total" (seed: u64, helpings: List<u8>) {
   var rng = random.new(seed)
@@ -53,14 +53,20 @@ test "so does an ant whose stack is in registers" (seed: u64) {
   _ = ant_checked_against_model(steady_program(edit rng), edit rng)
 }
 
-test "the programs that are compared with the model keep their stacks in both ways" {
-  var rng = random.new(1), random_count = 0, steady_count = 0
+test "so does an ant that borrows its registers" (seed: u64) {
+  var rng = random.new(seed)
+  _ = ant_checked_against_model(forgetful_program(edit rng), edit rng)
+}
+
+test "the programs that are compared with the model are translated in every way" {
+  var rng = random.new(1), random_count = 0, steady_count = 0, stateful_count = 0
   for _ in 0..100 {
     random_count += Int(has_stack_in_slots(Program.load(random_program(edit rng))))
     steady_count += Int(has_stack_in_slots(Program.load(steady_program(edit rng))))
+    stateful_count += Int(has_state(Program.load(forgetful_program(edit rng))))
   }
 
-  expect random_count <= 60 and steady_count >= 75
+  expect random_count <= 60 and steady_count >= 75 and stateful_count <= 40
 }
 
 test "the programs that are compared with the model end in every way" {
@@ -84,7 +90,7 @@ test "a tournament goes as it would if each ant were counted by the instruction,
   seed: u64,
 ) {
   var rng = random.new(seed)
-  entrants = [steady_program(edit rng), random_program(edit rng), steady_program(edit rng)]
+  entrants = [steady_program(edit rng), random_program(edit rng), forgetful_program(edit rng)]
   ants_per_colony = [2, 22, 22, 90][rng.below(4)]
   var tournament = Tournament(entrants.map(bytes => Program.load(bytes)), ants_per_colony)
   var models = tournament.ants.map(ant => Model { bytes: entrants[ant.id.colony], id: ant.id })
