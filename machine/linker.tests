@@ -19,3 +19,8 @@ test "a program has state if it writes its memory, or leaves a block with words 
   source = each("push 1, store 0", "push 1, dup, store_at", "push 1", "push 1, jump a\na: drop")
   expect has_state(program_of("{source}, halt"))
 }
+
+test "padding a program doesn't buy it many more copies of its blocks" {
+  doubling = List.filled_by(15, n => "f{n}: call f{n + 1}, call f{n + 1}, ret\n").join("")
+  expect not is_in_slots(doubling + "f15: ret" + ", halt".repeat(20_000))
+}

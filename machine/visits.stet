@@ -20,7 +20,8 @@ data Arrival { block: BlockIndex, depth: Int, calls: Size }
 // Returns the visits, with the program's start first. It's none if the stack can outgrow the
 // registers, or if the visits would be many times the size of the program, as with recursion.
 pub fn find_visits(blocks: [Block], instruction_count: Size) -> List<Visit>? {
-  var room = 8 * instruction_count + 256
+  // How many instructions may be translated in all. This only bounds the memory that copies take.
+  var room = instruction_count + min(7 * instruction_count + 256, 65_536)
   var visits = List<Visit>(), arrivals = Numbering<Arrival> {}, chains = Numbering<Calls> {}
   _ = arrivals.number(Arrival { block: 0, depth: 0, calls: chains.number(Calls {}) })
 
