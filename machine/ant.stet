@@ -60,15 +60,14 @@ internal fn Ant.can_pay(self) -> Bool { @fuel >= @at.cost() }
 pub fn Ant.run(edit self, allowance: Fuel, edit world: any World) {
   require allowance <= Int.max_value() - @granted
 
-  claim terminates
-  tested claim @granted == old @granted + allowance and @id == old @id
-  tested claim @spent() >= (old self).spent()
+  claim @granted == old @granted + allowance and @id == old @id
+  claim @spent() >= (old self).spent()
 
   // It's never suspended at a block that it could pay for.
-  tested claim if @status is :suspended { @next_block_costs_over(@fuel) }
+  claim if @status is :suspended { @next_block_costs_over(@fuel) }
 
   // If it's stopped, or still can't pay, then it only gains the fuel, and the world hears nothing.
-  tested claim if old @status is not :suspended
+  claim if old @status is not :suspended
       or (old self).next_block_costs_over(old @fuel + allowance) {
     identical(self, Ant { ..old self, granted: @granted, fuel: old @fuel + allowance })
       and identical(world, old world)
@@ -96,6 +95,9 @@ internal inline fn Ant.calculate(edit self, operation: Operation) {
 // Runs a suspended ant on the fuel that it has. The spare processor's memory has to be all zeros,
 // and is left so.
 internal inline fn Ant.resume(edit self, edit spare: Processor, edit world: any World) {
+  claim @granted == old @granted and @id == old @id and @fuel <= old @fuel
+  claim if @status is :suspended { @next_block_costs_over(@fuel) }
+
   edit processor = if edit @processor is some(own) { own.value } else { spare }
   (outcome, at, fuel) = processor.execute(@program.parts.code.steps, @at, @fuel, @id, edit world)
   (@at, @fuel) = (at, fuel)
@@ -123,4 +125,5 @@ fn run_to_fault(
   :faulted(fault, run[index].offset)
 }
 
-spec fn Ant.next_block_costs_over(self, fuel: Int) -> Bool { @program.block_at(@at).cost > fuel }
+// The link has the block's cost. That's only tested, in linker.tests.
+spec fn Ant.next_block_costs_over(self, fuel: Int) -> Bool { @at.cost() > fuel }

@@ -1,3 +1,6 @@
+import random
+import /tests/programs { random_program, steady_program }
+import ./program { Program }
 import ./helpers { has_stack_in_slots, has_state, program_of }
 
 fn is_in_slots(source: Str) -> Bool { has_stack_in_slots(program_of(source)) }
@@ -23,4 +26,30 @@ test "a program has state if it writes its memory, or leaves a block with words 
 test "padding a program doesn't buy it many more copies of its blocks" {
   doubling = List.filled_by(15, n => "f{n}: call f{n + 1}, call f{n + 1}, ret\n").join("")
   expect not is_in_slots(doubling + "f15: ret" + ", halt".repeat(20_000))
+}
+
+// No block is free, so this is also why every turn ends.
+test "a link leads on through its block for free, or to the start of a block at its cost" (
+  seed: u64,
+) {
+  var rng = random.new(seed)
+  program = Program.load(
+    if each(false, true) { steady_program(edit rng) } else { random_program(edit rng) }
+  )
+  steps = program.parts.code.steps
+  var entries: List<Link> = [program.parts.code.entry]
+  for index, step in steps {
+    if step.ends_block {
+      entries.extend([step.if_true, step.if_false])
+    } else {
+      expect step.test.limit == i32.min_value() and steps[index + 1].block == step.block
+      expect step.if_false == Link(index + 1, steps[index + 1].operation)
+    }
+  }
+
+  for link in entries {
+    expect link.step() == 0 or steps[link.step() - 1].ends_block
+    expect link.cost() == program.block_at(link).cost
+    expect link.leads_to(program.step_at(link).operation)
+  }
 }

@@ -25,8 +25,16 @@ pub fn give_turns(
   edit spare: Processor,
   edit world: any World,
 ) {
+  claim is_each_given(ants, old ants, allowance)
+
   if allowance > max_sorted_allowance or ants.size < min_sorted_ants {
     for turn in 0..ants.size {
+      invariant every i in 0..ants.size {
+        ants[i].granted
+          == (old ants)[i].granted
+            + if has_had_turn(i, ants.size, turn, is_reversed) { allowance } else { 0 }
+      }
+
       edit ant = ants[whose(turn, ants.size, is_reversed)]
       ant.grant(allowance)
       if ant.status is :suspended { ant.resume(edit spare, edit world) }
@@ -35,21 +43,53 @@ pub fn give_turns(
     return
   }
 
-  // An ant's number in its group and its place in the order of turns differ by these bits.
-  flip: u8 = if is_reversed { 255 } else { 0 }
   group_count = ants.size.ceil_div(group_size)
   for turn in 0..group_count {
+    invariant every i in 0..ants.size {
+      ants[i].granted
+        == (old ants)[i].granted
+          + if has_had_turn(i / group_size, group_count, turn, is_reversed) { allowance } else { 0 }
+    }
+
     first = whose(turn, group_count, is_reversed) * group_size
-    edit group = ants[first..min(first + group_size, ants.size)]
-    unfinished = start_turns(edit group, allowance, flip)
-    for word in 0..unfinished.size {
-      var bits = unfinished[word]
-      while bits != 0 {
-        group[(64 * word + bits.trailing_zeros()) ^ flip].resume(edit spare, edit world)
-        bits &= bits - 1
-      }
+    end = min(first + group_size, ants.size)
+    give_sorted_turns(edit ants[first..end], allowance, is_reversed, edit spare, edit world)
+  }
+}
+
+fn give_sorted_turns(
+  edit group: [Ant],
+  allowance: Fuel,
+  is_reversed: Bool,
+  edit spare: Processor,
+  edit world: any World,
+) {
+  require group.size <= group_size
+  claim is_each_given(group, old group, allowance)
+
+  // An ant's number in its group and its place in the order of turns differ by these bits.
+  flip: u8 = if is_reversed { 255 } else { 0 }
+  unfinished = start_turns(edit group, allowance, flip)
+  for word in 0..unfinished.size {
+    invariant is_each_given(group, old group, allowance)
+
+    var bits = unfinished[word]
+    while bits != 0 {
+      invariant is_each_given(group, old group, allowance)
+
+      group[(64 * word + bits.trailing_zeros()) ^ flip].resume(edit spare, edit world)
+      bits &= bits - 1
     }
   }
+}
+
+spec fn has_had_turn(position: Int, count: Int, turns: Int, is_reversed: Bool) -> Bool {
+  if is_reversed { position >= count - turns } else { position < turns }
+}
+
+spec fn is_each_given(ants: [Ant], before: [Ant], allowance: Int) -> Bool {
+  ants.size == before.size
+    and every i in 0..ants.size { ants[i].granted == before[i].granted + allowance }
 }
 
 fn whose(turn: Int, count: Size, is_reversed: Bool) -> Int {
@@ -63,6 +103,7 @@ type AntSet = [u64; group_size / 64]
 // go on from there.
 fn start_turns(edit group: [Ant], allowance: Fuel, flip: u8) -> AntSet {
   require group.size <= group_size
+  claim is_each_given(group, old group, allowance)
 
   // An ant with no state has little to calculate, and no processor to do it on yet.
   var queues = Queues {}, count = 0, unfinished: AntSet = [0; group_size / 64]

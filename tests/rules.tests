@@ -1,6 +1,6 @@
 // Tries the rules in NOTES.md on generated programs, through the package's public names.
 
-import antfuel { Ant, Program, Tournament }
+import antfuel { Action, Ant, AntId, Program, Sense, Tournament, Word, World }
 import random { Rng }
 import /machine/helpers { Recorder, has_stack_in_slots, has_state }
 import ./model { Model, is_sound }
@@ -19,6 +19,24 @@ test "many small helpings reach the same state as their total" (seed: u64, helpi
   var gulper = Ant(program), gulper_world = Recorder {}
   gulper.run(helpings.sum(helping => Int(helping)) + 1000, edit gulper_world)
   expect sipper == gulper and sipper_world == gulper_world
+}
+
+// A world whose answers don't depend on the order of the requests.
+data Still {}
+
+Still is World {
+  fn sense(edit self, ant: AntId, sense: Sense) -> Word { i32((ant.number + Int(sense)) % 5) }
+
+  fn act(edit self, ant: AntId, action: Action) -> Bool { (ant.number + Int(action)) % 3 != 0 }
+}
+
+test "so do many short rounds, in which the ants are sorted" (seed: u64) {
+  var rng = random.new(seed), world = Still {}
+  entrants = [steady_program(edit rng), random_program(edit rng)].map(bytes => Program.load(bytes))
+  var sippers = Tournament(entrants, 32), gulpers = Tournament(entrants, 32)
+  for _ in 0..20 { sippers.play_round(rng.below(40), edit world) }
+  gulpers.play_round(sippers.granted, edit world)
+  expect sippers.ants == gulpers.ants
 }
 
 fn expect_alike(ant: Ant, model: Model) {
