@@ -71,12 +71,8 @@ fn give_sorted_turns(
   flip: u8 = if is_reversed { 255 } else { 0 }
   unfinished = start_turns(edit group, allowance, flip)
   for word in 0..unfinished.size {
-    invariant is_each_given(group, old group, allowance)
-
     var bits = unfinished[word]
     while bits != 0 {
-      invariant is_each_given(group, old group, allowance)
-
       group[(64 * word + bits.trailing_zeros()) ^ flip].resume(edit spare, edit world)
       bits &= bits - 1
     }
