@@ -29,6 +29,7 @@ test "a word on the stack keeps its value when the cell that it came from change
   expect stack_after("load 0, push 5, store 0, load 0") == [0, 5]
   expect stack_after("load 0, push 5, push 0, store_at, load 0") == [0, 5]
   expect stack_after("load 0, push 2, push 3, mul, store 0, load 0") == [0, 6]
+  expect stack_after("push 2, push 3, mul, push 0, load_at, swap, store 0, load 0") == [0, 6]
 }
 
 test "a branch on a word from deep in the stack leaves the words above it" {

@@ -58,6 +58,25 @@ pub fn forgetful_program(edit rng: Rng) -> List<u8> {
   assemble("{lines.join("")}jump l0\nrest: act mark, drop, ret")
 }
 
+// One block, made of the things that the translator folds together, between some words to work on
+// and a branch. Half of the time the stack is too deep for the registers.
+pub fn tricky_program(edit rng: Rng) -> List<u8> {
+  var source = if rng.chance(0.5) { "push 1, ".repeat(50) } else { "" }
+  for cell in 0..2 { source.add("push {rng.below(4)}, store {cell}, ") }
+  for _ in 0..6 { source.add("push {rng.below(4)}, ") }
+  parts = List.filled_by(rng.between(1, 8), _ => match rng.below(8) {
+    0 | 1 => word_of(edit rng, "swap swap dup over")
+    2 => "push {rng.below(4)}, {word_of(edit rng, "add less equal greater")}"
+    3 => "push {rng.below(4)}, bit_and"
+    4 => "{word_of(edit rng, "load store")} {rng.below(2)}"
+    5 => "push {rng.below(4)}, push {rng.below(2)}, store_at"
+    6 => "push 3, mul"
+    else => word_of(edit rng, "load_at less sub drop")
+  })
+
+  assemble("{source}jump a\na: {parts.join(", ")}, jump_if b, push 9\nb: halt")
+}
+
 // Adds what's needed for a statement to leave the stack as deep as it was.
 fn balanced(edit rng: Rng, line: Str) -> Text {
   change = line.words().list().sum(word => {

@@ -1,10 +1,10 @@
 // Tries the rules in NOTES.md on generated programs, through the package's public names.
 
-import antfuel { Action, Ant, AntId, Program, Sense, Tournament, Word, World }
+import antfuel { Action, Ant, AntId, Program, Sense, Tournament, Word, World, assemble }
 import random { Rng }
 import /machine/helpers { Recorder, has_stack_in_slots, has_state }
 import ./model { Model, is_sound }
-import ./programs { forgetful_program, random_program, steady_program }
+import ./programs { forgetful_program, random_program, steady_program, tricky_program }
 
 test "many small helpings reach the same state as their total" (seed: u64, helpings: List<u8>) {
   var rng = random.new(seed)
@@ -71,6 +71,13 @@ test "so does an ant whose stack is in registers" (seed: u64) {
   _ = ant_checked_against_model(steady_program(edit rng), edit rng)
 }
 
+test "so does one whose instructions are folded into each other" (seed: u64) {
+  var rng = random.new(seed)
+  for _ in 0..20 {
+    _ = ant_checked_against_model(tricky_program(edit rng), edit rng)
+  }
+}
+
 test "so does an ant that borrows its registers" (seed: u64) {
   var rng = random.new(seed)
   _ = ant_checked_against_model(forgetful_program(edit rng), edit rng)
@@ -102,14 +109,25 @@ test "the programs that are compared with the model end in every way" {
   expect endings.get("suspended") is some(count) and count >= 250
 }
 
+const recursive = """
+  top:  sense random, call down, drop, jump top
+  down: dup, jump_unless done, push 1, sub, call down
+  done: ret
+  """
+
 // The sizes and allowances fall on both sides of where a round starts to sort its ants, and of
 // where it takes them in several groups.
 test "a tournament goes as it would if each ant were counted by the instruction, in turn" (
   seed: u64,
 ) {
   var rng = random.new(seed)
-  entrants = [steady_program(edit rng), random_program(edit rng), forgetful_program(edit rng)]
-  ants_per_colony = [2, 22, 22, 90][rng.below(4)]
+  entrants = [
+    steady_program(edit rng),
+    random_program(edit rng),
+    forgetful_program(edit rng),
+    assemble(recursive),
+  ]
+  ants_per_colony = [2, 16, 16, 70][rng.below(4)]
   var tournament = Tournament(entrants.map(bytes => Program.load(bytes)), ants_per_colony)
   var models = tournament.ants.map(ant => Model { bytes: entrants[ant.id.colony], id: ant.id })
   var ants_world = Recorder {}, models_world = Recorder {}
