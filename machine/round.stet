@@ -95,8 +95,8 @@ fn whose(turn: Int, count: Size, is_reversed: Bool) -> Int {
 // A bit for each ant in a group, in the order of their turns.
 type AntSet = [u64; group_size / 64]
 
-// Gives each ant its fuel, and runs it for as long as it only calculates. Returns the ants that can
-// go on from there.
+// Gives each ant its fuel, and runs it at most as far as its first request. Returns the ants that
+// can go on from there.
 fn start_turns(edit group: [Ant], allowance: Fuel, flip: u8) -> AntSet {
   require group.size <= group_size
   claim is_each_given(group, old group, allowance)
@@ -119,17 +119,21 @@ fn start_turns(edit group: [Ant], allowance: Fuel, flip: u8) -> AntSet {
     unfinished[word ^ (flip / 64)] = bits
   }
 
-  while count > 0 {
-    var waiting = queues.sort(count)
+  // Ants that all start with the same operation are probably in step, and so easy to guess anyway.
+  var waiting = queues.sort(count)
+  if waiting.count_ones() == 1 { waiting = 0 }
+  while waiting != 0 {
     count = 0
     while waiting != 0 {
       count = queues.serve(Operation.all[waiting.trailing_zeros()], count, edit group)
       waiting &= waiting - 1
     }
+
+    waiting = queues.sort(count)
   }
 
-  for number in calculation_count..Operation.all.size {
-    var member = queues.firsts[number]
+  for first in queues.firsts {
+    var member = first
     while member < nobody {
       unfinished[(member ^ flip) / 64] |= u64(1) << ((member ^ flip) % 64)
       member = queues.behind[member]
