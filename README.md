@@ -71,26 +71,34 @@ A word is a signed 32-bit integer, and arithmetic wraps. Each ant has its own st
 - **A fault** is popping an empty stack, pushing on a full one, a 65th nested call or a `ret` with no call. It stops that ant for good.
 
 ## Speed
-Each block is translated at loading into a few steps on registers, and its fuel and stack depth are checked once, on entry. test/full_size.stet runs 100 million instructions across 1,000 ants. Built with `stet build test/full_size.stet -o tmp/full_size`, it took about this long on one core of a shared Xeon:
+bench/ plays eight colonies of 125 ants, half foragers and half planners, until each ant has had a million fuel. Build and run it with `stet build bench/main.stet -o tmp/bench && tmp/bench`. test/full_size.stet runs 100 million instructions across 1,000 ants. These are their times on one core of a shared Xeon when it's quiet, and they're up to half as long again when it's busy:
 
-| Fuel for each turn | Arithmetic | Short blocks, calls and coin tosses |
-|-|-|-|
-| 10,000 | 0.11 s | 0.26 s |
-| 100 | 0.11 s | 0.27 s |
-| 10 | 0.18 s | 0.33 s |
+| Fuel for each turn | bench/ | full_size: arithmetic | full_size: short blocks, calls and coin tosses |
+|-|-|-|-|
+| 10 | 1.5 s | 0.15 s | 0.30 s |
+| 100 | 1.0 s | 0.08 s | 0.15 s |
+| 1,000 (bench/) or 10,000 | 0.8 s | 0.07 s | 0.16 s |
+
+bench/ peaks at 1.5 MB. An ant takes 64 bytes, and 1.3 KB more if its program writes to memory or keeps words on the stack from block to block.
+
+- **Loading translates each block into a few steps on registers** (machine/translator.stet), and an ant pays for the block on its way to the first of them.
+- **The stack is kept in registers too,** and calls become jumps, if loading can work out the stack's depth on every path (machine/visits.stet). A program that recurses, piles up words in a loop, goes over 48 words deep or has a great many chains of calls gets the same results for the same fuel, but takes the host longer.
+- **In short turns, the ants' calculations are sorted by operation** (machine/round.stet), so that the host has few branches to guess. The world still hears every request in the order of the turns.
 
 ## What's proved
 - Decoding any bytes ends, without a panic. If they're accepted, every jump and call lands on the start of an instruction, and the last instruction is `jump`, `ret` or `halt`.
 - The cost that's stored for each block is the sum of its instructions' prices.
-- A turn always ends, and an ant's fuel never rises above what it was given.
-- An ant is never suspended at a block that it could pay for. One that has stopped, or still can't pay for the block that it's waiting at, only gains the allowance: nothing else about it changes, and nor does the world.
+- An ant's fuel never rises above what it was given.
+- `ant.run` never leaves an ant suspended with enough fuel for the charge that it's waiting at. One that has stopped, or still can't pay that charge, only gains the allowance: nothing else about it changes, and nor does the world. That the charge is its block's cost is only tested.
 - All the ants in a tournament have always been given the same fuel, and each round adds exactly its allowance.
 
-The proofs about turns and rounds are checked for the worlds in demo/ and test/. Yours has to return from its calls.
+The proofs about turns and rounds are about calls that return. They're checked for the worlds in bench/, demo/ and test/.
 
 ## What's only tested
+- Every turn ends, because each step leads either on through its block or to a charge for the next (machine/linker.tests).
 - Many small helpings of fuel reach the same state as their total at once, on random programs.
 - Where blocks begin and end, what each instruction does, and that each block is charged its cost before it starts. Random programs are compared after every turn with a plain machine that counts one instruction at a time (tests/model.tests).
+- A round leaves each ant, and the world, as the plain machine's turns in order would. So no ant in a tournament is left waiting at a block that it could pay for.
 - Sound programs are accepted, and no program makes the rest of loading, or a turn, panic. Indexes there that aren't proved are checked at run time.
 - A fault stops only its own ant.
-- The assembler, and the order of turns.
+- The assembler.
