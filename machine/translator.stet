@@ -20,6 +20,7 @@ type Translator { depth: Int?, steps: List<Step> = [], pending: List<Value> = []
 
 // The steps never take the real stack lower or higher than the instructions would. They don't yet
 // say where to go next. Given the depth on entry, they use the slots and don't push or pop.
+// The instructions then have to stay within the slots, so the linker cuts them short at a fault.
 pub fn translate(run: [Instruction], depth: Int?) -> Translation {
   var translator = Translator { depth }, is_inverted = false
   for instruction in run {
@@ -279,7 +280,11 @@ fn Translator.exchange(edit self, depth: Int, index: Size, count: Size) -> Bool 
   true
 }
 
-fn slot(position: Int) -> Register { u16(first_slot + position) }
+fn slot(position: Int) -> Register {
+  require position >= 0
+
+  u16(first_slot + position)
+}
 
 fn Translator.free_temporary(self) -> Register {
   for register in first_temporary..first_slot {
