@@ -97,7 +97,7 @@ fn total_price(run: [Instruction]) -> Int { run.sum(instruction => Int(instructi
 
 // Returns how far below and how far above its starting depth a run of instructions takes the stack,
 // and where it leaves it.
-fn stack_reach(run: [Instruction]) -> (Int, Int, Int) {
+pub fn stack_reach(run: [Instruction]) -> (Int, Int, Int) {
   var depth = 0, below = 0, above = 0
   for instruction in run {
     depth -= instruction.opcode.pops

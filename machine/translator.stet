@@ -2,9 +2,12 @@
 // shuffling, masking and adding a constant usually need no step at all. Fuel is charged by the
 // instructions, so nothing here changes what an entrant pays.
 
+import ./blocks { stack_reach }
 import ./instructions { Action, Instruction, Opcode, Sense, Word }
 import ./steps { Operation, Register, Step, Test, Value }
-import ./steps { first_slot, first_temporary, memory_cells, scrap_register, temporary_count }
+import ./steps {
+  first_slot, first_temporary, memory_cells, scrap_register, slot_count, temporary_count,
+}
 
 // How many words may be held back from the real stack. An instruction adds at most one, a branch
 // may add another, and there's a temporary for each.
@@ -22,6 +25,8 @@ type Translator { depth: Int?, steps: List<Step> = [], pending: List<Value> = []
 // say where to go next. Given the depth on entry, they use the slots and don't push or pop.
 // The instructions then have to stay within the slots, so the linker cuts them short at a fault.
 pub fn translate(run: [Instruction], depth: Int?) -> Translation {
+  require fits_slots(run, depth)
+
   var translator = Translator { depth }, is_inverted = false
   for instruction in run {
     if translator.pending.size >= max_pending { translator.flush() }
@@ -35,6 +40,12 @@ pub fn translate(run: [Instruction], depth: Int?) -> Translation {
 
   translator.flush()
   Translation { steps: translator.steps, is_inverted }
+}
+
+fn fits_slots(run: [Instruction], depth: Int?) -> Bool {
+  entry_depth = depth else return true
+  (needs, growth, _) = stack_reach(run)
+  needs <= entry_depth <= slot_count - growth
 }
 
 // Translates an instruction whose inputs are pending.
@@ -280,11 +291,7 @@ fn Translator.exchange(edit self, depth: Int, index: Size, count: Size) -> Bool 
   true
 }
 
-fn slot(position: Int) -> Register {
-  require position >= 0
-
-  u16(first_slot + position)
-}
+fn slot(position: Int) -> Register { u16(first_slot + position) }
 
 fn Translator.free_temporary(self) -> Register {
   for register in first_temporary..first_slot {
