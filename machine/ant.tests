@@ -32,6 +32,15 @@ test "a word on the stack keeps its value when the cell that it came from change
   expect stack_after("push 2, push 3, mul, push 0, load_at, swap, store 0, load 0") == [0, 6]
 }
 
+test "that goes for every cell, whichever way it's written" {
+  for cell in 0..memory_cells {
+    for write in ["store {cell}", "push {cell}, store_at"] {
+      source = "push 7, store {cell}, load {cell}, push 9, {write}, load {cell}"
+      expect stack_after(source) == [7, 9]
+    }
+  }
+}
+
 test "a branch on a word from deep in the stack leaves the words above it" {
   expect stack_after("push 0, push 7, jump a\na: swap, jump_if b, push 1\nb: push 2") == [7, 1, 2]
 }
@@ -56,6 +65,28 @@ test "an ant suspends at a block that it can't pay for, and keeps the remainder"
 
   ant.run(1, edit recorder)
   expect ant.fuel == 0 and ant.spent() == 26 and recorder.requests.size == 1
+}
+
+test "a block is charged in full, even if it's as dear as a program can make it" {
+  (body, count, cost, actions) = each(
+    ("act move, drop,", 4000, 84_002, 4000),
+    ("act move,", 32_766, 655_322, 256),  // This one overflows the stack.
+  )
+
+  var ant = Ant(program_of("lap: {body.repeat(count)} jump lap")), recorder = Recorder {}
+  ant.run(cost - 1, edit recorder)
+  expect ant.spent() == 0 and recorder.requests.is_empty()
+
+  ant.run(1, edit recorder)
+  expect ant.spent() == cost and recorder.requests.size == actions
+}
+
+test "a program may be translated into more steps than two bytes can number" {
+  source = "push 0, call f, call f, halt\nf: {"load_at, ".repeat(40_000)} ret"
+  expect program_of(source).parts.code.steps.size > 65_536
+
+  ant = ant_after(source, fuel: 300_000)
+  expect ant.status == :halted and ant.spent() == 240_018
 }
 
 test "the world is told which ant is asking, and its answers are pushed" {

@@ -36,6 +36,18 @@ test "an ant fares as it would alone, whatever a rival does" (allowances: List<u
   }
 }
 
+test "what an ant writes to any cell is its own, and a rival doesn't see it" {
+  for cell in 0..256 {
+    spy = program_of("load {cell}, jump_if seen, halt\nseen: act mark, drop, halt")
+    for write in ["store {cell}", "push {cell}, store_at"] {
+      var tournament = Tournament([program_of("push 7, {write}, halt"), spy], 1)
+      var recorder = Recorder {}
+      tournament.play_round(100, edit recorder)
+      expect tournament.ants[0].memory()[cell] == 7 and recorder.requests.is_empty()
+    }
+  }
+}
+
 test "a fault doesn't stop the ant's sisters, who run the same program" {
   // The recorder's first answer is 0, and its second is 2.
   picky = program_of("sense random, push 0, equal, jump_unless fine, drop\nfine: jump fine")

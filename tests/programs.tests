@@ -7,6 +7,11 @@ import /machine/instructions { Opcode }
 const operators = "add sub mul div rem bit_and bit_or bit_xor shl shr equal less greater"
 const edge_words = [0, 1, -1, 2, 31, 32, 255, 256, 2_147_483_647, -2_147_483_648]
 
+// There are few, so that a program often uses one twice, and they include both ends of the memory.
+const cells = [0, 255, 1, 2, 3]
+
+fn cell(edit rng: Rng, choices: Int = cells.size) -> Int { cells[rng.below(choices)] }
+
 pub fn random_program(edit rng: Rng) -> List<u8> {
   // The stack starts nearly empty, nearly full or in between.
   var source = "push 1\n".repeat([0, 3, 40, 252][rng.below(4)])
@@ -62,14 +67,14 @@ pub fn forgetful_program(edit rng: Rng) -> List<u8> {
 // and a branch. Half of the time the stack is too deep for the registers.
 pub fn tricky_program(edit rng: Rng) -> List<u8> {
   var source = if rng.chance(0.5) { "push 1, ".repeat(50) } else { "" }
-  for cell in 0..2 { source.add("push {rng.below(4)}, store {cell}, ") }
+  for target in cells[..3] { source.add("push {rng.below(4)}, store {target}, ") }
   for _ in 0..6 { source.add("push {rng.below(4)}, ") }
   parts = List.filled_by(rng.between(1, 8), _ => match rng.below(8) {
     0 | 1 => word_of(edit rng, "swap swap dup over")
     2 => "push {rng.below(4)}, {word_of(edit rng, "add less equal greater")}"
     3 => "push {rng.below(4)}, bit_and"
-    4 => "{word_of(edit rng, "load store")} {rng.below(2)}"
-    5 => "push {rng.below(4)}, push {rng.below(2)}, store_at"
+    4 => "{word_of(edit rng, "load store")} {cell(edit rng, 3)}"
+    5 => "push {rng.below(4)}, push {cell(edit rng, 3)}, store_at"
     6 => "push 3, mul"
     else => word_of(edit rng, "load_at less sub drop")
   })
@@ -96,14 +101,14 @@ fn balanced(edit rng: Rng, line: Str) -> Text {
 // Most statements leave the stack as deep as it was, so that a program can run for a while.
 fn statement(edit rng: Rng, target: Str) -> Text {
   match rng.below(21) {
-    0..=3 => "{expression(edit rng, 2)}, store {rng.below(4)}"
+    0..=3 => "{expression(edit rng, 2)}, store {cell(edit rng)}"
     4..=6 => "{expression(edit rng, 2)}, {word_of(edit rng, "jump_if jump_unless")} {target}"
     7 => "{expression(edit rng, 1)}, {expression(edit rng, 1)}, store_at"
     8 => "{expression(edit rng, 1)}, {word_of(edit rng, operators)}"
     9 => "{word_of(edit rng, "jump call call jump_if jump_unless")} {target}"
     10 => word_of(edit rng, "drop swap load_at store_at ret halt")
     11 => word_of(edit rng, operators)
-    12 => "store {rng.below(4)}"
+    12 => "store {cell(edit rng)}"
     13 => "{expression(edit rng, 1)}, swap, drop"
     14 | 15 => expression(edit rng, 1)
     16 | 17 => "{shuffling(edit rng)}, {word_of(edit rng, "jump_if jump_unless")} {target}"
@@ -130,8 +135,8 @@ fn juggling(edit rng: Rng) -> Text {
     parts.push(match rng.below(6) {
       0 | 1 => word_of(edit rng, "dup swap over drop load_at")
       2 => word_of(edit rng, operators)
-      3 => "{word_of(edit rng, "load store store")} {rng.below(4)}"
-      4 => "push {rng.below(4)}, store_at"
+      3 => "{word_of(edit rng, "load store store")} {cell(edit rng)}"
+      4 => "push {cell(edit rng)}, store_at"
       else => expression(edit rng, 1)
     })
   }
@@ -149,7 +154,7 @@ fn expression(edit rng: Rng, depth: Int) -> Text {
   match rng.below(10) {
     0 | 1 => "push {rng.between(-3, 9)}"
     2 | 3 => "push {edge_words[rng.below(edge_words.size)]}"
-    4..=6 => "load {rng.below(4)}"
+    4..=6 => "load {cell(edit rng)}"
     7 => "sense {Sense.all[rng.below(Sense.all.size)].name}"
     8 => "act {Action.all[rng.below(Action.all.size)].name}"
     else => word_of(edit rng, "dup over")
