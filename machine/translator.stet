@@ -13,6 +13,11 @@ import ./steps {
 // may add another, and there's a temporary for each.
 const max_pending = temporary_count - 2
 
+// How many of the latest steps a store may search for the one that made its word. With no limit, an
+// entrant could make loading take the square of a block's length, and no fuel pays for that. An
+// older word just costs a step to copy.
+const max_look_back = 32
+
 // If the instructions end with a branch, the last step tests the word that it pops. A nonzero word
 // passes, unless the test is inverted.
 pub data Translation { steps: List<Step>, is_inverted: Bool }
@@ -201,9 +206,10 @@ fn Translator.can_overwrite(self, register: Register, index: Size) -> Bool {
 }
 
 // Has the step that wrote a temporary write another register instead, unless a later step is in the
-// way. Returns whether it did.
+// way or it was too long ago. Returns whether it did.
 fn Translator.redirect(edit self, temporary: Register, register: Register) -> Bool {
-  at = @steps.find_last_where(step => step.target == temporary) else panic("it has been written")
+  start = max(@steps.size - max_look_back, 0)
+  at = start + (@steps[start..].find_last_where(step => step.target == temporary) else return false)
   if @steps[at + 1..].any(step => step.touches(register)) { return false }
 
   @steps[at].target = register

@@ -29,3 +29,9 @@ test operations_on_slots {
   "swap, over, load_at, bit_xor, swap"          => [:load_at, :bit_xor]
   "push 1, add, dup, push 9, less, jump_if top" => [:add]
 }
+
+test "a store only looks so far back for the step that made its word" {
+  (gap, copies) = each((max_look_back - 1, 0), (max_look_back, 1))
+  steps = operations("sense random, {"act move, drop, ".repeat(gap)} store 0")
+  expect steps.count(operation => operation is :add) == copies
+}
