@@ -1,7 +1,7 @@
 // Divides a program into basic blocks, and works out beforehand what each one costs and needs.
 
-import ./decoder { index_at }
-import ./instructions { Fault, Instruction, Opcode, stack_capacity }
+import ./decoder { index_at, is_runnable }
+import ./instructions { Fault, Instruction, Opcode, max_program_size, stack_capacity }
 
 // A position in a program's list of blocks.
 pub type BlockIndex = u16
@@ -28,32 +28,40 @@ pub data Block {
   exit: Exit,
 }
 
-// A block costs what its instructions cost one by one.
-pub spec fn is_priced_fairly(block: Block, decoded: [Instruction]) -> Bool {
-  block.first <= block.end <= decoded.size
-    and block.cost
-      == decoded[block.first..block.end].sum(instruction => Int(instruction.opcode.price))
-}
-
 pub fn divide(decoded: [Instruction]) -> List<Block> {
-  claim every block in result { is_priced_fairly(block, decoded) }
+  proved require is_runnable(decoded)
+  claim terminates
+  claim never panics
+  claim is_divided(result, decoded)
 
   starts = block_starts(decoded)
-  List.filled_by(starts.size, index => {
-    first = starts[index]
-    end = starts.get(index + 1) else decoded.size
-    run = decoded[first..end]
-    (needs, growth, change) = stack_reach(run)
-    exit = exit_of(decoded[end - 1], index, target => block_at(decoded, starts, target))
-    Block { first, end, cost: total_price(run), needs, growth, change, exit }
-  })
+  List.filled_by(starts.size, index => block_from(decoded, starts, index))
+}
+
+fn block_from(decoded: [Instruction], starts: [Size], index: Size) -> Block {
+  proved require is_runnable(decoded) and are_starts(starts, decoded) and index < starts.size
+  claim result.first == starts[index] and result.end == (starts.get(index + 1) else decoded.size)
+  claim is_measured(result, decoded)
+  claim is_exit(result.exit, decoded[result.end - 1], index, starts, decoded)
+
+  first = starts[index]
+  end = starts.get(index + 1) else decoded.size
+  run = decoded[first..end]
+  (needs, growth, change) = stack_reach(run)
+  exit = exit_of(decoded[end - 1], index, target => block_at(decoded, starts, target))
+  Block { first, end, cost: total_price(run), needs, growth, change, exit }
 }
 
 // Returns the index of each block's first instruction, in order.
 fn block_starts(decoded: [Instruction]) -> List<Size> {
+  proved require is_runnable(decoded)
+  claim are_starts(result, decoded)
+
   var is_start = List.filled(decoded.size + 1, false)
   is_start[0] = true
   for index, instruction in decoded {
+    invariant every i in 0..decoded.size { is_start[i] == is_boundary(decoded, index, i) }
+
     if ends_block(instruction.opcode) { is_start[index + 1] = true }
     if instruction.opcode.operand is :target {
       is_start[target_index(decoded, instruction.operand)] = true
@@ -62,6 +70,12 @@ fn block_starts(decoded: [Instruction]) -> List<Size> {
 
   var starts = List<Size>()
   for index in 0..decoded.size {
+    invariant starts.size <= index and is_rising(starts)
+    invariant every start in starts { start < index and is_start[start] }
+    invariant every i in 0..index {
+      if is_start[i] { starts.has(i) }
+    }
+
     if is_start[index] { starts.push(index) }
   }
 
@@ -71,10 +85,17 @@ fn block_starts(decoded: [Instruction]) -> List<Size> {
 fn ends_block(opcode: Opcode) -> Bool { opcode.operand is :target or not opcode.can_continue() }
 
 fn target_index(decoded: [Instruction], target: Int) -> Size {
+  proved require is_runnable(decoded) and any landing in decoded { landing.offset == target }
+  claim result < decoded.size and decoded[result].offset == target
+
   index_at(decoded, target) else panic("decode has checked every jump")
 }
 
 fn block_at(decoded: [Instruction], starts: [Size], target: Int) -> BlockIndex {
+  proved require is_runnable(decoded) and are_starts(starts, decoded)
+  proved require any jump in decoded { is_jump(jump.opcode) and jump.operand == target }
+  claim result < starts.size and decoded[starts[result]].offset == target
+
   first = target_index(decoded, target)
   u16(starts.partition_point(start => start < first))
 }
@@ -98,8 +119,13 @@ fn total_price(run: [Instruction]) -> Int { run.sum(instruction => Int(instructi
 // Returns how far below and how far above its starting depth a run of instructions takes the stack,
 // and where it leaves it.
 pub fn stack_reach(run: [Instruction]) -> (Int, Int, Int) {
+  claim result.0 == needs_of(run) and result.1 == growth_of(run) and result.2 == change_of(run)
+
   var depth = 0, below = 0, above = 0
-  for instruction in run {
+  for index, instruction in run {
+    invariant depth == change_of(run[..index])
+    invariant below == needs_of(run[..index]) and above == growth_of(run[..index])
+
     depth -= instruction.opcode.pops
     below = max(below, -depth)
     depth += instruction.opcode.pushes
@@ -121,4 +147,126 @@ pub fn first_fault(run: [Instruction], entry_depth: Int) -> (Size, Fault, Int) {
   }
 
   panic("a block's needs and growth come from its instructions")
+}
+
+// The claims above are written in these terms, which are never compiled.
+
+pub spec fn is_divided(blocks: [Block], decoded: [Instruction]) -> Bool {
+  starts = blocks.map(block => block.first)
+  covers(blocks, decoded)
+    and are_starts(starts, decoded)
+    and (every block in blocks { is_measured(block, decoded) })
+    and every index, block in blocks {
+      is_exit(block.exit, decoded[block.end - 1], index, starts, decoded)
+    }
+}
+
+// Each instruction is in exactly one block.
+pub spec fn covers(blocks: [Block], decoded: [Instruction]) -> Bool {
+  1 <= blocks.size <= decoded.size <= max_program_size
+    and blocks[0].first == 0
+    and blocks[blocks.size - 1].end == decoded.size
+    and every i in 1..blocks.size { blocks[i].first == blocks[i - 1].end }
+}
+
+// A block costs what its instructions cost one by one, and knows what they do to the stack. Only
+// the last of them can send control elsewhere.
+pub spec fn is_measured(block: Block, decoded: [Instruction]) -> Bool {
+  if not block.first < block.end <= decoded.size { return false }
+  run = decoded[block.first..block.end]
+  block.cost == run.sum(instruction => Int(instruction.opcode.price))
+    and block.needs == needs_of(run)
+    and block.growth == growth_of(run)
+    and block.change == change_of(run)
+    and every i in block.first..block.end - 1 { not is_transfer(decoded[i].opcode) }
+}
+
+// A jump or a call leads to the block that starts at its target, and otherwise control goes on to
+// the next block. `last` ends the block at `index`, and `starts` has each block's first
+// instruction.
+spec fn is_exit(
+  exit: Exit,
+  last: Instruction,
+  index: Int,
+  starts: [Size],
+  decoded: [Instruction],
+) -> Bool {
+  match exit {
+    :jump(to) if last.opcode is :jump => is_target(to, last, starts, decoded)
+    :jump(to) => not is_transfer(last.opcode) and to == index + 1 < starts.size
+    :branch(to, next) if last.opcode is :jump_if => {
+      is_target(to, last, starts, decoded) and next == index + 1 < starts.size
+    }
+    :branch(next, to) => {
+      last.opcode is :jump_unless
+        and is_target(to, last, starts, decoded)
+        and next == index + 1 < starts.size
+    }
+    :call(to, next) => {
+      last.opcode is :call
+        and is_target(to, last, starts, decoded)
+        and next == index + 1 < starts.size
+    }
+    :ret => last.opcode is :ret
+    :halt => last.opcode is :halt
+  }
+}
+
+spec fn is_target(block: Int, jump: Instruction, starts: [Size], decoded: [Instruction]) -> Bool {
+  0 <= block < starts.size
+    and starts[block] < decoded.size
+    and decoded[starts[block]].offset == jump.operand
+}
+
+spec fn is_jump(opcode: Opcode) -> Bool { opcode is :jump | :jump_if | :jump_unless | :call }
+
+spec fn is_transfer(opcode: Opcode) -> Bool { is_jump(opcode) or opcode is :ret | :halt }
+
+// Whether a block has to start at an instruction, going by the first `count` instructions.
+spec fn is_boundary(decoded: [Instruction], count: Int, at: Int) -> Bool {
+  require 0 <= at < decoded.size and count <= decoded.size
+
+  at == 0 or (at <= count and is_transfer(decoded[at - 1].opcode)) or any i in 0..count {
+    is_jump(decoded[i].opcode) and decoded[i].operand == decoded[at].offset
+  }
+}
+
+// These are all the boundaries, in order.
+spec fn are_starts(starts: [Size], decoded: [Instruction]) -> Bool {
+  1 <= starts.size <= decoded.size
+    and starts[0] == 0
+    and is_rising(starts)
+    and (every start in starts {
+      start < decoded.size and is_boundary(decoded, decoded.size, start)
+    })
+    and every i in 0..decoded.size {
+      if is_boundary(decoded, decoded.size, i) { starts.has(i) }
+    }
+}
+
+spec fn is_rising(starts: [Size]) -> Bool {
+  every later in 0..starts.size {
+    every earlier in 0..later { starts[earlier] < starts[later] }
+  }
+}
+
+pub spec fn change_of(run: [Instruction]) -> Int {
+  claim -2 * run.size <= result <= run.size
+
+  last = run.last() else return 0
+  change_of(run[..run.size - 1]) - last.opcode.pops + last.opcode.pushes
+}
+
+pub spec fn needs_of(run: [Instruction]) -> Int {
+  claim max(0, -change_of(run)) <= result <= 2 * run.size
+
+  last = run.last() else return 0
+  before = run[..run.size - 1]
+  max(needs_of(before), last.opcode.pops - change_of(before))
+}
+
+pub spec fn growth_of(run: [Instruction]) -> Int {
+  claim max(0, change_of(run)) <= result <= run.size
+
+  if run.size == 0 { 0 } else { max(growth_of(run[..run.size - 1]), change_of(run)) }
 }

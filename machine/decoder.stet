@@ -38,15 +38,15 @@ pub fn decode(bytes: [u8]) -> List<Instruction> fails LoadError {
     every instruction in result { is_encoded(instruction, bytes) }
   }
 
-  claim if succeeds { jumps_land(result) }
-  claim if succeeds {
-    result.last() is some(last) and last.opcode is :jump | :ret | :halt
-  }
+  claim if succeeds { is_runnable(result) }
 
   if bytes.size > max_program_size { fail :too_large }
 
   var decoded = List<Instruction>(), at = 0
   while at < bytes.size {
+    invariant decoded.size <= at and is_in_order(decoded)
+    invariant every earlier in decoded { earlier.offset < at }
+
     instruction = read_instruction(bytes, u16(at))
     decoded.push(instruction)
     at += instruction.opcode.size()
@@ -90,6 +90,9 @@ fn check_jumps(decoded: [Instruction]) fails LoadError {
 // Finds the instruction that starts at an offset, among instructions that are in order.
 pub fn index_at(decoded: [Instruction], offset: Int) -> Size? {
   claim if result is some(index) { index < decoded.size and decoded[index].offset == offset }
+  claim if result is none and is_in_order(decoded) {
+    every instruction in decoded { instruction.offset != offset }
+  }
 
   index = decoded.partition_point(instruction => instruction.offset < offset)
   if (try decoded.get(index)).offset == offset { index } else { none }
@@ -115,6 +118,20 @@ spec fn is_encoded(instruction: Instruction, bytes: [u8]) -> Bool {
     and if instruction.opcode.operand is :target {
       instruction.operand == Int(bytes[at + 1]) + 256 * Int(bytes[at + 2])
     }
+}
+
+// Control can't get anywhere but to the start of an instruction.
+pub spec fn is_runnable(decoded: [Instruction]) -> Bool {
+  1 <= decoded.size <= max_program_size
+    and is_in_order(decoded)
+    and jumps_land(decoded)
+    and decoded[decoded.size - 1].opcode is :jump | :ret | :halt
+}
+
+spec fn is_in_order(decoded: [Instruction]) -> Bool {
+  every later in 0..decoded.size {
+    every earlier in 0..later { decoded[earlier].offset < decoded[later].offset }
+  }
 }
 
 spec fn jumps_land(decoded: [Instruction]) -> Bool {

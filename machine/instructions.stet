@@ -79,6 +79,7 @@ pub type Action = move | turn_left | turn_right | pick_up | put_down | mark
 
 // The operand is 0 if the opcode has none.
 pub data Instruction { offset: Offset, opcode: Opcode, operand: Word }
+  where opcode.operand.allows(operand)
 
 pub fn Opcode.from_code(code: u8) -> Opcode? {
   for opcode in Opcode.all {

@@ -1,6 +1,6 @@
 // An entrant's program, checked and ready to run.
 
-import ./blocks { Block, divide, is_priced_fairly }
+import ./blocks { Block, divide, is_divided }
 import ./decoder { LoadError, decode }
 import ./instructions { Instruction, Offset }
 import ./linker { Code, link }
@@ -8,7 +8,7 @@ import ./steps { Link, Step }
 
 // A program that has passed the loader's checks. Copies share their code, so they're cheap.
 pub type Program { internal readonly parts: Frozen<Parts> }
-  claim every block in @parts.blocks { is_priced_fairly(block, @parts.instructions) }
+  claim is_divided(@parts.blocks, @parts.instructions)
 
 internal data Parts { instructions: List<Instruction>, blocks: List<Block>, code: Code }
 
