@@ -64,7 +64,13 @@ pub type Link { bits: u64 }
 
 pub Link is Equal
 
+// How many steps a link can tell apart.
+pub const max_steps = 1 << 24
+
 pub fn Link.new(step: Int, operation: Operation, cost: Int = 0) -> Link {
+  require 0 <= step < max_steps and 0 <= cost <= u32.max_value()
+  claim result.step() == step and result.leads_to(operation) and result.cost() == cost
+
   Link { bits: (u64(cost) << 32) | u64(u32(step << 8)) | u64(Int(operation)) }
 }
 
