@@ -1,6 +1,6 @@
 // Joins a program's translated blocks into one list of steps.
 
-import ./blocks { Block, first_fault }
+import ./blocks { Block, first_fault, is_divided }
 import ./instructions { Fault, Instruction, stack_capacity }
 import ./steps { Link, Operation, Step, Value, memory_cells }
 import ./translator { Translation, translate }
@@ -16,6 +16,8 @@ type Linker { steps: List<Step> = [], pieces: List<Piece> = [] }
 data Piece { entry: Link, last: Size, next: (Size, Size) }
 
 pub fn link(decoded: [Instruction], blocks: [Block]) -> Code {
+  proved require is_divided(blocks, decoded)
+
   var linker = Linker {}
   if find_visits(blocks, decoded.size) is some(visits) {
     for visit in visits { linker.add_visit(visit, blocks[visit.block], decoded) }
