@@ -270,3 +270,8 @@ pub spec fn growth_of(run: [Instruction]) -> Int {
 
   if run.size == 0 { 0 } else { max(growth_of(run[..run.size - 1]), change_of(run)) }
 }
+
+pub proof fn reach_of_prefix(run: [Instruction], count: Int) {
+  require 0 <= count <= run.size
+  claim needs_of(run[..count]) <= needs_of(run) and growth_of(run[..count]) <= growth_of(run)
+}

@@ -2,7 +2,7 @@
 // shuffling, masking and adding a constant usually need no step at all. Fuel is charged by the
 // instructions, so nothing here changes what an entrant pays.
 
-import ./blocks { stack_reach }
+import ./blocks { change_of, growth_of, needs_of, reach_of_prefix, stack_reach }
 import ./instructions { Action, Instruction, Opcode, Sense, Word }
 import ./steps { Operation, Register, Step, Test, Value }
 import ./steps {
@@ -24,16 +24,49 @@ pub data Translation { steps: List<Step>, is_inverted: Bool }
 
 // `pending` is the top of the stack as the program sees it, which isn't on the real stack yet. If
 // the real stack is in the slots, `depth` is how many it fills.
-type Translator { depth: Int?, steps: List<Step> = [], pending: List<Value> = [] }
+type Translator {
+  depth: Int?,
+  steps: List<Step> = [],
+  pending: List<Value> = [],
+  limits: ProofOnly<Limits>,
+}
+  claim @pending.size <= max_pending
+  claim every step in @steps { is_body(step, @depth is none) }
+  claim if @depth is some(depth) {
+    0 <= depth <= slot_count and @limits.low == 0 and @limits.high == slot_count
+  } else {
+    stays_within(operations_of(@steps), @limits.low, @limits.high)
+  }
+
+// How low and how high the instructions take the stack, in the terms of `Translator.level`.
+spec data Limits { low: Int, high: Int }
+
+// No instruction, nor the end of a block, needs more steps than this.
+pub const max_steps_each = 60
 
 // The steps never take the real stack lower or higher than the instructions would. They don't yet
 // say where to go next. Given the depth on entry, they use the slots and don't push or pop.
 // The instructions then have to stay within the slots, so the linker cuts them short at a fault.
 pub fn translate(run: [Instruction], depth: Int?) -> Translation {
   require fits_slots(run, depth)
+  claim terminates
+  claim never panics
+  claim result.steps.size <= max_steps_each * (run.size + 1)
+  claim every step in result.steps { is_body(step, depth is none) }
+  claim if depth is none {
+    stays_within(operations_of(result.steps), -needs_of(run), growth_of(run))
+  }
 
-  var translator = Translator { depth }, is_inverted = false
-  for instruction in run {
+  var translator = Translator { depth, limits: proof_only(limits_of(run, depth)) }
+  var is_inverted = false
+  for index, instruction in run {
+    invariant (translator.depth is none) == (depth is none)
+    invariant translator.limits == limits_of(run, depth)
+    invariant translator.top() == (depth else 0) + change_of(run[..index])
+    invariant translator.top() <= translator.limits.high
+    invariant translator.steps.size <= max_steps_each * index
+
+    proof reach_of_prefix(run, index + 1)
     if translator.pending.size >= max_pending { translator.flush() }
     translator.fetch(instruction.opcode.pops)
     if instruction.opcode is :jump_if | :jump_unless {
@@ -55,6 +88,11 @@ fn fits_slots(run: [Instruction], depth: Int?) -> Bool {
 
 // Translates an instruction whose inputs are pending.
 fn Translator.add(edit self, opcode: Opcode, operand: Word) {
+  proved require opcode.operand.allows(operand) and opcode is not (:jump_if | :jump_unless)
+  proved require opcode.pops <= @pending.size < max_pending
+  claim @follows(old self, max_pending + 1) and @level() == (old self).level()
+  claim @pending.size == old @pending.size - opcode.pops + opcode.pushes
+
   size = @pending.size
   match opcode {
     :push => @pending.push(Value { constant: operand })
@@ -71,6 +109,10 @@ fn Translator.add(edit self, opcode: Opcode, operand: Word) {
     :store_at => {
       // A pending word that was loaded from memory has to keep what its cell held then.
       for index in 0..size - 2 {
+        invariant @follows(old self, index) and @level() == (old self).level()
+        invariant @pending.size == size
+        invariant every earlier in 0..index { @pending[earlier].register >= memory_cells }
+
         if @pending[index].register < memory_cells { @set_aside(@pending[index].register) }
       }
 
@@ -100,6 +142,10 @@ fn Translator.add(edit self, opcode: Opcode, operand: Word) {
 }
 
 fn Translator.combine(edit self, operation: Operation) {
+  proved require @pending.size >= 2 and Int(operation) <= Int(Operation.less)
+  claim @follows(old self, 1) and @level() == (old self).level()
+  claim @pending.size == old @pending.size - 1
+
   (left, right) = @pop_two()
   match operation {
     :add if right.is_constant() => @pending.push(left.plus(right.constant))
@@ -115,6 +161,10 @@ fn Translator.combine(edit self, operation: Operation) {
 
 // A step reads its values before it writes, so its result may reuse one of their temporaries.
 fn Translator.compute(edit self, step: Step) {
+  proved require @pending.size < max_pending and is_body(step, false)
+  claim @follows(old self, 1) and @level() == (old self).level()
+  claim @pending.size == old @pending.size + 1
+
   target = @free_temporary()
   @steps.push(Step { ..step, target })
   @pending.push(Value { register: target })
@@ -122,6 +172,9 @@ fn Translator.compute(edit self, step: Step) {
 
 // Ends the block with a step that tests the top word. Returns whether the test is inverted.
 fn Translator.branch(edit self) -> Bool {
+  proved require 1 <= @pending.size < max_pending and @top() - 1 <= @limits.high
+  claim @follows(old self, 2 * max_pending + 1) and @top() == (old self).top() - 1
+
   (tested, test, is_inverted) = @pop_condition()
 
   // The other words go on the stack first, and this step's values have to outlast that.
@@ -142,6 +195,10 @@ fn Translator.branch(edit self) -> Bool {
 
 // Returns a step, a test of its result, and whether it's a zero on top of the stack that passes.
 fn Translator.pop_condition(edit self) -> (Step, Test, Bool) {
+  proved require @pending.size >= 1
+  claim @follows(old self, 0) and @level() == (old self).level()
+  claim @pending.size == old @pending.size - 1 and is_body(result.0, false)
+
   step = @take_step_for(@pop())
   (left, right) = (step.left, step.right)
   if step.mask != -1 { return (step, is_exactly(0), true) }
@@ -174,6 +231,9 @@ fn distance(step: Step, value: Value) -> Word? {
 // Returns a step that works out a value. That's the last one, removed, if it has no other job.
 // A pop has to stay ahead of any pushes.
 fn Translator.take_step_for(edit self, value: Value) -> Step {
+  claim @follows(old self, 0) and @level() == (old self).level()
+  claim @pending == old @pending and is_body(result, false)
+
   if is_result(value) and not @is_pending(value.register) {
     if @steps.last() is some(last)
         and last.target == value.register
@@ -187,6 +247,10 @@ fn Translator.take_step_for(edit self, value: Value) -> Step {
 
 // Puts a pending word in a register, and leaves the other pending words with the values they had.
 fn Translator.move_to(edit self, register: Register, index: Size) {
+  proved require index < @pending.size
+  claim @follows(old self, 2) and @level() == (old self).level()
+  claim @pending.size == old @pending.size and @pending[index] == Value { register }
+
   if not @can_overwrite(register, index) { @set_aside(register) }
 
   value = @pending[index]
@@ -208,6 +272,10 @@ fn Translator.can_overwrite(self, register: Register, index: Size) -> Bool {
 // Has the step that wrote a temporary write another register instead, unless a later step is in the
 // way or it was too long ago. Returns whether it did.
 fn Translator.redirect(edit self, temporary: Register, register: Register) -> Bool {
+  proved require temporary >= first_temporary
+  claim @follows(old self, 0) and @level() == (old self).level()
+  claim @pending == if result { renamed(old @pending, temporary, register) } else { old @pending }
+
   start = max(@steps.size - max_look_back, 0)
   at = start + (@steps[start..].find_last_where(step => step.target == temporary) else return false)
   if @steps[at + 1..].any(step => step.touches(register)) { return false }
@@ -224,12 +292,24 @@ fn Translator.redirect(edit self, temporary: Register, register: Register) -> Bo
 
 // Copies a register to a temporary, so that no pending word depends on it.
 fn Translator.set_aside(edit self, register: Register) {
+  claim @follows(old self, 1) and @level() == (old self).level()
+  claim @pending.size == old @pending.size
+  claim every i, value in old @pending {
+    if value.register == register {
+      @pending[i].register >= first_temporary
+    } else {
+      @pending[i] == value
+    }
+  }
+
   target = @free_temporary()
   @steps.push(Step { target, left: Value { register } })
   @rename(register, target)
 }
 
 fn Translator.rename(edit self, from: Register, to: Register) {
+  claim @pending == renamed(old @pending, from, to)
+
   for edit value in @pending {
     if value.register == from { value.register = to }
   }
@@ -237,7 +317,14 @@ fn Translator.rename(edit self, from: Register, to: Register) {
 
 // Takes words off the real stack until this many are pending.
 fn Translator.fetch(edit self, count: Int) {
+  proved require count <= 2 and @limits.low <= @top() - count
+  claim @follows(old self, 2) and @top() == (old self).top()
+  claim @pending.size == max(old @pending.size, count)
+
   while @pending.size < count {
+    invariant old @pending.size <= @pending.size <= max(old @pending.size, count)
+    invariant @follows(old self, @pending.size - old @pending.size) and @top() == (old self).top()
+
     if edit @depth is some(depth) {
       depth -= 1
       @pending.insert(0, Value { register: slot(depth) })
@@ -251,12 +338,20 @@ fn Translator.fetch(edit self, count: Int) {
 
 // Puts the pending words on the real stack, apart from the top few.
 fn Translator.flush(edit self, kept: Size = 0) {
+  proved require kept <= @pending.size and @top() - kept <= @limits.high
+  claim @follows(old self, 2 * max_pending) and @top() == (old self).top()
+  claim @pending.size == kept
+
   count = @pending.size - kept
   if @depth is some(depth) {
     @fill_slots(depth, count)
     @depth = depth + count
   } else {
-    for value in @pending[..count] { @steps.push(Step { operation: :push, left: value }) }
+    for index, value in @pending[..count] {
+      invariant @follows(old self, index) and @level() == (old self).level() + index
+
+      @steps.push(Step { operation: :push, left: value })
+    }
   }
 
   @pending.remove_range(0, count)
@@ -265,8 +360,18 @@ fn Translator.flush(edit self, kept: Size = 0) {
 // Moves the lowest pending words to the slots from `depth` up. A slot whose old word is no longer
 // needed goes first, since nothing has to be set aside for it.
 fn Translator.fill_slots(edit self, depth: Int, count: Size) {
+  proved require count <= @pending.size and 0 <= depth <= slot_count - count
+  claim @follows(old self, 2 * count) and @level() == (old self).level()
+  claim @pending.size == old @pending.size
+
   var left = List.filled_by(count, index => index)
   loop {
+    spec misplaced = left.count(index => not is_in_slot(@pending, index, depth))
+
+    invariant @pending.size == old @pending.size and every index in left { 0 <= index < count }
+    invariant @follows(old self, 2 * (count - misplaced)) and @level() == (old self).level()
+    decreases misplaced
+
     left.retain(index => @pending[index] != Value { register: slot(depth + index) })
     first = left.first() else return
     if left.first_where(index => @can_overwrite(slot(depth + index), index)) is some(index) {
@@ -280,6 +385,11 @@ fn Translator.fill_slots(edit self, depth: Int, count: Size) {
 // Swaps two slots in one step, if this word and another are each in the other's place. Returns
 // whether it did.
 fn Translator.exchange(edit self, depth: Int, index: Size, count: Size) -> Bool {
+  proved require index < count <= @pending.size and 0 <= depth <= slot_count - count
+  claim @follows(old self, Int(result)) and @level() == (old self).level()
+  claim @pending.size == old @pending.size
+  claim if result { is_in_slot(@pending, index, depth) }
+
   (here, left) = (slot(depth + index), @pending[index])
   other = Int(left.register) - first_slot - depth
   if not 0 <= other < count or @pending[other].register != here { return false }
@@ -300,7 +410,13 @@ fn Translator.exchange(edit self, depth: Int, index: Size, count: Size) -> Bool 
 fn slot(position: Int) -> Register { u16(first_slot + position) }
 
 fn Translator.free_temporary(self) -> Register {
+  claim never panics
+  claim first_temporary <= result < first_slot and not @is_pending(result)
+
   for register in first_temporary..first_slot {
+    invariant @pending.count(value => first_temporary <= value.register < register)
+      >= register - first_temporary
+
     if not @is_pending(u16(register)) { return u16(register) }
   }
 
@@ -316,9 +432,69 @@ fn Translator.is_pending(self, register: Register) -> Bool {
   @pending.any(value => value.register == register)
 }
 
-fn Translator.pop(edit self) -> Value { @pending.pop() else panic("its inputs were fetched") }
+fn Translator.pop(edit self) -> Value {
+  proved require @pending.size >= 1
+
+  @pending.pop() else panic("its inputs were fetched")
+}
 
 fn Translator.pop_two(edit self) -> (Value, Value) {
+  proved require @pending.size >= 2
+
   right = @pop()
   (@pop(), right)
+}
+
+// The claims above are written in these terms, which are never compiled.
+
+// A step for the inside of a block. Only the linker adds the others.
+pub spec fn is_body(step: Step, may_use_stack: Bool) -> Bool {
+  match step.operation {
+    :halt | :fault | :check | :call | :ret => false
+    :push => may_use_stack and step.target == scrap_register
+    :pop => may_use_stack
+    else => true
+  }
+}
+
+pub spec fn operations_of(steps: [Step]) -> [Operation] { steps.map(step => step.operation) }
+
+// How much deeper some operations leave the real stack.
+pub spec fn rise(operations: [Operation]) -> Int {
+  last = operations.last() else return 0
+  rise(operations[..operations.size - 1]) + Int(last is :push) - Int(last is :pop)
+}
+
+// The real stack's rise is always from `low` to `high`.
+pub spec fn stays_within(operations: [Operation], low: Int, high: Int) -> Bool {
+  low <= rise(operations) <= high
+    and (operations.size == 0 or stays_within(operations[..operations.size - 1], low, high))
+}
+
+// How many slots the real stack fills, or else how far it has risen in this block.
+spec fn Translator.level(self) -> Int { @depth else rise(operations_of(@steps)) }
+
+// The same, of the stack as the program sees it.
+spec fn Translator.top(self) -> Int { @level() + @pending.size }
+
+// It's at work on the same block as it was, and has added at most this many steps.
+spec fn Translator.follows(self, before: Translator, added: Int) -> Bool {
+  (@depth is none) == (before.depth is none)
+    and @limits == before.limits
+    and @steps.size <= before.steps.size + added
+}
+
+spec fn limits_of(run: [Instruction], depth: Int?) -> Limits {
+  if depth is none { return Limits { low: -needs_of(run), high: growth_of(run) } }
+  Limits { low: 0, high: slot_count }
+}
+
+spec fn renamed(values: [Value], from: Register, to: Register) -> [Value] {
+  values.map(value => if value.register == from { Value { ..value, register: to } } else { value })
+}
+
+spec fn is_in_slot(pending: [Value], index: Int, depth: Int) -> Bool {
+  pending.get(index) is some(value)
+    and value.register == first_slot + depth + index
+    and value.constant == 0
 }
