@@ -1,6 +1,6 @@
 // Runs one ant's program, and charges it for each block on entry.
 
-import ./blocks { first_fault }
+import ./blocks { Block, first_fault }
 import ./instructions { Fault, Instruction, Offset, Word }
 import ./linker { link_alone }
 import ./processor { Processor }
@@ -106,8 +106,9 @@ internal inline fn Ant.resume(edit self, edit spare: Processor, edit world: any 
     :halted => @status = :halted
     :faulted => @status = :faulted(@program.step_at(at).fault, @program.step_at(at).fault_offset)
     :wrong_depth => {
-      run = @program.instructions_of(@program.block_at(at))
-      @status = run_to_fault(edit processor, run, @id, edit world)
+      block = @program.block_at(at)
+      @status =
+        run_to_fault(edit processor, block, @program.instructions_of(block), @id, edit world)
     }
   }
 }
@@ -115,13 +116,16 @@ internal inline fn Ant.resume(edit self, edit spare: Processor, edit world: any 
 // Runs a block that doesn't suit the stack's depth, as far as the instruction that faults.
 fn run_to_fault(
   edit processor: Processor,
+  block: Block,
   run: [Instruction],
   id: AntId,
   edit world: any World,
 ) -> Status {
   (index, fault, _) = first_fault(run, processor.stack.size)
-  code = link_alone(run[..index])
-  _ = processor.execute(code.steps, code.entry, 0, id, edit world)
+  code = link_alone(run[..index], block)
+
+  // The ant has paid for the block already, so this fuel isn't its own.
+  _ = processor.execute(code.steps, code.entry, block.cost, id, edit world)
   :faulted(fault, run[index].offset)
 }
 

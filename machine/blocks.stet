@@ -138,8 +138,16 @@ pub fn stack_reach(run: [Instruction]) -> (Int, Int, Int) {
 // For a run of instructions that doesn't suit the stack's depth, returns the index of the one that
 // faults, its fault, and the depth that it finds.
 pub fn first_fault(run: [Instruction], entry_depth: Int) -> (Size, Fault, Int) {
+  proved require 0 <= entry_depth <= stack_capacity and not suits(run, entry_depth)
+  claim never panics
+  claim result.0 < run.size
+  claim suits(run[..result.0], entry_depth) and not suits(run[..result.0 + 1], entry_depth)
+  claim result.2 == entry_depth + change_of(run[..result.0])
+
   var depth = entry_depth
   for index, instruction in run {
+    invariant depth == entry_depth + change_of(run[..index]) and suits(run[..index], entry_depth)
+
     if depth < instruction.opcode.pops { return (index, :stack_underflow, depth) }
     after = depth - instruction.opcode.pops + instruction.opcode.pushes
     if after > stack_capacity { return (index, :stack_overflow, depth) }
@@ -248,6 +256,11 @@ spec fn is_rising(starts: [Size]) -> Bool {
   every later in 0..starts.size {
     every earlier in 0..later { starts[earlier] < starts[later] }
   }
+}
+
+// No instruction of the run faults, if the stack is this deep on entry.
+pub spec fn suits(run: [Instruction], depth: Int) -> Bool {
+  needs_of(run) <= depth <= stack_capacity - growth_of(run)
 }
 
 pub spec fn change_of(run: [Instruction]) -> Int {

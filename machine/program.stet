@@ -3,22 +3,31 @@
 import ./blocks { Block, divide, is_divided }
 import ./decoder { LoadError, decode }
 import ./instructions { Instruction, Offset }
-import ./linker { Code, link }
+import ./code { Code }
+import ./linker { link }
 import ./steps { Link, Step }
 
 // A program that has passed the loader's checks. Copies share their code, so they're cheap.
 pub type Program { internal readonly parts: Frozen<Parts> }
   claim is_divided(@parts.blocks, @parts.instructions)
+  claim @parts.code.is_sound() and identical(@parts.code.blocks, @parts.blocks)
+  claim @parts.code.is_entry(@parts.code.entry) and @parts.code.steps[0].block == 0
 
 internal data Parts { instructions: List<Instruction>, blocks: List<Block>, code: Code }
 
-pub Program is Equal
+// All the rest is worked out from the instructions.
+pub Program is Equal {
+  fn equals(self, other: Program) -> Bool { @parts.instructions == other.parts.instructions }
+}
 
 // What entering the block that starts at an offset will cost.
 pub data BlockCost { offset: Offset, cost: Int }
 
 // Checks an entrant's bytes, and prepares them to be run.
 pub fn Program.load(bytes: [u8]) -> Program fails LoadError {
+  claim terminates
+  claim never panics
+
   decoded = decode(bytes)
   blocks = divide(decoded)
   code = link(decoded, blocks)

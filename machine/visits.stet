@@ -56,7 +56,7 @@ pub fn find_visits(blocks: [Block], instruction_count: Size) -> List<Visit>? {
     }
 
     invariant every visit in visits {
-      is_visit(visit, blocks, arrivals.items.map(arrival => arrival.block))
+      is_visit(visit, blocks, arrivals.items.map(arrival => Int(arrival.block)))
     }
 
     decreases room
@@ -125,27 +125,31 @@ pub spec fn are_visits(visits: [Visit], blocks: [Block]) -> Bool {
   visits.size >= 1
     and visits[0].block == 0
     and visits[0].depth == 0
-    and (every visit in visits { is_visit(visit, blocks, visits.map(each => each.block)) })
+    and (every visit in visits { is_visit(visit, blocks, visits.map(each => Int(each.block))) })
     and total_length(visits, blocks) <= max_visited
 }
 
 // The stack stays within the slots, and the visit goes on to the blocks that its own does.
 // `visited` has each visit's block. This doesn't say which call a `ret` goes back to.
-pub spec fn is_visit(visit: Visit, blocks: [Block], visited: [BlockIndex]) -> Bool {
+pub spec fn is_visit(visit: Visit, blocks: [Block], visited: [Int]) -> Bool {
   block = blocks.get(visit.block) else return false
   0 <= visit.depth <= slot_count - block.growth
     and (visit.exit is :fault(:stack_underflow)) == (visit.depth < block.needs)
     and match visit.exit {
       :jump(to) => to < visited.size and is_way_out(block.exit, visited[to])
       :branch(a, b) => {
-        a < visited.size and b < visited.size and block.exit == :branch(visited[a], visited[b])
+        a < visited.size
+          and b < visited.size
+          and block.exit is :branch(if_true, if_false)
+          and visited[a] == if_true
+          and visited[b] == if_false
       }
       :halt => block.exit is :halt
       :fault(_) => true
     }
 }
 
-spec fn is_way_out(exit: Exit, block: BlockIndex) -> Bool {
+spec fn is_way_out(exit: Exit, block: Int) -> Bool {
   match exit {
     :jump(target) | :call(target, _) => block == target
     :ret => true

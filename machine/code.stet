@@ -1,0 +1,121 @@
+// A program's steps, and the rules that the linker proves of them and that running them relies on.
+
+import ./blocks { Block }
+import ./instructions { stack_capacity }
+import ./steps { Link, Step, Test, max_steps, slot_count }
+
+pub data Code {
+  entry: Link,
+  steps: List<Step>,
+
+  // A program has no state if it never writes its memory, and its stack is empty between blocks.
+  has_state: Bool,
+
+  // The blocks that the steps were made from, and how deep the real stack may be at each step.
+  blocks: ProofOnly<List<Block>>,
+  depths: ProofOnly<List<Depths>>,
+}
+
+pub spec data Depths { low: Int, high: Int }
+
+pub spec fn Depths.has(self, depth: Int) -> Bool { @low <= depth <= @high }
+
+pub spec fn any_depth() -> Depths { Depths { low: 0, high: stack_capacity } }
+
+// What it costs to go to a step: its block's cost if it's the first, and otherwise nothing.
+pub spec fn Code.price(self, index: Int) -> Int {
+  step = @steps.get(index) else return 0
+  if is_first(@steps, index) { @blocks.get(step.block)?.cost else 0 } else { 0 }
+}
+
+pub spec fn is_first(steps: [Step], index: Int) -> Bool {
+  index == 0 or steps.get(index - 1) is some(previous) and previous.ends_block
+}
+
+pub spec fn Code.is_sound(self) -> Bool {
+  @steps.size <= max_steps
+    and @depths.size == @steps.size
+    and @is_link(@entry)
+    and @entry.step() == 0
+    and every index, step in @steps {
+      is_sound_inside(@steps, @blocks, @depths, index)
+        and if step.ends_block and step.operation is not (:halt | :fault) { @is_sound_exit(step) }
+    }
+}
+
+// A link names a step, with that step's operation and its price.
+pub spec fn Code.is_link(self, link: Link) -> Bool {
+  step = @steps.get(link.step()) else return false
+  link.leads_to(step.operation) and link.cost() == @price(link.step())
+}
+
+// It leads to the start of a block, which may be entered with any stack. No block is free.
+pub spec fn Code.is_entry(self, link: Link) -> Bool {
+  @is_link(link)
+    and is_first(@steps, link.step())
+    and link.cost() >= 1
+    and @depths.get(link.step()) == any_depth()
+}
+
+// A block's last step leads to the starts of the blocks that its last instruction names.
+pub spec fn Code.is_sound_exit(self, step: Step) -> Bool {
+  @is_entry(step.if_true)
+    and @is_entry(step.if_false)
+    and follows_exit(
+      step,
+      @blocks,
+      @steps[step.if_true.step()].block,
+      @steps[step.if_false.step()].block,
+    )
+}
+
+// This doesn't say which way a branch goes, or which call a `ret` goes back to.
+pub spec fn follows_exit(step: Step, blocks: [Block], if_true: Int, if_false: Int) -> Bool {
+  block = blocks.get(step.block) else return false
+  match block.exit {
+    :jump(target) => if_true == target and if_false == target
+    :branch(a, b) => (if_true == a and if_false == b) or (if_true == b and if_false == a)
+    :call(target, return_to) if step.operation is :call => {
+      if_true == return_to and if_false == target and step.test == Test {}
+    }
+    :call(target, _) => if_true == target and if_false == target
+    :ret => true
+    :halt => false
+  }
+}
+
+// A step suits the stack that it may find. Unless it's its block's last, it leads on to the next
+// one for free.
+pub spec fn is_sound_inside(steps: [Step], blocks: [Block], depths: [Depths], index: Int) -> Bool {
+  require 0 <= index < steps.size == depths.size
+
+  step = steps[index]
+  block = blocks.get(step.block) else return false
+  after = depths_after(step, depths[index])
+  0 <= after.low
+    and after.high <= stack_capacity
+    and (step.depth else 0) <= slot_count
+    and (step.operation is not :check or is_check_for(step, block))
+    and (step.ends_block
+      or index + 1 < steps.size
+        and step.operation is not :call
+        and steps[index + 1].block == step.block
+        and depths[index + 1] == after
+        and step.if_true == step.if_false
+        and step.if_false.step() == index + 1
+        and step.if_false.leads_to(steps[index + 1].operation)
+        and step.if_false.cost() == 0)
+}
+
+pub spec fn depths_after(step: Step, before: Depths) -> Depths {
+  match step.operation {
+    :check => Depths { low: step.left.constant, high: step.right.constant }
+    :push => Depths { low: before.low + 1, high: before.high + 1 }
+    :pop => Depths { low: before.low - 1, high: before.high - 1 }
+    else => before
+  }
+}
+
+pub spec fn is_check_for(step: Step, block: Block) -> Bool {
+  step.left.constant == block.needs and step.right.constant == stack_capacity - block.growth
+}
