@@ -2,19 +2,50 @@
 
 import ./blocks { Block }
 import ./instructions { stack_capacity }
-import ./steps { Link, Step, Test, max_steps, slot_count }
+import ./steps { Link, Step, Test, max_steps, register_count, slot_count, zero_register }
 
 pub data Code {
   entry: Link,
   steps: List<Step>,
-
-  // A program has no state if it never writes its memory, and its stack is empty between blocks.
   has_state: Bool,
 
   // The blocks that the steps were made from, and how deep the real stack may be at each step.
   blocks: ProofOnly<List<Block>>,
   depths: ProofOnly<List<Depths>>,
 }
+
+// A program has no state if it never writes its memory, and its stack is empty between blocks. Its
+// ants share a processor with their rivals, so this also makes sure that no step could read what
+// one of those left there. The translator needn't be trusted for that.
+pub fn needs_state(steps: [Step]) -> Bool {
+  claim result or is_stateless(steps)
+
+  var first = 0, last_written = [-1; register_count]
+  for index, step in steps {
+    invariant 0 <= first <= index and is_first(steps, index) == (first == index)
+    invariant every earlier in 0..index { is_forgetful(steps, earlier) }
+    invariant every register in 0..register_count {
+      last_written[register] < index
+        and (last_written[register] < first or is_known(steps, index, register))
+    }
+
+    if step.depth != 0 or step.target <= zero_register { return true }
+    if step.operation is :store_at | :exchange | :check | :push | :pop | :call | :ret {
+      return true
+    }
+
+    (left, right) = (step.left.register, step.right.register)
+    if left > zero_register and last_written[left] < first { return true }
+    if right > zero_register and last_written[right] < first { return true }
+
+    last_written[step.target] = index
+    if step.ends_block { first = index + 1 }
+  }
+
+  false
+}
+
+// The rest of this file is for claims, and is never compiled.
 
 pub spec data Depths { low: Int, high: Int }
 
@@ -37,6 +68,7 @@ pub spec fn Code.is_sound(self) -> Bool {
     and @depths.size == @steps.size
     and @is_link(@entry)
     and @entry.step() == 0
+    and (@has_state or is_stateless(@steps))
     and every index, step in @steps {
       is_sound_inside(@steps, @blocks, @depths, index)
         and if step.ends_block and step.operation is not (:halt | :fault) { @is_sound_exit(step) }
@@ -118,4 +150,27 @@ pub spec fn depths_after(step: Step, before: Depths) -> Depths {
 
 pub spec fn is_check_for(step: Step, block: Block) -> Bool {
   step.left.constant == block.needs and step.right.constant == stack_capacity - block.growth
+}
+
+pub spec fn is_stateless(steps: [Step]) -> Bool {
+  every index in 0..steps.size { is_forgetful(steps, index) }
+}
+
+// A step leaves the memory and the stacks alone, and reads nothing from before its block.
+spec fn is_forgetful(steps: [Step], index: Int) -> Bool {
+  step = steps.get(index) else return false
+  step.depth == 0
+    and step.target > zero_register
+    and step.operation is not (:store_at | :exchange | :check | :push | :pop | :call | :ret)
+    and is_known(steps, index, step.left.register)
+    and is_known(steps, index, step.right.register)
+}
+
+// At this step of a program with no state, a register either holds 0 or was written in this block.
+pub spec fn is_known(steps: [Step], index: Int, register: Int) -> Bool {
+  decreases index
+
+  if register <= zero_register { return true }
+  if not 0 < index <= steps.size or steps[index - 1].ends_block { return false }
+  steps[index - 1].target == register or is_known(steps, index - 1, register)
 }

@@ -2,10 +2,10 @@
 
 import ./blocks { Block, first_fault, is_divided, is_measured }
 import ./blocks { growth_of, needs_of, reach_of_prefix, suits }
-import ./code { Code, Depths }
+import ./code { Code, Depths, needs_state }
 import ./code { any_depth, depths_after, follows_exit, is_check_for, is_first, is_sound_inside }
 import ./instructions { Fault, Instruction, max_program_size, stack_capacity }
-import ./steps { Link, Operation, Step, Value, max_steps, memory_cells, slot_count }
+import ./steps { Link, Operation, Step, Value, max_steps, slot_count }
 import ./translator { Translation, translate }
 import ./translator { is_body, max_steps_each, operations_of, rise, stays_within }
 import ./visits { Visit, are_joined, find_visits, is_visit, max_visited, total_length }
@@ -253,11 +253,7 @@ fn Linker.finish(take self) -> Code {
     steps[piece.last].if_false = pieces[piece.next.1].entry
   }
 
-  has_state = steps.any(step => {
-    step.depth != 0 or step.target < memory_cells or step.operation is :store_at
-  })
-
-  code = Code { entry: pieces[0].entry, steps, has_state, blocks, depths }
+  code = Code { entry: pieces[0].entry, has_state: needs_state(steps), steps, blocks, depths }
   prove every piece in pieces { code.is_link(piece.entry) }
   prove every i in 0..before.size { is_sound_inside(code.steps, code.blocks, code.depths, i) } by {
     prove is_sound_inside(before, code.blocks, code.depths, i)

@@ -7,7 +7,7 @@ import ./instructions { Action, Fault, Offset, Sense, Word }
 // that always holds 0, one that's never read, and temporaries, which mean nothing outside their
 // block. Last are the slots, which hold the stack if its depth is always known beforehand.
 pub const memory_cells = 256
-const zero_register = memory_cells
+pub const zero_register = memory_cells
 pub const scrap_register = zero_register + 1
 pub const first_temporary = scrap_register + 1
 pub const temporary_count = 14
