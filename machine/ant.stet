@@ -1,7 +1,7 @@
 // Runs one ant's program, and charges it for each block on entry.
 
-import ./blocks { Block, first_fault }
-import ./instructions { Fault, Instruction, Offset, Word }
+import ./blocks { Block, first_fault, suits }
+import ./instructions { Fault, Instruction, Offset, Word, max_program_size, stack_capacity }
 import ./linker { link_alone }
 import ./processor { Processor }
 import ./program { Program }
@@ -23,6 +23,11 @@ pub type Ant {
   processor: Box<Processor>?,  // If its program has no state, it borrows one for each turn.
 }
   claim @fuel <= @granted
+  claim (@processor is not none) == @program.parts.code.has_state
+  claim @at.step() < @program.parts.code.steps.size
+  claim if @status is :suspended {
+    @program.parts.code.is_link(@at) and @own().is_ready(@program.parts.code, @at.step())
+  }
 
 pub Ant is Equal
 
@@ -60,6 +65,7 @@ internal fn Ant.can_pay(self) -> Bool { @fuel >= @at.cost() }
 pub fn Ant.run(edit self, allowance: Fuel, edit world: any World) {
   require allowance <= Int.max_value() - @granted
 
+  claim terminates
   claim @granted == old @granted + allowance and @id == old @id
   claim @spent() >= (old self).spent()
 
@@ -95,11 +101,13 @@ internal inline fn Ant.calculate(edit self, operation: Operation) {
 // Runs a suspended ant on the fuel that it has. The spare processor's memory has to be all zeros,
 // and is left so.
 internal inline fn Ant.resume(edit self, edit spare: Processor, edit world: any World) {
+  proved require @status is :suspended and spare.is_blank()
+  claim spare.is_blank()
   claim @granted == old @granted and @id == old @id and @fuel <= old @fuel
   claim if @status is :suspended { @next_block_costs_over(@fuel) }
 
   edit processor = if edit @processor is some(own) { own.value } else { spare }
-  (outcome, at, fuel) = processor.execute(@program.parts.code.steps, @at, @fuel, @id, edit world)
+  (outcome, at, fuel) = processor.execute(@program.parts.code, @at, @fuel, @id, edit world)
   (@at, @fuel) = (at, fuel)
   match outcome {
     :short_of_fuel => {}
@@ -121,13 +129,24 @@ fn run_to_fault(
   id: AntId,
   edit world: any World,
 ) -> Status {
+  proved require run.size <= max_program_size and block.cost <= u32.max_value()
+  proved require processor.stack.size <= stack_capacity and not suits(run, processor.stack.size)
+
   (index, fault, _) = first_fault(run, processor.stack.size)
   code = link_alone(run[..index], block)
+  processor.returns.clear()  // They lead into the program's code, and mean nothing in this.
 
   // The ant has paid for the block already, so this fuel isn't its own.
-  _ = processor.execute(code.steps, code.entry, block.cost, id, edit world)
+  _ = processor.execute(code, code.entry, block.cost, id, edit world)
   :faulted(fault, run[index].offset)
 }
 
-// The link has the block's cost. That's only tested, in linker.tests.
-spec fn Ant.next_block_costs_over(self, fuel: Int) -> Bool { @at.cost() > fuel }
+// It's at the start of a block, whose instructions cost more than this.
+spec fn Ant.next_block_costs_over(self, fuel: Int) -> Bool {
+  @program.parts.code.price(@at.step()) > fuel
+}
+
+// An ant with no processor behaves as if it had a new one.
+spec fn Ant.own(self) -> Processor {
+  if @processor is some(own) { own.value } else { Processor {} }
+}

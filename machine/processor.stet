@@ -1,7 +1,8 @@
 // An ant's registers and stacks, and the inner loops that run steps on them.
 
-import ./instructions { Fault, Word, max_call_depth }
-import ./steps { Link, Operation, Step, Value, register_count }
+import ./code { Code }
+import ./instructions { Fault, Word, max_call_depth, stack_capacity }
+import ./steps { Link, Operation, Step, Value, max_steps, register_count, zero_register }
 import ./world { AntId, World }
 
 // The lists stay empty if the program keeps its stack in the slots.
@@ -17,25 +18,36 @@ pub type Outcome = short_of_fuel | halted | faulted | wrong_depth
 // Runs steps until it can't go on. Returns why, the step that it's at, and the fuel that's left.
 pub inline fn Processor.execute(
   edit self,
-  steps: [Step],
+  code: Code,
   start: Link,
   start_fuel: Int,
   ant: AntId,
   edit world: any World,
 ) -> (Outcome, Link, Int) {
+  proved require code.is_sound() and code.is_link(start) and @is_ready(code, start.step())
+  proved require start_fuel >= 0
+  claim terminates
+  claim 0 <= result.2 <= start_fuel and @has_come_to(code, result.0, result.1, result.2)
+  claim code.has_state or @keeps_state_of(old self)
+
   var at = start, fuel = start_fuel
 
   // Requests have this small loop to themselves, where the world's answer picks the next step with
   // no branch. The host couldn't guess one, and a wrong guess costs as much as several steps.
   while fuel >= at.cost() {
-    step = steps[at.step()]
+    invariant 0 <= fuel <= start_fuel and @is_ready(code, at.step())
+    invariant code.is_link(at) or is_paid_request(code, at)
+    invariant code.has_state or @keeps_state_of(old self)
+    decreases work_left(at.step(), fuel - at.cost())
+
+    step = code.steps[at.step()]
     fuel -= at.cost()
     if at.leads_to(:sense) {
       at = step.after(@write(step, world.sense(ant, step.sense)))
     } else if at.leads_to(:act) {
       at = step.after(@write(step, i32(world.act(ant, step.action))))
     } else {
-      (ending, next, left) = @think(steps, at.step(), fuel)
+      (ending, next, left) = @think(code, at.step(), fuel)
       if ending is some(outcome) { return (outcome, next, left) }
       (at, fuel) = (next, left)
     }
@@ -46,9 +58,30 @@ pub inline fn Processor.execute(
 
 // Runs from a step that has been paid for, as far as the next request. The outcome is none if it
 // gets there.
-fn Processor.think(edit self, steps: [Step], start: Int, start_fuel: Int) -> (Outcome?, Link, Int) {
+fn Processor.think(edit self, code: Code, start: Int, start_fuel: Int) -> (Outcome?, Link, Int) {
+  proved require code.is_sound() and @is_ready(code, start) and start_fuel >= 0
+  proved require code.steps[start].operation is not (:sense | :act)
+  claim terminates
+  claim never panics
+  claim 0 <= result.2 <= start_fuel
+  claim code.has_state or @keeps_state_of(old self)
+  claim if result.0 is some(outcome) {
+    @has_come_to(code, outcome, result.1, result.2)
+  } else {
+    is_paid_request(code, result.1)
+      and @is_ready(code, result.1.step())
+      and work_left(result.1.step(), result.2) < work_left(start, start_fuel)
+  }
+
+  steps = code.steps
   var index = start, fuel = start_fuel
   loop {
+    invariant 0 <= fuel <= start_fuel and @is_ready(code, index)
+    invariant code.has_state or @keeps_state_of(old self)
+    invariant (index == start and fuel == start_fuel)
+      or work_left(index, fuel) < work_left(start, start_fuel)
+    decreases work_left(index, fuel)
+
     step = steps[index]
     result = match step.operation {
       :add => @calculate(:add, step)
@@ -144,4 +177,49 @@ fn Processor.write(edit self, step: Step, result: Word) -> Word {
   word = result & step.mask
   @registers[step.target] = word
   word
+}
+
+// The claims above are written in these terms, which are never compiled.
+
+// The stack suits this step, and each open call goes back to the start of a block.
+pub spec fn Processor.is_ready(self, code: Code, index: Int) -> Bool {
+  depths = code.depths.get(index) else return false
+  depths.has(@stack.size)
+    and @stack.size <= stack_capacity
+    and @returns.size <= max_call_depth
+    and every link in @returns { code.is_entry(link) }
+}
+
+spec fn Processor.has_come_to(self, code: Code, outcome: Outcome, at: Link, fuel: Int) -> Bool {
+  step = code.steps.get(at.step()) else return false
+  match outcome {
+    :short_of_fuel => code.is_link(at) and fuel < at.cost() and @is_ready(code, at.step())
+    :halted | :faulted => true
+    :wrong_depth => {
+      step.operation is :check
+        and @stack.size <= stack_capacity
+        and not step.left.constant <= @stack.size <= step.right.constant
+    }
+  }
+}
+
+// `think` has paid on its way to a request, so the link that it returns is free.
+spec fn is_paid_request(code: Code, link: Link) -> Bool {
+  step = code.steps.get(link.step()) else return false
+  step.operation is :sense | :act and link.leads_to(step.operation) and link.cost() == 0
+}
+
+// The memory, the register that holds 0 and the stacks are as they were.
+pub spec fn Processor.keeps_state_of(self, before: Processor) -> Bool {
+  @stack == before.stack
+    and @returns == before.returns
+    and every register in 0..=zero_register { @registers[register] == before.registers[register] }
+}
+
+pub spec fn Processor.is_blank(self) -> Bool { @keeps_state_of(Processor {}) }
+
+// Why every turn ends. This falls at each step, since that either leads on through its block or
+// pays for another. The fuel is what's left once the step at `index` has been paid for.
+pub spec fn work_left(index: Int, fuel: Int) -> Int {
+  if fuel < 0 { 0 } else { (fuel + 1) * max_steps - index }
 }
