@@ -3,7 +3,7 @@
 import ./blocks { Block, first_fault, suits }
 import ./instructions { Fault, Instruction, Offset, Word, max_program_size, stack_capacity }
 import ./linker { link_alone }
-import ./processor { Processor }
+import ./processor { Processor, work_left }
 import ./program { Program }
 import ./steps { Link, Operation, first_slot, memory_cells }
 import ./world { AntId, World }
@@ -33,6 +33,9 @@ pub Ant is Equal
 
 // A new ant waits at the start of its program, with no fuel, an empty stack and zeros in memory.
 pub fn Ant.new(take program: Program, id: AntId = AntId { colony: 0, number: 0 }) -> Ant {
+  claim identical(result.program, program) and result.id == id and result.granted == 0
+  claim result.status is :suspended and result.is_at_rest()
+
   processor = if program.parts.code.has_state { some(Box.of(Processor {})) } else { none }
   Ant { id, at: program.parts.code.entry, program, processor }
 }
@@ -66,18 +69,10 @@ pub fn Ant.run(edit self, allowance: Fuel, edit world: any World) {
   require allowance <= Int.max_value() - @granted
 
   claim terminates
-  claim @granted == old @granted + allowance and @id == old @id
-  claim @spent() >= (old self).spent()
+  claim @has_been_given(old self, allowance) and @is_at_rest()
 
-  // It's never suspended at a block that it could pay for.
-  claim if @status is :suspended { @next_block_costs_over(@fuel) }
-
-  // If it's stopped, or still can't pay, then it only gains the fuel, and the world hears nothing.
-  claim if old @status is not :suspended
-      or (old self).next_block_costs_over(old @fuel + allowance) {
-    identical(self, Ant { ..old self, granted: @granted, fuel: old @fuel + allowance })
-      and identical(world, old world)
-  }
+  // If it's stopped, or still can't pay, then the world hears nothing.
+  claim if (old self).is_idle(allowance) { identical(world, old world) }
 
   @grant(allowance)
   if @status is :suspended and @can_pay() {
@@ -87,12 +82,20 @@ pub fn Ant.run(edit self, allowance: Fuel, edit world: any World) {
 }
 
 internal fn Ant.grant(edit self, allowance: Fuel) {
+  proved require allowance <= Int.max_value() - @granted
+  claim @has_been_given(old self, allowance) and @has_only_gained(old self, allowance)
+
   @granted += allowance
   @fuel += allowance
 }
 
 // Pays for the next step and runs it. The caller knows that it's this calculation.
 internal inline fn Ant.calculate(edit self, operation: Operation) {
+  proved require @can_go() and @has_state() and @at.leads_to(operation)
+  proved require Int(operation) < Int(Operation.sense)
+  claim @follows(old self) and @status is :suspended and @has_state()
+  claim @work_left() < (old self).work_left()
+
   @fuel -= @at.cost()
   edit processor = @processor else panic("only an ant with state is sorted")
   @at = processor.run_one(operation, @program.step_at(@at))
@@ -102,9 +105,8 @@ internal inline fn Ant.calculate(edit self, operation: Operation) {
 // and is left so.
 internal inline fn Ant.resume(edit self, edit spare: Processor, edit world: any World) {
   proved require @status is :suspended and spare.is_blank()
-  claim spare.is_blank()
-  claim @granted == old @granted and @id == old @id and @fuel <= old @fuel
-  claim if @status is :suspended { @next_block_costs_over(@fuel) }
+  claim spare.is_blank() and @follows(old self) and @is_at_rest()
+  claim (old self).can_go() or identical(world, old world)
 
   edit processor = if edit @processor is some(own) { own.value } else { spare }
   (outcome, at, fuel) = processor.execute(@program.parts.code, @at, @fuel, @id, edit world)
@@ -139,6 +141,46 @@ fn run_to_fault(
   // The ant has paid for the block already, so this fuel isn't its own.
   _ = processor.execute(code, code.entry, block.cost, id, edit world)
   :faulted(fault, run[index].offset)
+}
+
+// The claims above are written in these terms, which are never compiled.
+
+// It has stopped, or it's waiting at a block that it can't pay for.
+internal spec fn Ant.is_at_rest(self) -> Bool { @is_idle(0) }
+
+// That would still be so, if it had this much more fuel.
+internal spec fn Ant.is_idle(self, allowance: Int) -> Bool {
+  @status is not :suspended or @next_block_costs_over(@fuel + allowance)
+}
+
+// It's the same ant, and has had this allowance. If that left it idle, nothing else has changed.
+internal spec fn Ant.has_been_given(self, before: Ant, allowance: Int) -> Bool {
+  @id == before.id
+    and identical(@program, before.program)
+    and @granted == before.granted + allowance
+    and @fuel <= before.fuel + allowance
+    and if before.is_idle(allowance) { @has_only_gained(before, allowance) }
+}
+
+spec fn Ant.has_only_gained(self, before: Ant, allowance: Int) -> Bool {
+  @fuel == before.fuel + allowance
+    and @status == before.status
+    and @at == before.at
+    and identical(@processor, before.processor)
+}
+
+internal spec fn Ant.follows(self, before: Ant) -> Bool { @has_been_given(before, 0) }
+
+internal spec fn Ant.can_go(self) -> Bool {
+  claim result == not @is_at_rest()
+
+  @status is :suspended and @fuel >= @at.cost()
+}
+
+internal spec fn Ant.work_left(self) -> Int {
+  claim result >= 0
+
+  work_left(@at.step(), @fuel - @at.cost())
 }
 
 // It's at the start of a block, whose instructions cost more than this.

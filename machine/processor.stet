@@ -29,6 +29,13 @@ pub inline fn Processor.execute(
   claim terminates
   claim 0 <= result.2 <= start_fuel and @has_come_to(code, result.0, result.1, result.2)
   claim code.has_state or @keeps_state_of(old self)
+  claim if start_fuel < start.cost() {
+    result.0 is :short_of_fuel
+      and result.1 == start
+      and result.2 == start_fuel
+      and identical(self, old self)
+      and identical(world, old world)
+  }
 
   var at = start, fuel = start_fuel
 
@@ -38,6 +45,13 @@ pub inline fn Processor.execute(
     invariant 0 <= fuel <= start_fuel and @is_ready(code, at.step())
     invariant code.is_link(at) or is_paid_request(code, at)
     invariant code.has_state or @keeps_state_of(old self)
+    invariant if start_fuel < start.cost() {
+      at == start
+        and fuel == start_fuel
+        and identical(self, old self)
+        and identical(world, old world)
+    }
+
     decreases work_left(at.step(), fuel - at.cost())
 
     step = code.steps[at.step()]
@@ -136,6 +150,10 @@ fn Processor.think(edit self, code: Code, start: Int, start_fuel: Int) -> (Outco
 
 // Runs one step, whose operation is this calculation. Returns where to go next.
 pub inline fn Processor.run_one(edit self, operation: Operation, step: Step) -> Link {
+  proved require Int(operation) < Int(Operation.sense)
+  claim @stack == old @stack and @returns == old @returns
+  claim result == step.if_true or result == step.if_false
+
   step.after(@write(step, @calculate(operation, step)))
 }
 

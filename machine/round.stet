@@ -25,14 +25,16 @@ pub fn give_turns(
   edit spare: Processor,
   edit world: any World,
 ) {
-  claim is_each_given(ants, old ants, allowance)
+  proved require can_be_given(ants, allowance) and spare.is_blank()
+  claim terminates
+  claim is_each_given(ants, old ants, allowance) and spare.is_blank()
+  claim every ant in ants { ant.is_at_rest() }
 
   if allowance > max_sorted_allowance or ants.size < min_sorted_ants {
     for turn in 0..ants.size {
-      invariant every i in 0..ants.size {
-        ants[i].granted
-          == (old ants)[i].granted
-            + if has_had_turn(i, ants.size, turn, is_reversed) { allowance } else { 0 }
+      invariant spare.is_blank()
+      invariant every i, ant in ants {
+        is_turn_over(ant, (old ants)[i], allowance, has_had_turn(i, ants.size, turn, is_reversed))
       }
 
       edit ant = ants[whose(turn, ants.size, is_reversed)]
@@ -45,10 +47,10 @@ pub fn give_turns(
 
   group_count = ants.size.ceil_div(group_size)
   for turn in 0..group_count {
-    invariant every i in 0..ants.size {
-      ants[i].granted
-        == (old ants)[i].granted
-          + if has_had_turn(i / group_size, group_count, turn, is_reversed) { allowance } else { 0 }
+    invariant spare.is_blank()
+    invariant every i, ant in ants {
+      is_over = has_had_turn(i / group_size, group_count, turn, is_reversed)
+      is_turn_over(ant, (old ants)[i], allowance, is_over)
     }
 
     first = whose(turn, group_count, is_reversed) * group_size
@@ -65,27 +67,43 @@ fn give_sorted_turns(
   edit world: any World,
 ) {
   require group.size <= group_size
-  claim is_each_given(group, old group, allowance)
+  proved require can_be_given(group, allowance) and spare.is_blank()
+  claim is_each_given(group, old group, allowance) and spare.is_blank()
+  claim every ant in group { ant.is_at_rest() }
 
   // An ant's number in its group and its place in the order of turns differ by these bits.
   flip: u8 = if is_reversed { 255 } else { 0 }
   unfinished = start_turns(edit group, allowance, flip)
   for word in 0..unfinished.size {
+    invariant is_each_given(group, old group, allowance) and spare.is_blank()
+    invariant every member in 0..group_size {
+      turn = turn_of(member, flip)
+      can_go(group, member) == (turn / 64 >= word and has_turn(unfinished, turn))
+    }
+
     var bits = unfinished[word]
     while bits != 0 {
-      group[(64 * word + bits.trailing_zeros()) ^ flip].resume(edit spare, edit world)
+      invariant is_each_given(group, old group, allowance) and spare.is_blank()
+      invariant every member in 0..group_size {
+        turn = turn_of(member, flip)
+        can_go(group, member)
+          == if turn / 64 == word {
+            has_bit(bits, turn % 64)
+          } else {
+            turn / 64 > word and has_turn(unfinished, turn)
+          }
+      }
+
+      decreases bits
+
+      proof clear_lowest_bit(bits)
+      member = (64 * word + bits.trailing_zeros()) ^ flip
+      prove member == turn_of(64 * word + bits.trailing_zeros(), flip)
+      prove can_go(group, member)
+      group[member].resume(edit spare, edit world)
       bits &= bits - 1
     }
   }
-}
-
-spec fn has_had_turn(position: Int, count: Int, turns: Int, is_reversed: Bool) -> Bool {
-  if is_reversed { position >= count - turns } else { position < turns }
-}
-
-spec fn is_each_given(ants: [Ant], before: [Ant], allowance: Int) -> Bool {
-  ants.size == before.size
-    and every i in 0..ants.size { ants[i].granted == before[i].granted + allowance }
 }
 
 fn whose(turn: Int, count: Size, is_reversed: Bool) -> Int {
@@ -99,48 +117,81 @@ type AntSet = [u64; group_size / 64]
 // can go on from there.
 fn start_turns(edit group: [Ant], allowance: Fuel, flip: u8) -> AntSet {
   require group.size <= group_size
+  proved require can_be_given(group, allowance) and flip is 0 | 255
+  claim terminates
+  claim never panics
   claim is_each_given(group, old group, allowance)
+  claim every member in 0..group_size {
+    has_turn(result, turn_of(member, flip)) == can_go(group, member)
+  }
 
-  // An ant with no state has little to calculate, and no processor to do it on yet.
-  var queues = Queues {}, count = 0, unfinished: AntSet = [0; group_size / 64]
+  var queues = Queues {}, unfinished: AntSet = [0; group_size / 64]
+  count = hand_out(edit group, allowance, flip, edit queues, edit unfinished)
+  spec given = group
+  queues.serve_all(count, edit group)
+  prove every i, ant in group { ant.has_state() == given[i].has_state() }
+  queues.add_to(edit unfinished, flip)
+  unfinished
+}
+
+// Gives each ant its fuel. Of those that can go on, it admits the ones with state, and returns how
+// many. The others have little to calculate, and no processor to do it on yet.
+inline fn hand_out(
+  edit group: [Ant],
+  allowance: Fuel,
+  flip: u8,
+  edit queues: Queues,
+  edit stateless: AntSet,
+) -> Int {
+  proved require group.size <= group_size and can_be_given(group, allowance) and flip is 0 | 255
+  proved require queues.is_linked(0, 0) and queues.has_heads()
+  proved require (every place in queues.places { place is :outside })
+  proved require every bits in stateless { bits == 0 }
+  claim is_each_given(group, old group, allowance)
+  claim queues.is_linked(0, result) and queues.has_heads() and queues.holds(group)
+  claim every member in 0..group_size {
+    has_turn(stateless, turn_of(member, flip)) == can_go_unsorted(group, member)
+  }
+
+  var count = 0
   for word in 0..group.size.ceil_div(64) {
+    spec start = min(64 * word, group.size)
+
+    invariant queues.is_linked(0, count) and queues.has_heads()
+    invariant is_handed_out(group, old group, allowance, queues, start)
+    invariant every member in 0..group_size {
+      has_turn(stateless, turn_of(member, flip))
+        == (member < start and can_go_unsorted(group, member))
+    }
+
     var bits: u64 = 0
+    spec before = group
     for member in 64 * word..min(64 * word + 64, group.size) {
+      invariant queues.is_linked(0, count) and queues.has_heads()
+      invariant is_handed_out(group, old group, allowance, queues, member)
+      invariant every earlier in 0..64 * word { identical(group[earlier], before[earlier]) }
+      invariant every other in 64 * word..64 * word + 64 {
+        has_bit(bits, turn_of(other, flip) % 64)
+          == (other < member and can_go_unsorted(group, other))
+      }
+
       edit ant = group[member]
       ant.grant(allowance)
       if ant.status is not :suspended { continue }
       if ant.has_state() {
         count = queues.admit(count, u8(member), ant)
       } else {
+        prove member ^ flip == turn_of(member, flip)
+        proof add_bit(bits, turn_of(member, flip) % 64, ant.can_pay())
         bits |= u64(ant.can_pay()) << ((member ^ flip) % 64)
       }
     }
 
-    unfinished[word ^ (flip / 64)] = bits
+    prove word ^ (flip / 64) == turn_of(64 * word, flip) / 64
+    stateless[word ^ (flip / 64)] = bits
   }
 
-  // Ants that all start with the same operation are probably in step, and so easy to guess anyway.
-  var waiting = queues.sort(count)
-  if waiting.count_ones() == 1 { waiting = 0 }
-  while waiting != 0 {
-    count = 0
-    while waiting != 0 {
-      count = queues.serve(Operation.all[waiting.trailing_zeros()], count, edit group)
-      waiting &= waiting - 1
-    }
-
-    waiting = queues.sort(count)
-  }
-
-  for first in queues.firsts {
-    var member = first
-    while member < nobody {
-      unfinished[(member ^ flip) / 64] |= u64(1) << ((member ^ flip) % 64)
-      member = queues.behind[member]
-    }
-  }
-
-  unfinished
+  count
 }
 
 // The operations that come first are the calculations.
@@ -152,6 +203,11 @@ data Queues {
   arrivals: [Arrival; group_size] = [Arrival { member: 0, operation_number: 0 }; group_size],
   firsts: [u16; Operation.all.size] = [nobody; Operation.all.size],
   behind: [u16; group_size] = [0; group_size],
+
+  // The members of each queue, with its first one last, and where each ant is.
+  chains: ProofOnly<List<List<Int>>> =
+    proof_only(range_list(0, Operation.all.size).map(_ => no_members())),
+  places: ProofOnly<List<Place>> = proof_only(range_list(0, group_size).map(_ => Place.outside)),
 }
 
 data Arrival { member: u8, operation_number: u8 }
@@ -160,17 +216,65 @@ const nobody = group_size
 
 // Adds an ant to the arrivals if it can pay for its next step, and returns how many there are now.
 inline fn Queues.admit(edit self, count: Int, member: u8, ant: Ant) -> Int {
+  proved require @is_linked(0, count) and @places[member] is :outside
+  proved require ant.status is :suspended and ant.has_state()
+  claim never panics
+  claim count <= result <= count + 1 and @is_linked(0, result) and @is_placed(member, ant)
+  claim @places == (old @places).with_item_at(member, @places[member])
+  claim every i in 0..count { @arrivals[i] == (old @arrivals)[i] }
+
+  proof has_room(self, count, member)
   @arrivals[count] = Arrival { member, operation_number: ant.at.operation_number() }
+  @places =
+    proof_only(@places.with_item_at(member, if ant.can_pay() { :arrived(count) } else { :outside }))
   count + Int(ant.can_pay())
 }
 
+// Sorts the arrivals, and runs their calculations until there are none left to run.
+inline fn Queues.serve_all(edit self, arrived: Int, edit group: [Ant]) {
+  proved require @is_valid(arrived, group)
+  claim @is_valid(0, group) and is_each_ahead(group, old group)
+
+  // Ants that all start with the same operation are probably in step, and so easy to guess anyway.
+  var waiting = @sort(arrived, proof_only(group))
+  if waiting.count_ones() == 1 { waiting = 0 }
+  while waiting != 0 {
+    invariant @is_valid(0, group) and is_each_ahead(group, old group)
+    invariant waiting < 1 << calculation_count
+    decreases total_work(group) + Int(waiting != 0)
+
+    spec work = total_work(group)
+    var count = 0
+    while waiting != 0 {
+      invariant @is_valid(count, group) and is_each_ahead(group, old group)
+      invariant waiting < 1 << calculation_count and total_work(group) + count <= work
+      decreases waiting
+
+      prove waiting.trailing_zeros() < calculation_count and waiting & (waiting - 1) < waiting
+      count = @serve(Operation.all[waiting.trailing_zeros()], count, edit group)
+      waiting &= waiting - 1
+    }
+
+    waiting = @sort(count, proof_only(group))
+  }
+}
+
 // Puts the arrivals in their queues. Returns a bit for each calculation that any are waiting for.
-inline fn Queues.sort(edit self, count: Int) -> u32 {
+inline fn Queues.sort(edit self, count: Int, group: ProofOnly<List<Ant>>) -> u32 {
+  proved require @is_valid(count, group)
+  claim @is_valid(0, group) and result < 1 << calculation_count and (count > 0 or result == 0)
+
   var waiting: u32 = 0
   for index in 0..count {
+    invariant @is_linked(index, count) and @has_heads() and @holds(group)
+    invariant index > 0 or waiting == 0
+
     Arrival { member, operation_number } = @arrivals[index]
     @behind[member] = @firsts[operation_number]
     @firsts[operation_number] = member
+    spec chain = @chains[operation_number]
+    @places = proof_only(@places.with_item_at(member, :queued(operation_number, chain.size)))
+    @chains = proof_only(@chains.with_item_at(operation_number, chain + [Int(member)]))
     waiting |= u32(1) << operation_number
   }
 
@@ -179,6 +283,10 @@ inline fn Queues.sort(edit self, count: Int) -> u32 {
 
 // Each operation gets its own copy of the loop.
 inline fn Queues.serve(edit self, operation: Operation, count: Int, edit group: [Ant]) -> Int {
+  proved require @is_valid(count, group) and Int(operation) < calculation_count
+  claim @is_valid(result, group) and is_each_ahead(group, old group)
+  claim total_work(group) + result <= total_work(old group) + count
+
   match operation {
     :add => @calculate(:add, count, edit group)
     :sub => @calculate(:sub, count, edit group)
@@ -206,13 +314,227 @@ inline fn Queues.calculate(
   old_count: Int,
   edit group: [Ant],
 ) -> Int {
+  proved require @is_valid(old_count, group) and Int(operation) < calculation_count
+  claim @is_valid(result, group) and is_each_ahead(group, old group)
+  claim total_work(group) + result <= total_work(old group) + old_count
+
   var member = replace(edit @firsts[Int(operation)], nobody), count = old_count
   while member < nobody {
+    invariant @is_linked(0, count) and @holds(group) and is_each_ahead(group, old group)
+    invariant member == head(@chains[Int(operation)])
+    invariant every queue, chain in @chains {
+      @firsts[queue] == if queue == Int(operation) { nobody } else { head(chain) }
+    }
+
+    invariant total_work(group) + count <= total_work(old group) + old_count
+    decreases @chains[Int(operation)].size
+
+    spec chain = @chains[Int(operation)]
+    prove @places[member] is :queued(queue, height)
+      and queue == Int(operation)
+      and height == chain.size - 1
     edit ant = group[member]
     ant.calculate(operation)
+    @chains = proof_only(@chains.with_item_at(Int(operation), chain[..chain.size - 1]))
+    @places = proof_only(@places.with_item_at(member, :outside))
     count = @admit(count, u8(member), ant)
     member = @behind[member]
   }
 
   count
+}
+
+// Adds every ant that's in a queue to a set.
+inline fn Queues.add_to(self, edit set: AntSet, flip: u8) {
+  proved require @is_linked(0, 0) and @has_heads() and flip is 0 | 255
+  claim every member, place in @places {
+    has_turn(set, turn_of(member, flip))
+      == (has_turn(old set, turn_of(member, flip)) or place is not :outside)
+  }
+
+  for queue, first in @firsts {
+    invariant @has_added(set, old set, flip, queue - 1, 0)
+
+    var member = first
+    spec var height = @chains[queue].size
+    while member < nobody {
+      invariant 0 <= height <= @chains[queue].size and member == head(@chains[queue][..height])
+      invariant @has_added(set, old set, flip, queue, height)
+      decreases height
+
+      prove @places[member] is :queued(its_queue, its_height)
+        and its_queue == queue
+        and its_height == height - 1
+      prove member ^ flip == turn_of(member, flip)
+      proof add_bit(set[turn_of(member, flip) / 64], turn_of(member, flip) % 64, true)
+      set[(member ^ flip) / 64] |= u64(1) << ((member ^ flip) % 64)
+      member = @behind[member]
+      spec height -= 1
+    }
+  }
+}
+
+// The claims above are written in these terms, which are never compiled.
+
+spec fn can_be_given(ants: [Ant], allowance: Int) -> Bool {
+  every ant in ants { ant.granted + allowance <= Int.max_value() }
+}
+
+spec fn is_each_given(ants: [Ant], before: [Ant], allowance: Int) -> Bool {
+  ants.size == before.size and every i, ant in ants { ant.has_been_given(before[i], allowance) }
+}
+
+spec fn is_each_ahead(ants: [Ant], before: [Ant]) -> Bool {
+  ants.size == before.size and every i, ant in ants {
+    ant.follows(before[i]) and (ant.has_state() or identical(ant, before[i]))
+  }
+}
+
+spec fn has_had_turn(position: Int, count: Int, turns: Int, is_reversed: Bool) -> Bool {
+  if is_reversed { position >= count - turns } else { position < turns }
+}
+
+spec fn is_turn_over(ant: Ant, before: Ant, allowance: Int, is_over: Bool) -> Bool {
+  if is_over {
+    ant.has_been_given(before, allowance) and ant.is_at_rest()
+  } else {
+    identical(ant, before)
+  }
+}
+
+spec fn is_handed_out(
+  group: [Ant],
+  before: [Ant],
+  allowance: Int,
+  queues: Queues,
+  count: Int,
+) -> Bool {
+  group.size == before.size
+    and count <= group.size <= queues.places.size
+    and (every member, place in queues.places { member < count or place is :outside })
+    and every member, ant in group {
+      if member < count {
+        ant.has_been_given(before[member], allowance) and queues.is_placed(member, ant)
+      } else {
+        identical(ant, before[member])
+      }
+    }
+}
+
+spec fn can_go(group: [Ant], member: Int) -> Bool {
+  group.get(member) is some(ant) and ant.can_go()
+}
+
+spec fn can_go_unsorted(group: [Ant], member: Int) -> Bool {
+  group.get(member) is some(ant) and ant.can_go() and not ant.has_state()
+}
+
+spec fn total_work(group: [Ant]) -> Int {
+  claim result >= 0
+
+  group.sum(ant => ant.work_left())
+}
+
+spec fn turn_of(member: Int, flip: u8) -> Int {
+  if flip == 0 { member } else { group_size - 1 - member }
+}
+
+spec fn has_turn(set: AntSet, turn: Int) -> Bool {
+  0 <= turn < group_size and has_bit(set[turn / 64], turn % 64)
+}
+
+spec type Place = outside | arrived(index: Int) | queued(queue: Int, height: Int)
+
+spec fn no_members() -> List<Int> { [] }
+
+spec fn head(chain: [Int]) -> Int { chain.last() else nobody }
+
+spec fn Queues.is_valid(self, count: Int, group: [Ant]) -> Bool {
+  @is_linked(0, count) and @has_heads() and @holds(group)
+}
+
+// The arrivals in `from..count` and the chains agree with `places`, so no ant is in two of them.
+spec fn Queues.is_linked(self, from: Int, count: Int) -> Bool {
+  0 <= from <= count <= group_size
+    and @places.size == group_size
+    and @chains.size == Operation.all.size
+    and (every index in from..count { @places[@arrivals[index].member] == :arrived(index) })
+    and (every queue, chain in @chains {
+      every height, member in chain {
+        0 <= member < group_size
+          and @places[member] == :queued(queue, height)
+          and @behind[member] == if height == 0 { nobody } else { chain[height - 1] }
+      }
+    })
+    and every member, place in @places {
+      match place {
+        :outside => true
+        :arrived(index) => from <= index < count and @arrivals[index].member == member
+        :queued(queue, height) => 0 <= queue < @chains.size and @chains[queue].get(height) == member
+      }
+    }
+}
+
+spec fn Queues.has_heads(self) -> Bool {
+  @chains.size == Operation.all.size
+    and every queue, chain in @chains { @firsts[queue] == head(chain) }
+}
+
+spec fn Queues.holds(self, group: [Ant]) -> Bool {
+  group.size <= @places.size
+    and (every member, place in @places { member < group.size or place is :outside })
+    and every member, ant in group { @is_placed(member, ant) }
+}
+
+// An ant is waiting for its next operation just if it has state and can go on.
+spec fn Queues.is_placed(self, member: Int, ant: Ant) -> Bool {
+  place = @places.get(member) else return false
+  is_waiting = ant.can_go() and ant.has_state()
+  match place {
+    :outside => not is_waiting
+    :arrived(index) =>
+      is_waiting and @arrivals.get(index)?.operation_number == ant.at.operation_number()
+    :queued(queue, _) => is_waiting and queue == ant.at.operation_number()
+  }
+}
+
+// The set has gained the queues before this one, and this one's members from a height up.
+spec fn Queues.has_added(
+  self,
+  set: AntSet,
+  before: AntSet,
+  flip: u8,
+  queue: Int,
+  height: Int,
+) -> Bool {
+  every member, place in @places {
+    is_added = place is :queued(its_queue, its_height)
+      and (its_queue < queue or its_queue == queue and its_height >= height)
+    has_turn(set, turn_of(member, flip)) == (has_turn(before, turn_of(member, flip)) or is_added)
+  }
+}
+
+// The arrivals are all different ants, so there's room for one that isn't among them.
+proof fn has_room(queues: Queues, count: Int, member: u8) {
+  require queues.is_linked(0, count) and queues.places[member] is :outside
+  claim count < group_size
+
+  members = range_list(0, count + 1)
+    .map(index => if 0 <= index < count { queues.arrivals[index].member } else { member })
+  pigeonhole_in_range(members, each => Int(each), 0, group_size)
+}
+
+proof fn add_bit(bits: u64, position: Int, is_set: Bool) {
+  require 0 <= position < 64
+  claim every k in 0..64 {
+    has_bit(bits | (u64(is_set) << position), k) == (has_bit(bits, k) or is_set and k == position)
+  }
+}
+
+proof fn clear_lowest_bit(bits: u64) {
+  require bits != 0
+  claim has_bit(bits, bits.trailing_zeros()) and bits & (bits - 1) < bits
+  claim every k in 0..64 {
+    has_bit(bits & (bits - 1), k) == (has_bit(bits, k) and k != bits.trailing_zeros())
+  }
 }

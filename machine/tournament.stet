@@ -14,6 +14,8 @@ pub type Tournament {
   spare: Processor = Processor {},
 }
   claim every ant in @ants { ant.granted == @granted }
+  claim every ant in @ants { ant.is_at_rest() }
+  claim @spare.is_blank()
 
 // Makes a colony for each entrant, which is numbered by the entrant's position.
 pub fn Tournament.new(entrants: [Program], ants_per_colony: Size) -> Tournament {
@@ -31,7 +33,10 @@ pub fn Tournament.new(entrants: [Program], ants_per_colony: Size) -> Tournament 
 // the same crumb, each is ahead of the other half of the time.
 pub fn Tournament.play_round(edit self, allowance: Fuel, edit world: any World) {
   require allowance <= Int.max_value() - @granted
+
+  claim terminates
   claim @granted == old @granted + allowance and @ants.size == old @ants.size
+  claim every i, ant in @ants { ant.has_been_given((old @ants)[i], allowance) }
 
   give_turns(edit @ants, allowance, @is_reversed, edit @spare, edit world)
   @granted += allowance
