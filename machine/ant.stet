@@ -109,7 +109,7 @@ internal inline fn Ant.resume(edit self, edit spare: Processor, edit world: any 
   claim (old self).can_go() or identical(world, old world)
 
   edit processor = if edit @processor is some(own) { own.value } else { spare }
-  (outcome, at, fuel) = processor.execute(@program.parts.code, @at, @fuel, @id, edit world)
+  (outcome, at, fuel, _) = processor.execute(@program.parts.code, @at, @fuel, @id, edit world)
   (@at, @fuel) = (at, fuel)
   match outcome {
     :short_of_fuel => {}

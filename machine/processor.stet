@@ -2,6 +2,7 @@
 
 import ./code { Code }
 import ./instructions { Fault, Word, max_call_depth, stack_capacity }
+import ./replay { Event, Machine, replay, replay_in_parts, run_step }
 import ./steps { Link, Operation, Step, Value, max_steps, register_count, zero_register }
 import ./world { AntId, World }
 
@@ -16,6 +17,7 @@ pub data Processor {
 pub type Outcome = short_of_fuel | halted | faulted | wrong_depth
 
 // Runs steps until it can't go on. Returns why, the step that it's at, and the fuel that's left.
+// For proofs, it also returns what happened.
 pub inline fn Processor.execute(
   edit self,
   code: Code,
@@ -23,14 +25,18 @@ pub inline fn Processor.execute(
   start_fuel: Int,
   ant: AntId,
   edit world: any World,
-) -> (Outcome, Link, Int) {
+) -> (Outcome, Link, Int, ProofOnly<List<Event>>) {
   proved require code.is_sound() and code.is_link(start) and @is_ready(code, start.step())
   proved require start_fuel >= 0
   claim terminates
   claim 0 <= result.2 <= start_fuel and @has_come_to(code, result.0, result.1, result.2)
   claim code.has_state or @keeps_state_of(old self)
+  claim replay(code, (old self).at(start.step(), start_fuel), result.3)
+    == @at(result.1.step(), result.2).ended_by(result.0)
+  claim identical(world, old world) or any event in result.3 { event is not :worked }
   claim if start_fuel < start.cost() {
-    result.0 is :short_of_fuel
+    result.3.size == 0
+      and result.0 is :short_of_fuel
       and result.1 == start
       and result.2 == start_fuel
       and identical(self, old self)
@@ -38,6 +44,8 @@ pub inline fn Processor.execute(
   }
 
   var at = start, fuel = start_fuel
+  spec origin = @at(start.step(), start_fuel)
+  spec var history: List<Event> = []
 
   // Requests have this small loop to themselves, where the world's answer picks the next step with
   // no branch. The host couldn't guess one, and a wrong guess costs as much as several steps.
@@ -45,8 +53,11 @@ pub inline fn Processor.execute(
     invariant 0 <= fuel <= start_fuel and @is_ready(code, at.step())
     invariant code.is_link(at) or is_paid_request(code, at)
     invariant code.has_state or @keeps_state_of(old self)
+    invariant replay(code, origin, history) == @paid_at(code, at.step(), fuel - at.cost())
+    invariant identical(world, old world) or any event in history { event is not :worked }
     invariant if start_fuel < start.cost() {
-      at == start
+      history.size == 0
+        and at == start
         and fuel == start_fuel
         and identical(self, old self)
         and identical(world, old world)
@@ -56,23 +67,62 @@ pub inline fn Processor.execute(
 
     step = code.steps[at.step()]
     fuel -= at.cost()
+    spec before = self
     if at.leads_to(:sense) {
-      at = step.after(@write(step, world.sense(ant, step.sense)))
+      answer = world.sense(ant, step.sense)
+      proof replay_request(
+        code,
+        origin,
+        history,
+        before,
+        at.step(),
+        fuel,
+        :sensed(step.sense, answer),
+      )
+      spec history += [:sensed(step.sense, answer)]
+      at = @accept(step, answer)
     } else if at.leads_to(:act) {
-      at = step.after(@write(step, i32(world.act(ant, step.action))))
+      did_work = world.act(ant, step.action)
+      proof replay_request(
+        code,
+        origin,
+        history,
+        before,
+        at.step(),
+        fuel,
+        :acted(step.action, did_work),
+      )
+      spec history += [:acted(step.action, did_work)]
+      at = @accept(step, i32(did_work))
     } else {
-      (ending, next, left) = @think(code, at.step(), fuel)
-      if ending is some(outcome) { return (outcome, next, left) }
+      (ending, next, left, thoughts) = @think(code, at.step(), fuel)
+      proof replay_in_parts(code, origin, history, thoughts)
+      spec history += thoughts
+      if ending is some(outcome) { return (outcome, next, left, proof_only(history)) }
       (at, fuel) = (next, left)
     }
   }
 
-  (:short_of_fuel, at, fuel)
+  (:short_of_fuel, at, fuel, proof_only(history))
+}
+
+// Finishes a request with the world's answer. Returns where to go next.
+inline fn Processor.accept(edit self, step: Step, answer: Word) -> Link {
+  proved require step.operation is :sense | :act
+  claim run_step(old self, step, answer) == (self, result.step())
+  claim result == step.if_true or result == step.if_false
+
+  step.after(@write(step, answer))
 }
 
 // Runs from a step that has been paid for, as far as the next request. The outcome is none if it
 // gets there.
-fn Processor.think(edit self, code: Code, start: Int, start_fuel: Int) -> (Outcome?, Link, Int) {
+fn Processor.think(
+  edit self,
+  code: Code,
+  start: Int,
+  start_fuel: Int,
+) -> (Outcome?, Link, Int, ProofOnly<List<Event>>) {
   proved require code.is_sound() and @is_ready(code, start) and start_fuel >= 0
   proved require code.steps[start].operation is not (:sense | :act)
   claim terminates
@@ -87,16 +137,32 @@ fn Processor.think(edit self, code: Code, start: Int, start_fuel: Int) -> (Outco
       and work_left(result.1.step(), result.2) < work_left(start, start_fuel)
   }
 
+  claim every event in result.3 { event is :worked }
+  claim replay(code, (old self).paid_at(code, start, start_fuel), result.3)
+    == if result.0 is some(outcome) {
+      @at(result.1.step(), result.2).ended_by(outcome)
+    } else {
+      @paid_at(code, result.1.step(), result.2)
+    }
+
   steps = code.steps
   var index = start, fuel = start_fuel
+  spec origin = @paid_at(code, start, start_fuel)
+  spec var history: List<Event> = []
   loop {
     invariant 0 <= fuel <= start_fuel and @is_ready(code, index)
     invariant code.has_state or @keeps_state_of(old self)
     invariant (index == start and fuel == start_fuel)
       or work_left(index, fuel) < work_left(start, start_fuel)
+    invariant every event in history { event is :worked }
+    invariant replay(code, origin, history) == @paid_at(code, index, fuel)
     decreases work_left(index, fuel)
 
     step = steps[index]
+    spec before = self
+    spec so_far = history
+    spec history += [:worked]
+    prove replay(code, origin, history) == before.paid_at(code, index, fuel).after(code, :worked)
     result = match step.operation {
       :add => @calculate(:add, step)
       :sub => @calculate(:sub, step)
@@ -113,24 +179,25 @@ fn Processor.think(edit self, code: Code, start: Int, start_fuel: Int) -> (Outco
       :load_at => @calculate(:load_at, step)
       :store_at => @calculate(:store_at, step)
       :exchange => @calculate(:exchange, step)
-      :sense | :act => return (none, Link(index, step.operation), fuel)
-      :halt => return (:halted, Link(index, :halt), fuel)
-      :fault => return (:faulted, Link(index, :fault), fuel)
+      :sense | :act => return (none, Link(index, step.operation), fuel, proof_only(so_far))
+      :halt => return (:halted, Link(index, :halt), fuel, proof_only(history))
+      :fault => return (:faulted, Link(index, :fault), fuel, proof_only(history))
       :check if step.left.constant <= @stack.size <= step.right.constant => 0
-      :check => return (:wrong_depth, Link(index, :check), fuel)
+      :check => return (:wrong_depth, Link(index, :check), fuel, proof_only(history))
       :push => {
         @stack.push(@read(step.left))
         0
       }
       :pop => @stack.pop() else panic("the depth was checked")
-      :call if @returns.size == max_call_depth => return (:faulted, Link(index, :call), fuel)
+      :call if @returns.size == max_call_depth =>
+        return (:faulted, Link(index, :call), fuel, proof_only(history))
       :call => {
         @returns.push(step.if_true)
         0
       }
       :ret => {
-        next = @returns.pop() else return (:faulted, Link(index, :ret), fuel)
-        if fuel < next.cost() { return (:short_of_fuel, next, fuel) }
+        next = @returns.pop() else return (:faulted, Link(index, :ret), fuel, proof_only(history))
+        if fuel < next.cost() { return (:short_of_fuel, next, fuel, proof_only(history)) }
         (index, fuel) = (next.step(), fuel - next.cost())
         continue
       }
@@ -138,9 +205,10 @@ fn Processor.think(edit self, code: Code, start: Int, start_fuel: Int) -> (Outco
 
     // Within a block the link says the same, but adding 1 is quicker than loading it.
     word = @write(step, result)
+    prove run_step(before, step, 0) == (self, step.after(word).step())
     if step.ends_block {
       next = step.after(word)
-      if fuel < next.cost() { return (:short_of_fuel, next, fuel) }
+      if fuel < next.cost() { return (:short_of_fuel, next, fuel, proof_only(history)) }
       (index, fuel) = (next.step(), fuel - next.cost())
     } else {
       index += 1
@@ -153,6 +221,7 @@ pub inline fn Processor.run_one(edit self, operation: Operation, step: Step) -> 
   proved require Int(operation) < Int(Operation.sense)
   claim @stack == old @stack and @returns == old @returns
   claim result == step.if_true or result == step.if_false
+  claim if step.operation == operation { run_step(old self, step, 0) == (self, result.step()) }
 
   step.after(@write(step, @calculate(operation, step)))
 }
@@ -212,13 +281,24 @@ spec fn Processor.has_come_to(self, code: Code, outcome: Outcome, at: Link, fuel
   step = code.steps.get(at.step()) else return false
   match outcome {
     :short_of_fuel => code.is_link(at) and fuel < at.cost() and @is_ready(code, at.step())
-    :halted | :faulted => true
+    :halted | :faulted => at.leads_to(step.operation) and at.cost() == 0
     :wrong_depth => {
       step.operation is :check
+        and at.leads_to(:check)
+        and at.cost() == 0
         and @stack.size <= stack_capacity
         and not step.left.constant <= @stack.size <= step.right.constant
     }
   }
+}
+
+pub spec fn Processor.at(self, step: Int, fuel: Int) -> Machine {
+  Machine { processor: self, step, fuel }
+}
+
+// The same, where the step's price has been taken from the fuel already.
+spec fn Processor.paid_at(self, code: Code, step: Int, fuel: Int) -> Machine {
+  @at(step, fuel + code.price(step))
 }
 
 // `think` has paid on its way to a request, so the link that it returns is free.
@@ -240,4 +320,19 @@ pub spec fn Processor.is_blank(self) -> Bool { @keeps_state_of(Processor {}) }
 // pays for another. The fuel is what's left once the step at `index` has been paid for.
 pub spec fn work_left(index: Int, fuel: Int) -> Int {
   if fuel < 0 { 0 } else { (fuel + 1) * max_steps - index }
+}
+
+proof fn replay_request(
+  code: Code,
+  origin: Machine,
+  history: [Event],
+  processor: Processor,
+  index: Int,
+  fuel: Int,
+  event: Event,
+) {
+  require replay(code, origin, history) == processor.paid_at(code, index, fuel) and fuel >= 0
+  require code.steps.get(index) is some(step) and event.suits(step) and event is not :worked
+  claim run_step(processor, code.steps[index], event.answer()) is some((after, next))
+    and replay(code, origin, history + [event]) == after.at(next, fuel)
 }

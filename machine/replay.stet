@@ -1,0 +1,133 @@
+// Replays an ant's life from its history, a step at a time. This is only for claims, and is never
+// compiled. It knows nothing of turns, of other ants or of the costs in links, so whatever is
+// proved equal to a replay can't depend on those.
+
+import ./code { Code }
+import ./instructions { Action, Sense, Word, max_call_depth, stack_capacity }
+import ./processor { Outcome, Processor }
+import ./steps { Operation, Step, Value }
+
+// A history has one of these for each step that was run. A request comes with the world's answer.
+pub spec type Event = worked | sensed(Sense, Word) | acted(Action, Bool)
+
+// `step` is the one that it will run next, or at which it stopped.
+pub spec data Machine { processor: Processor, step: Int, fuel: Int, stop: Outcome? = none }
+
+// It's none if the machine couldn't have had this history.
+pub spec fn replay(code: Code, start: Machine, history: [Event]) -> Machine? {
+  last = history.last() else return start
+  (try replay(code, start, history[..history.size - 1])).after(code, last)
+}
+
+// Runs one step. If that's the first of a block, there has to be the fuel for the whole block.
+pub spec fn Machine.after(self, code: Code, event: Event) -> Machine? {
+  opaque
+
+  claim if result is some(next) {
+    @stop is none
+      and 0 <= next.fuel == @fuel - code.price(@step)
+      and code.steps.get(@step) is some(step)
+      and event.suits(step)
+  }
+
+  step = try code.steps.get(@step)
+  if @stop is not none or @fuel < code.price(@step) or not event.suits(step) { return none }
+
+  paid = Machine { ..self, fuel: @fuel - code.price(@step) }
+  if stop_at(step, @processor) is some(stop) { return Machine { ..paid, stop } }
+
+  (processor, next) = try run_step(@processor, step, event.answer())
+  Machine { ..paid, processor, step: next }
+}
+
+pub spec fn Machine.ended_by(self, outcome: Outcome) -> Machine {
+  if outcome is :short_of_fuel { self } else { Machine { ..self, stop: outcome } }
+}
+
+pub spec fn Event.suits(self, step: Step) -> Bool {
+  match self {
+    :worked => step.operation is not (:sense | :act)
+    :sensed(sense, _) => step.operation is :sense and step.sense == sense
+    :acted(action, _) => step.operation is :act and step.action == action
+  }
+}
+
+pub spec fn Event.answer(self) -> Word {
+  match self {
+    :worked => 0
+    :sensed(_, word) => word
+    :acted(_, did_work) => i32(did_work)
+  }
+}
+
+spec fn stop_at(step: Step, processor: Processor) -> Outcome? {
+  match step.operation {
+    :halt => :halted
+    :fault => :faulted
+    :call if processor.returns.size >= max_call_depth => :faulted
+    :ret if processor.returns.size == 0 => :faulted
+    :check if not step.left.constant <= processor.stack.size <= step.right.constant => :wrong_depth
+    else => none
+  }
+}
+
+// Returns the processor after a step, and the step that's next.
+pub spec fn run_step(before: Processor, step: Step, answer: Word) -> (Processor, Int)? {
+  (a, b) = (value_of(step.left, before), value_of(step.right, before))
+  var processor = before, outcome: Word = 0
+  match step.operation {
+    :sense | :act => outcome = answer
+    :load_at => outcome = before.registers[u8.wrap(a)]
+    :store_at => processor.registers[u8.wrap(b)] = a
+    :exchange => {
+      processor.registers[step.left.register] = b
+      outcome = a
+    }
+    :push if before.stack.size < stack_capacity => processor.stack = before.stack + [a]
+    :pop if before.stack.size > 0 => {
+      outcome = before.stack[before.stack.size - 1]
+      processor.stack = before.stack[..before.stack.size - 1]
+    }
+    :call if before.returns.size < max_call_depth => {
+      processor.returns = before.returns + [step.if_true]
+    }
+    :ret if before.returns.size > 0 => {
+      processor.returns = before.returns[..before.returns.size - 1]
+      return (processor, before.returns[before.returns.size - 1].step())
+    }
+    :push | :pop | :call | :ret | :halt | :fault => return none
+    else => outcome = calculation(step.operation, a, b)
+  }
+
+  word = outcome & step.mask
+  processor.registers[step.target] = word
+  (processor, step.after(word).step())
+}
+
+spec fn value_of(value: Value, processor: Processor) -> Word {
+  processor.registers[value.register] +% value.constant
+}
+
+spec fn calculation(operation: Operation, a: Word, b: Word) -> Word {
+  match operation {
+    :add => a +% b
+    :sub => a -% b
+    :mul => a *% b
+    :div => if b == 0 { 0 } else if b == -1 { 0 -% a } else { a / b }
+    :rem => if b == 0 { a } else if b == -1 { 0 } else { a % b }
+    :bit_and => a & b
+    :bit_or => a | b
+    :bit_xor => a ^ b
+    :shl => a <<% (b & 31)
+    :shr => a >> (b & 31)
+    :equal => i32(a == b)
+    :less => i32(a < b)
+    else => 0
+  }
+}
+
+pub proof fn replay_in_parts(code: Code, start: Machine, first: [Event], second: [Event]) {
+  claim if replay(code, start, first) is some(middle) {
+    replay(code, start, first + second) == replay(code, middle, second)
+  }
+}
