@@ -1,11 +1,14 @@
 // Runs one ant's program, and charges it for each block on entry.
 
 import ./blocks { Block, first_fault, suits }
+import ./code { Code }
 import ./instructions { Fault, Instruction, Offset, Word, max_program_size, stack_capacity }
 import ./linker { link_alone }
 import ./processor { Processor, work_left }
 import ./program { Program }
-import ./steps { Link, Operation, first_slot, memory_cells }
+import ./replay { Event, Machine, are_answered_alike, replay }
+import ./replay { replay_in_parts, replays_alike, rests_in_one_way }
+import ./steps { Link, Operation, first_slot, memory_cells, same_link }
 import ./world { AntId, World }
 
 pub type Fuel = Int where 0 <= it
@@ -18,18 +21,38 @@ pub type Ant {
   pub readonly status: Status = :suspended,
   pub readonly granted: Fuel = 0,  // All the fuel that it has been given.
   pub readonly fuel: Fuel = 0,     // What's left of that.
-  program: Program,
+  internal readonly program: Program,
   internal readonly at: Link,
   processor: Box<Processor>?,  // If its program has no state, it borrows one for each turn.
+
+  // For proofs, an event for each step that it has run. Those of a block that was cut short for not
+  // suiting the stack are kept apart, since they aren't the program's own steps.
+  history: ProofOnly<List<Event>> = proof_only([]),
+  cut_short: ProofOnly<List<Event>> = proof_only([]),
 }
+  // It's where a replay of its history would get to, given all of its fuel at once.
+  claim @is_as_replayed()
   claim @fuel <= @granted
   claim (@processor is not none) == @program.parts.code.has_state
-  claim @at.step() < @program.parts.code.steps.size
+  claim @program.parts.code.steps.get(@at.step()) is some(step) and @at.leads_to(step.operation)
+  claim @own().stack.size <= stack_capacity
+  claim @status is :suspended or @at.cost() == 0
+  claim @status is not :suspended or @processor is not none or @at.cost() > 0
   claim if @status is :suspended {
     @program.parts.code.is_link(@at) and @own().is_ready(@program.parts.code, @at.step())
   }
 
-pub Ant is Equal
+pub Ant is Equal {
+  fn equals(self, other: Ant) -> Bool {
+    @id == other.id
+      and @status == other.status
+      and @granted == other.granted
+      and @fuel == other.fuel
+      and @program == other.program
+      and @at == other.at
+      and @processor == other.processor
+  }
+}
 
 // A new ant waits at the start of its program, with no fuel, an empty stack and zeros in memory.
 pub fn Ant.new(take program: Program, id: AntId = AntId { colony: 0, number: 0 }) -> Ant {
@@ -43,10 +66,17 @@ pub fn Ant.new(take program: Program, id: AntId = AntId { colony: 0, number: 0 }
 pub fn Ant.spent(self) -> Int { @granted - @fuel }
 
 // Where the block starts that the ant is waiting to enter, or in which it stopped.
-pub fn Ant.position(self) -> Offset { @program.offset_of(@program.block_at(@at)) }
+pub fn Ant.position(self) -> Offset {
+  claim never panics
+
+  @program.offset_of(@program.block_at(@at))
+}
 
 // The words on the stack, with the top one last.
 pub fn Ant.stack(self) -> [Word] {
+  claim never panics
+  claim result.size <= stack_capacity
+
   processor = @processor else return zeros[..0]
   depth = @program.step_at(@at).depth else return processor.stack
   processor.registers[first_slot..][..depth]
@@ -85,6 +115,7 @@ internal fn Ant.grant(edit self, allowance: Fuel) {
   proved require allowance <= Int.max_value() - @granted
   claim @has_been_given(old self, allowance) and @has_only_gained(old self, allowance)
 
+  proof replays_alike(@code(), @start(allowance), @start(0), allowance, @history)
   @granted += allowance
   @fuel += allowance
 }
@@ -96,9 +127,12 @@ internal inline fn Ant.calculate(edit self, operation: Operation) {
   claim @follows(old self) and @status is :suspended and @has_state()
   claim @work_left() < (old self).work_left()
 
+  spec machine = @own().at(@at.step(), @fuel)
   @fuel -= @at.cost()
   edit processor = @processor else panic("only an ant with state is sorted")
   @at = processor.run_one(operation, @program.step_at(@at))
+  @history = proof_only(@history + [:worked])
+  prove machine.after(@program.parts.code, :worked) == processor.at(@at.step(), @fuel)
 }
 
 // Runs a suspended ant on the fuel that it has. The spare processor's memory has to be all zeros,
@@ -108,16 +142,22 @@ internal inline fn Ant.resume(edit self, edit spare: Processor, edit world: any 
   claim spare.is_blank() and @follows(old self) and @is_at_rest()
   claim (old self).can_go() or identical(world, old world)
 
+  spec code = @code()
+  spec origin = @start(0)
+  spec replayed = replay(code, origin, @history) else origin
   edit processor = if edit @processor is some(own) { own.value } else { spare }
-  (outcome, at, fuel, _) = processor.execute(@program.parts.code, @at, @fuel, @id, edit world)
-  (@at, @fuel) = (at, fuel)
+  spec actual = processor.at(@at.step(), @fuel)
+  (outcome, at, fuel, events) = processor.execute(@program.parts.code, @at, @fuel, @id, edit world)
+  proof replays_alike(code, replayed, actual, 0, events)
+  proof replay_in_parts(code, origin, @history, events)
+  (@at, @fuel, @history) = (at, fuel, proof_only(@history + events))
   match outcome {
     :short_of_fuel => {}
     :halted => @status = :halted
     :faulted => @status = :faulted(@program.step_at(at).fault, @program.step_at(at).fault_offset)
     :wrong_depth => {
       block = @program.block_at(at)
-      @status =
+      (@status, @cut_short) =
         run_to_fault(edit processor, block, @program.instructions_of(block), @id, edit world)
     }
   }
@@ -130,17 +170,19 @@ fn run_to_fault(
   run: [Instruction],
   id: AntId,
   edit world: any World,
-) -> Status {
+) -> (Status, ProofOnly<List<Event>>) {
   proved require run.size <= max_program_size and block.cost <= u32.max_value()
   proved require processor.stack.size <= stack_capacity and not suits(run, processor.stack.size)
+  claim processor.stack.size <= stack_capacity
+  claim is_run_to_fault(old processor, block, run, result.1, processor, result.0)
 
   (index, fault, _) = first_fault(run, processor.stack.size)
   code = link_alone(run[..index], block)
   processor.returns.clear()  // They lead into the program's code, and mean nothing in this.
 
   // The ant has paid for the block already, so this fuel isn't its own.
-  _ = processor.execute(code, code.entry, block.cost, id, edit world)
-  :faulted(fault, run[index].offset)
+  (_, _, _, events) = processor.execute(code, code.entry, block.cost, id, edit world)
+  (:faulted(fault, run[index].offset), events)
 }
 
 // The claims above are written in these terms, which are never compiled.
@@ -167,6 +209,8 @@ spec fn Ant.has_only_gained(self, before: Ant, allowance: Int) -> Bool {
     and @status == before.status
     and @at == before.at
     and identical(@processor, before.processor)
+    and @history == before.history
+    and @cut_short == before.cut_short
 }
 
 internal spec fn Ant.follows(self, before: Ant) -> Bool { @has_been_given(before, 0) }
@@ -191,4 +235,93 @@ spec fn Ant.next_block_costs_over(self, fuel: Int) -> Bool {
 // An ant with no processor behaves as if it had a new one.
 spec fn Ant.own(self) -> Processor {
   if @processor is some(own) { own.value } else { Processor {} }
+}
+
+spec fn Ant.code(self) -> Code { @program.parts.code }
+
+// A new machine, with all the fuel that the ant has ever been given.
+spec fn Ant.start(self, extra: Int) -> Machine { Processor {}.at(0, @granted + extra) }
+
+spec fn Ant.is_as_replayed(self) -> Bool {
+  machine = replay(@code(), @start(0), @history) else return false
+  step = @code().steps.get(machine.step) else return false
+  if machine.step != @at.step() or machine.fuel != @fuel { return false }
+
+  if machine.stop is :wrong_depth {
+    block = @program.parts.blocks.get(step.block) else return false
+    run = @program.parts.instructions[block.first..block.end]
+    return is_run_to_fault(machine.processor, block, run, @cut_short, @own(), @status)
+      and @processor is not none
+  }
+
+  is_same_status = match @status {
+    :suspended => machine.stop is none
+    :halted => machine.stop is :halted
+    :faulted(fault, at) =>
+      machine.stop is :faulted and fault == step.fault and at == step.fault_offset
+  }
+
+  is_same_status
+    and @cut_short.size == 0
+    and if @processor is none { machine.processor.is_blank() } else { machine.processor == @own() }
+}
+
+spec fn is_run_to_fault(
+  before: Processor,
+  block: Block,
+  run: [Instruction],
+  events: [Event],
+  after: Processor,
+  status: Status,
+) -> Bool {
+  opaque
+
+  claim if result { status is :faulted(_, _) }
+
+  if run.size > max_program_size or block.cost > u32.max_value() { return false }
+  if before.stack.size > stack_capacity or suits(run, before.stack.size) { return false }
+
+  (index, fault, _) = first_fault(run, before.stack.size)
+  code = link_alone(run[..index], block)
+  start = Processor { ..before, returns: [] }.at(0, block.cost)
+  replay(code, start, events) is some(end)
+    and end.is_at_rest(code)
+    and end.processor == after
+    and status == :faulted(fault, run[index].offset)
+}
+
+// The world gave the two ants the same answers to the same requests.
+internal spec fn Ant.is_answered_like(self, other: Ant) -> Bool {
+  are_answered_alike(@history, other.history)
+    and (@history != other.history or are_answered_alike(@cut_short, other.cut_short))
+}
+
+// They've made the same requests, and are in the same state.
+internal spec fn Ant.has_fared_like(self, other: Ant) -> Bool { other.has_only_gained(self, 0) }
+
+// Nothing but its program, its total of fuel and the world's answers decides how an ant fares.
+internal proof fn fares_in_one_way(a: Ant, b: Ant) {
+  require identical(a.program, b.program) and a.granted == b.granted
+  require a.is_at_rest() and b.is_at_rest() and a.is_answered_like(b)
+  claim a.has_fared_like(b)
+
+  rests_in_one_way(a.code(), a.start(0), a.history, b.history)
+  if replay(a.code(), a.start(0), a.history) is some(machine) and machine.stop is :wrong_depth {
+    block = a.program.parts.blocks[a.code().steps[machine.step].block]
+    run = a.program.parts.instructions[block.first..block.end]
+    faults_in_one_way(machine.processor, block, run, a, b)
+  }
+
+  same_link(a.at, b.at)
+}
+
+proof fn faults_in_one_way(before: Processor, block: Block, run: [Instruction], a: Ant, b: Ant) {
+  require is_run_to_fault(before, block, run, a.cut_short, a.own(), a.status)
+  require is_run_to_fault(before, block, run, b.cut_short, b.own(), b.status)
+  require are_answered_alike(a.cut_short, b.cut_short)
+  claim a.cut_short == b.cut_short and a.own() == b.own() and a.status == b.status
+
+  code = link_alone(run[..first_fault(run, before.stack.size).0], block)
+  start = Processor { ..before, returns: [] }.at(0, block.cost)
+  rests_in_one_way(code, start, a.cut_short, b.cut_short)
 }

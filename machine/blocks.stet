@@ -139,6 +139,7 @@ pub fn stack_reach(run: [Instruction]) -> (Int, Int, Int) {
 // faults, its fault, and the depth that it finds.
 pub fn first_fault(run: [Instruction], entry_depth: Int) -> (Size, Fault, Int) {
   proved require 0 <= entry_depth <= stack_capacity and not suits(run, entry_depth)
+  claim terminates
   claim never panics
   claim result.0 < run.size
   claim suits(run[..result.0], entry_depth) and not suits(run[..result.0 + 1], entry_depth)

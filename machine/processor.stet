@@ -30,7 +30,7 @@ pub inline fn Processor.execute(
   proved require start_fuel >= 0
   claim terminates
   claim 0 <= result.2 <= start_fuel and @has_come_to(code, result.0, result.1, result.2)
-  claim code.has_state or @keeps_state_of(old self)
+  claim @stack.size <= stack_capacity and (code.has_state or @keeps_state_of(old self))
   claim replay(code, (old self).at(start.step(), start_fuel), result.3)
     == @at(result.1.step(), result.2).ended_by(result.0)
   claim identical(world, old world) or any event in result.3 { event is not :worked }
@@ -127,7 +127,7 @@ fn Processor.think(
   proved require code.steps[start].operation is not (:sense | :act)
   claim terminates
   claim never panics
-  claim 0 <= result.2 <= start_fuel
+  claim 0 <= result.2 <= start_fuel and @stack.size <= stack_capacity
   claim code.has_state or @keeps_state_of(old self)
   claim if result.0 is some(outcome) {
     @has_come_to(code, outcome, result.1, result.2)

@@ -2,10 +2,10 @@
 // compiled. It knows nothing of turns, of other ants or of the costs in links, so whatever is
 // proved equal to a replay can't depend on those.
 
-import ./code { Code }
+import ./code { Code, is_first, is_known }
 import ./instructions { Action, Sense, Word, max_call_depth, stack_capacity }
 import ./processor { Outcome, Processor }
-import ./steps { Operation, Step, Value }
+import ./steps { Operation, Step, Value, register_count }
 
 // A history has one of these for each step that was run. A request comes with the world's answer.
 pub spec type Event = worked | sensed(Sense, Word) | acted(Action, Bool)
@@ -130,4 +130,114 @@ pub proof fn replay_in_parts(code: Code, start: Machine, first: [Event], second:
   claim if replay(code, start, first) is some(middle) {
     replay(code, start, first + second) == replay(code, middle, second)
   }
+}
+
+// The machine has stopped, or can't pay for its next step.
+pub spec fn Machine.is_at_rest(self, code: Code) -> Bool {
+  @stop is not none or @fuel < code.price(@step)
+}
+
+// Two machines differ only in that the first has some extra fuel, and in registers that won't be
+// read before they're written.
+pub spec fn Machine.is_like(self, other: Machine, code: Code, extra: Int) -> Bool {
+  @step == other.step
+    and @stop == other.stop
+    and @fuel == other.fuel + extra
+    and if code.has_state {
+      @processor == other.processor
+    } else {
+      @processor.keeps_state_of(other.processor) and every register in 0..register_count {
+        if is_known(code.steps, @step, register) {
+          @processor.registers[register] == other.processor.registers[register]
+        }
+      }
+    }
+}
+
+// Neither more fuel, nor what a rival left in a borrowed processor, changes what a history does.
+pub proof fn replays_alike(code: Code, a: Machine, b: Machine, extra: Int, history: [Event]) {
+  require code.is_sound() and extra >= 0 and a.is_like(b, code, extra)
+  decreases history.size
+  claim if replay(code, b, history) is some(end) {
+    replay(code, a, history) is some(other) and other.is_like(end, code, extra)
+  }
+
+  if history.last() is some(last) {
+    earlier = history[..history.size - 1]
+    replays_alike(code, a, b, extra, earlier)
+    if replay(code, a, earlier) is some(x) and replay(code, b, earlier) is some(y) {
+      steps_alike(code, x, y, extra, last)
+    }
+  }
+}
+
+proof fn steps_alike(code: Code, a: Machine, b: Machine, extra: Int, event: Event) {
+  require code.is_sound() and extra >= 0 and a.is_like(b, code, extra)
+  claim if b.after(code, event) is some(next) {
+    a.after(code, event) is some(other) and other.is_like(next, code, extra)
+  }
+
+  unfold a.after(code, event)
+  unfold b.after(code, event)
+  if not code.has_state
+      and code.steps.get(a.step) is some(step)
+      and stop_at(step, b.processor) is none {
+    prove value_of(step.left, a.processor) == value_of(step.left, b.processor)
+    prove value_of(step.right, a.processor) == value_of(step.right, b.processor)
+    if run_step(b.processor, step, event.answer()) is some((_, next)) {
+      prove if step.ends_block { is_first(code.steps, next) } else { next == a.step + 1 }
+    }
+  }
+}
+
+// Wherever two histories are the same so far, and go on with the same request, the world gave both
+// the same answer.
+pub spec fn are_answered_alike(a: [Event], b: [Event]) -> Bool {
+  every i in 0..min(a.size, b.size) {
+    if a[..i] == b[..i] and is_same_request(a[i], b[i]) { a[i] == b[i] }
+  }
+}
+
+spec fn is_same_request(a: Event, b: Event) -> Bool {
+  match (a, b) {
+    (:sensed(one, _), :sensed(other, _)) => one == other
+    (:acted(one, _), :acted(other, _)) => one == other
+    else => false
+  }
+}
+
+// Given its fuel and the world's answers, there's only one way for a machine to come to rest.
+pub proof fn rests_in_one_way(code: Code, start: Machine, a: [Event], b: [Event]) {
+  require replay(code, start, a) is some(end) and end.is_at_rest(code)
+  require replay(code, start, b) is some(end) and end.is_at_rest(code)
+  require are_answered_alike(a, b)
+  claim a == b
+
+  shared = min(a.size, b.size)
+  agree_so_far(code, start, a, b, shared)
+  if shared < a.size { goes_on(code, start, a, shared) }
+  if shared < b.size { goes_on(code, start, b, shared) }
+}
+
+proof fn agree_so_far(code: Code, start: Machine, a: [Event], b: [Event], count: Int) {
+  require replay(code, start, a) is not none and replay(code, start, b) is not none
+  require are_answered_alike(a, b) and 0 <= count <= min(a.size, b.size)
+  decreases count
+  claim a[..count] == b[..count]
+
+  if count > 0 {
+    agree_so_far(code, start, a, b, count - 1)
+    goes_on(code, start, a, count - 1)
+    goes_on(code, start, b, count - 1)
+    prove a[count - 1] == b[count - 1]
+  }
+}
+
+proof fn goes_on(code: Code, start: Machine, history: [Event], count: Int) {
+  require replay(code, start, history) is not none and 0 <= count < history.size
+  decreases history.size
+  claim replay(code, start, history[..count]) is some(machine)
+    and machine.after(code, history[count]) is not none
+
+  if count < history.size - 1 { goes_on(code, start, history[..history.size - 1], count) }
 }

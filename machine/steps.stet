@@ -82,6 +82,12 @@ pub fn Link.operation_number(self) -> u8 { u8.wrap(@bits) }
 
 pub fn Link.leads_to(self, operation: Operation) -> Bool { @operation_number() == Int(operation) }
 
+pub proof fn same_link(a: Link, b: Link) {
+  require a.step() == b.step() and a.operation_number() == b.operation_number()
+  require a.cost() == b.cost()
+  claim a == b
+}
+
 // Works on two values, masks the result, writes it to the target, and tests it to choose the next
 // step. So a branch rarely needs a step of its own, and a jump never does. By default a step just
 // copies `left`. It takes 64 bytes, which is measurably quicker to index than a little less.
