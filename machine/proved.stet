@@ -1,0 +1,65 @@
+// The rules that are about several calls, or about calls with any world. Each is a function that
+// makes the real calls. This file is only here for its proofs, and the package's users can't import
+// it.
+
+import ./ant { Ant, Fuel, fares_in_one_way }
+import ./program { Program }
+import ./tournament { Tournament }
+import ./world { World }
+
+// Many small helpings leave an ant just as their total would, and it makes the same requests, as
+// long as the worlds give the same answers to the same requests.
+pub fn helpings_make_no_difference(
+  program: Program,
+  helpings: [Fuel],
+  edit world: any World,
+  edit other_world: any World,
+) -> (Ant, Ant) {
+  proved require helpings.sum() <= Int.max_value()
+  claim if result.0.is_answered_like(result.1) { result.0.has_fared_like(result.1) }
+
+  var sipper = Ant(program), gulper = Ant(program)
+  for index, helping in helpings {
+    invariant identical(sipper.program, program) and sipper.is_at_rest()
+    invariant sipper.granted == helpings[..index].sum()
+
+    sipper.run(helping, edit world)
+  }
+
+  gulper.run(helpings.sum(), edit other_world)
+  proof if sipper.is_answered_like(gulper) { fares_in_one_way(sipper, gulper) }
+  (sipper, gulper)
+}
+
+// So do rounds of any lengths, whatever the other ants do. An ant in a tournament fares as it would
+// alone, given the same answers, so nobody else's fault can stop it, or cost it any fuel.
+pub fn rivals_make_no_difference(
+  tournament: Tournament,
+  index: Size,
+  edit other_world: any World,
+) -> Ant {
+  require index < tournament.ants.size
+  spec ant = tournament.ants[index]
+  claim if ant.is_answered_like(result) { ant.has_fared_like(result) }
+
+  var alone = Ant(tournament.ants[index].program)
+  alone.run(tournament.granted, edit other_world)
+  proof if ant.is_answered_like(alone) { fares_in_one_way(ant, alone) }
+  alone
+}
+
+// No program can make a turn panic, if the world's own code doesn't.
+pub fn turn_never_panics(edit ant: Ant, allowance: Fuel, edit world: any World) {
+  require allowance <= Int.max_value() - ant.granted
+  claim never panics
+
+  ant.run(allowance, edit world)
+}
+
+// Nor a round.
+pub fn round_never_panics(edit tournament: Tournament, allowance: Fuel, edit world: any World) {
+  require allowance <= Int.max_value() - tournament.granted
+  claim never panics
+
+  tournament.play_round(allowance, edit world)
+}
