@@ -4,7 +4,7 @@ import ./blocks { Block, first_fault, suits }
 import ./code { Code }
 import ./instructions { Fault, Instruction, Offset, Word, max_program_size, stack_capacity }
 import ./linker { link_alone }
-import ./processor { Processor, work_left }
+import ./processor { Processor, ask, work_left }
 import ./program { Program }
 import ./replay { Event, Machine, are_answered_alike, replay }
 import ./replay { replay_in_parts, replays_alike, rests_in_one_way }
@@ -103,6 +103,7 @@ pub fn Ant.run(edit self, allowance: Fuel, edit world: any World) {
 
   // If it's stopped, or still can't pay, then the world hears nothing.
   claim if (old self).is_idle(allowance) { identical(world, old world) }
+  claim before ask(asker) { asker == old @id }
 
   @grant(allowance)
   if @status is :suspended and @can_pay() {
@@ -141,6 +142,7 @@ internal inline fn Ant.resume(edit self, edit spare: Processor, edit world: any 
   proved require @status is :suspended and spare.is_blank()
   claim spare.is_blank() and @follows(old self) and @is_at_rest()
   claim (old self).can_go() or identical(world, old world)
+  claim before ask(asker) { asker == old @id and (old self).can_go() }
 
   spec code = @code()
   spec origin = @start(0)
@@ -174,6 +176,7 @@ fn run_to_fault(
   proved require run.size <= max_program_size and block.cost <= u32.max_value()
   proved require processor.stack.size <= stack_capacity and not suits(run, processor.stack.size)
   claim processor.stack.size <= stack_capacity
+  claim before ask(asker) { asker == id }
   claim is_run_to_fault(old processor, block, run, result.1, processor, result.0)
 
   (index, fault, _) = first_fault(run, processor.stack.size)

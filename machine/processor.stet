@@ -29,6 +29,7 @@ pub inline fn Processor.execute(
   proved require code.is_sound() and code.is_link(start) and @is_ready(code, start.step())
   proved require start_fuel >= 0
   claim terminates
+  claim before ask(asker) { asker == ant and start_fuel >= start.cost() }
   claim 0 <= result.2 <= start_fuel and @has_come_to(code, result.0, result.1, result.2)
   claim @stack.size <= stack_capacity and (code.has_state or @keeps_state_of(old self))
   claim replay(code, (old self).at(start.step(), start_fuel), result.3)
@@ -69,7 +70,7 @@ pub inline fn Processor.execute(
     fuel -= at.cost()
     spec before = self
     if at.leads_to(:sense) {
-      answer = world.sense(ant, step.sense)
+      answer = ask(ant, :sense, step, edit world)
       proof replay_request(
         code,
         origin,
@@ -82,7 +83,7 @@ pub inline fn Processor.execute(
       spec history += [:sensed(step.sense, answer)]
       at = @accept(step, answer)
     } else if at.leads_to(:act) {
-      did_work = world.act(ant, step.action)
+      answer = ask(ant, :act, step, edit world)
       proof replay_request(
         code,
         origin,
@@ -90,10 +91,10 @@ pub inline fn Processor.execute(
         before,
         at.step(),
         fuel,
-        :acted(step.action, did_work),
+        :acted(step.action, answer == 1),
       )
-      spec history += [:acted(step.action, did_work)]
-      at = @accept(step, i32(did_work))
+      spec history += [:acted(step.action, answer == 1)]
+      at = @accept(step, answer)
     } else {
       (ending, next, left, thoughts) = @think(code, at.step(), fuel)
       proof replay_in_parts(code, origin, history, thoughts)
@@ -104,6 +105,14 @@ pub inline fn Processor.execute(
   }
 
   (:short_of_fuel, at, fuel, proof_only(history))
+}
+
+// Every request goes to the world through here, so that claims can say whom it hears. The caller
+// names the operation, so that its copy of this has just one arm.
+pub inline fn ask(ant: AntId, operation: Operation, step: Step, edit world: any World) -> Word {
+  claim operation is :sense or result is 0 | 1
+
+  if operation is :sense { world.sense(ant, step.sense) } else { i32(world.act(ant, step.action)) }
 }
 
 // Finishes a request with the world's answer. Returns where to go next.

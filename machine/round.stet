@@ -6,9 +6,9 @@
 // by a loop that has nothing to guess. Then those that have requests finish their turns in order.
 
 import ./ant { Ant, Fuel }
-import ./processor { Processor }
+import ./processor { Processor, ask }
 import ./steps { Operation }
-import ./world { World }
+import ./world { AntId, World }
 
 // Sorting only pays for many ants with short turns. These limits were found by timing.
 const max_sorted_allowance = 48
@@ -29,6 +29,7 @@ pub fn give_turns(
   claim terminates
   claim is_each_given(ants, old ants, allowance) and spare.is_blank()
   claim every ant in ants { ant.is_at_rest() }
+  claim before ask(asker) { may_ask(asker, old ants, allowance) }
 
   if allowance > max_sorted_allowance or ants.size < min_sorted_ants {
     for turn in 0..ants.size {
@@ -70,6 +71,7 @@ fn give_sorted_turns(
   proved require can_be_given(group, allowance) and spare.is_blank()
   claim is_each_given(group, old group, allowance) and spare.is_blank()
   claim every ant in group { ant.is_at_rest() }
+  claim before ask(asker) { may_ask(asker, old group, allowance) }
 
   // An ant's number in its group and its place in the order of turns differ by these bits.
   flip: u8 = if is_reversed { 255 } else { 0 }
@@ -378,6 +380,11 @@ inline fn Queues.add_to(self, edit set: AntSet, flip: u8) {
 
 spec fn can_be_given(ants: [Ant], allowance: Int) -> Bool {
   every ant in ants { ant.granted + allowance <= Int.max_value() }
+}
+
+// It's one of these ants, and the allowance doesn't leave it idle.
+pub spec fn may_ask(asker: AntId, ants: [Ant], allowance: Int) -> Bool {
+  any ant in ants { ant.id == asker and not ant.is_idle(allowance) }
 }
 
 spec fn is_each_given(ants: [Ant], before: [Ant], allowance: Int) -> Bool {

@@ -1,9 +1,9 @@
 // Gives the ants of several colonies their turns, all with the same allowance.
 
 import ./ant { Ant, Fuel }
-import ./processor { Processor }
+import ./processor { Processor, ask }
 import ./program { Program }
-import ./round { give_turns }
+import ./round { give_turns, may_ask }
 import ./world { AntId, World }
 
 pub type Tournament {
@@ -37,6 +37,9 @@ pub fn Tournament.play_round(edit self, allowance: Fuel, edit world: any World) 
   claim terminates
   claim @granted == old @granted + allowance and @ants.size == old @ants.size
   claim every i, ant in @ants { ant.has_been_given((old @ants)[i], allowance) }
+
+  // The world hears nothing from an ant that has stopped, or still can't pay.
+  claim before ask(asker) { may_ask(asker, old @ants, allowance) }
 
   give_turns(edit @ants, allowance, @is_reversed, edit @spare, edit world)
   @granted += allowance
