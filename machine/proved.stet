@@ -1,19 +1,30 @@
-// The rules that are about several calls, or about calls with any world. Each is a function that
-// makes the real calls. This file is only here for its proofs, and the package's users can't import
-// it.
+// The rules that are about several calls, or that depend on the world's own code. Each is a
+// function that makes the real calls. This file is only here for its proofs, and the package's
+// users can't import it.
 
 import ./ant { Ant, Fuel, fares_in_one_way }
+import ./instructions { Action, Sense, Word }
 import ./program { Program }
 import ./tournament { Tournament }
-import ./world { World }
+import ./world { AntId, World }
+
+// A world that takes its answers from a list. A proof covers every list, and so whatever a real
+// world might answer.
+pub data Answers { words: List<Word> }
+
+pub Answers is World {
+  fn sense(edit self, _ant: AntId, _sense: Sense) -> Word { @words.pop() else 0 }
+
+  fn act(edit self, _ant: AntId, _action: Action) -> Bool { (@words.pop() else 0) != 0 }
+}
 
 // Many small helpings leave an ant just as their total would, and it makes the same requests, as
 // long as the worlds give the same answers to the same requests.
 pub fn helpings_make_no_difference(
   program: Program,
   helpings: [Fuel],
-  edit world: any World,
-  edit other_world: any World,
+  edit world: Answers,
+  edit other_world: Answers,
 ) -> (Ant, Ant) {
   proved require helpings.sum() <= Int.max_value()
   claim if result.0.is_answered_like(result.1) { result.0.has_fared_like(result.1) }
@@ -36,7 +47,7 @@ pub fn helpings_make_no_difference(
 pub fn rivals_make_no_difference(
   tournament: Tournament,
   index: Size,
-  edit other_world: any World,
+  edit other_world: Answers,
 ) -> Ant {
   require index < tournament.ants.size
   spec ant = tournament.ants[index]
@@ -48,8 +59,8 @@ pub fn rivals_make_no_difference(
   alone
 }
 
-// No program can make a turn panic, if the world's own code doesn't.
-pub fn turn_never_panics(edit ant: Ant, allowance: Fuel, edit world: any World) {
+// No program can make a turn panic, whatever the world answers.
+pub fn turn_never_panics(edit ant: Ant, allowance: Fuel, edit world: Answers) {
   require allowance <= Int.max_value() - ant.granted
   claim never panics
 
@@ -57,7 +68,7 @@ pub fn turn_never_panics(edit ant: Ant, allowance: Fuel, edit world: any World) 
 }
 
 // Nor a round.
-pub fn round_never_panics(edit tournament: Tournament, allowance: Fuel, edit world: any World) {
+pub fn round_never_panics(edit tournament: Tournament, allowance: Fuel, edit world: Answers) {
   require allowance <= Int.max_value() - tournament.granted
   claim never panics
 
