@@ -28,7 +28,6 @@ test "padding a program doesn't buy it many more copies of its blocks" {
   expect not is_in_slots(doubling + "f15: ret" + ", halt".repeat(20_000))
 }
 
-// No block is free, so this is also why every turn ends.
 test "a link leads on through its block for free, or to the start of a block at its cost" (
   seed: u64,
 ) {

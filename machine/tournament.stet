@@ -14,12 +14,20 @@ pub type Tournament {
   spare: Processor = Processor {},
 }
   claim every ant in @ants { ant.granted == @granted }
+  // None is waiting at a block that it could pay for.
   claim every ant in @ants { ant.is_at_rest() }
   claim @spare.is_blank()
 
 // Makes a colony for each entrant, which is numbered by the entrant's position.
 pub fn Tournament.new(entrants: [Program], ants_per_colony: Size) -> Tournament {
   claim result.ants.size == entrants.size * ants_per_colony and result.granted == 0
+
+  // Each ant runs its own colony's program, and no two have the same id.
+  claim every i, ant in result.ants {
+    i == ant.id.number * entrants.size + ant.id.colony
+      and entrants.get(ant.id.colony) is some(entrant)
+      and identical(ant.program, entrant)
+  }
 
   var ants = List<Ant>()
   for number in 0..ants_per_colony {
@@ -36,9 +44,9 @@ pub fn Tournament.play_round(edit self, allowance: Fuel, edit world: any World) 
 
   claim terminates
   claim @granted == old @granted + allowance and @ants.size == old @ants.size
-  claim every i, ant in @ants { ant.has_been_given((old @ants)[i], allowance) }
 
-  // The world hears nothing from an ant that has stopped, or still can't pay.
+  // An ant that has stopped, or still can't pay, only gains the fuel, and isn't heard.
+  claim every i, ant in @ants { ant.has_been_given((old @ants)[i], allowance) }
   claim before ask(asker) { may_ask(asker, old @ants, allowance) }
 
   give_turns(edit @ants, allowance, @is_reversed, edit @spare, edit world)

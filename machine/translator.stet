@@ -96,6 +96,11 @@ fn Translator.add(edit self, opcode: Opcode, operand: Word) {
   claim @follows(old self, max_pending + 1) and @level() == (old self).level()
   claim @pending.size == old @pending.size - opcode.pops + opcode.pushes
 
+  // This could write to any cell, so no word that's left may still have to be read from one.
+  claim if opcode is :store_at {
+    every value in @pending { value.register >= memory_cells }
+  }
+
   size = @pending.size
   match opcode {
     :push => @pending.push(Value { constant: operand })
