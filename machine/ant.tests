@@ -126,3 +126,17 @@ test "a stopped ant keeps its fuel, and never runs again" {
   ant.run(Int.max_value() - 100, edit recorder)
   expect ant.spent() == spent and ant.granted == Int.max_value() and recorder.requests.size == 1
 }
+
+// The tests of helpings compare ants with `==`, so it mustn't overlook anything.
+test "ants aren't equal if they differ in only one way" {
+  source = "sense random, store 0, halt"
+  expect ant_after(source) == ant_after(source)
+
+  var other = Ant(program_of(source)), recorder = Recorder { requests: [:acted(other.id, :move)] }
+  other.run(10_000, edit recorder)
+  expect other.memory() != ant_after(source).memory() and other != ant_after(source)
+
+  expect ant_after(source, 1) != ant_after(source, 2)
+  expect Ant(program_of(source)) != Ant(program_of(source), AntId { colony: 1, number: 0 })
+  expect Ant(program_of("push 1, halt")) != Ant(program_of("push 2, halt"))
+}
