@@ -124,7 +124,6 @@ pub fn stack_reach(run: [Instruction]) -> (Int, Int, Int) {
   var depth = 0, below = 0, above = 0
   for index, instruction in run {
     invariant depth == change_of(run[..index])
-    invariant below == needs_of(run[..index]) and above == growth_of(run[..index])
 
     depth -= instruction.opcode.pops
     below = max(below, -depth)

@@ -22,8 +22,8 @@ pub fn needs_state(steps: [Step]) -> Bool {
 
   var first = 0, last_written = [-1; register_count]
   for index, step in steps {
+    // `first` is where this step's block starts.
     invariant 0 <= first <= index and is_first(steps, index) == (first == index)
-    invariant every earlier in 0..index { is_forgetful(steps, earlier) }
     invariant every register in 0..register_count {
       last_written[register] < index
         and (last_written[register] < first or is_known(steps, index, register))

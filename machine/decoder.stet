@@ -44,9 +44,6 @@ pub fn decode(bytes: [u8]) -> List<Instruction> fails LoadError {
 
   var decoded = List<Instruction>(), at = 0
   while at < bytes.size {
-    invariant decoded.size <= at and is_in_order(decoded)
-    invariant every earlier in decoded { earlier.offset < at }
-
     instruction = read_instruction(bytes, u16(at))
     decoded.push(instruction)
     at += instruction.opcode.size()

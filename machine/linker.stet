@@ -120,7 +120,6 @@ fn Linker.add_visit(edit self, visit: Visit, block: Block, decoded: [Instruction
   // A stopped ant's stack isn't the one that it waited with, so it doesn't wait where it stops.
   does_stop = visit.exit is :halt | :fault(_)
   if does_stop and steps.size == 1 { steps.insert(0, Step {}) }
-  proof slots_keep_stack(steps)
   @add(steps, block.cost, visit.block, u8(visit.depth), next, proof_only(any_depth()))
   if does_stop { @steps[@steps.size - 1].depth = u8(depth) }
 }
@@ -200,7 +199,6 @@ fn Linker.add(
   )
 
   for at in first..=last {
-    invariant @steps.size == plain.size
     invariant every i in 0..@steps.size {
       @steps[i] == if first <= i < at { placed(plain, i, block, depth) } else { plain[i] }
     }
@@ -212,7 +210,6 @@ fn Linker.add(
   }
 
   prove every i in 0..first { is_sound_inside(@steps, @blocks, @depths, i) } by {
-    prove is_sound_inside(old @steps, @blocks, old @depths, i)
     prove @steps[i] == (old @steps)[i] and @depths[i] == (old @depths)[i]
   }
 
@@ -336,13 +333,6 @@ spec fn keeps_stack(steps: [Step], on_entry: Depths) -> Bool {
   }
 }
 
-proof fn slots_keep_stack(steps: [Step]) {
-  require every step in steps { step.operation is not (:check | :push | :pop) }
-  claim keeps_stack(steps, any_depth())
-
-  prove every count in 0..=steps.size { depths_at(steps, count, any_depth()) == any_depth() }
-}
-
 proof fn body_keeps_stack(body: [Step], on_entry: Depths) {
   require every step in body { is_body(step, true) }
   require stays_within(operations_of(body), -on_entry.low, stack_capacity - on_entry.high)
@@ -380,8 +370,4 @@ proof fn check_keeps_stack(check: Step, body: [Step]) {
 proof fn ending_keeps_stack(steps: [Step], ending: Step, on_entry: Depths) {
   require keeps_stack(steps, on_entry) and ending.operation is :call | :ret | :halt
   claim keeps_stack(steps + [ending], on_entry)
-
-  prove every count in 0..=steps.size {
-    depths_at(steps + [ending], count, on_entry) == depths_at(steps, count, on_entry)
-  }
 }

@@ -31,7 +31,6 @@ pub fn helpings_make_no_difference(
 
   var sipper = Ant(program), gulper = Ant(program)
   for index, helping in helpings {
-    invariant identical(sipper.program, program) and sipper.is_at_rest()
     invariant sipper.granted == helpings[..index].sum()
 
     sipper.run(helping, edit world)

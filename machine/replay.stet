@@ -177,8 +177,6 @@ proof fn steps_alike(code: Code, a: Machine, b: Machine, extra: Int, event: Even
     a.after(code, event) is some(other) and other.is_like(next, code, extra)
   }
 
-  unfold a.after(code, event)
-  unfold b.after(code, event)
   if not code.has_state
       and code.steps.get(a.step) is some(step)
       and stop_at(step, b.processor) is none {
@@ -229,7 +227,6 @@ proof fn agree_so_far(code: Code, start: Machine, a: [Event], b: [Event], count:
     agree_so_far(code, start, a, b, count - 1)
     goes_on(code, start, a, count - 1)
     goes_on(code, start, b, count - 1)
-    prove a[count - 1] == b[count - 1]
   }
 }
 

@@ -159,7 +159,6 @@ inline fn hand_out(
   for word in 0..group.size.ceil_div(64) {
     spec start = min(64 * word, group.size)
 
-    invariant queues.is_linked(0, count) and queues.has_heads()
     invariant is_handed_out(group, old group, allowance, queues, start)
     invariant every member in 0..group_size {
       has_turn(stateless, turn_of(member, flip))
@@ -169,7 +168,6 @@ inline fn hand_out(
     var bits: u64 = 0
     spec before = group
     for member in 64 * word..min(64 * word + 64, group.size) {
-      invariant queues.is_linked(0, count) and queues.has_heads()
       invariant is_handed_out(group, old group, allowance, queues, member)
       invariant every earlier in 0..64 * word { identical(group[earlier], before[earlier]) }
       invariant every other in 64 * word..64 * word + 64 {
@@ -242,7 +240,6 @@ inline fn Queues.serve_all(edit self, arrived: Int, edit group: [Ant]) {
   if waiting.count_ones() == 1 { waiting = 0 }
   while waiting != 0 {
     invariant @is_valid(0, group) and is_each_ahead(group, old group)
-    invariant waiting < 1 << calculation_count
     decreases total_work(group) + Int(waiting != 0)
 
     spec work = total_work(group)
@@ -252,7 +249,6 @@ inline fn Queues.serve_all(edit self, arrived: Int, edit group: [Ant]) {
       invariant waiting < 1 << calculation_count and total_work(group) + count <= work
       decreases waiting
 
-      prove waiting.trailing_zeros() < calculation_count and waiting & (waiting - 1) < waiting
       count = @serve(Operation.all[waiting.trailing_zeros()], count, edit group)
       waiting &= waiting - 1
     }
@@ -269,7 +265,6 @@ inline fn Queues.sort(edit self, count: Int, group: ProofOnly<List<Ant>>) -> u32
   var waiting: u32 = 0
   for index in 0..count {
     invariant @is_linked(index, count) and @has_heads() and @holds(group)
-    invariant index > 0 or waiting == 0
 
     Arrival { member, operation_number } = @arrivals[index]
     @behind[member] = @firsts[operation_number]
@@ -328,7 +323,6 @@ inline fn Queues.calculate(
       @firsts[queue] == if queue == Int(operation) { nobody } else { head(chain) }
     }
 
-    invariant total_work(group) + count <= total_work(old group) + old_count
     decreases @chains[Int(operation)].size
 
     spec chain = @chains[Int(operation)]
@@ -364,11 +358,7 @@ inline fn Queues.add_to(self, edit set: AntSet, flip: u8) {
       invariant @has_added(set, old set, flip, queue, height)
       decreases height
 
-      prove @places[member] is :queued(its_queue, its_height)
-        and its_queue == queue
-        and its_height == height - 1
       prove member ^ flip == turn_of(member, flip)
-      proof add_bit(set[turn_of(member, flip) / 64], turn_of(member, flip) % 64, true)
       set[(member ^ flip) / 64] |= u64(1) << ((member ^ flip) % 64)
       member = @behind[member]
       spec height -= 1

@@ -63,9 +63,7 @@ pub fn translate(run: [Instruction], depth: Int?) -> Translation {
   var is_inverted = false
   for index, instruction in run {
     invariant (translator.depth is none) == (depth is none)
-    invariant translator.limits == limits_of(run, depth)
     invariant translator.top() == (depth else 0) + change_of(run[..index])
-    invariant translator.top() <= translator.limits.high
     invariant translator.steps.size <= max_steps_each * index
 
     proof reach_of_prefix(run, index + 1)
@@ -118,8 +116,6 @@ fn Translator.add(edit self, opcode: Opcode, operand: Word) {
       // A pending word that was loaded from memory has to keep what its cell held then.
       for index in 0..size - 2 {
         invariant @follows(old self, index) and @level() == (old self).level()
-        invariant @pending.size == size
-        invariant every earlier in 0..index { @pending[earlier].register >= memory_cells }
 
         if @pending[index].register < memory_cells { @set_aside(@pending[index].register) }
       }

@@ -35,9 +35,7 @@ pub fn find_visits(blocks: [Block], instruction_count: Size) -> List<Visit>? {
 
   while visits.size < arrivals.items.size {
     invariant 0 <= room <= max_visited - total_length(visits, blocks)
-    invariant visits.size <= max_visited - room
     invariant visits.size <= arrivals.items.size <= 2 * visits.size + 1
-    invariant 1 <= chains.items.size <= visits.size + 1
     invariant arrivals.items.first() is some(start) and start.block == 0 and start.depth == 0
     invariant every arrival in arrivals.items {
       arrival.block < blocks.size
