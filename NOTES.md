@@ -13,6 +13,7 @@
 4. A program with a bad jump is refused at loading, and a sound one is accepted. No bytes can crash the loader.
 5. A stack fault stops only the ant that made it, and nothing that an entrant's program does can crash the host.
 6. Every entrant gets the same fuel in every round.
+7. No entrant can make loading slow. No fuel pays for it, so its time is in proportion to the program's size.
 
 ## Other rules
 - A block that's going to fault still waits for its fuel first. The faulty instruction itself has no effect.

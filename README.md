@@ -79,26 +79,44 @@ bench/ plays eight colonies of 125 ants, half foragers and half planners, until 
 | 100 | 1.0 s | 0.08 s | 0.15 s |
 | 1,000 (bench/) or 10,000 | 0.8 s | 0.07 s | 0.16 s |
 
-bench/ peaks at 1.5 MB. An ant takes 64 bytes, and 1.3 KB more if its program writes to memory or keeps words on the stack from block to block.
+bench/ peaks at 1.5 MB. An ant takes 64 bytes, and 1.3 KB more if its program writes to memory or keeps words on the stack from block to block. The most awkward programs that we've found, of the largest size, load in about 5 ms.
 
 - **Loading translates each block into a few steps on registers** (machine/translator.stet), and an ant pays for the block on its way to the first of them.
 - **The stack is kept in registers too,** and calls become jumps, if loading can work out the stack's depth on every path (machine/visits.stet). A program that recurses, piles up words in a loop, goes over 48 words deep or has a great many chains of calls gets the same results for the same fuel, but takes the host longer.
 - **In short turns, the ants' calculations are sorted by operation** (machine/round.stet), so that the host has few branches to guess. The world still hears every request in the order of the turns.
 
 ## What's proved
-- Decoding any bytes ends, without a panic. If they're accepted, every jump and call lands on the start of an instruction, and the last instruction is `jump`, `ret` or `halt`.
-- The cost that's stored for each block is the sum of its instructions' prices.
-- An ant's fuel never rises above what it was given.
-- `ant.run` never leaves an ant suspended with enough fuel for the charge that it's waiting at. One that has stopped, or still can't pay that charge, only gains the allowance: nothing else about it changes, and nor does the world. That the charge is its block's cost is only tested.
-- All the ants in a tournament have always been given the same fuel, and each round adds exactly its allowance.
+**Loading**
+- Loading any bytes ends, without a panic.
+- If they're accepted, every jump and call lands on the start of an instruction, and the last instruction is `jump`, `ret` or `halt`.
+- Each instruction is in exactly one block, and blocks start just where "The machine" says. A block's cost is the sum of its instructions' prices, and no block is free.
+- A jump or a call leads to the block at its target, and a branch to that block or the next one. That holds for the steps that an ant really runs too.
+- The time to translate a block is at most in proportion to its length, in Stet's model of steps.
 
-The proofs about turns and rounds are about calls that return. They're checked for the worlds in bench/, demo/ and test/.
+**Turns and rounds,** for both `ant.run` and `tournament.play_round`
+- Every turn and every round ends, without a panic, whatever the programs are and whatever the world answers.
+- No step of a block runs until the block's whole cost has been paid, and nothing else is ever charged. The rest of the fuel is kept.
+- No ant is left waiting at a block that it could pay for. One that has stopped, or still can't pay, only gains the allowance: nothing else about it changes, and the world doesn't hear from it.
+- Many small helpings leave an ant just as their total would, having made the same requests, if the world gives the same answers to the same requests.
+- An ant in a tournament fares just as it would alone, with the same total and the same answers. So a rival's fault can't stop it or cost it fuel, and it can't see what a rival left in a borrowed processor.
+- Each colony runs its own entrant's program. All the ants have always been given the same fuel, and each round adds exactly its allowance.
+
+The proofs about fuel go by way of machine/replay.stet, a plain machine that runs one step at a time and knows nothing of turns. Every ant is always where that would be, given all of the ant's fuel at once. machine/proved.stet draws the conclusions.
+
+### Where the proofs stop
+- **They're about a block's steps, and not about what its instructions mean.** A step that added where it should multiply would keep every claim.
+- **They take the world's own code to return without a panic,** and memory not to run out. The laws in machine/proved.stet are proved for a world that answers from any list. The other claims are proved for that one too, and for the worlds in bench/, demo/ and test/.
+- **They know what the world was asked and what it answered from a record** that `Processor.execute` keeps for them, beside its calls of `ask`. That `ask` passes on the request and the answer unchanged is only tested, and nothing but the tests stops new code from going round it.
+
+Run `stet prove` on the whole package, or on machine/proved.stet. Most other files give it no world for `ant.run` or `play_round`, and without one it can't follow the claims about whom the world hears.
+
+## What's checked at run time
+- An ant is given at most 2^63 - 1 fuel in its life. A turn or a round that would pass that panics before it changes anything.
 
 ## What's only tested
-- Every turn ends, because each step leads either on through its block or to a charge for the next (machine/linker.tests).
-- Many small helpings of fuel reach the same state as their total at once, on random programs.
-- Where blocks begin and end, what each instruction does, and that each block is charged its cost before it starts. Random programs are compared after every turn with a plain machine that counts one instruction at a time (tests/model.tests).
-- A round leaves each ant, and the world, as the plain machine's turns in order would. So no ant in a tournament is left waiting at a block that it could pay for.
-- Sound programs are accepted, and no program makes the rest of loading, or a turn, panic. Indexes there that aren't proved are checked at run time.
-- A fault stops only its own ant.
+- What each instruction does, which way a branch goes, which call a `ret` goes back to, and that an ant faults just when and where it should. Random programs are compared after every turn with a plain machine that counts one instruction at a time (tests/model.tests). Plain tests add the dearest blocks, the longest code and every cell of memory.
+- A round leaves the world as the plain machine's turns in order would, so it hears the requests in the order of the turns.
+- Sound programs are accepted, and a refused one gets the right error.
+- What `position()`, `stack()`, `memory()` and `block_costs()` report.
+- The time for the whole of loading is in proportion to the program's size. test/loading_time.stet tries 70 awkward programs of the largest size.
 - The assembler.
