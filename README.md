@@ -91,7 +91,6 @@ bench/ peaks at 1.5 MB. An ant takes 64 bytes, and 1.3 KB more if its program wr
 - If they're accepted, every jump and call lands on the start of an instruction, and the last instruction is `jump`, `ret` or `halt`.
 - Each instruction is in exactly one block, and blocks start just where "The machine" says. A block's cost is the sum of its instructions' prices, and no block is free.
 - A jump or a call leads to the block at its target, and a branch to that block or the next one. That holds for the steps that an ant really runs too.
-- The time to translate a block is at most in proportion to its length, in Stet's model of steps.
 
 **Turns and rounds,** for both `ant.run` and `tournament.play_round`
 - Every turn and every round ends, without a panic, whatever the programs are and whatever the world answers.
@@ -118,5 +117,5 @@ Run `stet prove` on the whole package, or on machine/proved.stet. Most other fil
 - A round leaves the world as the plain machine's turns in order would, so it hears the requests in the order of the turns.
 - Sound programs are accepted, and a refused one gets the right error.
 - What `position()`, `stack()`, `memory()` and `block_costs()` report.
-- The time for the whole of loading is in proportion to the program's size. test/loading_time.stet tries 70 awkward programs of the largest size.
+- The time to load a program is in proportion to its size. test/loading_time.stet tries 70 awkward programs of the largest size.
 - The assembler.

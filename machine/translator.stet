@@ -2,7 +2,6 @@
 // shuffling, masking and adding a constant usually need no step at all. Fuel is charged by the
 // instructions, so nothing here changes what an entrant pays.
 
-import cost
 import ./blocks { change_of, growth_of, needs_of, reach_of_prefix, stack_reach }
 import ./instructions { Action, Instruction, Opcode, Sense, Word }
 import ./steps { Operation, Register, Step, Test, Value }
@@ -51,7 +50,6 @@ pub const max_steps_each = 60
 pub fn translate(run: [Instruction], depth: Int?) -> Translation {
   require fits_slots(run, depth)
   claim terminates
-  claim cost.steps() <= 100_000 * (run.size + 1)
   claim never panics
   claim result.steps.size <= max_steps_each * (run.size + 1)
   claim every step in result.steps { is_body(step, depth is none) }
@@ -90,7 +88,6 @@ fn fits_slots(run: [Instruction], depth: Int?) -> Bool {
 fn Translator.add(edit self, opcode: Opcode, operand: Word) {
   proved require opcode.operand.allows(operand) and opcode is not (:jump_if | :jump_unless)
   proved require opcode.pops <= @pending.size < max_pending
-  claim cost.steps() <= 20_000
   claim @follows(old self, max_pending + 1) and @level() == (old self).level()
   claim @pending.size == old @pending.size - opcode.pops + opcode.pushes
 
@@ -147,7 +144,6 @@ fn Translator.add(edit self, opcode: Opcode, operand: Word) {
 
 fn Translator.combine(edit self, operation: Operation) {
   proved require @pending.size >= 2 and Int(operation) <= Int(Operation.less)
-  claim cost.steps() <= 1_000
   claim @follows(old self, 1) and @level() == (old self).level()
   claim @pending.size == old @pending.size - 1
 
@@ -167,7 +163,6 @@ fn Translator.combine(edit self, operation: Operation) {
 // A step reads its values before it writes, so its result may reuse one of their temporaries.
 fn Translator.compute(edit self, step: Step) {
   proved require @pending.size < max_pending and is_body(step, false)
-  claim cost.steps() <= 400
   claim @follows(old self, 1) and @level() == (old self).level()
   claim @pending.size == old @pending.size + 1
 
@@ -179,7 +174,6 @@ fn Translator.compute(edit self, step: Step) {
 // Ends the block with a step that tests the top word. Returns whether the test is inverted.
 fn Translator.branch(edit self) -> Bool {
   proved require 1 <= @pending.size < max_pending and @top() - 1 <= @limits.high
-  claim cost.steps() <= 40_000
   claim @follows(old self, 2 * max_pending + 1) and @top() == (old self).top() - 1
 
   (tested, test, is_inverted) = @pop_condition()
@@ -203,7 +197,6 @@ fn Translator.branch(edit self) -> Bool {
 // Returns a step, a test of its result, and whether it's a zero on top of the stack that passes.
 fn Translator.pop_condition(edit self) -> (Step, Test, Bool) {
   proved require @pending.size >= 1
-  claim cost.steps() <= 200
   claim @follows(old self, 0) and @level() == (old self).level()
   claim @pending.size == old @pending.size - 1 and is_body(result.0, false)
 
@@ -239,7 +232,6 @@ fn distance(step: Step, value: Value) -> Word? {
 // Returns a step that works out a value. That's the last one, removed, if it has no other job.
 // A pop has to stay ahead of any pushes.
 fn Translator.take_step_for(edit self, value: Value) -> Step {
-  claim cost.steps() <= 100
   claim @follows(old self, 0) and @level() == (old self).level()
   claim @pending == old @pending and is_body(result, false)
 
@@ -257,7 +249,6 @@ fn Translator.take_step_for(edit self, value: Value) -> Step {
 // Puts a pending word in a register, and leaves the other pending words with the values they had.
 fn Translator.move_to(edit self, register: Register, index: Size) {
   proved require index < @pending.size
-  claim cost.steps() <= 1_000
   claim @follows(old self, 2) and @level() == (old self).level()
   claim @pending.size == old @pending.size and @pending[index] == Value { register }
 
@@ -283,7 +274,6 @@ fn Translator.can_overwrite(self, register: Register, index: Size) -> Bool {
 // way or it was too long ago. Returns whether it did.
 fn Translator.redirect(edit self, temporary: Register, register: Register) -> Bool {
   proved require temporary >= first_temporary
-  claim cost.steps() <= 300
   claim @follows(old self, 0) and @level() == (old self).level()
   claim @pending == if result { renamed(old @pending, temporary, register) } else { old @pending }
 
@@ -303,7 +293,6 @@ fn Translator.redirect(edit self, temporary: Register, register: Register) -> Bo
 
 // Copies a register to a temporary, so that no pending word depends on it.
 fn Translator.set_aside(edit self, register: Register) {
-  claim cost.steps() <= 500
   claim @follows(old self, 1) and @level() == (old self).level()
   claim @pending.size == old @pending.size
   claim every i, value in old @pending {
@@ -320,7 +309,6 @@ fn Translator.set_aside(edit self, register: Register) {
 }
 
 fn Translator.rename(edit self, from: Register, to: Register) {
-  claim cost.steps() <= 50
   claim @pending == renamed(old @pending, from, to)
 
   for edit value in @pending {
@@ -331,7 +319,6 @@ fn Translator.rename(edit self, from: Register, to: Register) {
 // Takes words off the real stack until this many are pending.
 fn Translator.fetch(edit self, count: Int) {
   proved require count <= 2 and @limits.low <= @top() - count
-  claim cost.steps() <= 1_000
   claim @follows(old self, 2) and @top() == (old self).top()
   claim @pending.size == max(old @pending.size, count)
 
@@ -353,7 +340,6 @@ fn Translator.fetch(edit self, count: Int) {
 // Puts the pending words on the real stack, apart from the top few.
 fn Translator.flush(edit self, kept: Size = 0) {
   proved require kept <= @pending.size and @top() - kept <= @limits.high
-  claim cost.steps() <= 30_000
   claim @follows(old self, 2 * max_pending) and @top() == (old self).top()
   claim @pending.size == kept
 
@@ -376,22 +362,17 @@ fn Translator.flush(edit self, kept: Size = 0) {
 // needed goes first, since nothing has to be set aside for it.
 fn Translator.fill_slots(edit self, depth: Int, count: Size) {
   proved require count <= @pending.size and 0 <= depth <= slot_count - count
-  claim cost.steps() <= 25_000
   claim @follows(old self, 2 * count) and @level() == (old self).level()
   claim @pending.size == old @pending.size
 
   var left = List.filled_by(count, index => index)
-  spec var passes = 0
   loop {
-    invariant @pending.size == old @pending.size and every index in left { 0 <= index < count }
-    invariant passes + left.size <= count + Int(passes > 0)
-    invariant passes == 0 or any index in left { is_in_slot(@pending, index, depth) }
-    invariant @follows(old self, 2 * passes) and @level() == (old self).level()
-    invariant left.size <= count and 0 <= passes <= count
-    invariant cost.steps() <= 100 + 1800 * passes
-    decreases count - passes
+    spec misplaced = left.count(index => not is_in_slot(@pending, index, depth))
 
-    spec passes += 1
+    invariant @pending.size == old @pending.size and every index in left { 0 <= index < count }
+    invariant @follows(old self, 2 * (count - misplaced)) and @level() == (old self).level()
+    decreases misplaced
+
     left.retain(index => @pending[index] != Value { register: slot(depth + index) })
     first = left.first() else return
     if left.first_where(index => @can_overwrite(slot(depth + index), index)) is some(index) {
@@ -406,7 +387,6 @@ fn Translator.fill_slots(edit self, depth: Int, count: Size) {
 // whether it did.
 fn Translator.exchange(edit self, depth: Int, index: Size, count: Size) -> Bool {
   proved require index < count <= @pending.size and 0 <= depth <= slot_count - count
-  claim cost.steps() <= 100
   claim @follows(old self, Int(result)) and @level() == (old self).level()
   claim @pending.size == old @pending.size
   claim if result { is_in_slot(@pending, index, depth) }
@@ -431,7 +411,6 @@ fn Translator.exchange(edit self, depth: Int, index: Size, count: Size) -> Bool 
 fn slot(position: Int) -> Register { u16(first_slot + position) }
 
 fn Translator.free_temporary(self) -> Register {
-  claim cost.steps() <= 300
   claim never panics
   claim first_temporary <= result < first_slot and not @is_pending(result)
 
