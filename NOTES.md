@@ -1,10 +1,7 @@
 # Notes
 
 ## Open questions about the spec
-- **Is the allowance for each entrant, or for each ant?** Both: every entrant fields the same number of ants, and every ant gets the same fuel. A stopped ant's fuel isn't passed to its sisters.
-- **Does acting end an ant's turn?** No. If it did, many small helpings would allow more actions than one large one. Actions just cost more than thinking does.
-- **What does "the same state" mean when the world changes between turns?** The state is the same as long as the world gives the same answers to the same requests.
-- **What does a block cost if it faults partway?** Its whole price, which was paid on entry. The instructions before the faulty one take effect.
+None.
 
 ## Rules that must always hold
 1. How my fuel is divided makes no difference: many small helpings leave my ant just as the same total at once would.
@@ -14,8 +11,14 @@
 5. A stack fault stops only the ant that made it, and nothing that an entrant's program does can crash the host.
 6. Every entrant gets the same fuel in every round.
 7. No entrant can make loading slow. No fuel pays for it, so its time is in proportion to the program's size.
+8. I can prove and release a program that uses the package, whichever parts of it I use.
+9. The README calls proved only what is proved.
 
 ## Other rules
+- Every entrant fields the same number of ants, and every ant gets the same fuel. A stopped ant's fuel isn't passed to its sisters.
+- Acting doesn't end an ant's turn, or many small helpings would allow more actions than one large one. Actions just cost more than thinking does.
+- Helpings reach "the same state" as their total as long as the world gives the same answers to the same requests.
+- A block that faults partway costs its whole price, which was paid on entry. The instructions before the faulty one take effect.
 - A block that's going to fault still waits for its fuel first. The faulty instruction itself has no effect.
 - A stopped ant goes on being given fuel, which it never spends.
 - An ant can be given at most 2^63 - 1 fuel in its life. Going past that is the organiser's mistake, and panics before anything changes.
