@@ -27,6 +27,8 @@ fn main() {
 }
 ```
 
+A tool that only assembles or checks entries needs no world, and is proved and released like any other program.
+
 demo/ is a whole tournament to start from, with a meadow and four entrants. Build and run it with `stet build demo/main.stet -o tmp/demo && tmp/demo`.
 
 | Call | What it does |
@@ -119,3 +121,4 @@ Run `stet prove` on the whole package, or on machine/proved.stet. Most other fil
 - What `position()`, `stack()`, `memory()` and `block_costs()` report.
 - The time to load a program is in proportion to its size. test/loading_time.stet tries 70 awkward programs of the largest size.
 - The assembler.
+- A program that imports the package can be proved and released, whichever parts it uses. test/callers.sh and test/each_part.sh try that in new projects.

@@ -28,7 +28,7 @@ pub type Ant {
   // For proofs, an event for each step that it has run. Those of a block that was cut short for not
   // suiting the stack are kept apart, since they aren't the program's own steps.
   history: ProofOnly<List<Event>> = proof_only([]),
-  cut_short: ProofOnly<List<Event>> = proof_only([]),
+  cut_short: ProofOnly<CutShort?> = proof_only(none),
 }
   // It's where a replay of its history would get to, given all of its fuel at once.
   claim @is_as_replayed()
@@ -159,8 +159,9 @@ internal inline fn Ant.resume(edit self, edit spare: Processor, edit world: any 
     :faulted => @status = :faulted(@program.step_at(at).fault, @program.step_at(at).fault_offset)
     :wrong_depth => {
       block = @program.block_at(at)
-      (@status, @cut_short) =
+      (status, cut) =
         run_to_fault(edit processor, block, @program.instructions_of(block), @id, edit world)
+      (@status, @cut_short) = (status, proof_only(some(cut)))
     }
   }
 }
@@ -172,11 +173,12 @@ fn run_to_fault(
   run: [Instruction],
   id: AntId,
   edit world: any World,
-) -> (Status, ProofOnly<List<Event>>) {
+) -> (Status, ProofOnly<CutShort>) {
   proved require run.size <= max_program_size and block.cost <= u32.max_value()
   proved require processor.stack.size <= stack_capacity and not suits(run, processor.stack.size)
   claim processor.stack.size <= stack_capacity
   claim before ask(asker) { asker == id }
+  claim result.1.is_linked()
   claim is_run_to_fault(old processor, block, run, result.1, processor, result.0)
 
   (index, fault, _) = first_fault(run, processor.stack.size)
@@ -185,7 +187,8 @@ fn run_to_fault(
 
   // The ant has paid for the block already, so this fuel isn't its own.
   (_, _, _, events) = processor.execute(code, code.entry, block.cost, id, edit world)
-  (:faulted(fault, run[index].offset), events)
+  spec cut = CutShort { run: run[..index], block, code, events }
+  (:faulted(fault, run[index].offset), proof_only(cut))
 }
 
 // The claims above are written in these terms, which are never compiled.
@@ -204,6 +207,7 @@ internal spec fn Ant.has_been_given(self, before: Ant, allowance: Int) -> Bool {
     and identical(@program, before.program)
     and @granted == before.granted + allowance
     and @fuel <= before.fuel + allowance
+    and (if before.ran_linked_code() { @ran_linked_code() })
     and if before.is_idle(allowance) { @has_only_gained(before, allowance) }
 }
 
@@ -253,7 +257,8 @@ spec fn Ant.is_as_replayed(self) -> Bool {
   if machine.stop is :wrong_depth {
     block = @program.parts.blocks.get(step.block) else return false
     run = @program.parts.instructions[block.first..block.end]
-    return is_run_to_fault(machine.processor, block, run, @cut_short, @own(), @status)
+    return @cut_short is some(cut)
+      and is_run_to_fault(machine.processor, block, run, cut, @own(), @status)
       and @processor is not none
   }
 
@@ -265,15 +270,35 @@ spec fn Ant.is_as_replayed(self) -> Bool {
   }
 
   is_same_status
-    and @cut_short.size == 0
+    and @cut_short is none
     and if @processor is none { machine.processor.is_blank() } else { machine.processor == @own() }
+}
+
+// The instructions before a block's fault, the code that was run for them, and what happened.
+spec data CutShort { run: List<Instruction>, block: Block, code: Code, events: List<Event> }
+
+spec fn CutShort.is_linked(self) -> Bool {
+  opaque
+
+  @run.size <= max_program_size
+    and @block.cost <= u32.max_value()
+    and identical(@code, link_alone(@run, @block))
+}
+
+// If a block was cut short, it ran just what the linker makes of it.
+//
+// Turns keep this true, through `has_been_given`, but it mustn't be among Ant's own claims. A
+// type's claim that calls the linker can't be proved in a program that doesn't build that call, and
+// then the program can't be released.
+internal spec fn Ant.ran_linked_code(self) -> Bool {
+  if @cut_short is some(cut) { cut.is_linked() }
 }
 
 spec fn is_run_to_fault(
   before: Processor,
   block: Block,
   run: [Instruction],
-  events: [Event],
+  cut: CutShort,
   after: Processor,
   status: Status,
 ) -> Bool {
@@ -285,10 +310,11 @@ spec fn is_run_to_fault(
   if before.stack.size > stack_capacity or suits(run, before.stack.size) { return false }
 
   (index, fault, _) = first_fault(run, before.stack.size)
-  code = link_alone(run[..index], block)
   start = Processor { ..before, returns: [] }.at(0, block.cost)
-  replay(code, start, events) is some(end)
-    and end.is_at_rest(code)
+  cut.run == run[..index]
+    and cut.block == block
+    and replay(cut.code, start, cut.events) is some(end)
+    and end.is_at_rest(cut.code)
     and end.processor == after
     and status == :faulted(fault, run[index].offset)
 }
@@ -296,7 +322,9 @@ spec fn is_run_to_fault(
 // The world gave the two ants the same answers to the same requests.
 internal spec fn Ant.is_answered_like(self, other: Ant) -> Bool {
   are_answered_alike(@history, other.history)
-    and (@history != other.history or are_answered_alike(@cut_short, other.cut_short))
+    and if @history == other.history and @cut_short is some(a) and other.cut_short is some(b) {
+      are_answered_alike(a.events, b.events)
+    }
 }
 
 // They've made the same requests, and are in the same state.
@@ -306,6 +334,7 @@ internal spec fn Ant.has_fared_like(self, other: Ant) -> Bool { other.has_only_g
 internal proof fn fares_in_one_way(a: Ant, b: Ant) {
   require identical(a.program, b.program) and a.granted == b.granted
   require a.is_at_rest() and b.is_at_rest() and a.is_answered_like(b)
+  require a.ran_linked_code() and b.ran_linked_code()
   claim a.has_fared_like(b)
 
   rests_in_one_way(a.code(), a.start(0), a.history, b.history)
@@ -319,12 +348,14 @@ internal proof fn fares_in_one_way(a: Ant, b: Ant) {
 }
 
 proof fn faults_in_one_way(before: Processor, block: Block, run: [Instruction], a: Ant, b: Ant) {
-  require is_run_to_fault(before, block, run, a.cut_short, a.own(), a.status)
-  require is_run_to_fault(before, block, run, b.cut_short, b.own(), b.status)
-  require are_answered_alike(a.cut_short, b.cut_short)
+  require a.cut_short is some(cut) and is_run_to_fault(before, block, run, cut, a.own(), a.status)
+  require b.cut_short is some(cut) and is_run_to_fault(before, block, run, cut, b.own(), b.status)
+  require a.history == b.history and a.is_answered_like(b)
+  require a.ran_linked_code() and b.ran_linked_code()
   claim a.cut_short == b.cut_short and a.own() == b.own() and a.status == b.status
 
-  code = link_alone(run[..first_fault(run, before.stack.size).0], block)
   start = Processor { ..before, returns: [] }.at(0, block.cost)
-  rests_in_one_way(code, start, a.cut_short, b.cut_short)
+  if a.cut_short is some(one) and b.cut_short is some(other) {
+    rests_in_one_way(one.code, start, one.events, other.events)
+  }
 }

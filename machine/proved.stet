@@ -31,7 +31,7 @@ pub fn helpings_make_no_difference(
 
   var sipper = Ant(program), gulper = Ant(program)
   for index, helping in helpings {
-    invariant sipper.granted == helpings[..index].sum()
+    invariant sipper.granted == helpings[..index].sum() and sipper.ran_linked_code()
 
     sipper.run(helping, edit world)
   }
@@ -44,18 +44,29 @@ pub fn helpings_make_no_difference(
 // So do rounds of any lengths, whatever the other ants do. An ant in a tournament fares as it would
 // alone, given the same answers, so nobody else's fault can stop it, or cost it any fuel.
 pub fn rivals_make_no_difference(
-  tournament: Tournament,
+  entrants: [Program],
+  ants_per_colony: Size,
+  allowances: [Fuel],
   index: Size,
+  edit world: Answers,
   edit other_world: Answers,
-) -> Ant {
-  require index < tournament.ants.size
-  spec ant = tournament.ants[index]
-  claim if ant.is_answered_like(result) { ant.has_fared_like(result) }
+) -> (Ant, Ant) {
+  proved require index < entrants.size * ants_per_colony and allowances.sum() <= Int.max_value()
+  claim if result.0.is_answered_like(result.1) { result.0.has_fared_like(result.1) }
 
-  var alone = Ant(tournament.ants[index].program)
-  alone.run(tournament.granted, edit other_world)
+  var tournament = Tournament(entrants, ants_per_colony)
+  for round, allowance in allowances {
+    invariant tournament.granted == allowances[..round].sum()
+    invariant index < tournament.ants.size and tournament.ants[index].ran_linked_code()
+
+    tournament.play_round(allowance, edit world)
+  }
+
+  ant = tournament.ants[index]
+  var alone = Ant(ant.program)
+  alone.run(allowances.sum(), edit other_world)
   proof if ant.is_answered_like(alone) { fares_in_one_way(ant, alone) }
-  alone
+  (ant, alone)
 }
 
 // No program can make a turn panic, whatever the world answers.

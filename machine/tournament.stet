@@ -21,6 +21,7 @@ pub type Tournament {
 // Makes a colony for each entrant, which is numbered by the entrant's position.
 pub fn Tournament.new(entrants: [Program], ants_per_colony: Size) -> Tournament {
   claim result.ants.size == entrants.size * ants_per_colony and result.granted == 0
+  claim every ant in result.ants { ant.status is :suspended }
 
   // Each ant runs its own colony's program, and no two have the same id.
   claim every i, ant in result.ants {
