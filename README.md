@@ -106,10 +106,10 @@ The proofs about fuel go by way of machine/replay.stet, a plain machine that run
 
 ### Where the proofs stop
 - **They're about a block's steps, and not about what its instructions mean.** A step that added where it should multiply would keep every claim.
-- **They take the world's own code to return without a panic,** and memory not to run out. The laws in machine/proved.stet are proved for a world that answers from any list. The other claims are proved for that one too, and for the worlds in bench/, demo/ and test/.
+- **They take the world's own code to return without a panic,** and memory not to run out. The laws in machine/proved.stet are proved for a world that answers from any list. The other claims are proved for that one too, and for the worlds in bench/, demo/ and test/full_size.stet.
 - **They know what the world was asked and what it answered from a record** that `Processor.execute` keeps for them, beside its calls of `ask`. That `ask` passes on the request and the answer unchanged is only tested, and nothing but the tests stops new code from going round it.
 
-Run `stet prove` on the whole package, or on machine/proved.stet. Most other files give it no world for `ant.run` or `play_round`, and without one it can't follow the claims about whom the world hears.
+Run `stet prove` in the package, or `stet prove deps` in a project that has added it (slow/prove_deps.sh checks that). A project's own release proves just the claims that it relies on.
 
 ## What's checked at run time
 - An ant is given at most 2^63 - 1 fuel in its life. A turn or a round that would pass that panics before it changes anything.

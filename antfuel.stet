@@ -13,6 +13,10 @@ import ./machine/program
 import ./machine/tournament
 import ./machine/world
 
+// This ships the laws with the package, and their world, without which `stet prove deps` couldn't
+// follow the claims about whom a world hears.
+import ./machine/proved
+
 // Loading a program.
 pub type Program = program.Program
 pub type BlockCost = program.BlockCost
