@@ -183,6 +183,7 @@ proof fn steps_alike(code: Code, a: Machine, b: Machine, extra: Int, event: Even
     prove value_of(step.left, a.processor) == value_of(step.left, b.processor)
     prove value_of(step.right, a.processor) == value_of(step.right, b.processor)
     if run_step(b.processor, step, event.answer()) is some((_, next)) {
+      // So the next step starts afresh, or else knows just one more register: this one's target.
       prove if step.ends_block { is_first(code.steps, next) } else { next == a.step + 1 }
     }
   }

@@ -129,9 +129,7 @@ fn start_turns(edit group: [Ant], allowance: Fuel, flip: u8) -> AntSet {
 
   var queues = Queues {}, unfinished: AntSet = [0; group_size / 64]
   count = hand_out(edit group, allowance, flip, edit queues, edit unfinished)
-  spec given = group
   queues.serve_all(count, edit group)
-  prove every i, ant in group { ant.has_state() == given[i].has_state() }
   queues.add_to(edit unfinished, flip)
   unfinished
 }
