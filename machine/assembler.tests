@@ -24,6 +24,11 @@ test "commas put several instructions on a line" {
   expect assemble("top: dup,add, jump top ; dup, add") == [0x03, 0x20, 0x30, 0, 0]
 }
 
+test "an instruction in front of a label isn't taken for part of its name" {
+  source = each("act move\ndrop,done: halt", "act move\ndrop,: halt")
+  expect assemble(source) fails AssemblyError { line: 2, mistake: :bad_label }
+}
+
 test "any word that's pushed is decoded as itself" (word: i32) {
   expect decode(assemble("push {word}\nhalt"))[0].operand == word
 }
