@@ -64,3 +64,44 @@ test "a program may be as large as jumps can reach, and no larger" {
   expect assemble(largest).size == 65_536
   expect assemble(largest + "halt") fails AssemblyError { line: 13_109, mistake: :too_large }
 }
+
+type Part = nothing | label | drop | push | comma | comment
+
+table text_of(part: Part) -> Str {
+  :nothing => ""
+  :label   => "top:"
+  :drop    => "drop"
+  :push    => "push 7"
+  :comma   => ","
+  :comment => ";"
+}
+
+// What README.md says that a line means. It's none if the line isn't allowed.
+fn meaning_of(parts: [Part]) -> List<u8>? {
+  var bytes = List<u8>(), needs_comma = false
+  for index, part in parts.filter(part => part is not :nothing) {
+    match part {
+      :comment => break
+      :label if index > 0 => return none
+      :drop | :push if needs_comma => return none
+      :drop => bytes.push(0x02)
+      :push => bytes.extend([0x01, 7, 0, 0, 0])
+      :nothing | :label | :comma => {}
+    }
+
+    needs_comma = part is :drop | :push
+  }
+
+  bytes
+}
+
+test "however a line is arranged and spaced, it gives all of its instructions or is refused" {
+  parts = [each(Part.all), each(Part.all), each(Part.all), each(Part.all)]
+  spaced = parts.filter(part => part is not :nothing).map(part => text_of(part)).join(" ")
+  line = each(spaced, spaced.replace(" ,", ",").replace(", ", ",").replace(": ", ":"))
+  if meaning_of(parts) is some(bytes) {
+    expect assemble(line) == bytes
+  } else {
+    expect assemble(line) fails AssemblyError { line: 1, .. }
+  }
+}
