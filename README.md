@@ -67,7 +67,7 @@ A word is a signed 32-bit integer, and arithmetic wraps. Each ant has its own st
 
 - **Senses,** numbered from 0: `food_here`, `food_ahead`, `carrying`, `at_nest`, `nest_bearing`, `blocked_ahead`, `scent_here`, `scent_ahead` and `random`. machine/instructions.stet says what each should answer.
 - **Actions,** numbered from 0: `move`, `turn_left`, `turn_right`, `pick_up`, `put_down` and `mark`.
-- **A line of assembly** may have a `label:`, instructions that are separated by commas, and a `; comment`.
+- **A line of assembly** may have a `label:`, instructions that are separated by commas, and a `; comment`, in that order. A label is one word, with no comma in it. A line ends at LF or CR LF.
 - **A block** starts at the program's start, at each target of a jump or a call, and after each of the instructions 30 to 35.
 - **Loading refuses** a jump or a call that doesn't land on the start of an instruction, an unknown opcode, sense or action, an instruction that's cut short, a program that doesn't end with `jump`, `ret` or `halt`, and one of over 65,536 bytes, which is as far as a jump can reach.
 - **A fault** is popping an empty stack, pushing on a full one, a 65th nested call or a `ret` with no call. It stops that ant for good.

@@ -20,7 +20,7 @@ pub AssemblyError is Shown {
       :unknown_instruction => "there's no such instruction"
       :wrong_operand_count => "the instruction has too many or too few operands"
       :bad_operand => "the instruction can't take that operand"
-      :bad_label => "a label has to be one word"
+      :bad_label => "a label has to be one word, at the start of its line"
       :repeated_label => "that label is already in use"
       :unknown_label => "there's no such label"
       :too_large => "this reaches past the {max_program_size} bytes that a program can have"
@@ -42,7 +42,7 @@ pub fn assemble(source: Str) -> List<u8> fails AssemblyError {
     (code, _) = text.cut(';')
     (before_colon, after_colon) = code.cut(':')
     if after_colon is not none {
-      [label] = before_colon.words().list() else fail AssemblyError { line, mistake: :bad_label }
+      label = parse_label(before_colon) else fail AssemblyError { line, mistake: :bad_label }
       if labels.has(label) { fail AssemblyError { line, mistake: :repeated_label } }
       labels[label] = size
     }
@@ -67,6 +67,12 @@ pub fn assemble(source: Str) -> List<u8> fails AssemblyError {
   }
 
   bytes
+}
+
+// A comma ends a word just as a space does, so what's in front of one is no part of a name.
+fn parse_label(text: Str) -> Str? {
+  [label] = text.words().list() else return none
+  if label.has(',') { none } else { label }
 }
 
 // Returns none if the text is blank.
