@@ -33,12 +33,7 @@ pub LoadError is Shown {
 pub fn decode(bytes: [u8]) -> List<Instruction> fails LoadError {
   claim terminates
   claim never panics
-  claim if succeeds { is_laid_out(result, bytes.size) }
-  claim if succeeds {
-    every instruction in result { is_encoded(instruction, bytes) }
-  }
-
-  claim if succeeds { is_runnable(result) }
+  claim if succeeds { is_listing(result, bytes) and is_runnable(result) }
 
   if bytes.size > max_program_size { fail :too_large }
 
@@ -97,6 +92,12 @@ pub fn index_at(decoded: [Instruction], offset: Int) -> Size? {
 
 // The claims above are written in these terms, which are never compiled.
 
+// These are the instructions that the bytes hold, from the first byte to the last.
+pub spec fn is_listing(decoded: [Instruction], bytes: [u8]) -> Bool {
+  is_laid_out(decoded, bytes.size)
+    and every instruction in decoded { is_encoded(instruction, bytes) }
+}
+
 // The instructions cover the bytes before `end`, with no gap or overlap.
 spec fn is_laid_out(decoded: [Instruction], end: Int) -> Bool {
   last = decoded.last() else return end == 0
@@ -107,14 +108,23 @@ spec fn is_laid_out(decoded: [Instruction], end: Int) -> Bool {
     }
 }
 
-// The bytes hold this instruction's opcode and, if it's a jump or a call, its target.
+// The bytes hold this instruction's opcode, and then its operand with the low byte first.
 spec fn is_encoded(instruction: Instruction, bytes: [u8]) -> Bool {
   at = Int(instruction.offset)
   at + instruction.opcode.size() <= bytes.size
     and bytes[at] == instruction.opcode.code
-    and if instruction.opcode.operand is :target {
-      instruction.operand == Int(bytes[at + 1]) + 256 * Int(bytes[at + 2])
+    and instruction.operand == match instruction.opcode.operand {
+      :absent => 0
+      :cell | :sense | :action => Int(bytes[at + 1])
+      :target => pair_at(bytes, at + 1)
+      :word => Int(i32.wrap(pair_at(bytes, at + 1) + 65_536 * pair_at(bytes, at + 3)))
     }
+}
+
+spec fn pair_at(bytes: [u8], at: Int) -> Int {
+  require 0 <= at < bytes.size - 1
+
+  Int(bytes[at]) + 256 * Int(bytes[at + 1])
 }
 
 // Control can't get anywhere but to the start of an instruction.
