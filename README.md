@@ -69,7 +69,7 @@ A word is a signed 32-bit integer, and arithmetic wraps. Each ant has its own st
 - **Actions,** numbered from 0: `move`, `turn_left`, `turn_right`, `pick_up`, `put_down` and `mark`.
 - **A line of assembly** may have a `label:`, instructions that are separated by commas, and a `; comment`, in that order. A label is one word, with no comma in it. A line ends at LF or CR LF.
 - **A block** starts at the program's start, at each target of a jump or a call, and after each of the instructions 30 to 35.
-- **Loading refuses** a jump or a call that doesn't land on the start of an instruction, an unknown opcode, sense or action, an instruction that's cut short, a program that doesn't end with `jump`, `ret` or `halt`, and one of over 65,536 bytes, which is as far as a jump can reach.
+- **Loading refuses** a jump or a call that doesn't land on the start of an instruction, an unknown opcode, sense or action, an instruction that's cut short, a program that doesn't end with `jump`, `ret` or `halt`, an empty one, and one of over 65,536 bytes, which is as far as a jump can reach.
 - **A fault** is popping an empty stack, pushing on a full one, a 65th nested call or a `ret` with no call. It stops that ant for good.
 
 ## Speed
@@ -90,6 +90,7 @@ bench/ peaks at 1.5 MB. An ant takes 64 bytes, and 1.3 KB more if its program wr
 ## What's proved
 **Loading**
 - Loading any bytes ends, without a panic.
+- They're accepted unless they're something that "The machine" says loading refuses.
 - If they're accepted, the program has just the instructions and operands that they hold. Every jump and call lands on the start of an instruction, and the last instruction is `jump`, `ret` or `halt`.
 - Each instruction is in exactly one block, and blocks start just where "The machine" says. A block's cost is the sum of its instructions' prices, and no block is free.
 - A jump or a call leads to the block at its target, and a branch to that block or the next one. That holds for the steps that an ant really runs too.
@@ -117,7 +118,8 @@ Run `stet prove` in the package, or `stet prove deps` in a project that has adde
 ## What's only tested
 - What each instruction does, which way a branch goes, which call a `ret` goes back to, and that an ant faults just when and where it should. Random programs are compared after every turn with a plain machine that counts one instruction at a time (tests/model.tests). Plain tests add the dearest blocks, the longest code and every cell of memory.
 - A round leaves the world as the plain machine's turns in order would, so it hears the requests in the order of the turns.
-- Sound programs are accepted, and a refused one gets the right error.
+- A refused program gets the right error.
+- Each instruction has the byte, the operand and the price that "The machine" gives it. The proofs take those from machine/instructions.stet, as the code does.
 - What `position()`, `stack()`, `memory()` and `block_costs()` report.
 - The time to load a program is in proportion to its size. test/loading_time.stet tries 70 awkward programs of the largest size.
 - The assembler.

@@ -34,11 +34,20 @@ pub fn decode(bytes: [u8]) -> List<Instruction> fails LoadError {
   claim terminates
   claim never panics
   claim if succeeds { is_listing(result, bytes) and is_runnable(result) }
+  claim if is_sound(bytes) { succeeds }
 
   if bytes.size > max_program_size { fail :too_large }
 
   var decoded = List<Instruction>(), at = 0
   while at < bytes.size {
+    invariant every listing: List<Instruction> {
+      if is_listing(listing, bytes) {
+        decoded.size <= listing.size
+          and decoded == listing[..decoded.size]
+          and at == (listing.get(decoded.size)?.offset else bytes.size)
+      }
+    }
+
     instruction = read_instruction(bytes, u16(at))
     decoded.push(instruction)
     at += instruction.opcode.size()
@@ -53,6 +62,9 @@ pub fn decode(bytes: [u8]) -> List<Instruction> fails LoadError {
 fn read_instruction(bytes: [u8], offset: Offset) -> Instruction fails LoadError {
   require offset < bytes.size
   claim if succeeds { result.offset == offset and is_encoded(result, bytes) }
+  claim every held: Instruction {
+    if held.offset == offset and is_encoded(held, bytes) { succeeds and result == held }
+  }
 
   opcode = Opcode.from_code(bytes[offset]) else fail :unknown_opcode(offset)
   operand = read_operand(opcode.operand, bytes[Int(offset) + 1..]) else fail :cut_short(offset)
@@ -71,6 +83,7 @@ fn read_operand(kind: Operand, bytes: [u8]) -> Word? {
 
 fn check_jumps(decoded: [Instruction]) fails LoadError {
   claim if succeeds { jumps_land(decoded) }
+  claim if is_in_order(decoded) and jumps_land(decoded) { succeeds }
 
   for instruction in decoded {
     if instruction.opcode.operand is :target and index_at(decoded, instruction.operand) is none {
@@ -91,6 +104,12 @@ pub fn index_at(decoded: [Instruction], offset: Int) -> Size? {
 }
 
 // The claims above are written in these terms, which are never compiled.
+
+// Nothing is wrong with these bytes that README.md says loading refuses.
+pub spec fn is_sound(bytes: [u8]) -> Bool {
+  bytes.size <= max_program_size
+    and any listing: List<Instruction> { is_listing(listing, bytes) and is_runnable(listing) }
+}
 
 // These are the instructions that the bytes hold, from the first byte to the last.
 pub spec fn is_listing(decoded: [Instruction], bytes: [u8]) -> Bool {

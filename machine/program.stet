@@ -1,7 +1,7 @@
 // An entrant's program, checked and ready to run.
 
 import ./blocks { Block, divide, is_divided }
-import ./decoder { LoadError, decode, is_listing, is_runnable }
+import ./decoder { LoadError, decode, is_listing, is_runnable, is_sound }
 import ./instructions { Instruction, Offset }
 import ./code { Code }
 import ./linker { link }
@@ -27,6 +27,7 @@ pub data BlockCost { offset: Offset, cost: Int }
 pub fn Program.load(bytes: [u8]) -> Program fails LoadError {
   claim terminates
   claim never panics
+  claim if is_sound(bytes) { succeeds }
   claim if succeeds {
     is_listing(result.parts.instructions, bytes) and is_runnable(result.parts.instructions)
   }
