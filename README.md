@@ -93,7 +93,7 @@ bench/ peaks at 1.5 MB. An ant takes 64 bytes, and 1.3 KB more if its program wr
 - They're accepted unless they're something that "The machine" says loading refuses.
 - If they're accepted, the program has just the instructions and operands that they hold. Every jump and call lands on the start of an instruction, and the last instruction is `jump`, `ret` or `halt`.
 - Each instruction is in exactly one block, and blocks start just where "The machine" says. A block's cost is the sum of its instructions' prices, and no block is free.
-- A jump or a call leads to the block at its target, and a branch to that block or the next one. That holds for the steps that an ant really runs too.
+- A jump or a call leads to the block at its target, and a branch to that block or the next one. That holds for the steps that an ant really runs too, unless it faults first, and only a block that ends with `halt` can halt it.
 
 **Turns and rounds,** for both `ant.run` and `tournament.play_round`
 - Every turn and every round ends, without a panic, whatever the programs are and whatever the world answers.

@@ -127,7 +127,7 @@ pub spec fn is_sound_inside(steps: [Step], blocks: [Block], depths: [Depths], in
   0 <= after.low
     and after.high <= stack_capacity
     and (step.depth else 0) <= slot_count
-    and (step.operation is not :check or is_check_for(step, block))
+    and belongs_in(step, block)
     and (step.ends_block
       or index + 1 < steps.size
         and step.operation is not :call
@@ -148,8 +148,18 @@ pub spec fn depths_after(step: Step, before: Depths) -> Depths {
   }
 }
 
-pub spec fn is_check_for(step: Step, block: Block) -> Bool {
-  step.left.constant == block.needs and step.right.constant == stack_capacity - block.growth
+// A check is for this block's needs. A step only calls, returns or halts if its block does, since
+// the last two leave without following a link.
+pub spec fn belongs_in(step: Step, block: Block) -> Bool {
+  match step.operation {
+    :check => {
+      step.left.constant == block.needs and step.right.constant == stack_capacity - block.growth
+    }
+    :call => block.exit is :call(_, _)
+    :ret => block.exit is :ret
+    :halt => block.exit is :halt
+    else => true
+  }
 }
 
 pub spec fn is_stateless(steps: [Step]) -> Bool {

@@ -3,7 +3,7 @@
 import ./blocks { Block, first_fault, is_divided, is_measured }
 import ./blocks { growth_of, needs_of, reach_of_prefix, suits }
 import ./code { Code, Depths, needs_state }
-import ./code { any_depth, depths_after, follows_exit, is_check_for, is_first, is_sound_inside }
+import ./code { any_depth, belongs_in, depths_after, follows_exit, is_first, is_sound_inside }
 import ./instructions { Fault, Instruction, max_program_size, stack_capacity }
 import ./steps { Link, Operation, Step, Value, max_steps, slot_count }
 import ./translator { Translation, translate }
@@ -76,7 +76,7 @@ pub fn link(decoded: [Instruction], blocks: [Block]) -> Code {
   linker.finish()
 }
 
-// Returns code that runs some of a block's instructions, at the block's cost, and then halts. It
+// Returns code that runs some of a block's instructions, at the block's cost, and then faults. It
 // doesn't check the stack, which has to suit them.
 pub fn link_alone(run: [Instruction], block: Block) -> Code {
   proved require run.size <= max_program_size and block.cost <= u32.max_value()
@@ -87,7 +87,7 @@ pub fn link_alone(run: [Instruction], block: Block) -> Code {
 
   var linker = Linker { blocks: proof_only([block]), plan: proof_only([0]) }
   body = translate(run, none).steps
-  steps = body + [Step { operation: :halt }]
+  steps = body + [Step { operation: :fault }]
   proof body_keeps_stack(body, depths_for(run))
   proof ending_keeps_stack(body, steps[body.size], depths_for(run))
   linker.add(steps, block.cost, 0, none, (0, 0), proof_only(depths_for(run)))
@@ -180,8 +180,7 @@ fn Linker.add(
   proved require cost == @blocks[block].cost <= u32.max_value() and (depth else 0) <= slot_count
   proved require @steps.size + max(steps.size, 1) <= max_steps and keeps_stack(steps, on_entry)
   proved require every at, step in steps {
-    (step.operation is not :check or is_check_for(step, @blocks[block]))
-      and (step.operation is not :call or at == steps.size - 1)
+    belongs_in(step, @blocks[block]) and (step.operation is not :call or at == steps.size - 1)
   }
 
   proved require goes_on(Step { ..(steps.last() else Step {}), block }, next, @blocks, @plan)
@@ -368,6 +367,6 @@ proof fn check_keeps_stack(check: Step, body: [Step]) {
 }
 
 proof fn ending_keeps_stack(steps: [Step], ending: Step, on_entry: Depths) {
-  require keeps_stack(steps, on_entry) and ending.operation is :call | :ret | :halt
+  require keeps_stack(steps, on_entry) and ending.operation is :call | :ret | :halt | :fault
   claim keeps_stack(steps + [ending], on_entry)
 }
