@@ -108,7 +108,7 @@ The proofs about fuel go by way of machine/replay.stet, a plain machine that run
 ### Where the proofs stop
 - **They're about a block's steps, and not about what its instructions mean.** A step that added where it should multiply would keep every claim.
 - **They take the world's own code to return without a panic,** and memory not to run out. The laws in machine/proved.stet are proved for a world that answers from any list. The other claims are proved for that one too, and for the worlds in bench/, demo/ and test/full_size.stet.
-- **They know what the world was asked and what it answered from a record** that `Processor.execute` keeps for them, beside its calls of `ask`. That `ask` passes on the request and the answer unchanged is only tested, and nothing but the tests stops new code from going round it.
+- **They know what the world was asked and what it answered from a record** that `Processor.execute` keeps for them, beside its calls of `ask`. It's proved that `ask` passes on one request and its answer unchanged, and that `ant.run` has no other way to the world. Only the tests show that the record leaves out no call of `ask`, and that a round, which runs each ant with the same code, adds no way of its own.
 
 Run `stet prove` in the package, or `stet prove deps` in a project that has added it (slow/prove_deps.sh checks that). A project's own release proves just the claims that it relies on.
 

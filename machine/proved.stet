@@ -4,7 +4,9 @@
 
 import ./ant { Ant, Fuel, fares_in_one_way }
 import ./instructions { Action, Sense, Word }
+import ./processor { ask }
 import ./program { Program }
+import ./steps { Operation, Step }
 import ./tournament { Tournament }
 import ./world { AntId, World }
 
@@ -69,18 +71,41 @@ pub fn rivals_make_no_difference(
   (ant, alone)
 }
 
-// No program can make a turn panic, whatever the world answers.
+// No program can make a turn panic, whatever the world answers. The world is only reached by way
+// of `ask`, so the claims about who may call that cover all that it hears.
 pub fn turn_never_panics(edit ant: Ant, allowance: Fuel, edit world: Answers) {
   require allowance <= Int.max_value() - ant.granted
   claim never panics
+  claim Answers.sense.calls.size + Answers.act.calls.size == ask.calls.size
 
   ant.run(allowance, edit world)
 }
 
-// Nor a round.
+// Nor can one make a round panic.
 pub fn round_never_panics(edit tournament: Tournament, allowance: Fuel, edit world: Answers) {
   require allowance <= Int.max_value() - tournament.granted
   claim never panics
 
   tournament.play_round(allowance, edit world)
+}
+
+// `ask` makes just the step's request, in this ant's name, and returns the world's answer.
+pub fn request_is_passed_on(
+  ant: AntId,
+  operation: Operation,
+  step: Step,
+  edit world: Answers,
+) -> Word {
+  claim Answers.sense.calls.size + Answers.act.calls.size == 1
+  claim if operation is :sense {
+    any Answers.sense(_, asker, sense) returned word {
+      asker == ant and sense == step.sense and result == word
+    }
+  } else {
+    any Answers.act(_, asker, action) returned did_work {
+      asker == ant and action == step.action and result == i32(did_work)
+    }
+  }
+
+  ask(ant, operation, step, edit world)
 }
