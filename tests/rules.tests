@@ -2,6 +2,8 @@
 
 import antfuel { Action, Ant, AntId, Program, Sense, Tournament, Word, World, assemble }
 import random { Rng }
+import sim
+import tasks
 import /machine/helpers { Recorder, has_stack_in_slots, has_state }
 import ./model { Model, is_sound }
 import ./programs { forgetful_program, random_program, steady_program, tricky_program }
@@ -171,4 +173,27 @@ test "a damaged program is loaded exactly when it's still sound" (seed: u64) {
     expect_loaded_only_if_sound(damaged)
     expect_loaded_only_if_sound(bytes[..at])
   }
+}
+
+test "fuel past an ant's limit is refused with a panic, and fuel up to it isn't" (left: u16) {
+  sim.allow_panics(2)
+  program = Program.load(assemble("halt"))
+  excess = each(0, 1)
+  allowances = [Int.max_value() - left, Int(left) + excess]
+  in_turns = did_panic(() => {
+    var ant = Ant(program), world = Still {}
+    for allowance in allowances { ant.run(allowance, edit world) }
+  })
+
+  in_rounds = did_panic(() => {
+    var tournament = Tournament([program], 2), world = Still {}
+    for allowance in allowances { tournament.play_round(allowance, edit world) }
+  })
+
+  expect in_turns == (excess > 0) and in_rounds == (excess > 0)
+}
+
+fn did_panic(work: concurrent fn()) -> Bool {
+  tasks.isolated(work) catch _ { return true }
+  false
 }
