@@ -1,7 +1,7 @@
 # Notes
 
 ## Open questions about the spec
-None.
+- **Does rule 8 cover a program that says `must not panic` or `must terminate`?** Today it can't be released if it loads an entry. It can prove the same of its own functions by claims, as README.md says. Allowing those lines means that no claim here may call the linker or other such code, so the rare block that's cut short by a fault would need a second, plain interpreter, with its own proofs.
 
 ## Rules that must always hold
 1. How my fuel is divided makes no difference: many small helpings leave my ant just as the same total at once would.

@@ -112,6 +112,8 @@ The proofs about fuel go by way of machine/replay.stet, a plain machine that run
 
 Run `stet prove` in the package, or `stet prove deps` in a project that has added it (slow/prove_deps.sh checks that). A project's own release proves just the claims that it relies on.
 
+To prove that your own program can't panic or hang in the package, put `claim never panics` and `claim terminates` on the function that calls it, as slow/never_panics.sh does. **A program that loads entries can't be released under `must not panic` or `must terminate`.** Stet won't use a package's proofs for those lines if its claims call ordinary code, and ours call the linker, among other things. `must only panic explicitly` is fine.
+
 ## What's checked at run time
 - An ant is given at most 2^63 - 1 fuel in its life. A turn or a round that would pass that panics before it changes anything.
 
@@ -123,4 +125,4 @@ Run `stet prove` in the package, or `stet prove deps` in a project that has adde
 - What `position()`, `stack()`, `memory()` and `block_costs()` report.
 - The time to load a program is in proportion to its size. test/loading_time.stet tries 70 awkward programs of the largest size.
 - The assembler.
-- A program that imports the package can be proved and released, whichever parts it uses. test/callers.sh and test/each_part.sh try that in new projects.
+- A program that imports the package can be proved and released, whichever parts it uses, unless it has one of those two `must` lines. test/callers.sh and test/each_part.sh try that in new projects.
