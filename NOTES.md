@@ -1,6 +1,7 @@
 # Notes
 
 ## Open questions about the spec
+- **Should the order of turns be unpredictable?** The spec only asks for equal fuel. The order is reversed in every other round, so ants that act in every second round always meet in the same order. Of two colonies with the same 40-fuel loop, at 20 fuel a round, the second acts first 500 times out of 500. The alternative is to choose each round's direction from a seed that the organiser gives, which would change every game's result.
 - **Does rule 8 cover a program that says `must not panic` or `must terminate`?** Today it can't be released if it loads an entry. It can prove the same of its own functions by claims, as README.md says. Allowing those lines means that no claim here may call the linker or other such code, so the rare block that's cut short by a fault would need a second, plain interpreter, with its own proofs.
 
 ## Rules that must always hold

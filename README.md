@@ -40,7 +40,7 @@ demo/ is a whole tournament to start from, with a meadow and four entrants. Buil
 | `ant.run(allowance, edit world)` | Adds fuel, and runs the ant until it stops or can't pay. |
 | `ant.status` | `:suspended`, `:halted` or `:faulted(fault, at)`. There are also `fuel`, `granted`, `spent()`, `position()`, `stack()` and `memory()`. |
 | `Tournament(entrants, ants_per_colony)` | Makes a colony for each program. Read its ants in `tournament.ants`. |
-| `tournament.play_round(allowance, edit world)` | Gives every ant a turn. The order is reversed in every other round. |
+| `tournament.play_round(allowance, edit world)` | Gives every ant a turn. The order is reversed in every other round, so ants that only act in every second round always do so in the same order. |
 
 ## The machine
 A word is a signed 32-bit integer, and arithmetic wraps. Each ant has its own stack of up to 256 words, 256 cells of memory that start at 0, and room for 64 nested calls. An instruction is one byte and then its operand, low byte first. Below, the top of the stack is on the right.
@@ -81,10 +81,10 @@ bench/ plays eight colonies of 125 ants, half foragers and half planners, until 
 | 100 | 1.0 s | 0.08 s | 0.15 s |
 | 1,000 (bench/) or 10,000 | 0.8 s | 0.07 s | 0.16 s |
 
-bench/ peaks at 1.5 MB. An ant takes 64 bytes, and 1.3 KB more if its program writes to memory or keeps words on the stack from block to block. The most awkward programs that we've found, of the largest size, load in about 5 ms.
+bench/ peaks at 1.5 MB. An ant takes 64 bytes, and 1.3 KB more if its program writes to memory or keeps words on the stack from block to block. If its stack isn't in registers, that takes up to 1.5 KB besides. The most awkward programs that we've found, of the largest size, load in about 5 ms.
 
 - **Loading translates each block into a few steps on registers** (machine/translator.stet), and an ant pays for the block on its way to the first of them.
-- **The stack is kept in registers too,** and calls become jumps, if loading can work out the stack's depth on every path (machine/visits.stet). A program that recurses, piles up words in a loop, goes over 48 words deep or has a great many chains of calls gets the same results for the same fuel, but takes the host longer.
+- **The stack is kept in registers too,** and calls become jumps, if loading can work out the stack's depth on every path (machine/visits.stet). A program that recurses, piles up words in a loop, goes over 48 words deep or has a great many chains of calls gets the same results for the same fuel, but takes the host longer. The slowest case that we've found is a long block that then faults, since each ant translates it again up to the fault: 1,000 ants in one of the largest size take 1.7 s, once.
 - **In short turns, the ants' calculations are sorted by operation** (machine/round.stet), so that the host has few branches to guess. The world still hears every request in the order of the turns.
 
 ## What's proved

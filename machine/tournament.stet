@@ -38,8 +38,8 @@ pub fn Tournament.new(entrants: [Program], ants_per_colony: Size) -> Tournament 
   Tournament { ants }
 }
 
-// Gives every ant one turn. The order is reversed in every other round, so that when two ants want
-// the same crumb, each is ahead of the other half of the time.
+// Gives every ant one turn. The order is reversed in every other round, so of any two ants, each is
+// ahead in half of the rounds. That needn't be half of the rounds in which they act (NOTES.md).
 pub fn Tournament.play_round(edit self, allowance: Fuel, edit world: any World) {
   require allowance <= Int.max_value() - @granted
 
