@@ -180,6 +180,7 @@ proof fn steps_alike(code: Code, a: Machine, b: Machine, extra: Int, event: Even
   if not code.has_state
       and code.steps.get(a.step) is some(step)
       and stop_at(step, b.processor) is none {
+    // Both machines read the same two words, so they write the same one.
     prove value_of(step.left, a.processor) == value_of(step.left, b.processor)
     prove value_of(step.right, a.processor) == value_of(step.right, b.processor)
     if run_step(b.processor, step, event.answer()) is some((_, next)) {
