@@ -1,4 +1,5 @@
 import ./helpers { Recorder, program_of }
+import ./instructions { Action, Sense, Word }
 
 const walker = "walk: act move, drop, jump walk"  // Each step costs 23.
 const counter = "count: load 0, push 1, add, store 0, jump count"
@@ -62,4 +63,40 @@ test "a tournament may have no ants" {
   var tournament = each(Tournament([], 3), Tournament([program_of(walker)], 0))
   for _ in 0..2 { tournament.play_round(100, edit recorder) }
   expect recorder.requests.is_empty()
+}
+
+// A world with one crumb in each round, which goes to the first ant to act.
+data Picnic { crumbs: List<Int>, has_crumb: Bool = false }
+
+Picnic is World {
+  fn sense(edit self, _ant: AntId, _sense: Sense) -> Word { 0 }
+
+  fn act(edit self, ant: AntId, _action: Action) -> Bool {
+    @crumbs[ant.colony] += Int(@has_crumb)
+    replace(edit @has_crumb, false)
+  }
+}
+
+// What each colony has won after 1,000 rounds.
+fn crumbs_won(take tournament: Tournament, allowance: Fuel) -> List<Int> {
+  var world = Picnic { crumbs: List.filled(tournament.ants.count(ant => ant.id.number == 0), 0) }
+  for _ in 0..1000 {
+    world.has_crumb = true
+    tournament.play_round(allowance, edit world)
+  }
+
+  world.crumbs
+}
+
+// Entrants that are all the same. Their loop costs 21 for each grab, and 2 more.
+fn grabbers(count: Size, grabs: Size = 1) -> List<Program> {
+  List.filled(count, program_of("go: {"act pick_up, drop, ".repeat(grabs)}jump go"))
+}
+
+test "four equal colonies share the crumbs" {
+  expect crumbs_won(Tournament(grabbers(4), 1), 23) == [275, 258, 235, 232]
+}
+
+test "so do two that only act in every second round" {
+  expect crumbs_won(Tournament(grabbers(2, grabs: 2), 1), 22) == [246, 254]
 }
