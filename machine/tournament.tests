@@ -100,3 +100,13 @@ test "four equal colonies share the crumbs" {
 test "so do two that only act in every second round" {
   expect crumbs_won(Tournament(grabbers(2, grabs: 2), 1), 22) == [246, 254]
 }
+
+test "no seat is favoured, however many ants there are and however often they act" {
+  (colonies, ants_per_colony, period) = (each(2..9), each(1, 3, 40), each(1, 2, 4))
+  won = crumbs_won(Tournament(grabbers(colonies, grabs: 2), ants_per_colony), 44 / period)
+  expect won.sum() == 1000 / period
+
+  // In a fair draw, a colony's standard deviation is under the square root of its share.
+  share = won.sum() / colonies
+  expect won.all(crumbs => (crumbs - share).abs() <= 4 * share.isqrt())
+}

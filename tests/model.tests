@@ -177,3 +177,15 @@ fn Model.pop_two(edit self) -> (Int, Int) fails Fault {
   @stack.truncate(@stack.size - 2)
   pair
 }
+
+// The indexes of a tournament's ants, in the order that the published rule gives a round.
+pub fn order_of_turns(seed: u64, round: Int, count: Size) -> List<Int> {
+  var z = seed +% u64(round) *% 0x9e37_79b9_7f4a_7c15
+  z = (z ^ (z >> 30)) *% 0xbf58_476d_1ce4_e5b9
+  z = (z ^ (z >> 27)) *% 0x94d0_49bb_1331_11eb
+  z = z ^ (z >> 31)
+  List.filled_by(count, turn => {
+    first = Int(z >> 1) % count
+    (if z % 2 == 0 { first + turn } else { first - turn }).floor_mod(count)
+  })
+}

@@ -5,7 +5,7 @@ import random { Rng }
 import sim
 import tasks
 import /machine/helpers { Recorder, has_stack_in_slots, has_state }
-import ./model { Model, is_sound }
+import ./model { Model, is_sound, order_of_turns }
 import ./programs { forgetful_program, random_program, steady_program, tricky_program }
 
 test "many small helpings reach the same state as their total" (seed: u64, helpings: List<u8>) {
@@ -133,14 +133,11 @@ test "a tournament goes as it would if each ant were counted by the instruction,
   var tournament = Tournament(entrants.map(bytes => Program.load(bytes)), ants_per_colony)
   var models = tournament.ants.map(ant => Model { bytes: entrants[ant.id.colony], id: ant.id })
   var ants_world = Recorder {}, models_world = Recorder {}
-  for round in 0..6 {
+  for round in 1..=6 {
     allowance = if rng.chance(0.2) { rng.below(300) } else { rng.below(50) }
     tournament.play_round(allowance, edit ants_world)
-    for turn in 0..models.size {
-      models[if round % 2 == 0 { turn } else { models.size - 1 - turn }].run(
-        allowance,
-        edit models_world,
-      )
+    for index in order_of_turns(0, round, models.size) {
+      models[index].run(allowance, edit models_world)
     }
 
     for index, ant in tournament.ants { expect_alike(ant, models[index]) }
