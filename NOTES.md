@@ -1,7 +1,6 @@
 # Notes
 
 ## Open questions about the spec
-- **Should the order of turns be unpredictable?** The spec only asks for equal fuel. The order is reversed in every other round, so ants that act in every second round always meet in the same order. Of two colonies with the same 40-fuel loop, at 20 fuel a round, the second acts first 500 times out of 500. The alternative is to choose each round's direction from a seed that the organiser gives, which would change every game's result.
 - **Does rule 8 cover a program that says `must not panic` or `must terminate`?** Today it can't be released if it loads an entry. It can prove the same of its own functions by claims, as README.md says. Allowing those lines means that no claim here may call the linker or other such code, so the rare block that's cut short by a fault would need a second, plain interpreter, with its own proofs.
 
 ## Rules that must always hold
@@ -14,6 +13,8 @@
 7. No entrant can make loading slow. No fuel pays for it, so its time is in proportion to the program's size.
 8. I can prove and release a program that uses the package, whichever parts of it I use.
 9. The README calls proved only what is proved.
+10. Every ant gets exactly one turn in every round, whatever the seed.
+11. No seat is favoured: the world hears the ants in the drawn order, which depends only on the seed, the round's number and the number of ants.
 
 ## Other rules
 - Every entrant fields the same number of ants, and every ant gets the same fuel. A stopped ant's fuel isn't passed to its sisters.

@@ -39,8 +39,20 @@ demo/ is a whole tournament to start from, with a meadow and four entrants. Buil
 | `Ant(program, id)` | Makes an ant, if you'd rather arrange the turns yourself. |
 | `ant.run(allowance, edit world)` | Adds fuel, and runs the ant until it stops or can't pay. |
 | `ant.status` | `:suspended`, `:halted` or `:faulted(fault, at)`. There are also `fuel`, `granted`, `spent()`, `position()`, `stack()` and `memory()`. |
-| `Tournament(entrants, ants_per_colony)` | Makes a colony for each program. Read its ants in `tournament.ants`. |
-| `tournament.play_round(allowance, edit world)` | Gives every ant a turn. The order is reversed in every other round, so ants that only act in every second round always do so in the same order. |
+| `Tournament(entrants, ants_per_colony, seed)` | Makes a colony for each program. Read its ants in `tournament.ants`. The seed is a `u64`, and is 0 if it's left out. |
+| `tournament.play_round(allowance, edit world)` | Gives every ant one turn, in an order that's drawn from the seed. |
+
+## The order of turns
+`tournament.ants` lists each colony's first ant, then each one's second, and so on. Round r, counting from 1, draws the r-th output of SplitMix64, with all arithmetic modulo 2^64:
+
+    z = seed + r × 0x9e3779b97f4a7c15
+    z = (z xor (z >> 30)) × 0xbf58476d1ce4e5b9
+    z = (z xor (z >> 27)) × 0x94d049bb133111eb
+    z = z xor (z >> 31)
+
+With n ants, the one at index (z >> 1) mod n goes first. The turns go up the list from there if z is even, and down it if z is odd, wrapping round at its end. Every call of `play_round` is a round, even with an allowance of 0, or with no ants.
+
+**Choose the seed once entries have closed,** since an entrant who knew it could work out when its ants will go first. Then publish it, so that anyone can check the game.
 
 ## The machine
 A word is a signed 32-bit integer, and arithmetic wraps. Each ant has its own stack of up to 256 words, 256 cells of memory that start at 0, and room for 64 nested calls. An instruction is one byte and then its operand, low byte first. Below, the top of the stack is on the right.

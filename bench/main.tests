@@ -5,11 +5,11 @@ test "the entrants have 50 to 2,000 instructions" {
   }
 }
 
-// These digests come from the package as it was before it was tuned.
-test "a short game ends as it always has" {
+// These digests came from the owner, and not from this code.
+test "a short game ends as it should" {
   programs = entrant_sources(1).map(source => Program.load(assemble(source)))
   digests: List<u64> = [
-    5_718_870_326_579_947_417, 12_110_958_413_256_608_657, 9_977_354_357_179_961_780,
+    15_341_210_381_286_393_558, 8_126_846_539_547_867_216, 8_246_175_311_793_085_008,
   ]
   expect [10, 100, 1000].map(allowance => play(programs, allowance, 3000)) == digests
 }

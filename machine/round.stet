@@ -6,6 +6,7 @@
 // by a loop that has nothing to guess. Then those that have requests finish their turns in order.
 
 import ./ant { Ant, Fuel }
+import ./order { Order }
 import ./processor { Processor, ask }
 import ./steps { Operation }
 import ./world { AntId, World }
@@ -21,24 +22,27 @@ const group_size = 256
 pub fn give_turns(
   edit ants: [Ant],
   allowance: Fuel,
-  is_reversed: Bool,
+  order: Order,
   edit spare: Processor,
   edit world: any World,
 ) {
-  proved require can_be_given(ants, allowance) and spare.is_blank()
+  proved require can_be_given(ants, allowance) and spare.is_blank() and order.first < ants.size
   claim terminates
   claim is_each_given(ants, old ants, allowance) and spare.is_blank()
   claim every ant in ants { ant.is_at_rest() }
   claim before ask(asker) { may_ask(asker, old ants, allowance) }
 
   if allowance > max_sorted_allowance or ants.size < min_sorted_ants {
+    var index: Int = order.first
     for turn in 0..ants.size {
-      invariant spare.is_blank()
+      invariant spare.is_blank() and 0 <= index < ants.size
+      invariant turn == ants.size or order.turn_of(index, ants.size) == turn
       invariant every i, ant in ants {
-        is_turn_over(ant, (old ants)[i], allowance, has_had_turn(i, ants.size, turn, is_reversed))
+        is_turn_over(ant, (old ants)[i], allowance, order.turn_of(i, ants.size) < turn)
       }
 
-      edit ant = ants[whose(turn, ants.size, is_reversed)]
+      edit ant = ants[index]
+      index = order.after(index, ants.size)
       ant.grant(allowance)
       if ant.status is :suspended { ant.resume(edit spare, edit world) }
     }
@@ -46,56 +50,97 @@ pub fn give_turns(
     return
   }
 
+  // An ant's number in its group and its place in the group's turns differ by these bits.
+  flip: u8 = if order.is_reversed { 255 } else { 0 }
   group_count = ants.size.ceil_div(group_size)
-  for turn in 0..group_count {
-    invariant spare.is_blank()
+  groups = Order { ..order, first: order.first / group_size }
+
+  // The round starts partway through a group, and comes back to the rest of it at the end. That
+  // group is still sorted as one, since its two parts might be too small for sorting to pay.
+  (start, end) = bounds_of(groups.first, ants.size)
+  var unfinished = start_turns(edit ants[start..end], allowance, flip)
+  first_turn = u8(order.first - start) ^ flip
+  finish_turns(edit ants[start..end], edit unfinished, first_turn, flip, edit spare, edit world)
+
+  spec started = ants
+  var group: Int = groups.first
+  for turn in 1..group_count {
+    invariant spare.is_blank() and 0 <= group < group_count
+    invariant groups.turn_of(group, group_count) == turn - 1
     invariant every i, ant in ants {
-      is_over = has_had_turn(i / group_size, group_count, turn, is_reversed)
-      is_turn_over(ant, (old ants)[i], allowance, is_over)
+      if start <= i < end {
+        identical(ant, started[i])
+      } else {
+        is_over = groups.turn_of(i / group_size, group_count) < turn
+        is_turn_over(ant, (old ants)[i], allowance, is_over)
+      }
     }
 
-    first = whose(turn, group_count, is_reversed) * group_size
-    end = min(first + group_size, ants.size)
-    give_sorted_turns(edit ants[first..end], allowance, is_reversed, edit spare, edit world)
+    group = groups.after(group, group_count)
+    (low, high) = bounds_of(group, ants.size)
+    give_sorted_turns(edit ants[low..high], allowance, flip, edit spare, edit world)
   }
+
+  finish_turns(edit ants[start..end], edit unfinished, 0, flip, edit spare, edit world)
+}
+
+fn bounds_of(group: Int, ant_count: Size) -> (Int, Int) {
+  (group * group_size, min((group + 1) * group_size, ant_count))
 }
 
 fn give_sorted_turns(
   edit group: [Ant],
   allowance: Fuel,
-  is_reversed: Bool,
+  flip: u8,
   edit spare: Processor,
   edit world: any World,
 ) {
   require group.size <= group_size
-  proved require can_be_given(group, allowance) and spare.is_blank()
+  proved require can_be_given(group, allowance) and spare.is_blank() and flip is 0 | 255
   claim is_each_given(group, old group, allowance) and spare.is_blank()
   claim every ant in group { ant.is_at_rest() }
   claim before ask(asker) { may_ask(asker, old group, allowance) }
 
-  // An ant's number in its group and its place in the order of turns differ by these bits.
-  flip: u8 = if is_reversed { 255 } else { 0 }
-  unfinished = start_turns(edit group, allowance, flip)
-  for word in 0..unfinished.size {
-    invariant is_each_given(group, old group, allowance) and spare.is_blank()
-    invariant every member in 0..group_size {
-      turn = turn_of(member, flip)
-      can_go(group, member) == (turn / 64 >= word and has_turn(unfinished, turn))
+  var unfinished = start_turns(edit group, allowance, flip)
+  finish_turns(edit group, edit unfinished, 0, flip, edit spare, edit world)
+}
+
+// Finishes a group's turns in order, from `first_turn` on, and takes those out of the set.
+fn finish_turns(
+  edit group: [Ant],
+  edit unfinished: AntSet,
+  first_turn: u8,
+  flip: u8,
+  edit spare: Processor,
+  edit world: any World,
+) {
+  proved require are_unfinished(unfinished, group, flip) and spare.is_blank() and flip is 0 | 255
+  claim is_each_given(group, old group, 0) and spare.is_blank()
+  claim are_unfinished(unfinished, group, flip)
+  claim every turn in 0..group_size {
+    has_turn(unfinished, turn) == (turn < first_turn and has_turn(old unfinished, turn))
+  }
+
+  claim before ask(asker) { may_ask(asker, old group, 0) }
+
+  for word in Int(first_turn) / 64..unfinished.size {
+    invariant is_each_given(group, old group, 0) and spare.is_blank()
+    invariant are_unfinished(unfinished, group, flip)
+    invariant every turn in 0..group_size {
+      has_turn(unfinished, turn)
+        == (not first_turn <= turn < 64 * word and has_turn(old unfinished, turn))
     }
 
-    var bits = unfinished[word]
+    var bits = take_bits_from(edit unfinished[word], max(first_turn - 64 * word, 0))
     while bits != 0 {
-      invariant is_each_given(group, old group, allowance) and spare.is_blank()
+      invariant is_each_given(group, old group, 0) and spare.is_blank()
       invariant every member in 0..group_size {
         turn = turn_of(member, flip)
         can_go(group, member)
-          == if turn / 64 == word {
-            has_bit(bits, turn % 64)
-          } else {
-            turn / 64 > word and has_turn(unfinished, turn)
-          }
+          == (has_turn(unfinished, turn) or turn / 64 == word and has_bit(bits, turn % 64))
       }
 
+      invariant every k in 0..64 { not (has_bit(bits, k) and has_bit(unfinished[word], k)) }
       decreases bits
 
       proof clear_lowest_bit(bits)
@@ -108,8 +153,18 @@ fn give_sorted_turns(
   }
 }
 
-fn whose(turn: Int, count: Size, is_reversed: Bool) -> Int {
-  if is_reversed { count - 1 - turn } else { turn }
+// Removes the bits from a position up, and returns them.
+fn take_bits_from(edit bits: u64, position: Int) -> u64 {
+  proved require 0 <= position < 64
+  claim every k in 0..64 {
+    has_bit(result, k) == (has_bit(old bits, k) and k >= position)
+  }
+
+  claim every k in 0..64 { has_bit(bits, k) == (has_bit(old bits, k) and k < position) }
+
+  taken = bits & (u64.max_value() <<% position)
+  bits ^= taken
+  taken
 }
 
 // A bit for each ant in a group, in the order of their turns.
@@ -122,10 +177,7 @@ fn start_turns(edit group: [Ant], allowance: Fuel, flip: u8) -> AntSet {
   proved require can_be_given(group, allowance) and flip is 0 | 255
   claim terminates
   claim never panics
-  claim is_each_given(group, old group, allowance)
-  claim every member in 0..group_size {
-    has_turn(result, turn_of(member, flip)) == can_go(group, member)
-  }
+  claim is_each_given(group, old group, allowance) and are_unfinished(result, group, flip)
 
   var queues = Queues {}, unfinished: AntSet = [0; group_size / 64]
   count = hand_out(edit group, allowance, flip, edit queues, edit unfinished)
@@ -385,10 +437,6 @@ spec fn is_each_ahead(ants: [Ant], before: [Ant]) -> Bool {
   }
 }
 
-spec fn has_had_turn(position: Int, count: Int, turns: Int, is_reversed: Bool) -> Bool {
-  if is_reversed { position >= count - turns } else { position < turns }
-}
-
 spec fn is_turn_over(ant: Ant, before: Ant, allowance: Int, is_over: Bool) -> Bool {
   if is_over {
     ant.has_been_given(before, allowance) and ant.is_at_rest()
@@ -436,6 +484,13 @@ spec fn turn_of(member: Int, flip: u8) -> Int {
 
 spec fn has_turn(set: AntSet, turn: Int) -> Bool {
   0 <= turn < group_size and has_bit(set[turn / 64], turn % 64)
+}
+
+// The set has just the ants that can go on.
+spec fn are_unfinished(set: AntSet, group: [Ant], flip: u8) -> Bool {
+  every member in 0..group_size {
+    has_turn(set, turn_of(member, flip)) == can_go(group, member)
+  }
 }
 
 spec type Place = outside | arrived(index: Int) | queued(queue: Int, height: Int)

@@ -1,6 +1,7 @@
 // Gives the ants of several colonies their turns, all with the same allowance.
 
 import ./ant { Ant, Fuel }
+import ./order { draw_order }
 import ./processor { Processor, ask }
 import ./program { Program }
 import ./round { give_turns, may_ask }
@@ -10,7 +11,8 @@ pub type Tournament {
   // Each colony's first ant, then each one's second, and so on.
   pub readonly ants: List<Ant>,
   pub readonly granted: Fuel = 0,  // The fuel that each ant has been given so far.
-  is_reversed: Bool = false,
+  seed: u64,
+  rounds_played: u64 = 0,  // This wraps, as all of the draw's arithmetic does.
   spare: Processor = Processor {},
 }
   claim every ant in @ants { ant.granted == @granted }
@@ -18,8 +20,9 @@ pub type Tournament {
   claim every ant in @ants { ant.is_at_rest() }
   claim @spare.is_blank()
 
-// Makes a colony for each entrant, which is numbered by the entrant's position.
-pub fn Tournament.new(entrants: [Program], ants_per_colony: Size) -> Tournament {
+// Makes a colony for each entrant, which is numbered by the entrant's position. The seed decides
+// the order of the turns in every round, so choose it once entries have closed.
+pub fn Tournament.new(entrants: [Program], ants_per_colony: Size, seed: u64 = 0) -> Tournament {
   claim result.ants.size == entrants.size * ants_per_colony and result.granted == 0
   claim every ant in result.ants { ant.status is :suspended }
 
@@ -35,11 +38,11 @@ pub fn Tournament.new(entrants: [Program], ants_per_colony: Size) -> Tournament 
     for colony, entrant in entrants { ants.push(Ant(entrant, AntId { colony, number })) }
   }
 
-  Tournament { ants }
+  Tournament { ants, seed }
 }
 
-// Gives every ant one turn. The order is reversed in every other round, so of any two ants, each is
-// ahead in half of the rounds. That needn't be half of the rounds in which they act (NOTES.md).
+// Gives every ant one turn, in an order that's drawn from the seed and the round's number. Every
+// call is a round, even with no allowance.
 pub fn Tournament.play_round(edit self, allowance: Fuel, edit world: any World) {
   require allowance <= Int.max_value() - @granted
 
@@ -50,7 +53,11 @@ pub fn Tournament.play_round(edit self, allowance: Fuel, edit world: any World) 
   claim every i, ant in @ants { ant.has_been_given((old @ants)[i], allowance) }
   claim before ask(asker) { may_ask(asker, old @ants, allowance) }
 
-  give_turns(edit @ants, allowance, @is_reversed, edit @spare, edit world)
+  @rounds_played +%= 1
+  if not @ants.is_empty() {
+    order = draw_order(@seed, @rounds_played, @ants.size)
+    give_turns(edit @ants, allowance, order, edit @spare, edit world)
+  }
+
   @granted += allowance
-  @is_reversed = not @is_reversed
 }

@@ -1,17 +1,62 @@
+import /tests/model { order_of_turns }
 import ./helpers { Recorder, program_of }
 import ./instructions { Action, Sense, Word }
 
 const walker = "walk: act move, drop, jump walk"  // Each step costs 23.
 const counter = "count: load 0, push 1, add, store 0, jump count"
 
-test "the colonies take turns, in an order that's reversed in every other round" {
-  var tournament = Tournament([program_of(walker), program_of(walker)], 2), recorder = Recorder {}
-  for _ in 0..3 { tournament.play_round(23, edit recorder) }
-  order = recorder.requests.map(request => match request {
-    :sensed(id, _) | :acted(id, _) => "{id.colony}.{id.number}"
-  })
+fn walkers(count: Size) -> List<Program> { List.filled(count, program_of(walker)) }
 
-  expect order.join(" ") == "0.0 1.0 0.1 1.1 1.1 0.1 1.0 0.0 0.0 1.0 0.1 1.1"
+// Plays a round, and returns who made each request.
+fn Tournament.askers(edit self, allowance: Fuel) -> List<AntId> {
+  var recorder = Recorder {}
+  @play_round(allowance, edit recorder)
+  recorder.requests.map(request => match request {
+    :sensed(id, _) | :acted(id, _) => id
+  })
+}
+
+fn names(ids: [AntId]) -> Text { ids.map(id => "{id.colony}.{id.number}").join(" ") }
+
+fn three_rounds(take tournament: Tournament) -> Text {
+  List.filled_by(3, _ => names(tournament.askers(23))).join(", ")
+}
+
+test "the seed decides the order of each round, and is 0 if it's left out" {
+  expect three_rounds(each(Tournament(walkers(3), 2), Tournament(walkers(3), 2, 0)))
+    == "0.1 2.0 1.0 0.0 2.1 1.1, 0.0 1.0 2.0 0.1 1.1 2.1, 0.1 2.0 1.0 0.0 2.1 1.1"
+  expect three_rounds(Tournament(walkers(3), 2, 1))
+    == "2.0 1.0 0.0 2.1 1.1 0.1, 0.1 2.0 1.0 0.0 2.1 1.1, 0.1 1.1 2.1 0.0 1.0 2.0"
+  expect three_rounds(Tournament(walkers(3), 2, u64.max_value()))
+    == "1.1 2.1 0.0 1.0 2.0 0.1, 1.1 0.1 2.0 1.0 0.0 2.1, 0.0 2.1 1.1 0.1 2.0 1.0"
+}
+
+test "a round with no allowance counts, and no round reorders the list of ants" {
+  var tournament = Tournament(walkers(3), 2, seed: 1)
+  expect tournament.askers(0).is_empty()
+  expect names(tournament.askers(23)) == "0.1 2.0 1.0 0.0 2.1 1.1"
+  expect names(tournament.ants.map(ant => ant.id)) == "0.0 1.0 2.0 0.1 1.1 2.1"
+}
+
+test "a thousand ants' turns wrap round the list, either way" {
+  var tournament = Tournament(walkers(8), 125, seed: 7)
+  ids = tournament.ants.map(ant => ant.id)
+  expect tournament.askers(23) == ids[..244].reversed() + ids[244..].reversed()
+  expect tournament.askers(23) == ids[902..] + ids[..902]
+}
+
+// The counts fall on both sides of where a round starts to sort its ants, and of a group's size.
+test "each ant is heard once, in the drawn order, wherever a round starts and whichever way it goes" {
+  count = each(1, 2, 63, 64, 65, 255, 256, 257, 513)
+  (source, allowance) = each((walker, 23), ("walk: act move, store 0, jump walk", 24))
+  var tournament = Tournament([program_of(source)], count, seed: 5)
+  var openings = Set<List<Int>>(), round = 0
+  while openings.size < (if count > 2 { 2 * count } else { count }) {
+    round += 1
+    order = order_of_turns(5, round, count)
+    expect tournament.askers(allowance).map(id => Int(id.number)) == order
+    openings.add(order.first_items(2))
+  }
 }
 
 test "an ant fares as it would alone, whatever a rival does" (allowances: List<u8>) {
@@ -50,19 +95,19 @@ test "what an ant writes to any cell is its own, and a rival doesn't see it" {
 }
 
 test "a fault doesn't stop the ant's sisters, who run the same program" {
-  // The recorder's first answer is 0, and its second is 2.
+  // The recorder's first answer is 0, and its second is 2. Ant 1 is drawn to go first.
   picky = program_of("sense random, push 0, equal, jump_unless fine, drop\nfine: jump fine")
   var tournament = Tournament([picky], 2), recorder = Recorder {}
   tournament.play_round(99, edit recorder)
-  expect tournament.ants.map(ant => ant.status) == [:faulted(:stack_underflow, 11), :suspended]
-  expect tournament.ants[1].spent() == 99
+  expect tournament.ants.map(ant => ant.status) == [:suspended, :faulted(:stack_underflow, 11)]
+  expect tournament.ants[0].spent() == 99
 }
 
 test "a tournament may have no ants" {
   var recorder = Recorder {}
-  var tournament = each(Tournament([], 3), Tournament([program_of(walker)], 0))
-  for _ in 0..2 { tournament.play_round(100, edit recorder) }
-  expect recorder.requests.is_empty()
+  var tournament = each(Tournament([], 2, seed: 1), Tournament(walkers(3), 0, seed: 1))
+  for allowance in [0, 23] { tournament.play_round(allowance, edit recorder) }
+  expect recorder.requests.is_empty() and tournament.granted == 23
 }
 
 // A world with one crumb in each round, which goes to the first ant to act.
@@ -95,6 +140,7 @@ fn grabbers(count: Size, grabs: Size = 1) -> List<Program> {
 
 test "four equal colonies share the crumbs" {
   expect crumbs_won(Tournament(grabbers(4), 1), 23) == [275, 258, 235, 232]
+  expect crumbs_won(Tournament(grabbers(4), 1, seed: 1), 23) == [238, 247, 263, 252]
 }
 
 test "so do two that only act in every second round" {

@@ -130,13 +130,13 @@ test "a tournament goes as it would if each ant were counted by the instruction,
     assemble(recursive),
   ]
   ants_per_colony = [2, 16, 16, 70][rng.below(4)]
-  var tournament = Tournament(entrants.map(bytes => Program.load(bytes)), ants_per_colony)
+  var tournament = Tournament(entrants.map(bytes => Program.load(bytes)), ants_per_colony, seed)
   var models = tournament.ants.map(ant => Model { bytes: entrants[ant.id.colony], id: ant.id })
   var ants_world = Recorder {}, models_world = Recorder {}
   for round in 1..=6 {
     allowance = if rng.chance(0.2) { rng.below(300) } else { rng.below(50) }
     tournament.play_round(allowance, edit ants_world)
-    for index in order_of_turns(0, round, models.size) {
+    for index in order_of_turns(seed, round, models.size) {
       models[index].run(allowance, edit models_world)
     }
 
