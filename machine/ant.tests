@@ -1,4 +1,5 @@
 import ./helpers { Recorder, program_of }
+import ./instructions { Action, Sense }
 
 fn ant_after(source: Str, fuel: Fuel = 10_000) -> Ant {
   var ant = Ant(program_of(source)), recorder = Recorder {}
@@ -139,4 +140,46 @@ test "ants aren't equal if they differ in only one way" {
   expect ant_after(source, 1) != ant_after(source, 2)
   expect Ant(program_of(source)) != Ant(program_of(source), AntId { colony: 1, number: 0 })
   expect Ant(program_of("push 1, halt")) != Ant(program_of("push 2, halt"))
+}
+
+// A world that gives every sense the same answer.
+data Steady { answer: Word }
+
+Steady is World {
+  fn sense(edit self, _ant: AntId, _sense: Sense) -> Word { @answer }
+
+  fn act(edit self, _ant: AntId, _action: Action) -> Bool { true }
+}
+
+fn ant_answered(answer: Word, source: Str, fuel: Fuel) -> Ant {
+  var ant = Ant(program_of(source)), world = Steady { answer }
+  ant.run(fuel, edit world)
+  ant
+}
+
+test "ants are equal if their different answers have left no trace" {
+  (source, fuel) = each(
+    ("push 7, store 0, sense random, drop, halt", 10),
+    ("go: sense random, sense random, sub, store 0, jump go", 15),
+  )
+
+  expect ant_answered(3, source, fuel) == ant_answered(5, source, fuel)
+}
+
+const two_callers = "sense random, jump_if b, call f, halt\nb: call f, halt\n"
+
+test "suspended ants are unequal if they'll return to different places" {
+  ants = [0, 1].map(answer => ant_answered(i32(answer), "{two_callers}f: act move, drop, ret", 11))
+  for ant in ants {
+    expect ant.status == :suspended and ant.position() == 13
+    expect ant.fuel == 0 and ant.stack().is_empty()
+  }
+
+  expect ants[0] != ants[1]
+}
+
+test "stopped ants are equal whichever calls they had open" {
+  ants = [0, 1].map(answer => ant_answered(i32(answer), "{two_callers}f: halt", 12))
+  expect ants.all(ant => ant.status == :halted and ant.position() == 13)
+  expect ants[0] == ants[1]
 }
