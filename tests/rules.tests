@@ -4,7 +4,7 @@ import antfuel { Action, Ant, AntId, Program, Sense, Tournament, Word, World, as
 import random { Rng }
 import sim
 import tasks
-import /machine/helpers { Recorder, has_stack_in_slots, has_state }
+import /machine/helpers { Recorder, Request, has_stack_in_slots, has_state }
 import ./model { Model, is_sound, order_of_turns }
 import ./programs { forgetful_program, random_program, steady_program, tricky_program }
 
@@ -143,6 +143,58 @@ test "a tournament goes as it would if each ant were counted by the instruction,
     for index, ant in tournament.ants { expect_alike(ant, models[index]) }
     expect ants_world == models_world
   }
+}
+
+// Runs ants that differ only in the answers that they get, and compares each pair after every turn.
+// A model has no scratch, so it holds just what can be read of its ant, and the open calls.
+fn expect_equal_as_models_are(bytes: [u8], allowances: [Int]) {
+  count = 6
+  var ants = List.filled(count, Ant(Program.load(bytes)))
+  var models = List.filled(count, Model { bytes })
+  var ant_worlds = List.filled_by(count, head_start => Recorder {
+    requests: List.filled(head_start, Request.acted(ants[0].id, :move)),
+  })
+
+  var model_worlds = copy ant_worlds
+  for allowance in allowances {
+    for i in 0..count {
+      ants[i].run(allowance, edit ant_worlds[i])
+      models[i].run(allowance, edit model_worlds[i])
+      if models[i].status is not :suspended { models[i].returns.clear() }
+    }
+
+    for i in 0..count {
+      for j in 0..count { expect (ants[i] == ants[j]) == (models[i] == models[j]) }
+    }
+  }
+}
+
+test "ants are equal just when they read alike and have the same calls to return from" (seed: u64) {
+  var rng = random.new(seed)
+  for bytes in [random_program(edit rng), steady_program(edit rng), forgetful_program(edit rng)] {
+    expect_equal_as_models_are(bytes, List.filled_by(6, _ => rng.below(150)))
+  }
+}
+
+// Random programs seldom bring two ants to one place, for the same fuel, by different calls.
+test "that holds however they came to a routine, wherever their stack is and however they end" {
+  opening = each("", "push 7, store 0,", "push 1, ".repeat(50) + "drop, ".repeat(50))
+  (one_way, other_way) = each(
+    ("call f, halt", "call f, halt"),
+    ("call inner, halt", "call inner, halt"),  // Only their outer calls differ.
+    ("call f, halt", "push 0, drop, jump f"),  // Only one has a call open.
+  )
+
+  work = each("", "sense random,", "sense random, store 255,", "sense random, jump g\ng: drop,")
+  ending = each("halt", "ret", "drop, drop, halt", "jump f", "call f, halt")
+  source = """
+    {opening} sense random, jump_if b, {one_way}
+    b: {other_way}
+    inner: call f, ret
+    f: {work} {ending}
+    """
+
+  expect_equal_as_models_are(assemble(source), List.filled(130, 1) + [2000])
 }
 
 fn expect_loaded_only_if_sound(bytes: [u8]) {
