@@ -15,6 +15,7 @@
 9. The README calls proved only what is proved.
 10. Every ant gets exactly one turn in every round, whatever the seed.
 11. No seat is favoured: the world hears the ants in the drawn order, which depends only on the seed, the round's number and the number of ants.
+12. Two ants are equal just when nothing that I can read of them differs, nor any call that they can still return from.
 
 ## Other rules
 - Every entrant fields the same number of ants, and every ant gets the same fuel. A stopped ant's fuel isn't passed to its sisters.
@@ -23,5 +24,6 @@
 - A block that faults partway costs its whole price, which was paid on entry. The instructions before the faulty one take effect.
 - A block that's going to fault still waits for its fuel first. The faulty instruction itself has no effect.
 - A stopped ant goes on being given fuel, which it never spends.
+- Every open call of a suspended ant counts for `==`, even if its program will halt or loop before it gets to a `ret`.
 - An ant can be given at most 2^63 - 1 fuel in its life. Going past that is the organiser's mistake, and panics before anything changes.
 - Code that can't be reached is checked at loading like any other, and its jumps' targets start blocks.

@@ -39,6 +39,7 @@ demo/ is a whole tournament to start from, with a meadow and four entrants. Buil
 | `Ant(program, id)` | Makes an ant, if you'd rather arrange the turns yourself. |
 | `ant.run(allowance, edit world)` | Adds fuel, and runs the ant until it stops or can't pay. |
 | `ant.status` | `:suspended`, `:halted` or `:faulted(fault, at)`. There are also `fuel`, `granted`, `spent()`, `position()`, `stack()` and `memory()`. |
+| `ant == other` | Is true just when they have the same program, id, status, `granted`, `fuel`, position, stack and memory, and, if they're still suspended, the same calls to return from. |
 | `Tournament(entrants, ants_per_colony, seed)` | Makes a colony for each program. Read its ants in `tournament.ants`. The seed is a `u64`, and is 0 if it's left out. |
 | `tournament.play_round(allowance, edit world)` | Gives every ant one turn, in an order that's drawn from the seed. |
 
@@ -132,6 +133,7 @@ To prove that your own program can't panic or hang in the package, put `claim ne
 ## What's only tested
 - What each instruction does, which way a branch goes, which call a `ret` goes back to, and that an ant faults just when and where it should. Random programs are compared after every turn with a plain machine that counts one instruction at a time (tests/model.tests). Plain tests add the dearest blocks, the longest code and every cell of memory.
 - A round leaves the world as the plain machine's turns in order would, so it hears the requests in the order of the turns.
+- When two ants are equal. Ants that get different answers are compared in pairs, and so are their plain machines.
 - A refused program gets the right error.
 - Each instruction has the byte, the operand and the price that "The machine" gives it. The proofs take those from machine/instructions.stet, as the code does.
 - What `position()`, `stack()`, `memory()` and `block_costs()` report.

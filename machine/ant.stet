@@ -42,6 +42,8 @@ pub type Ant {
     @program.parts.code.is_link(@at) and @own().is_ready(@program.parts.code, @at.step())
   }
 
+// Ants are equal if all that can be read of them is, and so are any calls that they may return
+// from. Their processors may still differ, in what past blocks left behind.
 pub Ant is Equal {
   fn equals(self, other: Ant) -> Bool {
     @id == other.id
@@ -49,9 +51,17 @@ pub Ant is Equal {
       and @granted == other.granted
       and @fuel == other.fuel
       and @program == other.program
-      and @at == other.at
-      and @processor == other.processor
+      and @position() == other.position()
+      and @stack() == other.stack()
+      and @memory() == other.memory()
+      and (@status is not :suspended or @has_same_calls(other))
   }
+}
+
+// For ants that wait at the same block of one program, with the same stack. If that's in the slots,
+// the block has a copy for each chain of calls, which `at` leads to. If not, the calls are listed.
+fn Ant.has_same_calls(self, other: Ant) -> Bool {
+  @at == other.at and @processor?.returns == other.processor?.returns
 }
 
 // A new ant waits at the start of its program, with no fuel, an empty stack and zeros in memory.
