@@ -1,7 +1,7 @@
 # Notes
 
 ## Open questions about the spec
-- **Does rule 8 cover a program that says `must not panic` or `must terminate`?** Today it can't be released if it loads an entry. It can prove the same of its own functions by claims, as README.md says. Allowing those lines means that no claim here may call the linker or other such code, so the rare block that's cut short by a fault would need a second, plain interpreter, with its own proofs.
+- **Should an ant gain from sitting next to one that doesn't act?** Each ant is as likely as any other to go first, but if it has stopped or is busy, its chance passes to its neighbours in the list. Of four colonies of one ant, let three race for a crumb in each of 1,000 rounds, and the last just halt. With seed 0 they win 373, 258, 369 and 0. Rule 11 holds as it's worded, so the order is as published. Shuffling all the ants in each round would cure this, but needs a new rule, and might slow short rounds.
 
 ## Rules that must always hold
 1. How my fuel is divided makes no difference: many small helpings leave my ant just as the same total at once would.

@@ -53,6 +53,8 @@ demo/ is a whole tournament to start from, with a meadow and four entrants. Buil
 
 With n ants, the one at index (z >> 1) mod n goes first. The turns go up the list from there if z is even, and down it if z is odd, wrapping round at its end. Every call of `play_round` is a round, even with an allowance of 0, or with no ants.
 
+So each ant is as likely as any other to go first, and of any two, each is as likely to be ahead. But neighbours in the list stay neighbours, so in a race between three or more, it helps to be next to an ant that isn't in it.
+
 **Choose the seed once entries have closed,** since an entrant who knew it could work out when its ants will go first. Then publish it, so that anyone can check the game.
 
 ## The machine
@@ -114,7 +116,7 @@ bench/ peaks at 1.5 MB. An ant takes 64 bytes, and 1.3 KB more if its program wr
 - No ant is left waiting at a block that it could pay for. One that has stopped, or still can't pay, only gains the allowance: nothing else about it changes, and the world doesn't hear from it.
 - Many small helpings leave an ant just as their total would, having made the same requests, if the world gives the same answers to the same requests.
 - An ant in a tournament fares just as it would alone, with the same total and the same answers. So a rival's fault can't stop it or cost it fuel, and it can't see what a rival left in a borrowed processor.
-- Each colony runs its own entrant's program. All the ants have always been given the same fuel, and each round adds exactly its allowance.
+- Each colony runs its own entrant's program. All the ants have always been given the same fuel, and each round adds exactly its allowance to each of them, whatever the seed.
 
 The proofs about fuel go by way of machine/replay.stet, a plain machine that runs one step at a time and knows nothing of turns. Every ant is always where that would be, given all of the ant's fuel at once. machine/proved.stet draws the conclusions.
 
@@ -132,7 +134,7 @@ To prove that your own program can't panic or hang in the package, put `claim ne
 
 ## What's only tested
 - What each instruction does, which way a branch goes, which call a `ret` goes back to, and that an ant faults just when and where it should. Random programs are compared after every turn with a plain machine that counts one instruction at a time (tests/model.tests). Plain tests add the dearest blocks, the longest code and every cell of memory.
-- A round leaves the world as the plain machine's turns in order would, so it hears the requests in the order of the turns.
+- The world hears each ant's turn in one piece, in the order that "The order of turns" gives. A round leaves the world as the plain machine's turns in that order would, and tournaments of nine sizes are tried from every first ant in both directions. Equal colonies win about equal shares of a race.
 - When two ants are equal. Ants that get different answers are compared in pairs, and so are their plain machines.
 - A refused program gets the right error.
 - Each instruction has the byte, the operand and the price that "The machine" gives it. The proofs take those from machine/instructions.stet, as the code does.
