@@ -1,10 +1,10 @@
 #!/bin/sh
-# An importer can prove that its own use of the package ends without a panic, for any entry and any
-# allowance, as README.md says. This takes over a minute. Run it from the package's folder.
+# An importer can prove that its own use of the package ends without a panic, for any entry,
+# allowance and seed, as README.md says. This takes over a minute. Run it from the package's folder.
 
 . test/support/caller.sh
 
-check_caller never_panics "1 block, 92 spent at byte 0, with 0 words and 256 cells" <<END
+check_caller never_panics "1 block, 92 spent at byte 0, with 0 words and 256 cells, equal: true" <<END
 import local/antfuel { Action, Ant, AntId, Fuel, Program, Sense, Tournament, Word, World, assemble }
 
 data Still {}
@@ -15,19 +15,20 @@ Still is World {
   fn act(edit self, _ant: AntId, _action: Action) -> Bool { true }
 }
 
-fn try_out(entry: Str, allowance: Fuel) -> Text {
+fn try_out(entry: Str, allowance: Fuel, seed: u64) -> Text {
   claim never panics
   claim terminates
 
   program = Program.load(assemble(entry))
-  var tournament = Tournament([program, program], 3), ant = Ant(program), world = Still {}
+  var tournament = Tournament([program, program], 3, seed), ant = Ant(program), world = Still {}
   tournament.play_round(allowance, edit world)
   ant.run(allowance, edit world)
   "{program.block_costs().size} block, {ant.spent()} spent at byte {ant.position()}, "
-    + "with {ant.stack().size} words and {ant.memory().size} cells"
+    + "with {ant.stack().size} words and {ant.memory().size} cells, "
+    + "equal: {ant == tournament.ants[0]}"
 }
 
-fn main() { Console.print(try_out($walker, 100)) }
+fn main() { Console.print(try_out($walker, 100, 7)) }
 END
 
 [ "$failures" = 0 ]
