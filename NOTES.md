@@ -1,9 +1,11 @@
 # Notes
 
 ## Open questions about the spec
-- **Should an ant gain from sitting next to one that doesn't act?** Each ant is as likely as any other to go first, but if it has stopped or is busy, its chance passes to its neighbours in the list. Of four colonies of one ant, let three race for a crumb in each of 1,000 rounds, and the last just halt. With seed 0 they win 373, 258, 369 and 0. Rule 11 holds as it's worded, so the order is as published. Shuffling all the ants in each round would cure this, but needs a new rule, and might slow short rounds.
+- **May `Tournament(…)` fail?** It has to refuse a mix of rules, and today's callers have to build and prove unchanged. A failure would stop every caller that lists its failures from building. So it panics on a mix, and `Tournament.checked(…)` fails with the entrant's number, which a release leaves out of a panic. One kind of caller still has to change: a function that claims `never panics`, and makes a tournament of programs that it's handed and knows nothing about. They could now be a mix, so it has to call `Tournament.checked`.
 
 ## Rules that must always hold
+These hold under any house rules.
+
 1. How my fuel is divided makes no difference: many small helpings leave my ant just as the same total at once would.
 2. Nobody thinks or acts on credit: no block starts until it's paid for in full, so no program can hold up the tournament.
 3. I'm charged exactly what my completed blocks' instructions cost one by one, and the fuel that I haven't spent is kept for me.
@@ -15,7 +17,10 @@
 9. The README calls proved only what is proved.
 10. Every ant gets exactly one turn in every round, whatever the seed.
 11. No seat is favoured: the world hears the ants in the drawn order, which depends only on the seed, the round's number and the number of ants.
-12. Two ants are equal just when nothing that I can read of them differs, nor any call that they can still return from.
+12. Two ants are equal just when nothing that I can read of them differs, nor any call that they can still return from. Their programs' rules count too.
+13. All the entrants of a tournament play under equal rules.
+14. My world hears only requests that the rules allow, paid for at the house's prices, with just the words that the ant gave.
+15. No text can crash the reading of rules.
 
 ## Other rules
 - Every entrant fields the same number of ants, and every ant gets the same fuel. A stopped ant's fuel isn't passed to its sisters.
@@ -27,3 +32,6 @@
 - Every open call of a suspended ant counts for `==`, even if its program will halt or loop before it gets to a `ret`.
 - An ant can be given at most 2^63 - 1 fuel in its life. Going past that is the organiser's mistake, and panics before anything changes.
 - Code that can't be reached is checked at loading like any other, and its jumps' targets start blocks.
+- A number in house rules may start with zeros. A comma doesn't separate rules or their words, so a rule with one is refused.
+- A ban is on what an entry's bytes hold. With `jump` banned, a block still runs on into the next one. Rules that ban every way to end a program are accepted, and no entry loads under them.
+- An instruction that's banned and also malformed is refused as malformed.
