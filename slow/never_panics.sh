@@ -31,4 +31,19 @@ fn try_out(entry: Str, allowance: Fuel, seed: u64) -> Text {
 fn main() { Console.print(try_out($walker, 100, 7)) }
 END
 
+check_caller loads_a_list "6 ants, and 6 again" <<END
+import local/antfuel { Program, Tournament }
+
+fn set_up(entries: [List<u8>]) -> Text {
+  claim never panics
+
+  mapped = entries.map(entry => Program.load(entry))
+  var pushed = List<Program>()
+  for entry in entries { pushed.push(Program.load(entry)) }
+  "{Tournament(mapped, 3).ants.size} ants, and {Tournament(pushed, 3).ants.size} again"
+}
+
+fn main() { Console.print(set_up([[0x35], [0x34]])) }
+END
+
 [ "$failures" = 0 ]
