@@ -10,6 +10,7 @@ import ./machine/assembler
 import ./machine/decoder
 import ./machine/instructions
 import ./machine/program
+import ./machine/rules
 import ./machine/tournament
 import ./machine/world
 
@@ -35,6 +36,11 @@ pub type AntId = world.AntId
 pub type Sense = instructions.Sense
 pub type Action = instructions.Action
 pub type Word = instructions.Word
+
+// The organiser's own prices, bans, senses and actions.
+pub type HouseRules = rules.HouseRules
+pub type RulesError = rules.RulesError
+pub type RuleMistake = rules.RuleMistake
 
 // Writing a program as text.
 pub type AssemblyError = assembler.AssemblyError

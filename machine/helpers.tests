@@ -1,9 +1,22 @@
 import ./assembler { assemble }
 import ./instructions { Action, Sense, Word }
 import ./program { Program }
+import ./rules { HouseRules }
 import ./world { AntId, World }
 
 pub fn program_of(source: Str) -> Program { Program.load(assemble(source)) }
+
+// The rules of the owner's cases.
+pub fn example_rules() -> HouseRules {
+  HouseRules.parse("""
+    price mul 1
+    price act move 50 ; walking is dear
+    ban sense random
+    sense foe_at costs 8 takes 2
+    act bite costs 30 takes 1
+    sense hour costs 1 takes 0
+    """)
+}
 
 pub fn has_stack_in_slots(program: Program) -> Bool {
   program.parts.code.steps[0].depth is not none

@@ -15,8 +15,15 @@ pub type Fault = stack_underflow | stack_overflow | too_many_calls | return_with
 // A position in a program, in bytes.
 pub type Offset = u16
 
+pub const max_price = 10_000
+
 // Nothing is free, or a loop of free instructions could hold up the tournament.
-pub type Price = Int where 1 <= it <= 20
+pub type Price = u16 where 1 <= it <= max_price
+
+pub const max_words = 2
+
+// How many words a request takes from the stack. The standard ones take none.
+pub type WordCount = u8 where it <= max_words
 
 // What follows an opcode's byte. Numbers are little-endian.
 pub table Operand | size: u8 {

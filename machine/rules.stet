@@ -1,0 +1,177 @@
+// An organiser's house rules: prices and bans for the standard instructions, and new senses and
+// actions.
+
+must not panic
+
+import ./instructions { Action, Opcode, Price, Sense, WordCount, max_price, max_words }
+
+// Copies share what they hold, so they're cheap however long the names are.
+pub type HouseRules { book: Frozen<Book> }
+
+// Any rules can be held in only one way, so they're equal just when their books are.
+pub HouseRules is Equal
+
+// The standard machine's rules, which are also those of an empty text.
+pub fn standard_rules() -> HouseRules { HouseRules { book: Frozen.of(Book {}) } }
+
+// `changes` has an item for each opcode, then each standard sense, and then each standard action.
+data Book {
+  changes: [Change; change_count] = [:unchanged; change_count],
+  senses: List<Addition> = [],
+  actions: List<Addition> = [],
+}
+
+const change_count = Opcode.all.size + Sense.all.size + Action.all.size
+
+// A price that's the same as the standard one is `unchanged`.
+type Change = unchanged | priced(Price) | banned
+
+// A new sense or action. They're numbered on from the standard ones.
+data Addition { name: Text, price: Price, takes: WordCount }
+
+pub type RuleMistake =
+  | unknown_rule
+  | wrong_form
+  | unknown_instruction
+  | repeated_instruction
+  | bad_fuel
+  | bad_word_count
+  | bad_name
+  | repeated_name
+  | too_many
+
+// Lines are numbered from 1.
+pub data RulesError { line: Int, mistake: RuleMistake }
+
+pub RulesError is Shown {
+  fn text(self) -> Text {
+    reason = match @mistake {
+      :unknown_rule => "a rule has to start with price, ban, sense or act"
+      :wrong_form => {
+        "a rule has to be \"price INSTRUCTION FUEL\", \"ban INSTRUCTION\", "
+          + "or sense or act and then \"NAME costs FUEL takes WORDS\""
+      }
+      :unknown_instruction => "that isn't a standard instruction, such as mul, push or act move"
+      :repeated_instruction => "an earlier line prices or bans that instruction"
+      :bad_fuel => "fuel has to be from 1 to {max_price}, in plain digits"
+      :bad_word_count => "a sense or an action takes from 0 to {max_words} words"
+      :bad_name => "a name has to be a lowercase letter, and then any of those, digits or _"
+      :repeated_name => "that name is already in use"
+      :too_many => "senses and actions can only be numbered up to 255"
+    }
+
+    "line {@line}: {reason}"
+  }
+}
+
+// Reads rules from their text, which README.md describes.
+pub fn HouseRules.parse(source: Str) -> HouseRules fails RulesError {
+  claim terminates
+  claim never panics
+
+  var book = Book {}, is_settled = [false; change_count]
+  for index, text in source.lines() {
+    (rule, _) = text.cut(';')
+    book.read_rule(rule.words().list(), edit is_settled) catch mistake {
+      fail RulesError { line: index + 1, mistake }
+    }
+  }
+
+  HouseRules { book: Frozen.of(book) }
+}
+
+// The number of a standard or a new sense, even one that's banned.
+pub fn HouseRules.sense_number(self, name: Str) -> u8? { u8.of(try @book.number_of(:sense, name)) }
+
+// The same, of an action.
+pub fn HouseRules.action_number(self, name: Str) -> u8? { u8.of(try @book.number_of(:act, name)) }
+
+// `is_settled` says which of the changes an earlier line has made.
+fn Book.read_rule(edit self, words: [Str], edit is_settled: [Bool; change_count])
+    fails RuleMistake {
+  match words {
+    [] => {}
+    ["price", _, fuel] | ["price", _, _, fuel] => {
+      (opcode, position) = settle(words[1..words.size - 1], edit is_settled)
+      price = parse_price(fuel)
+      @changes[position] = if price == opcode.price { :unchanged } else { :priced(price) }
+    }
+    ["ban", _] | ["ban", _, _] => {
+      (_, position) = settle(words[1..], edit is_settled)
+      @changes[position] = :banned
+    }
+    ["sense", name, "costs", fuel, "takes", count] => @add(:sense, name, fuel, count)
+    ["act", name, "costs", fuel, "takes", count] => @add(:act, name, fuel, count)
+    ["price" | "ban" | "sense" | "act", ..] => fail :wrong_form
+    else => fail :unknown_rule
+  }
+}
+
+// Finds the standard instruction that a line prices or bans, which no later line may. Returns its
+// opcode, and its position in the changes.
+fn settle(words: [Str], edit is_settled: [Bool; change_count]) -> (Opcode, Int) fails RuleMistake {
+  claim if succeeds { 0 <= result.1 < change_count }
+
+  (opcode, number) = parse_instruction(words) else fail :unknown_instruction
+  position = position_of(opcode, number) else fail :unknown_instruction
+  if is_settled[position] { fail :repeated_instruction }
+  is_settled[position] = true
+  (opcode, position)
+}
+
+// Returns a standard instruction's opcode, and its number if it's a sense or an action.
+fn parse_instruction(words: [Str]) -> (Opcode, Int)? {
+  match words {
+    ["sense", name] => (:sense, Int(try Sense.from_name(name)))
+    ["act", name] => (:act, Int(try Action.from_name(name)))
+    ["sense" | "act"] => none
+    [name] => (try Opcode.from_name(name), 0)
+    else => none
+  }
+}
+
+// Where an instruction is in a book's changes. It's none unless the instruction is a standard one.
+fn position_of(opcode: Opcode, operand: Int) -> Int? {
+  match opcode {
+    :sense if 0 <= operand < Sense.all.size => Opcode.all.size + operand
+    :act if 0 <= operand < Action.all.size => Opcode.all.size + Sense.all.size + operand
+    :sense | :act => none
+    else => Int(opcode)
+  }
+}
+
+type Kind = sense | act
+
+fn Book.add(edit self, kind: Kind, name: Str, fuel: Str, count: Str) fails RuleMistake {
+  if not is_name(name) { fail :bad_name }
+  if @number_of(kind, name) is not none { fail :repeated_name }
+
+  addition = Addition { name, price: parse_price(fuel), takes: parse_word_count(count) }
+  edit additions = if kind is :sense { @senses } else { @actions }
+  if kind.standard_count() + additions.size > u8.max_value() { fail :too_many }
+  additions.push(addition)
+}
+
+fn Book.number_of(self, kind: Kind, name: Str) -> Int? {
+  if kind is :sense and Sense.from_name(name) is some(sense) { return Int(sense) }
+  if kind is :act and Action.from_name(name) is some(action) { return Int(action) }
+
+  additions = if kind is :sense { @senses } else { @actions }
+  kind.standard_count() + (try additions.find_where(addition => addition.name == name))
+}
+
+fn Kind.standard_count(self) -> Int {
+  if self is :sense { Sense.all.size } else { Action.all.size }
+}
+
+fn is_name(word: Str) -> Bool {
+  word.get(0) is some('a'..='z') and word.bytes.all(byte => byte is 'a'..='z' | '0'..='9' | '_')
+}
+
+fn parse_price(word: Str) -> Price fails RuleMistake {
+  Price.of(word.parse_digits(10) else fail :bad_fuel) else fail :bad_fuel
+}
+
+fn parse_word_count(word: Str) -> WordCount fails RuleMistake {
+  WordCount.of(word.parse_digits(10) else fail :bad_word_count) else fail :bad_word_count
+}

@@ -1,0 +1,130 @@
+import ./helpers { example_rules }
+
+test "new senses and actions are numbered on from the standard ones, in the order of their lines" {
+  rules = example_rules()
+  expect ["food_here", "random", "foe_at", "hour", "bite"].map(name => rules.sense_number(name))
+    == [0, 8, 9, 10, none]
+  expect ["move", "mark", "bite", "hour"].map(name => rules.action_number(name)) == [0, 5, 6, none]
+}
+
+test "a bad rule is refused with its line and its reason" {
+  (text, mistake) = each(
+    ("fly", RuleMistake.unknown_rule),
+    ("Price add 2", RuleMistake.unknown_rule),
+    ("go: price add 2", RuleMistake.unknown_rule),
+    ("price add", RuleMistake.wrong_form),
+    ("price act move 5 5", RuleMistake.wrong_form),
+    ("ban", RuleMistake.wrong_form),
+    ("ban mul, ban div", RuleMistake.wrong_form),
+    ("sense x costs 5", RuleMistake.wrong_form),
+    ("act x takes 0 costs 5", RuleMistake.wrong_form),
+    ("act x costs 5 takes 0 0", RuleMistake.wrong_form),
+    ("price sense 3", RuleMistake.unknown_instruction),
+    ("price push 1 2", RuleMistake.unknown_instruction),
+    ("ban fly", RuleMistake.unknown_instruction),
+    ("ban mul,", RuleMistake.unknown_instruction),
+    ("ban act", RuleMistake.unknown_instruction),
+    ("ban act random", RuleMistake.unknown_instruction),
+    ("ban sense 8", RuleMistake.unknown_instruction),
+    ("price add 0", RuleMistake.bad_fuel),
+    ("price add 10001", RuleMistake.bad_fuel),
+    ("price add 65537", RuleMistake.bad_fuel),
+    ("price add 18446744073709551617", RuleMistake.bad_fuel),
+    ("price add +2", RuleMistake.bad_fuel),
+    ("price add 1_000", RuleMistake.bad_fuel),
+    ("price add 1,000", RuleMistake.bad_fuel),
+    ("price add 0x10", RuleMistake.bad_fuel),
+    ("act x costs 0 takes 0", RuleMistake.bad_fuel),
+    ("sense x costs 5 takes 3", RuleMistake.bad_word_count),
+    ("sense x costs 5 takes 256", RuleMistake.bad_word_count),
+    ("sense x costs 5 takes -0", RuleMistake.bad_word_count),
+    ("sense Foe costs 5 takes 0", RuleMistake.bad_name),
+    ("sense foE costs 5 takes 0", RuleMistake.bad_name),
+    ("sense _x costs 5 takes 0", RuleMistake.bad_name),
+    ("sense 9 costs 5 takes 0", RuleMistake.bad_name),
+    ("act café costs 5 takes 0", RuleMistake.bad_name),
+    ("act move costs 5 takes 0", RuleMistake.repeated_name),
+    ("sense random costs 5 takes 0", RuleMistake.repeated_name),
+  )
+
+  expect refusal_of("{text}\nnonsense") == RulesError { line: 1, mistake }
+}
+
+fn refusal_of(source: Str) -> RulesError? {
+  _ = HouseRules.parse(source) catch error { return error }
+  none
+}
+
+test "a rule that clashes with an earlier one is refused" {
+  (first, second, mistake) = each(
+    ("ban mul", "price mul 2", RuleMistake.repeated_instruction),
+    ("ban act mark", "ban act mark", RuleMistake.repeated_instruction),
+    ("price add 1", "price add 1", RuleMistake.repeated_instruction),
+    ("act bite costs 5 takes 0", "price act bite 6", RuleMistake.unknown_instruction),
+    ("sense hour costs 5 takes 0", "ban sense hour", RuleMistake.unknown_instruction),
+    ("act bite costs 5 takes 0", "act bite costs 5 takes 0", RuleMistake.repeated_name),
+    ("ban sense random", "sense random costs 5 takes 0", RuleMistake.repeated_name),
+  )
+
+  expect refusal_of("{first}\n{second}") == RulesError { line: 2, mistake }
+  expect refusal_of("{first}\r\n\r\n{second}") == RulesError { line: 3, mistake }
+}
+
+test "a refusal says what's wrong in plain words" {
+  expect refusal_of("\nprice add 0").map(error => "{error}")
+    == "line 2: fuel has to be from 1 to 10000, in plain digits"
+}
+
+test "a sense may share its name with an action, an instruction or a word of the rules" {
+  name = each("move", "add", "costs", "sense", "x", "z_9")
+  rules = HouseRules.parse("sense {name} costs 5 takes 0\nact random costs 10000 takes 2")
+  expect rules.sense_number(name) == 9 and rules.action_number("random") == 6
+}
+
+test "senses and actions are numbered up to 255, and no further" {
+  (kind, room) = each(("sense", 247), ("act", 250))
+  lines = List.filled_by(room + 1, index => "{kind} n{index + 1} costs 1 takes 0\n")
+  rules = HouseRules.parse(lines[..room].join(""))
+  expect (rules.sense_number("n{room}") else rules.action_number("n{room}")) == 255
+  expect refusal_of(lines.join("")) == RulesError { line: room + 1, mistake: :too_many }
+}
+
+test "rules are equal if they only differ in how they're written" {
+  (one, other) = each(
+    ("", "\n ; nothing\r\n\t\n"),
+    ("", "price add 1 ; as ever\nprice act move 20\nprice sense random 5"),
+    ("price mul 1\nban div", "ban div\nprice mul 1"),
+    ("price mul 1", " price\tmul  0001;ban div"),
+    (
+      "sense a costs 1 takes 0\nact b costs 1 takes 0",
+      "act b costs 1 takes 0\nsense a costs 1 takes 0",
+    ),
+  )
+
+  expect HouseRules.parse(one) == HouseRules.parse(other)
+  expect HouseRules.parse("") == standard_rules()
+}
+
+test "they're unequal if they differ in any one way" {
+  standard = Opcode.all
+      .filter(opcode => opcode is not (:sense | :act))
+      .map(opcode => "{opcode.name}")
+    + Sense.all.map(sense => "sense {sense.name}")
+    + Action.all.map(action => "act {action.name}")
+  texts = standard.flat_map(name => ["ban {name}", "price {name} 99"].list()) + [
+    "",
+    "price add 98",
+    "sense a costs 1 takes 0",
+    "sense a costs 2 takes 0",
+    "sense a costs 1 takes 1",
+    "sense b costs 1 takes 0",
+    "act a costs 1 takes 0",
+    "sense a costs 1 takes 0\nsense b costs 1 takes 0",
+    "sense b costs 1 takes 0\nsense a costs 1 takes 0",
+  ]
+
+  all_rules = texts.map(text => HouseRules.parse(text))
+  for i, one in all_rules {
+    for j, other in all_rules { expect (one == other) == (i == j) }
+  }
+}
