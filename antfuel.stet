@@ -22,6 +22,7 @@ import ./machine/proved
 pub type Program = program.Program
 pub type BlockCost = program.BlockCost
 pub type LoadError = decoder.LoadError
+pub type BannedAtByte = decoder.BannedAtByte
 
 // Running it.
 pub type Tournament = tournament.Tournament
@@ -45,6 +46,13 @@ pub type RuleMistake = rules.RuleMistake
 // Writing a program as text.
 pub type AssemblyError = assembler.AssemblyError
 pub type Mistake = assembler.Mistake
+pub type BannedAtLine = assembler.BannedAtLine
 
 // Turns a program's text into bytes. README.md describes the language.
 pub fn assemble(source: Str) -> List<u8> fails AssemblyError { assembler.assemble(source) }
+
+// The same, under house rules.
+pub fn assemble_under(source: Str, rules: HouseRules) -> List<u8>
+    fails AssemblyError | BannedAtLine {
+  assembler.assemble_under(source, rules)
+}

@@ -1,6 +1,7 @@
 // Turns a program's text into bytes, so that entrants needn't work out offsets by hand.
 
 import ./instructions { Action, Opcode, Operand, Sense, max_program_size }
+import ./rules { HouseRules, standard_rules }
 
 pub type Mistake =
   | unknown_instruction
@@ -30,12 +31,31 @@ pub AssemblyError is Shown {
   }
 }
 
+// The house rules forbid an instruction on this line. This isn't a `Mistake`, so that a caller with
+// no house rules needn't handle it.
+pub data BannedAtLine { line: Int }
+
+pub BannedAtLine is Shown {
+  fn text(self) -> Text {
+    "line {@line}: that instruction is banned by the house rules"
+  }
+}
+
 // An instruction whose operand is still a word of the source, or "" if it has none.
 type Statement { line: Int, opcode: Opcode, operand: Str }
 
+pub fn assemble(source: Str) -> List<u8> fails AssemblyError {
+  assemble_under(source, standard_rules()) catch BannedAtLine(_) {
+    panic("the standard rules ban nothing")
+  }
+}
+
 // A line may have a "label:", instructions that are separated by commas, and a "; comment", in that
 // order. The bytes still have to be loaded, which is what checks the program as a whole.
-pub fn assemble(source: Str) -> List<u8> fails AssemblyError {
+pub fn assemble_under(source: Str, rules: HouseRules) -> List<u8>
+    fails AssemblyError | BannedAtLine {
+  claim if fails BannedAtLine(_) { rules.has_bans() }
+
   var statements = List<Statement>(), labels = Map<Str, Int>(), size = 0
   for index, text in source.lines() {
     line = index + 1
@@ -62,6 +82,7 @@ pub fn assemble(source: Str) -> List<u8> fails AssemblyError {
       fail AssemblyError { line: statement.line, mistake }
     }
 
+    if rules.ruling_on(opcode, operand) is :banned { fail BannedAtLine { line: statement.line } }
     bytes.push(opcode.code)
     bytes.extend(u32.wrap(operand).le_bytes()[..opcode.operand.size])
   }

@@ -1,4 +1,4 @@
-import ./decoder { decode }
+import ./helpers { decoded }
 
 test "a program is assembled, with labels before and after their uses" {
   source = """
@@ -30,7 +30,7 @@ test "an instruction in front of a label isn't taken for part of its name" {
 }
 
 test "any word that's pushed is decoded as itself" (word: i32) {
-  expect decode(assemble("push {word}\nhalt"))[0].operand == word
+  expect decoded(assemble("push {word}\nhalt"))[0].operand == word
 }
 
 test "a mistake is reported with its line" {

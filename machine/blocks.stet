@@ -114,7 +114,7 @@ fn exit_of(last: Instruction, index: Size, block_at_target: fn(Int) -> BlockInde
   }
 }
 
-fn total_price(run: [Instruction]) -> Int { run.sum(instruction => Int(instruction.opcode.price)) }
+fn total_price(run: [Instruction]) -> Int { run.sum(instruction => Int(instruction.price)) }
 
 // Returns how far below and how far above its starting depth a run of instructions takes the stack,
 // and where it leaves it.
@@ -182,7 +182,7 @@ pub spec fn covers(blocks: [Block], decoded: [Instruction]) -> Bool {
 pub spec fn is_measured(block: Block, decoded: [Instruction]) -> Bool {
   if not block.first < block.end <= decoded.size { return false }
   run = decoded[block.first..block.end]
-  block.cost == run.sum(instruction => Int(instruction.opcode.price))
+  block.cost == run.sum(instruction => Int(instruction.price))
     and block.needs == needs_of(run)
     and block.growth == growth_of(run)
     and block.change == change_of(run)

@@ -3,6 +3,7 @@
 must not panic
 
 import ./instructions { Instruction, Offset, Opcode, Operand, Word, max_program_size }
+import ./rules { HouseRules }
 
 // Why a program was refused. `at` is the offset of the instruction that's to blame.
 pub type LoadError =
@@ -28,27 +29,36 @@ pub LoadError is Shown {
   }
 }
 
+// The house rules forbid the instruction at this offset. This isn't a case of `LoadError`, so that
+// a caller with no house rules needn't handle it.
+pub data BannedAtByte { at: Offset }
+
+pub BannedAtByte is Shown {
+  fn text(self) -> Text { "the instruction at byte {@at} is banned by the house rules" }
+}
+
 // Returns a program's instructions in order. All of them are checked, even if they can't be
 // reached.
-pub fn decode(bytes: [u8]) -> List<Instruction> fails LoadError {
+pub fn decode(bytes: [u8], rules: HouseRules) -> List<Instruction> fails LoadError | BannedAtByte {
   claim terminates
   claim never panics
-  claim if succeeds { is_listing(result, bytes) and is_runnable(result) }
-  claim if is_sound(bytes) { succeeds }
+  claim if succeeds { is_listing(result, bytes, rules) and is_runnable(result) }
+  claim if is_sound(bytes, rules) { succeeds }
+  claim if fails BannedAtByte(_) { rules.has_bans() }
 
   if bytes.size > max_program_size { fail :too_large }
 
   var decoded = List<Instruction>(), at = 0
   while at < bytes.size {
     invariant every listing: List<Instruction> {
-      if is_listing(listing, bytes) {
+      if is_listing(listing, bytes, rules) {
         decoded.size <= listing.size
           and decoded == listing[..decoded.size]
           and at == (listing.get(decoded.size)?.offset else bytes.size)
       }
     }
 
-    instruction = read_instruction(bytes, u16(at))
+    instruction = read_instruction(bytes, u16(at), rules)
     decoded.push(instruction)
     at += instruction.opcode.size()
   }
@@ -59,17 +69,26 @@ pub fn decode(bytes: [u8]) -> List<Instruction> fails LoadError {
   decoded
 }
 
-fn read_instruction(bytes: [u8], offset: Offset) -> Instruction fails LoadError {
+fn read_instruction(bytes: [u8], offset: Offset, rules: HouseRules) -> Instruction
+    fails LoadError | BannedAtByte {
   require offset < bytes.size
-  claim if succeeds { result.offset == offset and is_encoded(result, bytes) }
+  claim if succeeds {
+    result.offset == offset and is_encoded(result, bytes) and is_allowed(result, rules)
+  }
+
   claim every held: Instruction {
-    if held.offset == offset and is_encoded(held, bytes) { succeeds and result == held }
+    if held.offset == offset and is_encoded(held, bytes) and is_allowed(held, rules) {
+      succeeds and result == held
+    }
   }
 
   opcode = Opcode.from_code(bytes[offset]) else fail :unknown_opcode(offset)
   operand = read_operand(opcode.operand, bytes[Int(offset) + 1..]) else fail :cut_short(offset)
-  if not opcode.operand.allows(operand) { fail :bad_operand(offset) }
-  Instruction { offset, opcode, operand }
+  match rules.ruling_on(opcode, operand) {
+    :allowed(price) => Instruction { offset, opcode, operand, price }
+    :banned => fail BannedAtByte { at: offset }
+    :unknown => fail :bad_operand(offset)
+  }
 }
 
 fn read_operand(kind: Operand, bytes: [u8]) -> Word? {
@@ -106,15 +125,23 @@ pub fn index_at(decoded: [Instruction], offset: Int) -> Size? {
 // The claims above are written in these terms, which are never compiled.
 
 // Nothing is wrong with these bytes that README.md says loading refuses.
-pub spec fn is_sound(bytes: [u8]) -> Bool {
-  bytes.size <= max_program_size
-    and any listing: List<Instruction> { is_listing(listing, bytes) and is_runnable(listing) }
+pub spec fn is_sound(bytes: [u8], rules: HouseRules) -> Bool {
+  bytes.size <= max_program_size and any listing: List<Instruction> {
+    is_listing(listing, bytes, rules) and is_runnable(listing)
+  }
 }
 
-// These are the instructions that the bytes hold, from the first byte to the last.
-pub spec fn is_listing(decoded: [Instruction], bytes: [u8]) -> Bool {
-  is_laid_out(decoded, bytes.size)
-    and every instruction in decoded { is_encoded(instruction, bytes) }
+// These are the instructions that the bytes hold, from the first byte to the last, and the
+// rules allow them all.
+pub spec fn is_listing(decoded: [Instruction], bytes: [u8], rules: HouseRules) -> Bool {
+  is_laid_out(decoded, bytes.size) and every instruction in decoded {
+    is_encoded(instruction, bytes) and is_allowed(instruction, rules)
+  }
+}
+
+// The rules allow this instruction, on the terms that it holds.
+pub spec fn is_allowed(instruction: Instruction, rules: HouseRules) -> Bool {
+  rules.ruling_on(instruction.opcode, instruction.operand) == :allowed(instruction.price)
 }
 
 // The instructions cover the bytes before `end`, with no gap or overlap.

@@ -1,12 +1,14 @@
+import ./helpers { decoded }
+
 const halt: u8 = 0x35
 
 test "each kind of operand is read, low byte first" {
-  expect decode([0x01, 0xfe, 0xff, 0xff, 0xff, 0x11, 200, 0x40, 8, 0x02, 0x30, 5, 0]) == [
-    Instruction { offset: 0, opcode: :push, operand: -2 },
-    Instruction { offset: 5, opcode: :store, operand: 200 },
-    Instruction { offset: 7, opcode: :sense, operand: 8 },
-    Instruction { offset: 9, opcode: :drop, operand: 0 },
-    Instruction { offset: 10, opcode: :jump, operand: 5 },
+  expect decoded([0x01, 0xfe, 0xff, 0xff, 0xff, 0x11, 200, 0x40, 8, 0x02, 0x30, 5, 0]) == [
+    Instruction { offset: 0, opcode: :push, operand: -2, price: 1 },
+    Instruction { offset: 5, opcode: :store, operand: 200, price: 2 },
+    Instruction { offset: 7, opcode: :sense, operand: 8, price: 5 },
+    Instruction { offset: 9, opcode: :drop, operand: 0, price: 1 },
+    Instruction { offset: 10, opcode: :jump, operand: 5, price: 2 },
   ]
 }
 
@@ -16,13 +18,13 @@ test "no two opcodes share a byte" {
 }
 
 test "bytes that aren't whole instructions are refused" {
-  expect decode([]) fails :empty
-  expect decode([halt, 0x00]) fails :unknown_opcode(1)
-  expect decode([halt, 0x01, 1, 2, 3]) fails :cut_short(1)
-  expect decode([0x30, 0]) fails :cut_short(0)
-  expect decode([0x10]) fails :cut_short(0)
-  expect decode([0x40, 9, halt]) fails :bad_operand(0)
-  expect decode([0x41, 6, halt]) fails :bad_operand(0)
+  expect decoded([]) fails :empty
+  expect decoded([halt, 0x00]) fails :unknown_opcode(1)
+  expect decoded([halt, 0x01, 1, 2, 3]) fails :cut_short(1)
+  expect decoded([0x30, 0]) fails :cut_short(0)
+  expect decoded([0x10]) fails :cut_short(0)
+  expect decoded([0x40, 9, halt]) fails :bad_operand(0)
+  expect decoded([0x41, 6, halt]) fails :bad_operand(0)
 }
 
 test "a jump or a call is accepted only if it lands on the start of an instruction" {
@@ -32,26 +34,26 @@ test "a jump or a call is accepted only if it lands on the start of an instructi
   // The push's operand is made to look like four halts.
   bytes: List<u8> = [0x01, halt, halt, halt, halt, code, target, 0, halt]
   if target is 0 | 5 | 8 {
-    expect decode(bytes) succeeds
+    expect decoded(bytes) succeeds
   } else {
-    expect decode(bytes) fails :bad_jump(5)
+    expect decoded(bytes) fails :bad_jump(5)
   }
 }
 
 test "a bad jump is refused even if it can't be reached" {
-  expect decode([halt, 0x30, 0xff, 0xff]) fails :bad_jump(1)
+  expect decoded([halt, 0x30, 0xff, 0xff]) fails :bad_jump(1)
 }
 
 test "a program can't run off its end" {
-  expect decode([halt, 0x02]) fails :runs_off_end(1)
-  expect decode([each(0x31, 0x32, 0x33), 0, 0]) fails :runs_off_end(0)
-  expect decode([each(0x34, halt)]) succeeds
+  expect decoded([halt, 0x02]) fails :runs_off_end(1)
+  expect decoded([each(0x31, 0x32, 0x33), 0, 0]) fails :runs_off_end(0)
+  expect decoded([each(0x34, halt)]) succeeds
 }
 
 test "a jump can reach the last byte of the largest program" {
   var bytes = List.filled(65_536, halt)
   bytes[..3].copy_from([0x30, 0xff, 0xff])
-  expect decode(bytes).last()?.offset == 65_535
+  expect decoded(bytes).last()?.offset == 65_535
   bytes.push(halt)
-  expect decode(bytes) fails :too_large
+  expect decoded(bytes) fails :too_large
 }

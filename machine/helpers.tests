@@ -1,10 +1,17 @@
-import ./assembler { assemble }
-import ./instructions { Action, Sense, Word }
+import ./assembler { assemble, assemble_under }
+import ./decoder { decode }
+import ./instructions { Action, Instruction, Sense, Word }
 import ./program { Program }
-import ./rules { HouseRules }
+import ./rules { HouseRules, standard_rules }
 import ./world { AntId, World }
 
 pub fn program_of(source: Str) -> Program { Program.load(assemble(source)) }
+
+pub fn program_under(rules: HouseRules, source: Str) -> Program {
+  Program.load_under(assemble_under(source, rules), rules)
+}
+
+pub fn decoded(bytes: [u8]) -> List<Instruction> { decode(bytes, standard_rules()) }
 
 // The rules of the owner's cases.
 pub fn example_rules() -> HouseRules {

@@ -35,7 +35,8 @@ pub table Operand | size: u8 {
   action          | 1
 }
 
-// An instruction needs `pops` words on the stack, and leaves `pushes` in their place.
+// An instruction needs `pops` words on the stack, and leaves `pushes` in their place. House rules
+// may change its price.
 pub table Opcode | code: u8 | operand: Operand | price: Price | pops: u8 | pushes: u8 {
   push           | 0x01     | :word            | 1            | 0        | 1
   drop           | 0x02     | :absent          | 1            | 1        | 0
@@ -84,8 +85,8 @@ pub type Sense =
 // What an ant can try to do. A case's position is its operand, so add new ones at the end.
 pub type Action = move | turn_left | turn_right | pick_up | put_down | mark
 
-// The operand is 0 if the opcode has none.
-pub data Instruction { offset: Offset, opcode: Opcode, operand: Word }
+// The operand is 0 if the opcode has none. The price is the one in its program's rules.
+pub data Instruction { offset: Offset, opcode: Opcode, operand: Word, price: Price }
   where opcode.operand.allows(operand)
 
 pub fn Opcode.from_code(code: u8) -> Opcode? {

@@ -1,23 +1,32 @@
 // An entrant's program, checked and ready to run.
 
 import ./blocks { Block, divide, is_divided }
-import ./decoder { LoadError, decode, is_listing, is_runnable, is_sound }
+import ./decoder { BannedAtByte, LoadError, decode, is_allowed, is_listing, is_runnable, is_sound }
 import ./instructions { Instruction, Offset }
 import ./code { Code }
 import ./linker { link }
+import ./rules { HouseRules, standard_rules }
 import ./steps { Link, Step }
 
 // A program that has passed the loader's checks. Copies share their code, so they're cheap.
 pub type Program { internal readonly parts: Frozen<Parts> }
+  claim every instruction in @parts.instructions { is_allowed(instruction, @parts.rules) }
   claim is_divided(@parts.blocks, @parts.instructions)
   claim @parts.code.is_sound() and identical(@parts.code.blocks, @parts.blocks)
   claim @parts.code.is_entry(@parts.code.entry) and @parts.code.steps[0].block == 0
 
-internal data Parts { instructions: List<Instruction>, blocks: List<Block>, code: Code }
+internal data Parts {
+  rules: HouseRules,
+  instructions: List<Instruction>,
+  blocks: List<Block>,
+  code: Code,
+}
 
-// All the rest is worked out from the instructions.
+// All the rest is worked out from the rules and the instructions.
 pub Program is Equal {
-  fn equals(self, other: Program) -> Bool { @parts.instructions == other.parts.instructions }
+  fn equals(self, other: Program) -> Bool {
+    @parts.rules == other.parts.rules and @parts.instructions == other.parts.instructions
+  }
 }
 
 // What entering the block that starts at an offset will cost.
@@ -27,15 +36,27 @@ pub data BlockCost { offset: Offset, cost: Int }
 pub fn Program.load(bytes: [u8]) -> Program fails LoadError {
   claim terminates
   claim never panics
-  claim if is_sound(bytes) { succeeds }
-  claim if succeeds {
-    is_listing(result.parts.instructions, bytes) and is_runnable(result.parts.instructions)
-  }
+  claim if is_sound(bytes, standard_rules()) { succeeds }
+  claim if succeeds { result.is_loaded_from(bytes, standard_rules()) }
 
-  decoded = decode(bytes)
+  Program.load_under(bytes, standard_rules()) catch BannedAtByte(_) {
+    panic("the standard rules ban nothing")
+  }
+}
+
+// The same, under house rules.
+pub fn Program.load_under(bytes: [u8], rules: HouseRules) -> Program
+    fails LoadError | BannedAtByte {
+  claim terminates
+  claim never panics
+  claim if is_sound(bytes, rules) { succeeds }
+  claim if succeeds { result.is_loaded_from(bytes, rules) }
+  claim if fails BannedAtByte(_) { rules.has_bans() }
+
+  decoded = decode(bytes, rules)
   blocks = divide(decoded)
   code = link(decoded, blocks)
-  Program { parts: Frozen.of(Parts { instructions: decoded, blocks, code }) }
+  Program { parts: Frozen.of(Parts { rules, instructions: decoded, blocks, code }) }
 }
 
 // Lists the blocks in order. An ant has to save up for any that costs more than a turn's allowance.
@@ -53,4 +74,12 @@ internal fn Program.offset_of(self, block: Block) -> Offset {
 
 internal fn Program.instructions_of(self, block: Block) -> [Instruction] {
   @parts.instructions[block.first..block.end]
+}
+
+// The claims above are written in these terms, which are never compiled.
+
+spec fn Program.is_loaded_from(self, bytes: [u8], rules: HouseRules) -> Bool {
+  @parts.rules == rules
+    and is_listing(@parts.instructions, bytes, rules)
+    and is_runnable(@parts.instructions)
 }

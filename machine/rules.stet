@@ -29,6 +29,9 @@ type Change = unchanged | priced(Price) | banned
 // A new sense or action. They're numbered on from the standard ones.
 data Addition { name: Text, price: Price, takes: WordCount }
 
+// What the rules say of an instruction.
+pub type Ruling = allowed(price: Price) | banned | unknown
+
 pub type RuleMistake =
   | unknown_rule
   | wrong_form
@@ -78,6 +81,16 @@ pub fn HouseRules.parse(source: Str) -> HouseRules fails RulesError {
   }
 
   HouseRules { book: Frozen.of(book) }
+}
+
+// The operand only matters for a sense or an action, whose number it is.
+internal fn HouseRules.ruling_on(self, opcode: Opcode, operand: Int) -> Ruling {
+  position = position_of(opcode, operand) else return :unknown
+  match @book.changes[position] {
+    :unchanged => :allowed(opcode.price)
+    :priced(price) => :allowed(price)
+    :banned => :banned
+  }
 }
 
 // The number of a standard or a new sense, even one that's banned.
@@ -175,3 +188,7 @@ fn parse_price(word: Str) -> Price fails RuleMistake {
 fn parse_word_count(word: Str) -> WordCount fails RuleMistake {
   WordCount.of(word.parse_digits(10) else fail :bad_word_count) else fail :bad_word_count
 }
+
+// The rest of this file is for claims, and is never compiled.
+
+internal spec fn HouseRules.has_bans(self) -> Bool { @book.changes.has(:banned) }

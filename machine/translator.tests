@@ -1,10 +1,10 @@
 // That the steps do what the instructions would is tested in tests/rules.tests.
 
 import ./assembler { assemble }
-import ./decoder { decode }
+import ./helpers { decoded }
 
 fn operations(source: Str) -> List<Operation> {
-  translate(decode(assemble("top: {source}, halt")), none).steps.map(step => step.operation)
+  translate(decoded(assemble("top: {source}, halt")), none).steps.map(step => step.operation)
 }
 
 test operations {
@@ -19,7 +19,7 @@ test operations {
 }
 
 fn operations_on_slots(source: Str) -> List<Operation> {
-  translate(decode(assemble("top: {source}, halt")), 3).steps.map(step => step.operation)
+  translate(decoded(assemble("top: {source}, halt")), 3).steps.map(step => step.operation)
 }
 
 test operations_on_slots {
