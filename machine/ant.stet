@@ -6,7 +6,7 @@ import ./instructions { Fault, Instruction, Offset, Word, max_program_size, stac
 import ./linker { link_alone }
 import ./processor { Processor, ask, work_left }
 import ./program { Program }
-import ./replay { Event, Machine, are_answered_alike, replay }
+import ./replay { Event, Machine, are_answered_alike, replay, work }
 import ./replay { replay_in_parts, replays_alike, rests_in_one_way }
 import ./steps { Link, Operation, first_slot, memory_cells, same_link }
 import ./world { AntId, World }
@@ -142,8 +142,8 @@ internal inline fn Ant.calculate(edit self, operation: Operation) {
   @fuel -= @at.cost()
   edit processor = @processor else panic("only an ant with state is sorted")
   @at = processor.run_one(operation, @program.step_at(@at))
-  @history = proof_only(@history + [:worked])
-  prove machine.after(@program.parts.code, :worked) == processor.at(@at.step(), @fuel)
+  @history = proof_only(@history + [work()])
+  prove machine.after(@program.parts.code, work()) == processor.at(@at.step(), @fuel)
 }
 
 // Runs a suspended ant on the fuel that it has. The spare processor's memory has to be all zeros,

@@ -1,6 +1,6 @@
 // Turns a program's text into bytes, so that entrants needn't work out offsets by hand.
 
-import ./instructions { Action, Opcode, Operand, Sense, max_program_size }
+import ./instructions { Opcode, Operand, Word, max_program_size }
 import ./rules { HouseRules, standard_rules }
 
 pub type Mistake =
@@ -78,7 +78,7 @@ pub fn assemble_under(source: Str, rules: HouseRules) -> List<u8>
   var bytes = List<u8>()
   for statement in statements {
     opcode = statement.opcode
-    operand = operand_number(opcode.operand, statement.operand, labels) catch mistake {
+    operand = operand_number(opcode.operand, statement.operand, labels, rules) catch mistake {
       fail AssemblyError { line: statement.line, mistake }
     }
 
@@ -109,15 +109,16 @@ fn parse_statement(line: Int, text: Str) -> Statement? fails AssemblyError {
   }
 }
 
-fn operand_number(kind: Operand, word: Str, labels: Map<Str, Int>) -> Int fails Mistake {
+fn operand_number(kind: Operand, word: Str, labels: Map<Str, Int>, rules: HouseRules) -> Word
+    fails Mistake {
   number = match kind {
     :absent => 0
     :word | :cell => word.to_int() else fail :bad_operand
     :target => labels.get(word) else fail :unknown_label
-    :sense => Int(Sense.from_name(word) else fail :bad_operand)
-    :action => Int(Action.from_name(word) else fail :bad_operand)
+    :sense => Int(rules.sense_number(word) else fail :bad_operand)
+    :action => Int(rules.action_number(word) else fail :bad_operand)
   }
 
   if not kind.allows(number) { fail :bad_operand }
-  number
+  i32(number)
 }

@@ -125,7 +125,7 @@ pub fn stack_reach(run: [Instruction]) -> (Int, Int, Int) {
   for index, instruction in run {
     invariant depth == change_of(run[..index])
 
-    depth -= instruction.opcode.pops
+    depth -= instruction.pops()
     below = max(below, -depth)
     depth += instruction.opcode.pushes
     above = max(above, depth)
@@ -148,8 +148,8 @@ pub fn first_fault(run: [Instruction], entry_depth: Int) -> (Size, Fault, Int) {
   for index, instruction in run {
     invariant depth == entry_depth + change_of(run[..index]) and suits(run[..index], entry_depth)
 
-    if depth < instruction.opcode.pops { return (index, :stack_underflow, depth) }
-    after = depth - instruction.opcode.pops + instruction.opcode.pushes
+    if depth < instruction.pops() { return (index, :stack_underflow, depth) }
+    after = depth - instruction.pops() + instruction.opcode.pushes
     if after > stack_capacity { return (index, :stack_overflow, depth) }
     depth = after
   }
@@ -267,7 +267,7 @@ pub spec fn change_of(run: [Instruction]) -> Int {
   claim -2 * run.size <= result <= run.size
 
   last = run.last() else return 0
-  change_of(run[..run.size - 1]) - last.opcode.pops + last.opcode.pushes
+  change_of(run[..run.size - 1]) - last.pops() + last.opcode.pushes
 }
 
 pub spec fn needs_of(run: [Instruction]) -> Int {
@@ -275,7 +275,7 @@ pub spec fn needs_of(run: [Instruction]) -> Int {
 
   last = run.last() else return 0
   before = run[..run.size - 1]
-  max(needs_of(before), last.opcode.pops - change_of(before))
+  max(needs_of(before), last.pops() - change_of(before))
 }
 
 pub spec fn growth_of(run: [Instruction]) -> Int {

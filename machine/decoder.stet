@@ -85,7 +85,7 @@ fn read_instruction(bytes: [u8], offset: Offset, rules: HouseRules) -> Instructi
   opcode = Opcode.from_code(bytes[offset]) else fail :unknown_opcode(offset)
   operand = read_operand(opcode.operand, bytes[Int(offset) + 1..]) else fail :cut_short(offset)
   match rules.ruling_on(opcode, operand) {
-    :allowed(price) => Instruction { offset, opcode, operand, price }
+    :allowed(price, takes) => Instruction { offset, opcode, operand, price, takes }
     :banned => fail BannedAtByte { at: offset }
     :unknown => fail :bad_operand(offset)
   }
@@ -141,7 +141,8 @@ pub spec fn is_listing(decoded: [Instruction], bytes: [u8], rules: HouseRules) -
 
 // The rules allow this instruction, on the terms that it holds.
 pub spec fn is_allowed(instruction: Instruction, rules: HouseRules) -> Bool {
-  rules.ruling_on(instruction.opcode, instruction.operand) == :allowed(instruction.price)
+  rules.ruling_on(instruction.opcode, instruction.operand)
+    == :allowed(instruction.price, instruction.takes)
 }
 
 // The instructions cover the bytes before `end`, with no gap or overlap.

@@ -70,7 +70,8 @@ pub table Opcode | code: u8 | operand: Operand | price: Price | pops: u8 | pushe
   act            | 0x41     | :action          | 20           | 0        | 1
 }
 
-// What an ant can ask about. A case's position is its operand, so add new ones at the end.
+// What an ant can ask about. A case's position is its operand, and house rules number theirs on
+// from the last.
 pub type Sense =
   | food_here      // How much food is on the ant's square.
   | food_ahead     // How much is on the square that it faces.
@@ -82,12 +83,30 @@ pub type Sense =
   | scent_ahead    // The same, on the square that it faces.
   | random         // A number that isn't negative.
 
-// What an ant can try to do. A case's position is its operand, so add new ones at the end.
+// What an ant can try to do. They're numbered in the same way.
 pub type Action = move | turn_left | turn_right | pick_up | put_down | mark
 
-// The operand is 0 if the opcode has none. The price is the one in its program's rules.
-pub data Instruction { offset: Offset, opcode: Opcode, operand: Word, price: Price }
-  where opcode.operand.allows(operand)
+// The operand is 0 if the opcode has none. The price, and the words that a new sense or action
+// takes, come from its program's rules.
+pub data Instruction {
+  offset: Offset,
+  opcode: Opcode,
+  operand: Word,
+  price: Price,
+  takes: WordCount = 0,
+} where opcode.operand.allows(operand) and (takes == 0 or not opcode.is_standard(operand))
+
+pub fn Instruction.pops(self) -> Int { Int(@opcode.pops) + @takes }
+
+// Whether it's an instruction of the standard machine, or else a sense or an action that only house
+// rules can add.
+pub fn Opcode.is_standard(self, operand: Int) -> Bool {
+  match self {
+    :sense => operand < Sense.all.size
+    :act => operand < Action.all.size
+    else => true
+  }
+}
 
 pub fn Opcode.from_code(code: u8) -> Opcode? {
   for opcode in Opcode.all {
@@ -103,14 +122,13 @@ pub fn Opcode.size(self) -> Int { 1 + Int(@operand.size) }
 // Whether the next instruction can run after this one, either at once or when a call returns.
 pub fn Opcode.can_continue(self) -> Bool { self is not (:jump | :ret | :halt) }
 
-// Whether a number is a possible operand of this kind. A target also has to suit its program.
+// Whether a number is a possible operand of this kind. A target also has to suit its program, and
+// a sense or an action has to suit the rules.
 pub fn Operand.allows(self, number: Int) -> Bool {
   match self {
     :absent => number == 0
     :word => i32.of(number) is not none
-    :cell => u8.of(number) is not none
+    :cell | :sense | :action => u8.of(number) is not none
     :target => u16.of(number) is not none
-    :sense => 0 <= number < Sense.all.size
-    :action => 0 <= number < Action.all.size
   }
 }

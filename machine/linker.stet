@@ -1,6 +1,6 @@
 // Joins a program's translated blocks into one list of steps.
 
-import ./blocks { Block, first_fault, is_divided, is_measured }
+import ./blocks { Block, BlockIndex, first_fault, is_divided, is_measured }
 import ./blocks { growth_of, needs_of, reach_of_prefix, suits }
 import ./code { Code, Depths, needs_state }
 import ./code { any_depth, belongs_in, depths_after, follows_exit, is_first, is_sound_inside }
@@ -70,7 +70,7 @@ pub fn link(decoded: [Instruction], blocks: [Block]) -> Code {
     invariant linker.steps.size
       <= steps_per_instruction * (blocks.get(index)?.first else decoded.size)
 
-    linker.add_checked(index, block, decoded)
+    linker.add_checked(u16(index), block, decoded)
   }
 
   linker.finish()
@@ -125,7 +125,7 @@ fn Linker.add_visit(edit self, visit: Visit, block: Block, decoded: [Instruction
 }
 
 // Adds a block that suits any depth of the stack, since it checks that as it runs.
-fn Linker.add_checked(edit self, index: Size, block: Block, decoded: [Instruction]) {
+fn Linker.add_checked(edit self, index: BlockIndex, block: Block, decoded: [Instruction]) {
   proved require @has_room_for(index, block, decoded) and are_joined(@blocks)
   proved require @plan == range_list(0, @blocks.size)
   claim @has_added(old self, block)
@@ -171,7 +171,7 @@ fn Linker.add(
   edit self,
   steps: [Step],
   cost: Int,
-  block: Size,
+  block: BlockIndex,
   depth: u8?,
   next: (Size, Size),
   on_entry: ProofOnly<Depths>,
@@ -284,7 +284,7 @@ spec fn goes_on(last: Step, next: (Size, Size), blocks: [Block], plan: [Int]) ->
 spec fn stops(step: Step) -> Bool { step.operation is :halt | :fault }
 
 // A step of the last piece, once it knows its place.
-spec fn placed(steps: [Step], at: Int, block: Size, depth: u8?) -> Step {
+spec fn placed(steps: [Step], at: Int, block: BlockIndex, depth: u8?) -> Step {
   require 0 <= at < steps.size <= max_steps
 
   ends_block = at == steps.size - 1

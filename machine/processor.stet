@@ -2,7 +2,7 @@
 
 import ./code { Code }
 import ./instructions { Fault, Word, max_call_depth, stack_capacity }
-import ./replay { Event, Machine, replay, replay_in_parts, run_step }
+import ./replay { Event, Machine, replay, replay_in_parts, request_of, run_step, work }
 import ./steps { Link, Operation, Step, Value, max_steps, register_count, zero_register }
 import ./world { AntId, World }
 
@@ -34,7 +34,7 @@ pub inline fn Processor.execute(
   claim @stack.size <= stack_capacity and (code.has_state or @keeps_state_of(old self))
   claim replay(code, (old self).at(start.step(), start_fuel), result.3)
     == @at(result.1.step(), result.2).ended_by(result.0)
-  claim identical(world, old world) or any event in result.3 { event is not :worked }
+  claim identical(world, old world) or any event in result.3 { event.request is not none }
   claim if start_fuel < start.cost() {
     result.3.size == 0
       and result.0 is :short_of_fuel
@@ -55,7 +55,7 @@ pub inline fn Processor.execute(
     invariant code.is_link(at) or is_paid_request(code, at)
     invariant code.has_state or @keeps_state_of(old self)
     invariant replay(code, origin, history) == @paid_at(code, at.step(), fuel - at.cost())
-    invariant identical(world, old world) or any event in history { event is not :worked }
+    invariant identical(world, old world) or any event in history { event.request is not none }
     invariant if start_fuel < start.cost() {
       history.size == 0
         and at == start
@@ -68,40 +68,27 @@ pub inline fn Processor.execute(
 
     step = code.steps[at.step()]
     fuel -= at.cost()
-    spec before = self
-    if at.leads_to(:sense) {
-      answer = ask(ant, :sense, step, edit world)
-      proof replay_request(
-        code,
-        origin,
-        history,
-        before,
-        at.step(),
-        fuel,
-        :sensed(step.sense, answer),
-      )
-      spec history += [:sensed(step.sense, answer)]
-      at = @accept(step, answer)
+    answer = if at.leads_to(:sense) {
+      ask(ant, :sense, step, [], edit world)
     } else if at.leads_to(:act) {
-      answer = ask(ant, :act, step, edit world)
-      proof replay_request(
-        code,
-        origin,
-        history,
-        before,
-        at.step(),
-        fuel,
-        :acted(step.action, answer == 1),
-      )
-      spec history += [:acted(step.action, answer == 1)]
-      at = @accept(step, answer)
+      ask(ant, :act, step, [], edit world)
+    } else if at.leads_to(:house_sense) {
+      ask(ant, :house_sense, step, @values(step)[..step.takes], edit world)
+    } else if at.leads_to(:house_act) {
+      ask(ant, :house_act, step, @values(step)[..step.takes], edit world)
     } else {
       (ending, next, left, thoughts) = @think(code, at.step(), fuel)
       proof replay_in_parts(code, origin, history, thoughts)
       spec history += thoughts
       if ending is some(outcome) { return (outcome, next, left, proof_only(history)) }
       (at, fuel) = (next, left)
+      continue
     }
+
+    spec event = Event { request: request_of(step, self), answer }
+    proof replay_request(code, origin, history, self, at.step(), fuel, event)
+    spec history += [event]
+    at = @accept(step, answer)
   }
 
   (:short_of_fuel, at, fuel, proof_only(history))
@@ -109,15 +96,30 @@ pub inline fn Processor.execute(
 
 // Every request goes to the world through here, so that claims can say whom it hears. The caller
 // names the operation, so that its copy of this has just one arm.
-pub inline fn ask(ant: AntId, operation: Operation, step: Step, edit world: any World) -> Word {
-  claim operation is :sense or result is 0 | 1
+pub inline fn ask(
+  ant: AntId,
+  operation: Operation,
+  step: Step,
+  words: [Word],
+  edit world: any World,
+) -> Word {
+  proved require operation.is_request()
+  claim operation is :sense | :house_sense or result is 0 | 1
 
-  if operation is :sense { world.sense(ant, step.sense) } else { i32(world.act(ant, step.action)) }
+  match operation {
+    :sense => world.sense(ant, step.sense)
+    :act => i32(world.act(ant, step.action))
+    :house_sense => world.house_sense(ant, step.number, words)
+    :house_act => i32(world.house_act(ant, step.number, words))
+    else => panic("that isn't a request")
+  }
 }
+
+fn Processor.values(self, step: Step) -> [Word; 2] { [@read(step.left), @read(step.right)] }
 
 // Finishes a request with the world's answer. Returns where to go next.
 inline fn Processor.accept(edit self, step: Step, answer: Word) -> Link {
-  proved require step.operation is :sense | :act
+  proved require step.operation.is_request()
   claim run_step(old self, step, answer) == (self, result.step())
   claim result == step.if_true or result == step.if_false
 
@@ -133,7 +135,7 @@ fn Processor.think(
   start_fuel: Int,
 ) -> (Outcome?, Link, Int, ProofOnly<List<Event>>) {
   proved require code.is_sound() and @is_ready(code, start) and start_fuel >= 0
-  proved require code.steps[start].operation is not (:sense | :act)
+  proved require not code.steps[start].operation.is_request()
   claim terminates
   claim never panics
   claim 0 <= result.2 <= start_fuel and @stack.size <= stack_capacity
@@ -146,7 +148,7 @@ fn Processor.think(
       and work_left(result.1.step(), result.2) < work_left(start, start_fuel)
   }
 
-  claim every event in result.3 { event is :worked }
+  claim every event in result.3 { event == work() }
   claim replay(code, (old self).paid_at(code, start, start_fuel), result.3)
     == if result.0 is some(outcome) {
       @at(result.1.step(), result.2).ended_by(outcome)
@@ -163,15 +165,15 @@ fn Processor.think(
     invariant code.has_state or @keeps_state_of(old self)
     invariant (index == start and fuel == start_fuel)
       or work_left(index, fuel) < work_left(start, start_fuel)
-    invariant every event in history { event is :worked }
+    invariant every event in history { event == work() }
     invariant replay(code, origin, history) == @paid_at(code, index, fuel)
     decreases work_left(index, fuel)
 
     step = steps[index]
     spec before = self
     spec so_far = history
-    spec history += [:worked]
-    prove replay(code, origin, history) == before.paid_at(code, index, fuel).after(code, :worked)
+    spec history += [work()]
+    prove replay(code, origin, history) == before.paid_at(code, index, fuel).after(code, work())
     result = match step.operation {
       :add => @calculate(:add, step)
       :sub => @calculate(:sub, step)
@@ -188,7 +190,8 @@ fn Processor.think(
       :load_at => @calculate(:load_at, step)
       :store_at => @calculate(:store_at, step)
       :exchange => @calculate(:exchange, step)
-      :sense | :act => return (none, Link(index, step.operation), fuel, proof_only(so_far))
+      :sense | :act | :house_sense | :house_act =>
+        return (none, Link(index, step.operation), fuel, proof_only(so_far))
       :halt => return (:halted, Link(index, :halt), fuel, proof_only(history))
       :fault => return (:faulted, Link(index, :fault), fuel, proof_only(history))
       :check if step.left.constant <= @stack.size <= step.right.constant => 0
@@ -313,7 +316,7 @@ spec fn Processor.paid_at(self, code: Code, step: Int, fuel: Int) -> Machine {
 // `think` has paid on its way to a request, so the link that it returns is free.
 spec fn is_paid_request(code: Code, link: Link) -> Bool {
   step = code.steps.get(link.step()) else return false
-  step.operation is :sense | :act and link.leads_to(step.operation) and link.cost() == 0
+  step.operation.is_request() and link.leads_to(step.operation) and link.cost() == 0
 }
 
 // The memory, the register that holds 0 and the stacks are as they were.
@@ -341,7 +344,9 @@ proof fn replay_request(
   event: Event,
 ) {
   require replay(code, origin, history) == processor.paid_at(code, index, fuel) and fuel >= 0
-  require code.steps.get(index) is some(step) and event.suits(step) and event is not :worked
-  claim run_step(processor, code.steps[index], event.answer()) is some((after, next))
+  require code.steps.get(index) is some(step)
+    and event.suits(step, processor)
+    and event.request is not none
+  claim run_step(processor, code.steps[index], event.answer) is some((after, next))
     and replay(code, origin, history + [event]) == after.at(next, fuel)
 }

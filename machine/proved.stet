@@ -18,6 +18,14 @@ pub Answers is World {
   fn sense(edit self, _ant: AntId, _sense: Sense) -> Word { @words.pop() else 0 }
 
   fn act(edit self, _ant: AntId, _action: Action) -> Bool { (@words.pop() else 0) != 0 }
+
+  fn house_sense(edit self, _ant: AntId, _number: u8, _words: [Word]) -> Word {
+    @words.pop() else 0
+  }
+
+  fn house_act(edit self, _ant: AntId, _number: u8, _words: [Word]) -> Bool {
+    (@words.pop() else 0) != 0
+  }
 }
 
 // Many small helpings leave an ant just as their total would, and it makes the same requests, as
@@ -76,7 +84,11 @@ pub fn rivals_make_no_difference(
 pub fn turn_never_panics(edit ant: Ant, allowance: Fuel, edit world: Answers) {
   require allowance <= Int.max_value() - ant.granted
   claim never panics
-  claim Answers.sense.calls.size + Answers.act.calls.size == ask.calls.size
+  claim Answers.sense.calls.size
+      + Answers.act.calls.size
+      + Answers.house_sense.calls.size
+      + Answers.house_act.calls.size
+    == ask.calls.size
 
   ant.run(allowance, edit world)
 }
@@ -89,23 +101,38 @@ pub fn round_never_panics(edit tournament: Tournament, allowance: Fuel, edit wor
   tournament.play_round(allowance, edit world)
 }
 
-// `ask` makes just the step's request, in this ant's name, and returns the world's answer.
+// `ask` makes just the step's request, in this ant's name and with these words, and returns the
+// world's answer.
 pub fn request_is_passed_on(
   ant: AntId,
   operation: Operation,
   step: Step,
+  words: [Word],
   edit world: Answers,
 ) -> Word {
-  claim Answers.sense.calls.size + Answers.act.calls.size == 1
+  proved require operation.is_request()
+  claim Answers.sense.calls.size
+      + Answers.act.calls.size
+      + Answers.house_sense.calls.size
+      + Answers.house_act.calls.size
+    == 1
   claim if operation is :sense {
     any Answers.sense(_, asker, sense) returned word {
       asker == ant and sense == step.sense and result == word
     }
-  } else {
+  } else if operation is :act {
     any Answers.act(_, asker, action) returned did_work {
       asker == ant and action == step.action and result == i32(did_work)
     }
+  } else if operation is :house_sense {
+    any Answers.house_sense(_, asker, number, heard) returned word {
+      asker == ant and number == step.number and heard == words and result == word
+    }
+  } else {
+    any Answers.house_act(_, asker, number, heard) returned did_work {
+      asker == ant and number == step.number and heard == words and result == i32(did_work)
+    }
   }
 
-  ask(ant, operation, step, edit world)
+  ask(ant, operation, step, words, edit world)
 }

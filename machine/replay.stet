@@ -8,7 +8,16 @@ import ./processor { Outcome, Processor }
 import ./steps { Operation, Step, Value, register_count }
 
 // A history has one of these for each step that was run. A request comes with the world's answer.
-pub spec type Event = worked | sensed(Sense, Word) | acted(Action, Bool)
+pub spec data Event { request: Request?, answer: Word }
+
+pub spec type Request =
+  | sense(Sense)
+  | act(Action)
+  | house_sense(number: u8, words: List<Word>)
+  | house_act(number: u8, words: List<Word>)
+
+// The event of a step that makes no request.
+pub spec fn work() -> Event { Event { request: none, answer: 0 } }
 
 // `step` is the one that it will run next, or at which it stopped.
 pub spec data Machine { processor: Processor, step: Int, fuel: Int, stop: Outcome? = none }
@@ -27,16 +36,18 @@ pub spec fn Machine.after(self, code: Code, event: Event) -> Machine? {
     @stop is none
       and 0 <= next.fuel == @fuel - code.price(@step)
       and code.steps.get(@step) is some(step)
-      and event.suits(step)
+      and event.suits(step, @processor)
   }
 
   step = try code.steps.get(@step)
-  if @stop is not none or @fuel < code.price(@step) or not event.suits(step) { return none }
+  if @stop is not none or @fuel < code.price(@step) or not event.suits(step, @processor) {
+    return none
+  }
 
   paid = Machine { ..self, fuel: @fuel - code.price(@step) }
   if stop_at(step, @processor) is some(stop) { return Machine { ..paid, stop } }
 
-  (processor, next) = try run_step(@processor, step, event.answer())
+  (processor, next) = try run_step(@processor, step, event.answer)
   Machine { ..paid, processor, step: next }
 }
 
@@ -44,19 +55,19 @@ pub spec fn Machine.ended_by(self, outcome: Outcome) -> Machine {
   if outcome is :short_of_fuel { self } else { Machine { ..self, stop: outcome } }
 }
 
-pub spec fn Event.suits(self, step: Step) -> Bool {
-  match self {
-    :worked => step.operation is not (:sense | :act)
-    :sensed(sense, _) => step.operation is :sense and step.sense == sense
-    :acted(action, _) => step.operation is :act and step.action == action
-  }
+pub spec fn Event.suits(self, step: Step, processor: Processor) -> Bool {
+  @request == request_of(step, processor) and (@request is not none or @answer == 0)
 }
 
-pub spec fn Event.answer(self) -> Word {
-  match self {
-    :worked => 0
-    :sensed(_, word) => word
-    :acted(_, did_work) => i32(did_work)
+// What a step asks of the world, if anything.
+pub spec fn request_of(step: Step, processor: Processor) -> Request? {
+  words = [value_of(step.left, processor), value_of(step.right, processor)][..step.takes]
+  match step.operation {
+    :sense => :sense(step.sense)
+    :act => :act(step.action)
+    :house_sense => :house_sense(step.number, words)
+    :house_act => :house_act(step.number, words)
+    else => none
   }
 }
 
@@ -76,7 +87,7 @@ pub spec fn run_step(before: Processor, step: Step, answer: Word) -> (Processor,
   (a, b) = (value_of(step.left, before), value_of(step.right, before))
   var processor = before, outcome: Word = 0
   match step.operation {
-    :sense | :act => outcome = answer
+    :sense | :act | :house_sense | :house_act => outcome = answer
     :load_at => outcome = before.registers[u8.wrap(a)]
     :store_at => processor.registers[u8.wrap(b)] = a
     :exchange => {
@@ -183,7 +194,7 @@ proof fn steps_alike(code: Code, a: Machine, b: Machine, extra: Int, event: Even
     // Both machines read the same two words, so they write the same one.
     prove value_of(step.left, a.processor) == value_of(step.left, b.processor)
     prove value_of(step.right, a.processor) == value_of(step.right, b.processor)
-    if run_step(b.processor, step, event.answer()) is some((_, next)) {
+    if run_step(b.processor, step, event.answer) is some((_, next)) {
       // So the next step starts afresh, or else knows just one more register: this one's target.
       prove if step.ends_block { is_first(code.steps, next) } else { next == a.step + 1 }
     }
@@ -194,15 +205,9 @@ proof fn steps_alike(code: Code, a: Machine, b: Machine, extra: Int, event: Even
 // the same answer.
 pub spec fn are_answered_alike(a: [Event], b: [Event]) -> Bool {
   every i in 0..min(a.size, b.size) {
-    if a[..i] == b[..i] and is_same_request(a[i], b[i]) { a[i] == b[i] }
-  }
-}
-
-spec fn is_same_request(a: Event, b: Event) -> Bool {
-  match (a, b) {
-    (:sensed(one, _), :sensed(other, _)) => one == other
-    (:acted(one, _), :acted(other, _)) => one == other
-    else => false
+    if a[..i] == b[..i] and a[i].request is not none and a[i].request == b[i].request {
+      a[i] == b[i]
+    }
   }
 }
 

@@ -3,7 +3,7 @@
 
 must not panic
 
-import ./instructions { Action, Opcode, Price, Sense, WordCount, max_price, max_words }
+import ./instructions { Action, Opcode, Price, Sense, Word, WordCount, max_price, max_words }
 
 // Copies share what they hold, so they're cheap however long the names are.
 pub type HouseRules { book: Frozen<Book> }
@@ -30,7 +30,7 @@ type Change = unchanged | priced(Price) | banned
 data Addition { name: Text, price: Price, takes: WordCount }
 
 // What the rules say of an instruction.
-pub type Ruling = allowed(price: Price) | banned | unknown
+pub type Ruling = allowed(price: Price, takes: WordCount) | banned | unknown
 
 pub type RuleMistake =
   | unknown_rule
@@ -84,13 +84,18 @@ pub fn HouseRules.parse(source: Str) -> HouseRules fails RulesError {
 }
 
 // The operand only matters for a sense or an action, whose number it is.
-internal fn HouseRules.ruling_on(self, opcode: Opcode, operand: Int) -> Ruling {
-  position = position_of(opcode, operand) else return :unknown
-  match @book.changes[position] {
-    :unchanged => :allowed(opcode.price)
-    :priced(price) => :allowed(price)
-    :banned => :banned
+internal fn HouseRules.ruling_on(self, opcode: Opcode, operand: Word) -> Ruling {
+  if position_of(opcode, operand) is some(position) {
+    return match @book.changes[position] {
+      :unchanged => :allowed(opcode.price, 0)
+      :priced(price) => :allowed(price, 0)
+      :banned => :banned
+    }
   }
+
+  kind: Kind = if opcode is :sense { :sense } else { :act }
+  addition = @book.additions(kind).get(operand - kind.standard_count()) else return :unknown
+  :allowed(addition.price, addition.takes)
 }
 
 // The number of a standard or a new sense, even one that's banned.
@@ -169,8 +174,11 @@ fn Book.number_of(self, kind: Kind, name: Str) -> Int? {
   if kind is :sense and Sense.from_name(name) is some(sense) { return Int(sense) }
   if kind is :act and Action.from_name(name) is some(action) { return Int(action) }
 
-  additions = if kind is :sense { @senses } else { @actions }
-  kind.standard_count() + (try additions.find_where(addition => addition.name == name))
+  kind.standard_count() + (try @additions(kind).find_where(addition => addition.name == name))
+}
+
+fn Book.additions(self, kind: Kind) -> [Addition] {
+  if kind is :sense { @senses } else { @actions }
 }
 
 fn Kind.standard_count(self) -> Int {

@@ -1,7 +1,8 @@
 // The code that an ant really runs: steps on registers, which a program is translated to at
 // loading.
 
-import ./instructions { Action, Fault, Offset, Sense, Word }
+import ./blocks { BlockIndex }
+import ./instructions { Action, Fault, Offset, Sense, Word, WordCount }
 
 // The first registers are the ant's memory, with a cell for each value of a byte. Then come one
 // that always holds 0, one that's never read, and temporaries, which mean nothing outside their
@@ -47,6 +48,8 @@ pub type Operation =
   // Requests to the world, and ways to stop.
   | sense
   | act
+  | house_sense  // These two pass on the first `takes` of `left` and `right`.
+  | house_act
   | halt
   | fault
   // These are only for a program whose stack isn't in the slots.
@@ -55,6 +58,8 @@ pub type Operation =
   | pop
   | call  // Goes on to `if_false`, and comes back to `if_true`.
   | ret
+
+pub fn Operation.is_request(self) -> Bool { self is :sense | :act | :house_sense | :house_act }
 
 // The way to a step: its index, its operation, and what has to be paid to go there. That's the
 // block's cost for a block's first step, and nothing for the others. They share one word, so that
@@ -95,6 +100,8 @@ pub data Step {
   operation: Operation = :add,
   sense: Sense = :random,
   action: Action = :move,
+  number: u8 = 0,  // Which of the house's senses or actions it is.
+  takes: WordCount = 0,
   target: Register = scrap_register,
   left: Value = Value {},
   right: Value = Value {},
@@ -105,7 +112,7 @@ pub data Step {
   if_false: Link = Link(0, :halt),
 
   // The rest is only read when someone asks about an ant that's waiting or has stopped here.
-  block: Size = 0,
+  block: BlockIndex = 0,
   depth: u8? = none,                // How many slots its stack fills, if that's where it is.
   fault: Fault = :stack_underflow,  // What went wrong and where, if this step faults.
   fault_offset: Offset = 0,

@@ -3,7 +3,7 @@
 // instructions, so nothing here changes what an entrant pays.
 
 import ./blocks { change_of, growth_of, needs_of, reach_of_prefix, stack_reach }
-import ./instructions { Action, Instruction, Opcode, Sense, Word }
+import ./instructions { Action, Instruction, Sense, Word }
 import ./steps { Operation, Register, Step, Test, Value }
 import ./steps {
   first_slot, first_temporary, memory_cells, scrap_register, slot_count, temporary_count,
@@ -66,11 +66,11 @@ pub fn translate(run: [Instruction], depth: Int?) -> Translation {
 
     proof reach_of_prefix(run, index + 1)
     if translator.pending.size >= max_pending { translator.flush() }
-    translator.fetch(instruction.opcode.pops)
+    translator.fetch(instruction.pops())
     if instruction.opcode is :jump_if | :jump_unless {
       is_inverted = translator.branch()
     } else {
-      translator.add(instruction.opcode, instruction.operand)
+      translator.add(instruction)
     }
   }
 
@@ -85,18 +85,18 @@ fn fits_slots(run: [Instruction], depth: Int?) -> Bool {
 }
 
 // Translates an instruction whose inputs are pending.
-fn Translator.add(edit self, opcode: Opcode, operand: Word) {
-  proved require opcode.operand.allows(operand) and opcode is not (:jump_if | :jump_unless)
-  proved require opcode.pops <= @pending.size < max_pending
+fn Translator.add(edit self, instruction: Instruction) {
+  proved require instruction.opcode is not (:jump_if | :jump_unless)
+  proved require instruction.pops() <= @pending.size < max_pending
   claim @follows(old self, max_pending + 1) and @level() == (old self).level()
-  claim @pending.size == old @pending.size - opcode.pops + opcode.pushes
+  claim @pending.size == old @pending.size - instruction.pops() + instruction.opcode.pushes
 
   // This could write to any cell, so no word that's left may still have to be read from one.
-  claim if opcode is :store_at {
+  claim if instruction.opcode is :store_at {
     every value in @pending { value.register >= memory_cells }
   }
 
-  size = @pending.size
+  (opcode, operand, size) = (instruction.opcode, instruction.operand, @pending.size)
   match opcode {
     :push => @pending.push(Value { constant: operand })
     :drop => _ = @pop()
@@ -135,6 +135,13 @@ fn Translator.add(edit self, opcode: Opcode, operand: Word) {
     :greater => {
       @pending.swap(size - 1, size - 2)
       @combine(:less)
+    }
+    :sense | :act if not opcode.is_standard(operand) => {
+      operation: Operation = if opcode is :sense { :house_sense } else { :house_act }
+      var step = Step { operation, number: u8(operand), takes: instruction.takes }
+      if step.takes == 2 { step.right = @pop() }
+      if step.takes >= 1 { step.left = @pop() }
+      @compute(step)
     }
     :sense => @compute(Step { operation: :sense, sense: Sense.all[operand] })
     :act => @compute(Step { operation: :act, action: Action.all[operand] })

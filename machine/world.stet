@@ -11,4 +11,10 @@ pub trait World {
 
   // Returns whether the action worked. It costs the same either way.
   act(edit self, ant: AntId, action: Action) -> Bool
+
+  // The same, for the senses and actions that house rules add. `HouseRules.sense_number` and
+  // `action_number` give their numbers. The words are in the order in which the ant pushed them.
+  house_sense(edit self, _ant: AntId, _number: u8, _words: [Word]) -> Word { 0 }
+
+  house_act(edit self, _ant: AntId, _number: u8, _words: [Word]) -> Bool { false }
 }
