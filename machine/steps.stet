@@ -1,7 +1,6 @@
 // The code that an ant really runs: steps on registers, which a program is translated to at
 // loading.
 
-import ./blocks { BlockIndex }
 import ./instructions { Action, Fault, Offset, Sense, Word, WordCount }
 
 // The first registers are the ant's memory, with a cell for each value of a byte. Then come one
@@ -112,7 +111,7 @@ pub data Step {
   if_false: Link = Link(0, :halt),
 
   // The rest is only read when someone asks about an ant that's waiting or has stopped here.
-  block: BlockIndex = 0,
+  block: u32 = 0,                   // Two bytes would do, but the step would shrink to 56.
   depth: u8? = none,                // How many slots its stack fills, if that's where it is.
   fault: Fault = :stack_underflow,  // What went wrong and where, if this step faults.
   fault_offset: Offset = 0,
