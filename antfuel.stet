@@ -26,6 +26,7 @@ pub type BannedAtByte = decoder.BannedAtByte
 
 // Running it.
 pub type Tournament = tournament.Tournament
+pub type MixedRules = tournament.MixedRules
 pub type Ant = ant.Ant
 pub type Fuel = ant.Fuel
 pub type Status = ant.Status

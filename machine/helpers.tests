@@ -1,3 +1,4 @@
+import tasks
 import ./assembler { assemble, assemble_under }
 import ./decoder { decode }
 import ./instructions { Action, Instruction, Sense, Word }
@@ -47,4 +48,9 @@ pub Recorder is World {
     @requests.push(:acted(ant, action))
     @requests.size % 3 != 0
   }
+}
+
+pub fn did_panic(work: concurrent fn()) -> Bool {
+  tasks.isolated(work) catch _ { return true }
+  false
 }

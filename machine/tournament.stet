@@ -19,10 +19,21 @@ pub type Tournament {
   // None is waiting at a block that it could pay for.
   claim every ant in @ants { ant.is_at_rest() }
   claim @spare.is_blank()
+  claim every ant in @ants { ant.program.parts.rules == @ants[0].program.parts.rules }
+
+// The first entrant whose rules differ from entrant 0's.
+pub data MixedRules { entrant: Size }
+
+pub MixedRules is Shown {
+  fn text(self) -> Text { "entrant {@entrant}'s rules differ from entrant 0's" }
+}
 
 // Makes a colony for each entrant, which is numbered by the entrant's position. The seed decides
 // the order of the turns in every round, so choose it once entries have closed.
+//
+// It panics unless the entrants were loaded under equal rules. `Tournament.checked` fails instead.
 pub fn Tournament.new(entrants: [Program], ants_per_colony: Size, seed: u64 = 0) -> Tournament {
+  claim have_equal_rules(entrants)
   claim result.ants.size == entrants.size * ants_per_colony and result.granted == 0
   claim every ant in result.ants { ant.status is :suspended }
 
@@ -33,12 +44,34 @@ pub fn Tournament.new(entrants: [Program], ants_per_colony: Size, seed: u64 = 0)
       and identical(ant.program, entrant)
   }
 
+  if first_with_other_rules(entrants) is some(entrant) {
+    panic("entrant {entrant}'s rules differ from entrant 0's. Tournament.checked says who that is")
+  }
+
   var ants = List<Ant>()
   for number in 0..ants_per_colony {
     for colony, entrant in entrants { ants.push(Ant(entrant, AntId { colony, number })) }
   }
 
   Tournament { ants, seed }
+}
+
+// The same, but it refuses a mix of rules with a failure, which names an entrant.
+pub fn Tournament.checked(entrants: [Program], ants_per_colony: Size, seed: u64 = 0) -> Tournament
+    fails MixedRules {
+  claim succeeds == have_equal_rules(entrants)
+  claim if fails MixedRules { entrant } {
+    entrant < entrants.size
+      and have_equal_rules(entrants[..entrant])
+      and not have_equal_rules(entrants[..entrant + 1])
+  }
+
+  if first_with_other_rules(entrants) is some(entrant) { fail MixedRules { entrant } }
+  Tournament(entrants, ants_per_colony, seed)
+}
+
+fn first_with_other_rules(entrants: [Program]) -> Size? {
+  entrants.find_where(entrant => entrant.parts.rules != entrants[0].parts.rules)
 }
 
 // Gives every ant one turn, in an order that's drawn from the seed and the round's number. Every
@@ -60,4 +93,12 @@ pub fn Tournament.play_round(edit self, allowance: Fuel, edit world: any World) 
   }
 
   @granted += allowance
+}
+
+// The claims above are written in these terms, which are never compiled.
+
+spec fn have_equal_rules(entrants: [Program]) -> Bool {
+  every one in entrants {
+    every other in entrants { one.parts.rules == other.parts.rules }
+  }
 }

@@ -1,8 +1,11 @@
 // The owner's cases for house rules, and others like them, through the package's public names.
 
 import antfuel { Action, Ant, AntId, BannedAtByte, BannedAtLine, BlockCost, HouseRules, Program }
-import antfuel { AssemblyError, Sense, Tournament, Word, World, assemble, assemble_under }
-import /machine/helpers { example_rules, program_under }
+import antfuel {
+  AssemblyError, MixedRules, Sense, Tournament, Word, World, assemble, assemble_under,
+}
+import sim
+import /machine/helpers { did_panic, example_rules, program_under }
 
 // A world that knows nothing of house rules.
 data Plain { actions: Int = 0 }
@@ -110,7 +113,9 @@ test "a sense or an action that the rules don't have is refused" {
 
 test "the world hears whole turns in the drawn order" {
   program = program_under(example_rules(), "go: sense hour, act bite, drop, jump go")
-  var tournament = Tournament([program, program, program], 2, seed: 1), world = Arena {}
+  entrants = [program, program, program]
+  var tournament = each(Tournament(entrants, 2, seed: 1), Tournament.checked(entrants, 2, seed: 1))
+  var world = Arena {}
   tournament.play_round(20, edit world)
   expect world.heard.is_empty()
 
@@ -174,4 +179,23 @@ test "programs and their ants are only equal under equal rules, even rules that 
   other = halt_under(each("price add 2", "ban add", "sense hour costs 1 takes 0"))
   expect plain == same and Ant(plain) == Ant(same)
   expect other != plain and other != same and Ant(other) != Ant(plain)
+}
+
+test "a tournament refuses a mix of rules, even with no ants, and names the first that differs" {
+  (plain, same, other) =
+    (Program.load([0x35]), halt_under("price add 1 ; as ever"), halt_under("price add 2"))
+  count = each(0, 1, 3)
+  expect Tournament([plain, same], count).ants.size == 2 * count
+  expect Tournament.checked([other, halt_under("price add 2")], count).ants.size == 2 * count
+  expect Tournament.checked([], count) succeeds
+
+  expect Tournament.checked([plain, same, other], count) fails MixedRules { entrant: 2 }
+  expect Tournament.checked([other, plain, same, other], count) fails MixedRules { entrant: 1 }
+  expect "{MixedRules { entrant: 2 }}" == "entrant 2's rules differ from entrant 0's"
+}
+
+test "the constructor that can't fail refuses a mix with a panic" {
+  sim.allow_panics(1)
+  (entrants, count) = ([halt_under(""), halt_under(""), halt_under("price add 2")], each(0, 1))
+  expect did_panic(() => { _ = Tournament(entrants, count) })
 }

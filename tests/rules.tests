@@ -3,8 +3,7 @@
 import antfuel { Action, Ant, AntId, Program, Sense, Tournament, Word, World, assemble }
 import random { Rng }
 import sim
-import tasks
-import /machine/helpers { Recorder, Request, has_stack_in_slots, has_state }
+import /machine/helpers { Recorder, Request, did_panic, has_stack_in_slots, has_state }
 import ./model { Model, is_sound, order_of_turns }
 import ./programs { forgetful_program, random_program, steady_program, tricky_program }
 
@@ -240,9 +239,4 @@ test "fuel past an ant's limit is refused with a panic, and fuel up to it isn't"
   })
 
   expect in_turns == (excess > 0) and in_rounds == (excess > 0)
-}
-
-fn did_panic(work: concurrent fn()) -> Bool {
-  tasks.isolated(work) catch _ { return true }
-  false
 }
