@@ -32,7 +32,11 @@ pub fn has_stack_in_slots(program: Program) -> Bool {
 
 pub fn has_state(program: Program) -> Bool { program.parts.code.has_state }
 
-pub type Request = sensed(AntId, Sense) | acted(AntId, Action)
+pub type Request =
+  | sensed(AntId, Sense)
+  | acted(AntId, Action)
+  | house_sensed(AntId, number: u8, words: List<Word>)
+  | house_acted(AntId, number: u8, words: List<Word>)
 
 // A world that notes each request. Its answers depend on how many came before, so a request that's
 // lost or repeated changes the rest.
@@ -46,6 +50,16 @@ pub Recorder is World {
 
   fn act(edit self, ant: AntId, action: Action) -> Bool {
     @requests.push(:acted(ant, action))
+    @requests.size % 3 != 0
+  }
+
+  fn house_sense(edit self, ant: AntId, number: u8, words: [Word]) -> Word {
+    @requests.push(:house_sensed(ant, number, words))
+    i32((@requests.size * 7 + number + words.sum(word => Int(word))) % 5)
+  }
+
+  fn house_act(edit self, ant: AntId, number: u8, words: [Word]) -> Bool {
+    @requests.push(:house_acted(ant, number, words))
     @requests.size % 3 != 0
   }
 }

@@ -128,3 +128,7 @@ test "they're unequal if they differ in any one way" {
     for j, other in all_rules { expect (one == other) == (i == j) }
   }
 }
+
+test "any text is read or refused" (text: Text) {
+  expect refusal_of(text).map(error => 1 <= error.line <= text.lines().size) != false
+}

@@ -12,7 +12,7 @@ fn Tournament.askers(edit self, allowance: Fuel) -> List<AntId> {
   var recorder = Recorder {}
   @play_round(allowance, edit recorder)
   recorder.requests.map(request => match request {
-    :sensed(id, _) | :acted(id, _) => id
+    :sensed(id, _) | :acted(id, _) | :house_sensed(id, _, _) | :house_acted(id, _, _) => id
   })
 }
 

@@ -3,6 +3,25 @@
 
 import antfuel { Action, AntId, Fault, Sense, Status, World }
 
+// House rules. An instruction is known by its opcode, and by its operand if it senses or acts.
+pub data House {
+  prices: Map<(u8, u8), Int> = Map(),  // Each new sense and action has one.
+  bans: Set<(u8, u8)> = Set(),
+  word_counts: Map<(u8, u8), Int> = Map(),
+}
+
+fn key_at(bytes: [u8], at: Int) -> (u8, u8) {
+  (bytes[at], if bytes[at] is 0x40 | 0x41 { bytes[at + 1] } else { 0 })
+}
+
+// It's none if there's no such instruction, or it's banned.
+fn House.price_at(self, bytes: [u8], at: Int) -> Int? {
+  key = key_at(bytes, at)
+  if @bans.has(key) { return none }
+  if @prices.get(key) is some(changed) { return changed }
+  if key is (0x40, 9..=255) | (0x41, 6..=255) { none } else { price(key.0) }
+}
+
 fn price(code: u8) -> Int? {
   match code {
     0x01..=0x05 | 0x20 | 0x21 | 0x25..=0x2c | 0x35 => 1
@@ -43,20 +62,19 @@ fn jump_targets(bytes: [u8]) -> List<Int> {
   instruction_starts(bytes).filter(at => bytes[at] is 0x30..=0x33).map(at => operand(bytes, at))
 }
 
-pub fn is_sound(bytes: [u8]) -> Bool {
+pub fn is_sound(bytes: [u8], house: House = House {}) -> Bool {
   starts = instruction_starts(bytes)
   last = starts.last() else return false
   bytes.size <= 65_536
     and last + length(bytes[last]) == bytes.size
     and bytes[last] is 0x30 | 0x34 | 0x35
-    and starts.all(at => price(bytes[at]) is not none)
-    and starts.all(at => bytes[at] != 0x40 or bytes[at + 1] < 9)
-    and starts.all(at => bytes[at] != 0x41 or bytes[at + 1] < 6)
+    and starts.all(at => house.price_at(bytes, at) is not none)
     and jump_targets(bytes).all(target => starts.has(target))
 }
 
 pub data Model {
   bytes: List<u8>,
+  house: House = House {},
   id: AntId = AntId { colony: 0, number: 0 },
   status: Status = :suspended,
   fuel: Int = 0,
@@ -78,12 +96,12 @@ pub fn Model.run(edit self, allowance: Int, edit world: any World) {
       block.push(next)
     }
 
-    if @fuel < block.sum(at => price(@bytes[at]) else panic("unsound")) { return }
+    if @fuel < block.sum(at => @house.price_at(@bytes, at) else panic("unsound")) { return }
 
     var next = @position
     for at in block {
       // What follows a fault in its block is paid for, but isn't run.
-      @fuel -= price(@bytes[at]) else panic("unsound")
+      @fuel -= @house.price_at(@bytes, at) else panic("unsound")
       if @status is not :suspended { continue }
       next = @step(at, edit world) catch fault {
         @status = :faulted(fault, u16(at))
@@ -130,6 +148,16 @@ fn Model.step(edit self, at: Int, edit world: any World) -> Int fails Fault {
     }
     0x34 => return @returns.pop() else fail :return_without_call
     0x35 => @status = :halted
+    0x40 | 0x41 if @house.word_counts.get(key_at(@bytes, at)) is some(count) => {
+      if @stack.size < count { fail :stack_underflow }
+      if @stack.size - count == 256 { fail :stack_overflow }
+      words = @stack.split_off(@stack.size - count)
+      if code == 0x40 {
+        @push(world.house_sense(@id, u8(number), words))
+      } else {
+        @push(Int(world.house_act(@id, u8(number), words)))
+      }
+    }
     0x40 | 0x41 if @stack.size == 256 => fail :stack_overflow
     0x40 => @push(world.sense(@id, Sense.all[number]))
     0x41 => @push(Int(world.act(@id, Action.all[number])))

@@ -12,7 +12,15 @@ const cells = [0, 255, 1, 2, 3]
 
 fn cell(edit rng: Rng, choices: Int = cells.size) -> Int { cells[rng.below(choices)] }
 
-pub fn random_program(edit rng: Rng) -> List<u8> {
+pub fn random_program(edit rng: Rng) -> List<u8> { assemble(random_source(edit rng)) }
+
+pub fn steady_program(edit rng: Rng) -> List<u8> { assemble(steady_source(edit rng)) }
+
+pub fn forgetful_program(edit rng: Rng) -> List<u8> { assemble(forgetful_source(edit rng)) }
+
+pub fn tricky_program(edit rng: Rng) -> List<u8> { assemble(tricky_source(edit rng)) }
+
+pub fn random_source(edit rng: Rng) -> Text {
   // The stack starts nearly empty, nearly full or in between.
   var source = "push 1\n".repeat([0, 3, 40, 252][rng.below(4)])
   labels = rng.between(1, 16)
@@ -22,12 +30,12 @@ pub fn random_program(edit rng: Rng) -> List<u8> {
   }
 
   source.add(["jump l0", "jump l0", "halt", "ret"][rng.below(4)])
-  assemble(source)
+  source
 }
 
 // A program whose stack is equally deep at every label, so that it can be kept in registers. Each
 // routine jumps within itself, and calls only later ones.
-pub fn steady_program(edit rng: Rng) -> List<u8> {
+pub fn steady_source(edit rng: Rng) -> Text {
   var source = "{expression(edit rng, 0)}, push 1\n".repeat([0, 2, 2, 8, 22][rng.below(5)])
   routines = rng.between(1, 4)
   for routine in 0..routines {
@@ -44,11 +52,11 @@ pub fn steady_program(edit rng: Rng) -> List<u8> {
     source.add(if routine == 0 { "jump r0_0\n" } else { "ret\n" })
   }
 
-  assemble("push 5\n{source}r{routines}_0: ret")
+  "push 5\n{source}r{routines}_0: ret"
 }
 
 // A program that senses, acts, calculates and calls, but usually keeps nothing between blocks.
-pub fn forgetful_program(edit rng: Rng) -> List<u8> {
+pub fn forgetful_source(edit rng: Rng) -> Text {
   labels = rng.between(1, 6)
   lines = List.filled_by(labels, label => {
     ending = match rng.below(4) {
@@ -60,12 +68,12 @@ pub fn forgetful_program(edit rng: Rng) -> List<u8> {
     "l{label}: {expression(edit rng, rng.below(3))}, {ending}\n"
   })
 
-  assemble("{lines.join("")}jump l0\nrest: act mark, drop, ret")
+  "{lines.join("")}jump l0\nrest: act mark, drop, ret"
 }
 
 // One block, made of the things that the translator folds together, between some words to work on
 // and a branch. Half of the time the stack is too deep for the registers.
-pub fn tricky_program(edit rng: Rng) -> List<u8> {
+pub fn tricky_source(edit rng: Rng) -> Text {
   var source = if rng.chance(0.5) { "push 1, ".repeat(50) } else { "" }
   for target in cells[..3] { source.add("push {rng.below(4)}, store {target}, ") }
   for _ in 0..6 { source.add("push {rng.below(4)}, ") }
@@ -79,7 +87,7 @@ pub fn tricky_program(edit rng: Rng) -> List<u8> {
     else => word_of(edit rng, "load_at less sub drop")
   })
 
-  assemble("{source}jump a\na: {parts.join(", ")}, jump_if b, push 9\nb: halt")
+  "{source}jump a\na: {parts.join(", ")}, jump_if b, push 9\nb: halt"
 }
 
 // Adds what's needed for a statement to leave the stack as deep as it was.

@@ -4,7 +4,8 @@ import antfuel { Action, Ant, AntId, Program, Sense, Tournament, Word, World, as
 import random { Rng }
 import sim
 import /machine/helpers { Recorder, Request, did_panic, has_stack_in_slots, has_state }
-import ./model { Model, is_sound, order_of_turns }
+import ./houses { random_trial }
+import ./model { House, Model, is_sound, order_of_turns }
 import ./programs { forgetful_program, random_program, steady_program, tricky_program }
 
 test "many small helpings reach the same state as their total" (seed: u64, helpings: List<u8>) {
@@ -13,6 +14,17 @@ test "many small helpings reach the same state as their total" (seed: u64, helpi
     if each(false, true) { steady_program(edit rng) } else { random_program(edit rng) }
   )
 
+  expect_helpings_like_total(program, helpings)
+}
+
+test "so they do under house rules" (seed: u64, helpings: List<u8>) {
+  var rng = random.new(seed)
+  trial = random_trial(edit rng)
+  program = Program.load_under(trial.entries[rng.below(4)], trial.rules)
+  expect_helpings_like_total(program, helpings)
+}
+
+fn expect_helpings_like_total(program: Program, helpings: [u8]) {
   var sipper = Ant(program), sipper_world = Recorder {}
   for helping in helpings { sipper.run(helping, edit sipper_world) }
   for _ in 0..1000 { sipper.run(1, edit sipper_world) }
@@ -48,8 +60,11 @@ fn expect_alike(ant: Ant, model: Model) {
 
 // Runs a program on both machines, and compares them after every turn.
 fn ant_checked_against_model(bytes: [u8], edit rng: Rng) -> Ant {
-  var ant = Ant(Program.load(bytes)), ant_world = Recorder {}
-  var model = Model { bytes }, model_world = Recorder {}
+  checked_against(Model { bytes }, Program.load(bytes), edit rng)
+}
+
+fn checked_against(take model: Model, program: Program, edit rng: Rng) -> Ant {
+  var ant = Ant(program), ant_world = Recorder {}, model_world = Recorder {}
   for _ in 0..12 {
     allowance = rng.below(if rng.chance(0.5) { 10 } else { 800 })
     ant.run(allowance, edit ant_world)
@@ -82,6 +97,15 @@ test "so does one whose instructions are folded into each other" (seed: u64) {
 test "so does an ant that borrows its registers" (seed: u64) {
   var rng = random.new(seed)
   _ = ant_checked_against_model(forgetful_program(edit rng), edit rng)
+}
+
+test "so does any of those under house rules, and the world hears just its words" (seed: u64) {
+  var rng = random.new(seed)
+  trial = random_trial(edit rng)
+  for bytes in trial.entries {
+    program = Program.load_under(bytes, trial.rules)
+    _ = checked_against(Model { bytes, house: trial.house }, program, edit rng)
+  }
 }
 
 test "the programs that are compared with the model are translated in every way" {
@@ -128,9 +152,28 @@ test "a tournament goes as it would if each ant were counted by the instruction,
     forgetful_program(edit rng),
     assemble(recursive),
   ]
+  programs = entrants.map(bytes => Program.load(bytes))
+  expect_tournament_like_models(programs, entrants, House {}, seed, edit rng)
+}
+
+test "so does one under house rules" (seed: u64) {
+  var rng = random.new(seed)
+  trial = random_trial(edit rng)
+  programs = trial.entries.map(bytes => Program.load_under(bytes, trial.rules))
+  expect_tournament_like_models(programs, trial.entries, trial.house, seed, edit rng)
+}
+
+fn expect_tournament_like_models(
+  programs: [Program],
+  entries: [List<u8>],
+  house: House,
+  seed: u64,
+  edit rng: Rng,
+) {
   ants_per_colony = [2, 16, 16, 70][rng.below(4)]
-  var tournament = Tournament(entrants.map(bytes => Program.load(bytes)), ants_per_colony, seed)
-  var models = tournament.ants.map(ant => Model { bytes: entrants[ant.id.colony], id: ant.id })
+  var tournament = Tournament(programs, ants_per_colony, seed)
+  var models =
+    tournament.ants.map(ant => Model { bytes: entries[ant.id.colony], house, id: ant.id })
   var ants_world = Recorder {}, models_world = Recorder {}
   for round in 1..=6 {
     allowance = if rng.chance(0.2) { rng.below(300) } else { rng.below(50) }
@@ -220,6 +263,23 @@ test "a damaged program is loaded exactly when it's still sound" (seed: u64) {
     damaged[at] = if rng.chance(0.5) { u8(rng.below(0x43)) } else { damaged[at] +% 1 }
     expect_loaded_only_if_sound(damaged)
     expect_loaded_only_if_sound(bytes[..at])
+  }
+}
+
+test "under house rules, it's loaded exactly when it's sound and they allow all of it" (seed: u64) {
+  var rng = random.new(seed)
+  trial = random_trial(edit rng, has_bans: true)
+  for bytes in trial.entries {
+    var damaged = copy bytes
+    damaged[rng.below(bytes.size)] +%= 1
+    for entry in [copy bytes, damaged] {
+      _ = Program.load_under(entry, trial.rules) catch _ {
+        expect not is_sound(entry, trial.house)
+        continue
+      }
+
+      expect is_sound(entry, trial.house)
+    }
   }
 }
 

@@ -1,0 +1,128 @@
+// Makes house rules at random, for both the package and the model, and programs that use them.
+
+import antfuel {
+  Action, Ant, BannedAtByte, BannedAtLine, HouseRules, Program, Sense, assemble_under,
+}
+import random { Rng }
+import /machine/helpers { Recorder, has_stack_in_slots, has_state }
+import /machine/instructions { Opcode }
+import ./model { House }
+import ./programs { forgetful_source, random_source, steady_source, tricky_source }
+
+// `rules` and `house` say the same. There's an entry of each kind, which may break their bans.
+pub data Trial { rules: HouseRules, house: House, entries: List<List<u8>> }
+
+pub fn random_trial(edit rng: Rng, has_bans: Bool = false) -> Trial {
+  var house = House {}, lines = "", bans = ""
+  for (name, key) in standard_instructions() {
+    if has_bans and rng.chance(0.03) {
+      house.bans.add(key)
+      bans.add("ban {name}\n")
+    } else if rng.chance(0.3) {
+      house.prices[key] = random_price(edit rng)
+      lines.add("price {name} {house.prices[key]}\n")
+    }
+  }
+
+  // The sense and the action that are named takes_N take N words. Their numbers may be the highest.
+  for (kind, code, first) in [("sense", u8(0x40), 9), ("act", u8(0x41), 6)] {
+    start = if rng.chance(0.2) { 253 } else { first }
+    var counts = [0, 1, 2]
+    rng.shuffle(edit counts)
+    for number in first..start + 3 {
+      key = (code, u8(number))
+      (price, count) = (random_price(edit rng), counts.get(number - start) else 0)
+      name = if number < start { "spare_{number}" } else { "takes_{count}" }
+      house.prices[key] = price
+      house.word_counts[key] = count
+      lines.add("{kind} {name} costs {price} takes {count}\n")
+    }
+  }
+
+  sources = [
+    random_source(edit rng),
+    steady_source(edit rng),
+    forgetful_source(edit rng),
+    tricky_source(edit rng),
+  ]
+
+  lenient = HouseRules.parse(lines)
+  entries = sources.map(source => assemble_under(with_new_requests(source, edit rng), lenient))
+  Trial { rules: HouseRules.parse(lines + bans), house, entries }
+}
+
+fn random_price(edit rng: Rng) -> Int {
+  rng.between(1, if rng.chance(0.02) { 300 } else { 8 })
+}
+
+// Each one's name in a rule, and how the model knows it.
+fn standard_instructions() -> List<(Text, (u8, u8))> {
+  Opcode.all
+      .filter(opcode => opcode is not (:sense | :act))
+      .map(opcode => ("{opcode.name}", (opcode.code, u8(0))))
+    + Sense.all.map(sense => ("sense {sense.name}", (u8(0x40), u8(Int(sense)))))
+    + Action.all.map(action => ("act {action.name}", (u8(0x41), u8(Int(action)))))
+}
+
+// Swaps some instructions for new senses and actions that do the same to the stack's depth.
+fn with_new_requests(source: Str, edit rng: Rng) -> Text {
+  source.lines()
+    .map(
+      line => line.split(',')
+        .map(piece => {
+          opcode = Opcode.from_name(piece.words().first() else "") else return Text(piece)
+          if opcode.pushes != 1 or rng.chance(0.7) { return Text(piece) }
+          "{if rng.chance(0.7) { "sense" } else { "act" }} takes_{opcode.pops}"
+        })
+        .join(",")
+    )
+    .join("\n")
+}
+
+test "the entries make each kind of new request, however they're translated" {
+  var rng = random.new(1), kinds = Set<(Text, Bool, Bool, Int)>()
+  for _ in 0..100 {
+    trial = random_trial(edit rng)
+    for program in trial.entries.map(bytes => Program.load_under(bytes, trial.rules)) {
+      var ant = Ant(program), world = Recorder {}
+      ant.run(2000, edit world)
+      for request in world.requests {
+        (kind, count) = match request {
+          :house_sensed(_, _, words) => ("sense", words.size)
+          :house_acted(_, _, words) => ("act", words.size)
+          :sensed(_, _) | :acted(_, _) => continue
+        }
+
+        kinds.add((kind, has_stack_in_slots(program), has_state(program), count))
+      }
+    }
+  }
+
+  // A stack that isn't in the slots is state, so there are three ways to be translated.
+  expect kinds.size == 2 * 3 * 3
+}
+
+test "each standard instruction is priced, and banned, apart from all the others" {
+  instructions = standard_instructions()
+  (name, _) = each(instructions)
+  (dear, strict) = (HouseRules.parse("price {name} 9999"), HouseRules.parse("ban {name}"))
+  for (other, _) in instructions {
+    operand = match Opcode.from_name(other)?.operand else :absent {
+      :word | :cell => "7"
+      :target => "top"
+      else => ""
+    }
+
+    source = "top: {other} {operand}\n{if name == "ret" { "halt" } else { "ret" }}"
+    bytes = assemble_under(source, dear)
+    cost = Program.load_under(bytes, dear).block_costs()[0].cost
+    if other == name {
+      expect cost >= 9999
+      expect assemble_under(source, strict) fails BannedAtLine { line: 1 }
+      expect Program.load_under(bytes, strict) fails BannedAtByte { at: 0 }
+    } else {
+      expect cost == Program.load(bytes).block_costs()[0].cost
+      expect Program.load_under(assemble_under(source, strict), strict) succeeds
+    }
+  }
+}
