@@ -2,13 +2,15 @@
 
 import ./blocks { Block, first_fault, suits }
 import ./code { Code }
-import ./instructions { Fault, Instruction, Offset, Word, max_program_size, stack_capacity }
+import ./instructions {
+  Action, Fault, Instruction, Offset, Sense, Word, max_program_size, stack_capacity,
+}
 import ./linker { link_alone }
-import ./processor { Processor, ask, work_left }
+import ./processor { Processor, ask, is_request_of, work_left }
 import ./program { Program }
 import ./replay { Event, Machine, are_answered_alike, replay, work }
 import ./replay { replay_in_parts, replays_alike, rests_in_one_way }
-import ./steps { Link, Operation, first_slot, memory_cells, same_link }
+import ./steps { Link, Operation, Step, first_slot, memory_cells, same_link }
 import ./world { AntId, World }
 
 pub type Fuel = Int where 0 <= it
@@ -114,6 +116,7 @@ pub fn Ant.run(edit self, allowance: Fuel, edit world: any World) {
   // If it's stopped, or still can't pay, then the world hears nothing.
   claim if (old self).is_idle(allowance) { identical(world, old world) }
   claim before ask(asker) { asker == old @id }
+  claim before ask(_, operation, step, words) { (old self).is_entitled_to(operation, step, words) }
 
   @grant(allowance)
   if @status is :suspended and @can_pay() {
@@ -153,6 +156,7 @@ internal inline fn Ant.resume(edit self, edit spare: Processor, edit world: any 
   claim spare.is_blank() and @follows(old self) and @is_at_rest()
   claim (old self).can_go() or identical(world, old world)
   claim before ask(asker) { asker == old @id and (old self).can_go() }
+  claim before ask(_, operation, step, words) { (old self).is_entitled_to(operation, step, words) }
 
   spec code = @code()
   spec origin = @start(0)
@@ -188,6 +192,10 @@ fn run_to_fault(
   proved require processor.stack.size <= stack_capacity and not suits(run, processor.stack.size)
   claim processor.stack.size <= stack_capacity
   claim before ask(asker) { asker == id }
+  claim before ask(_, operation, step, words) {
+    step.comes_from(run) and is_request_of(step, operation, words)
+  }
+
   claim result.1.is_linked()
   claim is_run_to_fault(old processor, block, run, result.1, processor, result.0)
 
@@ -202,6 +210,20 @@ fn run_to_fault(
 }
 
 // The claims above are written in these terms, which are never compiled.
+
+// Its rules have this sense or action and don't ban it, and it takes just this many words.
+internal spec fn Ant.is_entitled_to(self, operation: Operation, step: Step, words: [Word]) -> Bool {
+  rules = @program.parts.rules
+  ruling = match operation {
+    :sense => rules.ruling_on(:sense, i32(Int(step.sense)))
+    :act => rules.ruling_on(:act, i32(Int(step.action)))
+    :house_sense if step.number >= Sense.all.size => rules.ruling_on(:sense, step.number)
+    :house_act if step.number >= Action.all.size => rules.ruling_on(:act, step.number)
+    else => return false
+  }
+
+  ruling is :allowed(_, takes) and takes == words.size
+}
 
 // It has stopped, or it's waiting at a block that it can't pay for.
 internal spec fn Ant.is_at_rest(self) -> Bool { @is_idle(0) }

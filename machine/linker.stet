@@ -14,6 +14,7 @@ import ./visits { Visit, are_joined, find_visits, is_visit, max_visited, total_l
 type Linker {
   steps: List<Step> = [],
   pieces: List<Piece> = [],
+  decoded: ProofOnly<List<Instruction>>,
   blocks: ProofOnly<List<Block>>,
   depths: ProofOnly<List<Depths>> = proof_only([]),
 
@@ -21,6 +22,7 @@ type Linker {
   plan: ProofOnly<List<Int>>,
 }
   claim @depths.size == @steps.size <= max_steps and @pieces.size <= @plan.size
+  claim every step in @steps { step.comes_from(@decoded) }
   claim every index in 0..@steps.size { is_sound_inside(@steps, @blocks, @depths, index) }
   claim every index, step in @steps {
     if step.ends_block {
@@ -46,9 +48,11 @@ pub fn link(decoded: [Instruction], blocks: [Block]) -> Code {
   claim never panics
   claim result.is_sound() and identical(result.blocks, blocks)
   claim result.is_entry(result.entry) and result.steps[0].block == 0
+  claim every step in result.steps { step.comes_from(decoded) }
 
   if find_visits(blocks, decoded.size) is some(visits) {
     var linker = Linker {
+      decoded: proof_only(decoded),
       blocks: proof_only(blocks),
       plan: proof_only(visits.map(visit => Int(visit.block))),
     }
@@ -64,7 +68,12 @@ pub fn link(decoded: [Instruction], blocks: [Block]) -> Code {
     return linker.finish()
   }
 
-  var linker = Linker { blocks: proof_only(blocks), plan: proof_only(range_list(0, blocks.size)) }
+  var linker = Linker {
+    decoded: proof_only(decoded),
+    blocks: proof_only(blocks),
+    plan: proof_only(range_list(0, blocks.size)),
+  }
+
   for index, block in blocks {
     invariant linker.pieces.size == index and linker.suits_any_stack()
     invariant linker.steps.size
@@ -84,8 +93,14 @@ pub fn link_alone(run: [Instruction], block: Block) -> Code {
   claim never panics
   claim result.is_sound() and result.entry.cost() == block.cost
   claim result.depths[0] == depths_for(run)
+  claim every step in result.steps { step.comes_from(run) }
 
-  var linker = Linker { blocks: proof_only([block]), plan: proof_only([0]) }
+  var linker = Linker {
+    decoded: proof_only(run),
+    blocks: proof_only([block]),
+    plan: proof_only([0]),
+  }
+
   body = translate(run, none).steps
   steps = body + [Step { operation: :fault }]
   proof body_keeps_stack(body, depths_for(run))
@@ -183,6 +198,7 @@ fn Linker.add(
     belongs_in(step, @blocks[block]) and (step.operation is not :call or at == steps.size - 1)
   }
 
+  proved require every step in steps { step.comes_from(@decoded) }
   proved require goes_on(Step { ..(steps.last() else Step {}), block }, next, @blocks, @plan)
   claim @steps.size == old @steps.size + max(steps.size, 1) and @pieces.size == old @pieces.size + 1
   claim if (old self).suits_any_stack() and on_entry == any_depth() { @suits_any_stack() }
@@ -229,6 +245,7 @@ fn Linker.finish(take self) -> Code {
   claim result.is_sound() and result.entry == @pieces[0].entry
   claim identical(result.blocks, @blocks) and result.depths == @depths
   claim result.steps[0].block == @plan[0]
+  claim every step in result.steps { step.comes_from(@decoded) }
 
   Linker { steps: unjoined, pieces, blocks, depths, .. } = take self
   var steps = unjoined
@@ -299,6 +316,7 @@ spec fn Linker.suits_any_stack(self) -> Bool {
 spec fn Linker.has_room_for(self, index: Int, block: Block, decoded: [Instruction]) -> Bool {
   @plan.get(@pieces.size) == index
     and @blocks.get(index) == block
+    and @decoded == decoded
     and decoded.size <= max_program_size
     and is_measured(block, decoded)
     and @suits_any_stack()

@@ -30,6 +30,10 @@ pub inline fn Processor.execute(
   proved require start_fuel >= 0
   claim terminates
   claim before ask(asker) { asker == ant and start_fuel >= start.cost() }
+  claim before ask(_, operation, step, words) {
+    code.steps.has(step) and is_request_of(step, operation, words)
+  }
+
   claim 0 <= result.2 <= start_fuel and @has_come_to(code, result.0, result.1, result.2)
   claim @stack.size <= stack_capacity and (code.has_state or @keeps_state_of(old self))
   claim replay(code, (old self).at(start.step(), start_fuel), result.3)
@@ -311,6 +315,13 @@ pub spec fn Processor.at(self, step: Int, fuel: Int) -> Machine {
 // The same, where the step's price has been taken from the fuel already.
 spec fn Processor.paid_at(self, code: Code, step: Int, fuel: Int) -> Machine {
   @at(step, fuel + code.price(step))
+}
+
+// These arguments of `ask` suit the step.
+pub spec fn is_request_of(step: Step, operation: Operation, words: [Word]) -> Bool {
+  operation.is_request()
+    and operation == step.operation
+    and words.size == if operation is :sense | :act { 0 } else { step.takes }
 }
 
 // `think` has paid on its way to a request, so the link that it returns is free.

@@ -11,6 +11,7 @@ import ./steps { Link, Step }
 // A program that has passed the loader's checks. Copies share their code, so they're cheap.
 pub type Program { internal readonly parts: Frozen<Parts> }
   claim every instruction in @parts.instructions { is_allowed(instruction, @parts.rules) }
+  claim every step in @parts.code.steps { step.comes_from(@parts.instructions) }
   claim is_divided(@parts.blocks, @parts.instructions)
   claim @parts.code.is_sound() and identical(@parts.code.blocks, @parts.blocks)
   claim @parts.code.is_entry(@parts.code.entry) and @parts.code.steps[0].block == 0

@@ -6,9 +6,10 @@
 // by a loop that has nothing to guess. Then those that have requests finish their turns in order.
 
 import ./ant { Ant, Fuel }
+import ./instructions { Word }
 import ./order { Order }
 import ./processor { Processor, ask }
-import ./steps { Operation }
+import ./steps { Operation, Step }
 import ./world { AntId, World }
 
 // Sorting only pays for many ants with short turns. These limits were found by timing.
@@ -30,7 +31,9 @@ pub fn give_turns(
   claim terminates
   claim is_each_given(ants, old ants, allowance) and spare.is_blank()
   claim every ant in ants { ant.is_at_rest() }
-  claim before ask(asker) { may_ask(asker, old ants, allowance) }
+  claim before ask(asker, operation, step, words) {
+    may_ask(asker, operation, step, words, old ants, allowance)
+  }
 
   if allowance > max_sorted_allowance or ants.size < min_sorted_ants {
     var index: Int = order.first
@@ -99,7 +102,9 @@ fn give_sorted_turns(
   proved require can_be_given(group, allowance) and spare.is_blank() and flip is 0 | 255
   claim is_each_given(group, old group, allowance) and spare.is_blank()
   claim every ant in group { ant.is_at_rest() }
-  claim before ask(asker) { may_ask(asker, old group, allowance) }
+  claim before ask(asker, operation, step, words) {
+    may_ask(asker, operation, step, words, old group, allowance)
+  }
 
   var unfinished = start_turns(edit group, allowance, flip)
   finish_turns(edit group, edit unfinished, 0, flip, edit spare, edit world)
@@ -121,7 +126,9 @@ fn finish_turns(
     has_turn(unfinished, turn) == (turn < first_turn and has_turn(old unfinished, turn))
   }
 
-  claim before ask(asker) { may_ask(asker, old group, 0) }
+  claim before ask(asker, operation, step, words) {
+    may_ask(asker, operation, step, words, old group, 0)
+  }
 
   for word in Int(first_turn) / 64..unfinished.size {
     invariant is_each_given(group, old group, 0) and spare.is_blank()
@@ -422,9 +429,18 @@ spec fn can_be_given(ants: [Ant], allowance: Int) -> Bool {
   every ant in ants { ant.granted + allowance <= Int.max_value() }
 }
 
-// It's one of these ants, and the allowance doesn't leave it idle.
-pub spec fn may_ask(asker: AntId, ants: [Ant], allowance: Int) -> Bool {
-  any ant in ants { ant.id == asker and not ant.is_idle(allowance) }
+// It's one of these ants, the allowance doesn't leave it idle, and its rules allow the request.
+pub spec fn may_ask(
+  asker: AntId,
+  operation: Operation,
+  step: Step,
+  words: [Word],
+  ants: [Ant],
+  allowance: Int,
+) -> Bool {
+  any ant in ants {
+    ant.id == asker and not ant.is_idle(allowance) and ant.is_entitled_to(operation, step, words)
+  }
 }
 
 spec fn is_each_given(ants: [Ant], before: [Ant], allowance: Int) -> Bool {

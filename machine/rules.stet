@@ -12,7 +12,19 @@ pub type HouseRules { book: Frozen<Book> }
 pub HouseRules is Equal
 
 // The standard machine's rules, which are also those of an empty text.
-pub fn standard_rules() -> HouseRules { HouseRules { book: Frozen.of(Book {}) } }
+pub fn standard_rules() -> HouseRules {
+  claim not result.has_bans()
+  claim every opcode: Opcode {
+    every operand: Word {
+      if opcode.operand.allows(operand) {
+        result.ruling_on(opcode, operand)
+          == if opcode.is_standard(operand) { :allowed(opcode.price, 0) } else { :unknown }
+      }
+    }
+  }
+
+  HouseRules { book: Frozen.of(Book {}) }
+}
 
 // `changes` has an item for each opcode, then each standard sense, and then each standard action.
 data Book {

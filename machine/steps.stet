@@ -1,7 +1,7 @@
 // The code that an ant really runs: steps on registers, which a program is translated to at
 // loading.
 
-import ./instructions { Action, Fault, Offset, Sense, Word, WordCount }
+import ./instructions { Action, Fault, Instruction, Offset, Sense, Word, WordCount }
 
 // The first registers are the ant's memory, with a cell for each value of a byte. Then come one
 // that always holds 0, one that's never read, and temporaries, which mean nothing outside their
@@ -130,4 +130,20 @@ pub fn Step.touches(self, register: Register) -> Bool {
     or @left.register == register
     or @right.register == register
     or (@operation is :load_at | :store_at and register < memory_cells)
+}
+
+// If it's a request, then one of these instructions makes that request.
+pub spec fn Step.comes_from(self, run: [Instruction]) -> Bool {
+  not @operation.is_request() or any instruction in run { @asks_as(instruction) }
+}
+
+spec fn Step.asks_as(self, instruction: Instruction) -> Bool {
+  Instruction { opcode, operand, takes, .. } = instruction
+  takes == @takes and match @operation {
+    :sense => opcode is :sense and operand == Int(@sense)
+    :act => opcode is :act and operand == Int(@action)
+    :house_sense => opcode is :sense and operand == @number >= Sense.all.size
+    :house_act => opcode is :act and operand == @number >= Action.all.size
+    else => false
+  }
 }

@@ -82,9 +82,12 @@ pub fn Tournament.play_round(edit self, allowance: Fuel, edit world: any World) 
   claim terminates
   claim @granted == old @granted + allowance and @ants.size == old @ants.size
 
-  // An ant that has stopped, or still can't pay, only gains the fuel, and isn't heard.
+  // An ant that has stopped, or still can't pay, only gains the fuel, and isn't heard. The
+  // world only hears what the rules allow.
   claim every i, ant in @ants { ant.has_been_given((old @ants)[i], allowance) }
-  claim before ask(asker) { may_ask(asker, old @ants, allowance) }
+  claim before ask(asker, operation, step, words) {
+    may_ask(asker, operation, step, words, old @ants, allowance)
+  }
 
   @rounds_played +%= 1
   if not @ants.is_empty() {

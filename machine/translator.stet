@@ -29,9 +29,10 @@ type Translator {
   steps: List<Step> = [],
   pending: List<Value> = [],
   limits: ProofOnly<Limits>,
+  run: ProofOnly<List<Instruction>>,
 }
   claim @pending.size <= max_pending
-  claim every step in @steps { is_body(step, @depth is none) }
+  claim every step in @steps { is_body(step, @depth is none) and step.comes_from(@run) }
   claim if @depth is some(depth) {
     0 <= depth <= slot_count and @limits.low == 0 and @limits.high == slot_count
   } else {
@@ -52,12 +53,17 @@ pub fn translate(run: [Instruction], depth: Int?) -> Translation {
   claim terminates
   claim never panics
   claim result.steps.size <= max_steps_each * (run.size + 1)
-  claim every step in result.steps { is_body(step, depth is none) }
+  claim every step in result.steps { is_body(step, depth is none) and step.comes_from(run) }
   claim if depth is none {
     stays_within(operations_of(result.steps), -needs_of(run), growth_of(run))
   }
 
-  var translator = Translator { depth, limits: proof_only(limits_of(run, depth)) }
+  var translator = Translator {
+    depth,
+    limits: proof_only(limits_of(run, depth)),
+    run: proof_only(run),
+  }
+
   var is_inverted = false
   for index, instruction in run {
     invariant (translator.depth is none) == (depth is none)
@@ -86,7 +92,7 @@ fn fits_slots(run: [Instruction], depth: Int?) -> Bool {
 
 // Translates an instruction whose inputs are pending.
 fn Translator.add(edit self, instruction: Instruction) {
-  proved require instruction.opcode is not (:jump_if | :jump_unless)
+  proved require instruction.opcode is not (:jump_if | :jump_unless) and @run.has(instruction)
   proved require instruction.pops() <= @pending.size < max_pending
   claim @follows(old self, max_pending + 1) and @level() == (old self).level()
   claim @pending.size == old @pending.size - instruction.pops() + instruction.opcode.pushes
@@ -169,7 +175,7 @@ fn Translator.combine(edit self, operation: Operation) {
 
 // A step reads its values before it writes, so its result may reuse one of their temporaries.
 fn Translator.compute(edit self, step: Step) {
-  proved require @pending.size < max_pending and is_body(step, false)
+  proved require @pending.size < max_pending and is_body(step, false) and step.comes_from(@run)
   claim @follows(old self, 1) and @level() == (old self).level()
   claim @pending.size == old @pending.size + 1
 
@@ -205,7 +211,9 @@ fn Translator.branch(edit self) -> Bool {
 fn Translator.pop_condition(edit self) -> (Step, Test, Bool) {
   proved require @pending.size >= 1
   claim @follows(old self, 0) and @level() == (old self).level()
-  claim @pending.size == old @pending.size - 1 and is_body(result.0, false)
+  claim @pending.size == old @pending.size - 1
+    and is_body(result.0, false)
+    and result.0.comes_from(@run)
 
   step = @take_step_for(@pop())
   (left, right) = (step.left, step.right)
@@ -240,7 +248,7 @@ fn distance(step: Step, value: Value) -> Word? {
 // A pop has to stay ahead of any pushes.
 fn Translator.take_step_for(edit self, value: Value) -> Step {
   claim @follows(old self, 0) and @level() == (old self).level()
-  claim @pending == old @pending and is_body(result, false)
+  claim @pending == old @pending and is_body(result, false) and result.comes_from(@run)
 
   if is_result(value) and not @is_pending(value.register) {
     if @steps.last() is some(last)
@@ -489,6 +497,7 @@ spec fn Translator.top(self) -> Int { @level() + @pending.size }
 spec fn Translator.follows(self, before: Translator, added: Int) -> Bool {
   (@depth is none) == (before.depth is none)
     and @limits == before.limits
+    and @run == before.run
     and @steps.size <= before.steps.size + added
 }
 
