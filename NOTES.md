@@ -1,7 +1,7 @@
 # Notes
 
 ## Open questions about the spec
-- **May `Tournament(…)` fail?** It has to refuse a mix of rules, and today's callers have to build and prove unchanged. A failure would stop every caller that lists its failures from building. So it panics on a mix, and `Tournament.checked(…)` fails with the entrant's number, which a release leaves out of a panic. One kind of caller still has to change: a function that claims `never panics`, and makes a tournament of programs that it's handed and knows nothing about. They could now be a mix, so it has to call `Tournament.checked`.
+- **Is a second type of program acceptable?** A tournament has to refuse a mix of rules, and today's callers have to build and prove unchanged. If `Tournament(…)` could fail, callers that list their failures wouldn't build, and if it could panic, those that claim `never panics` wouldn't prove. So a `Program` has no house rules, and a `HouseProgram` has any. In the ticket's case 7, the first program needs `to_house()` before it's compared with the others or joins their tournament.
 
 ## Rules that must always hold
 These hold under any house rules.

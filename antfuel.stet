@@ -20,6 +20,7 @@ import ./machine/proved
 
 // Loading a program.
 pub type Program = program.Program
+pub type HouseProgram = program.HouseProgram
 pub type BlockCost = program.BlockCost
 pub type LoadError = decoder.LoadError
 pub type BannedAtByte = decoder.BannedAtByte

@@ -7,7 +7,7 @@ import ./instructions {
 }
 import ./linker { link_alone }
 import ./processor { Processor, ask, is_request_of, work_left }
-import ./program { Program }
+import ./program { HouseProgram, Program }
 import ./replay { Event, Machine, are_answered_alike, replay, work }
 import ./replay { replay_in_parts, replays_alike, rests_in_one_way }
 import ./steps { Link, Operation, Step, first_slot, memory_cells, same_link }
@@ -23,7 +23,7 @@ pub type Ant {
   pub readonly status: Status = :suspended,
   pub readonly granted: Fuel = 0,  // All the fuel that it has been given.
   pub readonly fuel: Fuel = 0,     // What's left of that.
-  internal readonly program: Program,
+  internal readonly program: HouseProgram,
   internal readonly at: Link,
   processor: Box<Processor>?,  // If its program has no state, it borrows one for each turn.
 
@@ -68,6 +68,17 @@ fn Ant.has_same_calls(self, other: Ant) -> Bool {
 
 // A new ant waits at the start of its program, with no fuel, an empty stack and zeros in memory.
 pub fn Ant.new(take program: Program, id: AntId = AntId { colony: 0, number: 0 }) -> Ant {
+  claim identical(result.program, program.loaded) and result.id == id and result.granted == 0
+  claim result.status is :suspended and result.is_at_rest()
+
+  Ant.from_house(program.loaded, id)
+}
+
+// The same, for a program that was loaded under house rules.
+pub fn Ant.from_house(
+  take program: HouseProgram,
+  id: AntId = AntId { colony: 0, number: 0 },
+) -> Ant {
   claim identical(result.program, program) and result.id == id and result.granted == 0
   claim result.status is :suspended and result.is_at_rest()
 

@@ -84,7 +84,7 @@ test "a block is charged in full, even if it's as dear as a program can make it"
 
 test "a program may be translated into more steps than two bytes can number" {
   source = "push 0, call f, call f, halt\nf: {"load_at, ".repeat(40_000)} ret"
-  expect program_of(source).parts.code.steps.size > 65_536
+  expect program_of(source).loaded.parts.code.steps.size > 65_536
 
   ant = ant_after(source, fuel: 300_000)
   expect ant.status == :halted and ant.spent() == 240_018

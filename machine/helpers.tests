@@ -1,15 +1,14 @@
-import tasks
 import ./assembler { assemble, assemble_under }
 import ./decoder { decode }
 import ./instructions { Action, Instruction, Sense, Word }
-import ./program { Program }
+import ./program { HouseProgram, Program }
 import ./rules { HouseRules, standard_rules }
 import ./world { AntId, World }
 
 pub fn program_of(source: Str) -> Program { Program.load(assemble(source)) }
 
-pub fn program_under(rules: HouseRules, source: Str) -> Program {
-  Program.load_under(assemble_under(source, rules), rules)
+pub fn program_under(rules: HouseRules, source: Str) -> HouseProgram {
+  HouseProgram.load(assemble_under(source, rules), rules)
 }
 
 pub fn decoded(bytes: [u8]) -> List<Instruction> { decode(bytes, standard_rules()) }
@@ -26,11 +25,11 @@ pub fn example_rules() -> HouseRules {
     """)
 }
 
-pub fn has_stack_in_slots(program: Program) -> Bool {
+pub fn has_stack_in_slots(program: HouseProgram) -> Bool {
   program.parts.code.steps[0].depth is not none
 }
 
-pub fn has_state(program: Program) -> Bool { program.parts.code.has_state }
+pub fn has_state(program: HouseProgram) -> Bool { program.parts.code.has_state }
 
 pub type Request =
   | sensed(AntId, Sense)
@@ -62,9 +61,4 @@ pub Recorder is World {
     @requests.push(:house_acted(ant, number, words))
     @requests.size % 3 != 0
   }
-}
-
-pub fn did_panic(work: concurrent fn()) -> Bool {
-  tasks.isolated(work) catch _ { return true }
-  false
 }

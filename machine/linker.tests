@@ -3,7 +3,7 @@ import /tests/programs { random_program, steady_program }
 import ./program { Program }
 import ./helpers { has_stack_in_slots, has_state, program_of }
 
-fn is_in_slots(source: Str) -> Bool { has_stack_in_slots(program_of(source)) }
+fn is_in_slots(source: Str) -> Bool { has_stack_in_slots(program_of(source).loaded) }
 
 test "the stack is kept in registers if its depth is known on every path, and isn't great" {
   expect is_in_slots("again: call two, push 1, call two, drop, jump again\ntwo: push 2, drop, ret")
@@ -14,13 +14,15 @@ test "the stack is kept in registers if its depth is known on every path, and is
 
 test "calls that would multiply a program's size aren't laid out one by one" {
   doubling = List.filled_by(60, n => "f{n}: call f{n + 1}, call f{n + 1}, ret\n").join("")
-  expect program_of(doubling + "f60: ret").parts.code.steps.size == 181
+  expect program_of(doubling + "f60: ret").loaded.parts.code.steps.size == 181
 }
 
 test "a program has state if it writes its memory, or leaves a block with words on its stack" {
-  expect not has_state(program_of("a: sense random, load 3, less, jump_if a, call b, halt\nb: ret"))
+  expect not has_state(
+    program_of("a: sense random, load 3, less, jump_if a, call b, halt\nb: ret").loaded
+  )
   source = each("push 1, store 0", "push 1, dup, store_at", "push 1", "push 1, jump a\na: drop")
-  expect has_state(program_of("{source}, halt"))
+  expect has_state(program_of("{source}, halt").loaded)
 }
 
 test "padding a program doesn't buy it many more copies of its blocks" {
@@ -35,8 +37,8 @@ test "a link leads on through its block for free, or to the start of a block at 
   program = Program.load(
     if each(false, true) { steady_program(edit rng) } else { random_program(edit rng) }
   )
-  steps = program.parts.code.steps
-  var entries: List<Link> = [program.parts.code.entry]
+  steps = program.loaded.parts.code.steps
+  var entries: List<Link> = [program.loaded.parts.code.entry]
   for index, step in steps {
     if step.ends_block {
       entries.extend([step.if_true, step.if_false])
@@ -48,7 +50,7 @@ test "a link leads on through its block for free, or to the start of a block at 
 
   for link in entries {
     expect link.step() == 0 or steps[link.step() - 1].ends_block
-    expect link.cost() == program.block_at(link).cost
-    expect link.leads_to(program.step_at(link).operation)
+    expect link.cost() == program.loaded.block_at(link).cost
+    expect link.leads_to(program.loaded.step_at(link).operation)
   }
 }

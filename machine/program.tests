@@ -1,7 +1,7 @@
 import ./assembler { assemble }
 import ./instructions { Opcode }
 
-fn blocks_of(source: Str) -> List<Block> { Program.load(assemble(source)).parts.blocks }
+fn blocks_of(source: Str) -> List<Block> { Program.load(assemble(source)).loaded.parts.blocks }
 
 const countdown = """
           push 3

@@ -5,9 +5,9 @@
 import ./ant { Ant, Fuel, fares_in_one_way }
 import ./instructions { Action, Sense, Word }
 import ./processor { ask }
-import ./program { Program }
+import ./program { HouseProgram }
 import ./steps { Operation, Step }
-import ./tournament { Tournament }
+import ./tournament { Tournament, have_equal_rules }
 import ./world { AntId, World }
 
 // A world that takes its answers from a list. A proof covers every list, and so whatever a real
@@ -31,7 +31,7 @@ pub Answers is World {
 // Many small helpings leave an ant just as their total would, and it makes the same requests, as
 // long as the worlds give the same answers to the same requests.
 pub fn helpings_make_no_difference(
-  program: Program,
+  program: HouseProgram,
   helpings: [Fuel],
   edit world: Answers,
   edit other_world: Answers,
@@ -39,7 +39,7 @@ pub fn helpings_make_no_difference(
   proved require helpings.sum() <= Int.max_value()
   claim if result.0.is_answered_like(result.1) { result.0.has_fared_like(result.1) }
 
-  var sipper = Ant(program), gulper = Ant(program)
+  var sipper = Ant.from_house(program), gulper = Ant.from_house(program)
   for index, helping in helpings {
     invariant sipper.granted == helpings[..index].sum() and sipper.ran_linked_code()
 
@@ -54,17 +54,19 @@ pub fn helpings_make_no_difference(
 // So do rounds of any lengths, whatever the other ants do. An ant in a tournament fares as it would
 // alone, given the same answers, so nobody else's fault can stop it, or cost it any fuel.
 pub fn rivals_make_no_difference(
-  entrants: [Program],
+  entrants: [HouseProgram],
   ants_per_colony: Size,
+  seed: u64,
   allowances: [Fuel],
   index: Size,
   edit world: Answers,
   edit other_world: Answers,
 ) -> (Ant, Ant) {
+  proved require have_equal_rules(entrants)
   proved require index < entrants.size * ants_per_colony and allowances.sum() <= Int.max_value()
   claim if result.0.is_answered_like(result.1) { result.0.has_fared_like(result.1) }
 
-  var tournament = Tournament(entrants, ants_per_colony)
+  var tournament = Tournament.set_up(entrants, ants_per_colony, seed)
   for round, allowance in allowances {
     invariant tournament.granted == allowances[..round].sum()
     invariant index < tournament.ants.size and tournament.ants[index].ran_linked_code()
@@ -73,7 +75,7 @@ pub fn rivals_make_no_difference(
   }
 
   ant = tournament.ants[index]
-  var alone = Ant(ant.program)
+  var alone = Ant.from_house(ant.program)
   alone.run(allowances.sum(), edit other_world)
   proof if ant.is_answered_like(alone) { fares_in_one_way(ant, alone) }
   (ant, alone)

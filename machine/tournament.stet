@@ -3,7 +3,7 @@
 import ./ant { Ant, Fuel }
 import ./order { draw_order }
 import ./processor { Processor, ask }
-import ./program { Program }
+import ./program { HouseProgram, Program }
 import ./round { give_turns, may_ask }
 import ./world { AntId, World }
 
@@ -30,36 +30,20 @@ pub MixedRules is Shown {
 
 // Makes a colony for each entrant, which is numbered by the entrant's position. The seed decides
 // the order of the turns in every round, so choose it once entries have closed.
-//
-// It panics unless the entrants were loaded under equal rules. `Tournament.checked` fails instead.
 pub fn Tournament.new(entrants: [Program], ants_per_colony: Size, seed: u64 = 0) -> Tournament {
-  claim have_equal_rules(entrants)
-  claim result.ants.size == entrants.size * ants_per_colony and result.granted == 0
-  claim every ant in result.ants { ant.status is :suspended }
+  claim result.is_new_game_of(entrants.map(entrant => entrant.loaded), ants_per_colony)
 
-  // Each ant runs its own colony's program, and no two have the same id.
-  claim every i, ant in result.ants {
-    i == ant.id.number * entrants.size + ant.id.colony
-      and entrants.get(ant.id.colony) is some(entrant)
-      and identical(ant.program, entrant)
-  }
-
-  if first_with_other_rules(entrants) is some(entrant) {
-    panic("entrant {entrant}'s rules differ from entrant 0's. Tournament.checked says who that is")
-  }
-
-  var ants = List<Ant>()
-  for number in 0..ants_per_colony {
-    for colony, entrant in entrants { ants.push(Ant(entrant, AntId { colony, number })) }
-  }
-
-  Tournament { ants, seed }
+  Tournament.set_up(entrants.map(entrant => entrant.loaded), ants_per_colony, seed)
 }
 
-// The same, but it refuses a mix of rules with a failure, which names an entrant.
-pub fn Tournament.checked(entrants: [Program], ants_per_colony: Size, seed: u64 = 0) -> Tournament
-    fails MixedRules {
+// The same, for entrants that were loaded under house rules, which all have to be equal.
+pub fn Tournament.from_house(
+  entrants: [HouseProgram],
+  ants_per_colony: Size,
+  seed: u64 = 0,
+) -> Tournament fails MixedRules {
   claim succeeds == have_equal_rules(entrants)
+  claim if succeeds { result.is_new_game_of(entrants, ants_per_colony) }
   claim if fails MixedRules { entrant } {
     entrant < entrants.size
       and have_equal_rules(entrants[..entrant])
@@ -67,10 +51,26 @@ pub fn Tournament.checked(entrants: [Program], ants_per_colony: Size, seed: u64 
   }
 
   if first_with_other_rules(entrants) is some(entrant) { fail MixedRules { entrant } }
-  Tournament(entrants, ants_per_colony, seed)
+  Tournament.set_up(entrants, ants_per_colony, seed)
 }
 
-fn first_with_other_rules(entrants: [Program]) -> Size? {
+internal fn Tournament.set_up(
+  entrants: [HouseProgram],
+  ants_per_colony: Size,
+  seed: u64,
+) -> Tournament {
+  proved require have_equal_rules(entrants)
+  claim result.is_new_game_of(entrants, ants_per_colony)
+
+  var ants = List<Ant>()
+  for number in 0..ants_per_colony {
+    for colony, entrant in entrants { ants.push(Ant.from_house(entrant, AntId { colony, number })) }
+  }
+
+  Tournament { ants, seed }
+}
+
+fn first_with_other_rules(entrants: [HouseProgram]) -> Size? {
   entrants.find_where(entrant => entrant.parts.rules != entrants[0].parts.rules)
 }
 
@@ -100,7 +100,17 @@ pub fn Tournament.play_round(edit self, allowance: Fuel, edit world: any World) 
 
 // The claims above are written in these terms, which are never compiled.
 
-spec fn have_equal_rules(entrants: [Program]) -> Bool {
+// No ant has run yet. Each has its own colony's program, and no two have the same id.
+spec fn Tournament.is_new_game_of(self, entrants: [HouseProgram], ants_per_colony: Int) -> Bool {
+  @ants.size == entrants.size * ants_per_colony and @granted == 0 and every i, ant in @ants {
+    ant.status is :suspended
+      and i == ant.id.number * entrants.size + ant.id.colony
+      and entrants.get(ant.id.colony) is some(entrant)
+      and identical(ant.program, entrant)
+  }
+}
+
+pub spec fn have_equal_rules(entrants: [HouseProgram]) -> Bool {
   every one in entrants {
     every other in entrants { one.parts.rules == other.parts.rules }
   }

@@ -46,4 +46,36 @@ fn set_up(entries: [List<u8>]) -> Text {
 fn main() { Console.print(set_up([[0x35], [0x34]])) }
 END
 
+check_caller is_handed_programs "3 ants, and the first has 0 fuel" <<END
+import local/antfuel { Program, Tournament }
+
+fn sound_ones(entries: [List<u8>]) -> List<Program> {
+  var programs = List<Program>()
+  for entry in entries {
+    program = Program.load(entry) catch _ { continue }
+    programs.push(program)
+  }
+
+  programs
+}
+
+fn set_up(entries: [List<u8>]) -> Tournament {
+  claim never panics
+
+  Tournament(sound_ones(entries), 3)
+}
+
+fn first_fuel(programs: [Program]) -> Int {
+  require programs.size > 0
+  claim never panics
+
+  Tournament(programs, 3).ants[0].fuel
+}
+
+fn main() {
+  (tournament, fuel) = (set_up([[0x35], [0x02]]), first_fuel([Program.load([0x35])]))
+  Console.print("{tournament.ants.size} ants, and the first has {fuel} fuel")
+}
+END
+
 [ "$failures" = 0 ]

@@ -2,10 +2,9 @@
 
 import antfuel { Action, Ant, AntId, BannedAtByte, BannedAtLine, BlockCost, HouseRules, Program }
 import antfuel {
-  AssemblyError, MixedRules, Sense, Tournament, Word, World, assemble, assemble_under,
+  AssemblyError, HouseProgram, MixedRules, Sense, Tournament, Word, World, assemble, assemble_under,
 }
-import sim
-import /machine/helpers { did_panic, example_rules, program_under }
+import /machine/helpers { example_rules, program_under }
 
 // A world that knows nothing of house rules.
 data Plain { actions: Int = 0 }
@@ -45,7 +44,7 @@ fn Arena.note(edit self, ant: AntId, name: Str, words: [Word]) {
 
 // Returns the ant and its world after one turn under the example's rules.
 fn after_turn(source: Str, allowance: Int) -> (Ant, Arena) {
-  var ant = Ant(program_under(example_rules(), source)), world = Arena {}
+  var ant = Ant.from_house(program_under(example_rules(), source)), world = Arena {}
   ant.run(allowance, edit world)
   (ant, world)
 }
@@ -56,12 +55,12 @@ test "new senses and actions are assembled by name, and loaded at their prices" 
   bytes = assemble_under(biter, example_rules())
   expect bytes.map(byte => byte.hex(2)).join(" ")
     == "01 03 00 00 00 01 fc ff ff ff 40 09 03 11 00 41 06 40 0a 35"
-  expect Program.load_under(bytes, example_rules()).block_costs()
+  expect HouseProgram.load(bytes, example_rules()).block_costs()
     == [BlockCost { offset: 0, cost: 45 }]
 }
 
 test "the world hears their words in the order that they were pushed, once they're paid for" {
-  var ant = Ant(program_under(example_rules(), biter)), world = Arena {}
+  var ant = Ant.from_house(program_under(example_rules(), biter)), world = Arena {}
   ant.run(44, edit world)
   expect world.heard.is_empty()
 
@@ -69,13 +68,13 @@ test "the world hears their words in the order that they were pushed, once they'
   expect world.heard == ["foe_at [3, -4]", "bite [26]", "hour []"]
   expect ant.status == :halted and ant.fuel == 0 and ant.stack() == [1, 7] and ant.memory()[0] == 26
 
-  var sipper = Ant(program_under(example_rules(), biter)), sipper_world = Arena {}
+  var sipper = Ant.from_house(program_under(example_rules(), biter)), sipper_world = Arena {}
   for _ in 0..45 { sipper.run(1, edit sipper_world) }
   expect (sipper, sipper_world) == (ant, world) and after_turn(biter, 45) == (ant, world)
 }
 
 test "in a world that doesn't handle them, they give 0 at their full price" {
-  var ant = Ant(program_under(example_rules(), biter)), world = Plain {}
+  var ant = Ant.from_house(program_under(example_rules(), biter)), world = Plain {}
   ant.run(100, edit world)
   expect ant.status == :halted and ant.spent() == 45 and ant.stack() == [0, 0]
   expect world.actions == 0
@@ -99,9 +98,9 @@ test "a request's own words make room for its answer" {
 }
 
 test "a sense or an action that the rules don't have is refused" {
-  expect Program.load_under([0x40, 0x0b, 0x35], example_rules()) fails :bad_operand(0)
-  expect Program.load_under([0x41, 0x07, 0x35], example_rules()) fails :bad_operand(0)
-  expect Program.load_under([0x40, 0x0a, 0x35], example_rules()).block_costs()[0].cost == 2
+  expect HouseProgram.load([0x40, 0x0b, 0x35], example_rules()) fails :bad_operand(0)
+  expect HouseProgram.load([0x41, 0x07, 0x35], example_rules()) fails :bad_operand(0)
+  expect HouseProgram.load([0x40, 0x0a, 0x35], example_rules()).block_costs()[0].cost == 2
   expect Program.load([0x40, 0x0a, 0x35]) fails :bad_operand(0)
 
   expect assemble_under(
@@ -113,9 +112,7 @@ test "a sense or an action that the rules don't have is refused" {
 
 test "the world hears whole turns in the drawn order" {
   program = program_under(example_rules(), "go: sense hour, act bite, drop, jump go")
-  entrants = [program, program, program]
-  var tournament = each(Tournament(entrants, 2, seed: 1), Tournament.checked(entrants, 2, seed: 1))
-  var world = Arena {}
+  var tournament = Tournament.from_house([program, program, program], 2, seed: 1), world = Arena {}
   tournament.play_round(20, edit world)
   expect world.heard.is_empty()
 
@@ -127,11 +124,13 @@ test "the world hears whole turns in the drawn order" {
 
 test "an ant pays the house's prices" {
   bytes = assemble("go: push 6, push 7, mul, drop, act move, drop, act mark, drop, jump go")
-  (program, cost, actions, fuel) =
-    each((Program.load_under(bytes, example_rules()), 78, 24, 64), (Program.load(bytes), 50, 40, 0))
+  (program, cost, actions, fuel) = each(
+    (HouseProgram.load(bytes, example_rules()), 78, 24, 64),
+    (Program.load(bytes).to_house(), 50, 40, 0),
+  )
 
   expect program.block_costs() == [BlockCost { offset: 0, cost }]
-  var ant = Ant(program), world = Plain {}
+  var ant = Ant.from_house(program), world = Plain {}
   for _ in 0..100 { ant.run(10, edit world) }
   expect world.actions == actions and ant.fuel == fuel
 }
@@ -141,7 +140,7 @@ test "the dearest block that there can be is charged in full" {
   program = program_under(rules, "drop\n".repeat(65_535) + "halt")
   expect program.block_costs() == [BlockCost { offset: 0, cost: 655_360_000 }]
 
-  var ant = Ant(program), world = Plain {}
+  var ant = Ant.from_house(program), world = Plain {}
   ant.run(655_359_999, edit world)
   expect ant.status == :suspended and ant.spent() == 0
 
@@ -151,7 +150,7 @@ test "the dearest block that there can be is charged in full" {
 
 test "a banned instruction is refused, even where it can't be reached" {
   bytes: List<u8> = [0x30, 0, 0, 0x40, 8, 0x35]
-  expect Program.load_under(bytes, example_rules()) fails BannedAtByte { at: 3 }
+  expect HouseProgram.load(bytes, example_rules()) fails BannedAtByte { at: 3 }
   expect Program.load(bytes) succeeds
 
   source = "go: jump go\nsense random\nhalt"
@@ -165,37 +164,35 @@ test "a ban has a reason of its own" {
 }
 
 test "a ban on jump doesn't stop a block from running on into the next" {
-  var ant = Ant(program_under(HouseRules.parse("ban jump"), "push 0\na: jump_if a, halt"))
+  var ant =
+    Ant.from_house(program_under(HouseRules.parse("ban jump"), "push 0\na: jump_if a, halt"))
   var world = Plain {}
   ant.run(4, edit world)
   expect ant.status == :halted
 }
 
-fn halt_under(rules: Str) -> Program { program_under(HouseRules.parse(rules), "halt") }
+fn halt_under(rules: Str) -> HouseProgram { program_under(HouseRules.parse(rules), "halt") }
 
 test "programs and their ants are only equal under equal rules, even rules that they don't use" {
   plain = Program.load(assemble("halt"))
   same = halt_under(each("", "price add 1 ; as ever"))
   other = halt_under(each("price add 2", "ban add", "sense hour costs 1 takes 0"))
-  expect plain == same and Ant(plain) == Ant(same)
-  expect other != plain and other != same and Ant(other) != Ant(plain)
+  expect plain.to_house() == same and Ant(plain) == Ant.from_house(same)
+  expect other != plain.to_house() and other != same and Ant.from_house(other) != Ant(plain)
 }
 
 test "a tournament refuses a mix of rules, even with no ants, and names the first that differs" {
-  (plain, same, other) =
-    (Program.load([0x35]), halt_under("price add 1 ; as ever"), halt_under("price add 2"))
+  (plain, same, other) = (
+    Program.load([0x35]).to_house(),
+    halt_under("price add 1 ; as ever"),
+    halt_under("price add 2"),
+  )
   count = each(0, 1, 3)
-  expect Tournament([plain, same], count).ants.size == 2 * count
-  expect Tournament.checked([other, halt_under("price add 2")], count).ants.size == 2 * count
-  expect Tournament.checked([], count) succeeds
+  expect Tournament.from_house([plain, same], count).ants.size == 2 * count
+  expect Tournament.from_house([other, halt_under("price add 2")], count).ants.size == 2 * count
+  expect Tournament.from_house([], count) succeeds
 
-  expect Tournament.checked([plain, same, other], count) fails MixedRules { entrant: 2 }
-  expect Tournament.checked([other, plain, same, other], count) fails MixedRules { entrant: 1 }
+  expect Tournament.from_house([plain, same, other], count) fails MixedRules { entrant: 2 }
+  expect Tournament.from_house([other, plain, same, other], count) fails MixedRules { entrant: 1 }
   expect "{MixedRules { entrant: 2 }}" == "entrant 2's rules differ from entrant 0's"
-}
-
-test "the constructor that can't fail refuses a mix with a panic" {
-  sim.allow_panics(1)
-  (entrants, count) = ([halt_under(""), halt_under(""), halt_under("price add 2")], each(0, 1))
-  expect did_panic(() => { _ = Tournament(entrants, count) })
 }

@@ -1,7 +1,7 @@
 // Makes house rules at random, for both the package and the model, and programs that use them.
 
 import antfuel {
-  Action, Ant, BannedAtByte, BannedAtLine, HouseRules, Program, Sense, assemble_under,
+  Action, Ant, BannedAtByte, BannedAtLine, HouseProgram, HouseRules, Program, Sense, assemble_under,
 }
 import random { Rng }
 import /machine/helpers { Recorder, has_stack_in_slots, has_state }
@@ -83,8 +83,8 @@ test "the entries make each kind of new request, however they're translated" {
   var rng = random.new(1), kinds = Set<(Text, Bool, Bool, Int)>()
   for _ in 0..100 {
     trial = random_trial(edit rng)
-    for program in trial.entries.map(bytes => Program.load_under(bytes, trial.rules)) {
-      var ant = Ant(program), world = Recorder {}
+    for program in trial.entries.map(bytes => HouseProgram.load(bytes, trial.rules)) {
+      var ant = Ant.from_house(program), world = Recorder {}
       ant.run(2000, edit world)
       for request in world.requests {
         (kind, count) = match request {
@@ -115,14 +115,14 @@ test "each standard instruction is priced, and banned, apart from all the others
 
     source = "top: {other} {operand}\n{if name == "ret" { "halt" } else { "ret" }}"
     bytes = assemble_under(source, dear)
-    cost = Program.load_under(bytes, dear).block_costs()[0].cost
+    cost = HouseProgram.load(bytes, dear).block_costs()[0].cost
     if other == name {
       expect cost >= 9999
       expect assemble_under(source, strict) fails BannedAtLine { line: 1 }
-      expect Program.load_under(bytes, strict) fails BannedAtByte { at: 0 }
+      expect HouseProgram.load(bytes, strict) fails BannedAtByte { at: 0 }
     } else {
       expect cost == Program.load(bytes).block_costs()[0].cost
-      expect Program.load_under(assemble_under(source, strict), strict) succeeds
+      expect HouseProgram.load(assemble_under(source, strict), strict) succeeds
     }
   }
 }

@@ -1,9 +1,12 @@
 // Tries the rules in NOTES.md on generated programs, through the package's public names.
 
-import antfuel { Action, Ant, AntId, Program, Sense, Tournament, Word, World, assemble }
+import antfuel {
+  Action, Ant, AntId, HouseProgram, Program, Sense, Tournament, Word, World, assemble,
+}
 import random { Rng }
 import sim
-import /machine/helpers { Recorder, Request, did_panic, has_stack_in_slots, has_state }
+import tasks
+import /machine/helpers { Recorder, Request, has_stack_in_slots, has_state }
 import ./houses { random_trial }
 import ./model { House, Model, is_sound, order_of_turns }
 import ./programs { forgetful_program, random_program, steady_program, tricky_program }
@@ -14,22 +17,22 @@ test "many small helpings reach the same state as their total" (seed: u64, helpi
     if each(false, true) { steady_program(edit rng) } else { random_program(edit rng) }
   )
 
-  expect_helpings_like_total(program, helpings)
+  expect_helpings_like_total(Ant(program), helpings)
 }
 
 test "so they do under house rules" (seed: u64, helpings: List<u8>) {
   var rng = random.new(seed)
   trial = random_trial(edit rng)
-  program = Program.load_under(trial.entries[rng.below(4)], trial.rules)
-  expect_helpings_like_total(program, helpings)
+  program = HouseProgram.load(trial.entries[rng.below(4)], trial.rules)
+  expect_helpings_like_total(Ant.from_house(program), helpings)
 }
 
-fn expect_helpings_like_total(program: Program, helpings: [u8]) {
-  var sipper = Ant(program), sipper_world = Recorder {}
+fn expect_helpings_like_total(ant: Ant, helpings: [u8]) {
+  var sipper = copy ant, sipper_world = Recorder {}
   for helping in helpings { sipper.run(helping, edit sipper_world) }
   for _ in 0..1000 { sipper.run(1, edit sipper_world) }
 
-  var gulper = Ant(program), gulper_world = Recorder {}
+  var gulper = copy ant, gulper_world = Recorder {}
   gulper.run(helpings.sum(helping => Int(helping)) + 1000, edit gulper_world)
   expect sipper == gulper and sipper_world == gulper_world
 }
@@ -60,11 +63,11 @@ fn expect_alike(ant: Ant, model: Model) {
 
 // Runs a program on both machines, and compares them after every turn.
 fn ant_checked_against_model(bytes: [u8], edit rng: Rng) -> Ant {
-  checked_against(Model { bytes }, Program.load(bytes), edit rng)
+  checked_against(Model { bytes }, Ant(Program.load(bytes)), edit rng)
 }
 
-fn checked_against(take model: Model, program: Program, edit rng: Rng) -> Ant {
-  var ant = Ant(program), ant_world = Recorder {}, model_world = Recorder {}
+fn checked_against(take model: Model, take ant: Ant, edit rng: Rng) -> Ant {
+  var ant_world = Recorder {}, model_world = Recorder {}
   for _ in 0..12 {
     allowance = rng.below(if rng.chance(0.5) { 10 } else { 800 })
     ant.run(allowance, edit ant_world)
@@ -103,17 +106,17 @@ test "so does any of those under house rules, and the world hears just its words
   var rng = random.new(seed)
   trial = random_trial(edit rng)
   for bytes in trial.entries {
-    program = Program.load_under(bytes, trial.rules)
-    _ = checked_against(Model { bytes, house: trial.house }, program, edit rng)
+    program = HouseProgram.load(bytes, trial.rules)
+    _ = checked_against(Model { bytes, house: trial.house }, Ant.from_house(program), edit rng)
   }
 }
 
 test "the programs that are compared with the model are translated in every way" {
   var rng = random.new(1), random_count = 0, steady_count = 0, stateful_count = 0
   for _ in 0..100 {
-    random_count += Int(has_stack_in_slots(Program.load(random_program(edit rng))))
-    steady_count += Int(has_stack_in_slots(Program.load(steady_program(edit rng))))
-    stateful_count += Int(has_state(Program.load(forgetful_program(edit rng))))
+    random_count += Int(has_stack_in_slots(Program.load(random_program(edit rng)).to_house()))
+    steady_count += Int(has_stack_in_slots(Program.load(steady_program(edit rng)).to_house()))
+    stateful_count += Int(has_state(Program.load(forgetful_program(edit rng)).to_house()))
   }
 
   expect random_count <= 60 and steady_count >= 75 and stateful_count <= 40
@@ -153,25 +156,27 @@ test "a tournament goes as it would if each ant were counted by the instruction,
     assemble(recursive),
   ]
   programs = entrants.map(bytes => Program.load(bytes))
-  expect_tournament_like_models(programs, entrants, House {}, seed, edit rng)
+  tournament = Tournament(programs, colony_size(edit rng), seed)
+  expect_tournament_like_models(tournament, entrants, House {}, seed, edit rng)
 }
 
 test "so does one under house rules" (seed: u64) {
   var rng = random.new(seed)
   trial = random_trial(edit rng)
-  programs = trial.entries.map(bytes => Program.load_under(bytes, trial.rules))
-  expect_tournament_like_models(programs, trial.entries, trial.house, seed, edit rng)
+  programs = trial.entries.map(bytes => HouseProgram.load(bytes, trial.rules))
+  tournament = Tournament.from_house(programs, colony_size(edit rng), seed)
+  expect_tournament_like_models(tournament, trial.entries, trial.house, seed, edit rng)
 }
 
+fn colony_size(edit rng: Rng) -> Size { [2, 16, 16, 70][rng.below(4)] }
+
 fn expect_tournament_like_models(
-  programs: [Program],
+  take tournament: Tournament,
   entries: [List<u8>],
   house: House,
   seed: u64,
   edit rng: Rng,
 ) {
-  ants_per_colony = [2, 16, 16, 70][rng.below(4)]
-  var tournament = Tournament(programs, ants_per_colony, seed)
   var models =
     tournament.ants.map(ant => Model { bytes: entries[ant.id.colony], house, id: ant.id })
   var ants_world = Recorder {}, models_world = Recorder {}
@@ -273,7 +278,7 @@ test "under house rules, it's loaded exactly when it's sound and they allow all 
     var damaged = copy bytes
     damaged[rng.below(bytes.size)] +%= 1
     for entry in [copy bytes, damaged] {
-      _ = Program.load_under(entry, trial.rules) catch _ {
+      _ = HouseProgram.load(entry, trial.rules) catch _ {
         expect not is_sound(entry, trial.house)
         continue
       }
@@ -299,4 +304,9 @@ test "fuel past an ant's limit is refused with a panic, and fuel up to it isn't"
   })
 
   expect in_turns == (excess > 0) and in_rounds == (excess > 0)
+}
+
+fn did_panic(work: concurrent fn()) -> Bool {
+  tasks.isolated(work) catch _ { return true }
+  false
 }
