@@ -35,12 +35,17 @@ demo/ is a whole tournament to start from, with a meadow and four entrants. Buil
 |-|-|
 | `assemble(text)` | Returns a program's bytes, or fails with the line and the mistake. |
 | `Program.load(bytes)` | Checks and prepares a program, or fails with a `LoadError`. |
+| `HouseRules.parse(text)` | Reads [house rules](#house-rules), or fails with a `RulesError`, which has the first bad line and the mistake. |
+| `assemble_under(text, rules)`, `HouseProgram.load(bytes, rules)` | Assemble and load under those rules. They can also fail with `BannedAtLine` and `BannedAtByte`. |
+| `program.to_house()` | Turns a `Program` into the `HouseProgram` that an empty text's rules would give. |
+| `rules.sense_number(name)`, `rules.action_number(name)` | Return the number of a sense or an action, or none. |
 | `program.block_costs()` | Lists where each block starts, and what it costs. |
 | `Ant(program, id)` | Makes an ant, if you'd rather arrange the turns yourself. |
 | `ant.run(allowance, edit world)` | Adds fuel, and runs the ant until it stops or can't pay. |
 | `ant.status` | `:suspended`, `:halted` or `:faulted(fault, at)`. There are also `fuel`, `granted`, `spent()`, `position()`, `stack()` and `memory()`. |
-| `ant == other` | Is true just when they have the same program, id, status, `granted`, `fuel`, position, stack and memory, and, if they're still suspended, the same calls to return from. |
+| `ant == other` | Is true just when they have the same program, id, status, `granted`, `fuel`, position, stack and memory, and, if they're still suspended, the same calls to return from. Programs are the same if their instructions and their rules are. |
 | `Tournament(entrants, ants_per_colony, seed)` | Makes a colony for each program. Read its ants in `tournament.ants`. The seed is a `u64`, and is 0 if it's left out. |
+| `Ant.from_house(program, id)`, `Tournament.from_house(entrants, ants_per_colony, seed)` | Make an ant or a tournament of `HouseProgram`s. The tournament fails with `MixedRules` unless their rules are all equal, and that names the first entrant whose rules differ from entrant 0's. |
 | `tournament.play_round(allowance, edit world)` | Gives every ant one turn, in an order that's drawn from the seed. |
 
 ## The order of turns
@@ -87,6 +92,72 @@ A word is a signed 32-bit integer, and arithmetic wraps. Each ant has its own st
 - **Loading refuses** a jump or a call that doesn't land on the start of an instruction, an unknown opcode, sense or action, an instruction that's cut short, a program that doesn't end with `jump`, `ret` or `halt`, an empty one, and one of over 65,536 bytes, which is as far as a jump can reach.
 - **A fault** is popping an empty stack, pushing on a full one, a 65th nested call or a `ret` with no call. It stops that ant for good.
 
+## House rules
+An organiser can publish rules as text, to change prices, ban instructions, and add senses and actions:
+
+```stet
+import local/antfuel { Action, AntId, Sense, Tournament, Word, World }
+import local/antfuel { HouseProgram, HouseRules, assemble_under }
+
+const published = """
+  price act move 50 ; walking is dear
+  ban sense random
+  sense foe_at costs 8 takes 2
+  act bite costs 30 takes 1
+  """
+
+// A world with a foe on every square, whose number is made from its place.
+data Arena { rules: HouseRules, bites: List<Text> = [] }
+
+Arena is World {
+  fn sense(edit self, _ant: AntId, _sense: Sense) -> Word { 0 }
+
+  fn act(edit self, _ant: AntId, _action: Action) -> Bool { true }
+
+  // An entrant chooses the words, so they may be anything. This arithmetic wraps.
+  fn house_sense(edit self, _ant: AntId, number: u8, words: [Word]) -> Word {
+    if number == @rules.sense_number("foe_at") { 10 *% words[0] +% words[1] } else { 0 }
+  }
+
+  fn house_act(edit self, ant: AntId, number: u8, words: [Word]) -> Bool {
+    if number != @rules.action_number("bite") { return false }
+    @bites.push("colony {ant.colony} bit {words[0]}")
+    true
+  }
+}
+
+fn main() {
+  rules = HouseRules.parse(published)
+  entrants = [
+    "push 3, push -4, sense foe_at, act bite, halt",  // 41 fuel
+    "act move, push 7, act bite, halt",               // 82
+  ].map(source => HouseProgram.load(assemble_under(source, rules), rules))
+
+  var tournament = Tournament.from_house(entrants, ants_per_colony: 1), arena = Arena { rules }
+  for _ in 0..10 { tournament.play_round(10, edit arena) }
+  Console.print(arena.bites.join(", "))  // colony 0 bit 26, colony 1 bit 7
+}
+```
+
+A line holds one rule or none, and may end in a `; comment`. Lines end at LF or CR LF, and spaces or tabs separate words. Any other text is refused.
+
+| Rule | What it does |
+|-|-|
+| `price INSTRUCTION FUEL` | Changes a standard instruction's price. |
+| `ban INSTRUCTION` | Forbids one. An entry that has it is refused, even where it can't be reached. |
+| `sense NAME costs FUEL takes WORDS` | Adds a sense. They're numbered from 9, in the order of their lines, up to 255. |
+| `act NAME costs FUEL takes WORDS` | Adds an action. They're numbered from 6 in the same way. |
+
+- **INSTRUCTION** has no operand, as in `mul` or `push`, except that each standard sense and action stands alone, as in `act move`. Only one line may price or ban each.
+- **FUEL** is 1 to 10,000, and **WORDS** is 0 to 2, in plain decimal digits.
+- **A NAME** is a lowercase ASCII letter, and then any of those, digits or underscores. No two senses share one, nor do two actions, standard or banned ones included. An entry uses it like a standard one, as in `sense foe_at`.
+- **Blocks** start where they always do, and cost the house's prices.
+- **A new sense or action pops its words,** and the world's `house_sense` or `house_act` gets them in the order in which they were pushed. The ant gets the answer, or 1 or 0 for an action. Too few words is an underflow, and no room for the answer is an overflow. The world then hears nothing of that request.
+- **A world can leave out `house_sense` and `house_act`.** The new requests then give 0, at their full price.
+- **Rules are equal** just when they have the same prices and bans, and new senses and actions with the same names, numbers and counts of words. An empty text gives the rules of `assemble` and `Program.load`.
+- **A tournament's entrants all have to be loaded under equal rules,** even if it has no ants. Bytes don't say which rules they were assembled under, so assemble and load with the same ones.
+- **A `HouseProgram`** has `block_costs()` and `==`, as a `Program` does. To compare the two kinds or enter them in one tournament, call `to_house()` on the `Program`.
+
 ## Speed
 bench/ plays eight colonies of 125 ants, half foragers and half planners, until each ant has had a million fuel. Build and run it with `stet build bench/main.stet -o tmp/bench && tmp/bench`. test/full_size.stet runs 100 million instructions across 1,000 ants. These are their times on one core of a shared Xeon when it's quiet, and they're up to half as long again when it's busy:
 
@@ -103,18 +174,26 @@ bench/ peaks at 1.5 MB. An ant takes 64 bytes, and 1.3 KB more if its program wr
 - **In short turns, the ants' calculations are sorted by operation** (machine/round.stet), so that the host has few branches to guess. The world still hears every request in the order of the turns.
 
 ## What's proved
+All of this holds under any house rules.
+
+**House rules**
+- Reading any text as rules ends, without a panic.
+- With no house rules, a program may have just the standard instructions, at their standard prices.
+- All of a tournament's ants have equal rules. `Tournament.from_house` refuses just the mixes, and names the first entrant that differs.
+- A world only hears senses and actions that the ant's rules have and don't ban, each with as many words as its rule takes. That those are the words that the ant pushed is only tested.
+
 **Loading**
 - Loading any bytes ends, without a panic.
-- They're accepted unless they're something that "The machine" says loading refuses.
-- If they're accepted, the program has just the instructions and operands that they hold. Every jump and call lands on the start of an instruction, and the last instruction is `jump`, `ret` or `halt`.
-- Each instruction is in exactly one block, and blocks start just where "The machine" says. A block's cost is the sum of its instructions' prices, and no block is free.
+- They're accepted unless they're something that "The machine" says loading refuses, or have an instruction that the rules ban.
+- If they're accepted, the program has just the instructions and operands that they hold, and the rules allow each of them. Every jump and call lands on the start of an instruction, and the last instruction is `jump`, `ret` or `halt`.
+- Each instruction is in exactly one block, and blocks start just where "The machine" says. A block's cost is the sum of its instructions' prices under the rules, and no block is free.
 - A jump or a call leads to the block at its target, and a branch to that block or the next one. That holds for the steps that an ant really runs too, unless it faults first, and only a block that ends with `halt` can halt it.
 
 **Turns and rounds,** for both `ant.run` and `tournament.play_round`
 - Every turn and every round ends, without a panic, whatever the programs are and whatever the world answers.
 - No step of a block runs until the block's whole cost has been paid, and nothing else is ever charged. The rest of the fuel is kept.
 - No ant is left waiting at a block that it could pay for. One that has stopped, or still can't pay, only gains the allowance: nothing else about it changes, and the world doesn't hear from it.
-- Many small helpings leave an ant just as their total would, having made the same requests, if the world gives the same answers to the same requests.
+- Many small helpings leave an ant just as their total would, having made the same requests with the same words, if the world gives the same answers to the same requests.
 - An ant in a tournament fares just as it would alone, with the same total and the same answers. So a rival's fault can't stop it or cost it fuel, and it can't see what a rival left in a borrowed processor.
 - Each colony runs its own entrant's program. All the ants have always been given the same fuel, and each round adds exactly its allowance to each of them, whatever the seed.
 
@@ -122,8 +201,9 @@ The proofs about fuel go by way of machine/replay.stet, a plain machine that run
 
 ### Where the proofs stop
 - **They're about a block's steps, and not about what its instructions mean.** A step that added where it should multiply would keep every claim.
+- **They take the rules as they were read.** The claims ask `HouseRules.ruling_on` what an instruction costs and whether it's allowed, as the code does. That its answers are those of the text is only tested.
 - **They take the world's own code to return without a panic,** and memory not to run out. The laws in machine/proved.stet are proved for a world that answers from any list. The other claims are proved for that one too, and for the worlds in bench/, demo/ and test/full_size.stet.
-- **They know what the world was asked and what it answered from a record** that `Processor.execute` keeps for them, beside its calls of `ask`. It's proved that `ask` passes on one request and its answer unchanged, and that `ant.run` has no other way to the world. Only the tests show that the record leaves out no call of `ask`, and that a round, which runs each ant with the same code, adds no way of its own.
+- **They know what the world was asked and what it answered from a record** that `Processor.execute` keeps for them, beside its calls of `ask`. It's proved that `ask` passes on one request, its words and its answer unchanged, and that `ant.run` has no other way to the world. Only the tests show that the record leaves out no call of `ask` and has the same words, and that a round, which runs each ant with the same code, adds no way of its own.
 
 Run `stet prove` in the package, or `stet prove deps` in a project that has added it (slow/prove_deps.sh checks that). A project's own release proves just the claims that it relies on.
 
@@ -133,12 +213,13 @@ To prove that your own program can't panic or hang in the package, put `claim ne
 - An ant is given at most 2^63 - 1 fuel in its life. A turn or a round that would pass that panics before it changes anything.
 
 ## What's only tested
-- What each instruction does, which way a branch goes, which call a `ret` goes back to, and that an ant faults just when and where it should. Random programs are compared after every turn with a plain machine that counts one instruction at a time (tests/model.tests). Plain tests add the dearest blocks, the longest code and every cell of memory.
+- What each instruction does, which way a branch goes, which call a `ret` goes back to, and that an ant faults just when and where it should. Random programs are compared after every turn with a plain machine that counts one instruction at a time (tests/model.tests), with no house rules and with random ones. Plain tests add the dearest blocks, the longest code and every cell of memory.
 - The world hears each ant's turn in one piece, in the order that "The order of turns" gives. A round leaves the world as the plain machine's turns in that order would, and tournaments of nine sizes are tried from every first ant in both directions. Equal colonies win about equal shares of a race.
 - When two ants are equal. Ants that get different answers are compared in pairs, and so are their plain machines.
 - A refused program gets the right error.
+- What a text of rules means, which texts are refused and why, and when two sets of rules are equal.
 - Each instruction has the byte, the operand and the price that "The machine" gives it. The proofs take those from machine/instructions.stet, as the code does.
 - What `position()`, `stack()`, `memory()` and `block_costs()` report.
 - The time to load a program is in proportion to its size. test/loading_time.stet tries 70 awkward programs of the largest size.
 - The assembler.
-- A program that imports the package can be proved and released, whichever parts it uses, unless it has one of those two `must` lines. test/callers.sh and test/each_part.sh try that in new projects.
+- A program that imports the package can be proved and released, whichever parts it uses, unless it has one of those two `must` lines. test/callers.sh, test/house_callers.sh and test/each_part.sh try that in new projects, and run the example of house rules as it's shown.

@@ -78,4 +78,39 @@ fn main() {
 }
 END
 
+check_caller has_house_rules "2 ants spent 30" <<END
+import local/antfuel { Action, AntId, Fuel, Sense, Tournament, Word, World }
+import local/antfuel { HouseProgram, HouseRules, assemble_under }
+
+data Still {}
+
+Still is World {
+  fn sense(edit self, _ant: AntId, _sense: Sense) -> Word { 0 }
+
+  fn act(edit self, _ant: AntId, _action: Action) -> Bool { true }
+}
+
+fn load(text: Str, entry: Str) -> HouseProgram {
+  claim never panics
+  claim terminates
+
+  rules = HouseRules.parse(text)
+  HouseProgram.load(assemble_under(entry, rules), rules)
+}
+
+fn play(entrants: [HouseProgram], allowance: Fuel) -> Tournament {
+  claim never panics
+  claim terminates
+
+  var tournament = Tournament.from_house(entrants, 2), world = Still {}
+  tournament.play_round(allowance, edit world)
+  tournament
+}
+
+fn main() {
+  ants = play([load("act bite costs 13 takes 1", "push 1, act bite, halt")], 100).ants
+  Console.print("{ants.size} ants spent {ants.sum(ant => ant.spent())}")
+}
+END
+
 [ "$failures" = 0 ]

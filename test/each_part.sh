@@ -3,22 +3,10 @@
 #
 # A release proves the package's claims again, for just the code that the program builds, so it can
 # fail where the package's own proofs pass. Each caller here builds as little as it can: nothing at
-# all, or one public call and what that needs. Give each new public call a line.
+# all, or one public call and what that needs. Give each new public call a line, here or in
+# house_callers.sh.
 
 . test/support/caller.sh
-
-# Usage: check_part NAME IMPORTS VALUE OUTPUT [DECLARATIONS]
-check_part() {
-  check_caller "$1" "$4" <<END
-import local/antfuel { $2 }
-${5-}
-
-fn main() {
-  value = $3
-  Console.print("{value}")
-}
-END
-}
 
 halt='Program.load([0x35])'
 world='Action, AntId, Sense, Word, World'

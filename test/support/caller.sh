@@ -42,3 +42,16 @@ release_and_run() (
     out/caller >printed &&
     cat printed
 )
+
+# Usage: check_part NAME IMPORTS VALUE OUTPUT [DECLARATIONS]
+check_part() {
+  check_caller "$1" "$4" <<END
+import local/antfuel { $2 }
+${5-}
+
+fn main() {
+  value = $3
+  Console.print("{value}")
+}
+END
+}
