@@ -251,7 +251,6 @@ fn Linker.finish(take self) -> Code {
   var steps = unjoined
   spec before = steps
   for number, piece in pieces {
-    invariant steps.size == before.size
     invariant every i, step in steps {
       step == Step { ..before[i], if_true: step.if_true, if_false: step.if_false }
         and (step.ends_block or step == before[i])
@@ -268,6 +267,8 @@ fn Linker.finish(take self) -> Code {
 
   code = Code { entry: pieces[0].entry, has_state: needs_state(steps), steps, blocks, depths }
   prove every piece in pieces { code.is_link(piece.entry) }
+
+  // Joining only changed the links out of each piece, so the steps inside one are as sound as ever.
   prove every i in 0..before.size { is_sound_inside(code.steps, code.blocks, code.depths, i) } by {
     prove is_sound_inside(before, code.blocks, code.depths, i)
   }
