@@ -1,7 +1,7 @@
 # Notes
 
 ## Open questions about the spec
-- **Is a second type of program acceptable?** A tournament has to refuse a mix of rules, and today's callers have to build and prove unchanged. If `Tournament(…)` could fail, callers that list their failures wouldn't build, and if it could panic, those that claim `never panics` wouldn't prove. So a `Program` has no house rules, and a `HouseProgram` has any. In the ticket's case 7, the first program needs `to_house()` before it's compared with the others or joins their tournament.
+- **Should a price that's scaled to 0 be refused, or raised to 1?** The ticket's rounding gives 0 for anything under a half, as `scale thinking 49` does for `push`. But free instructions would break rule 2: under `scale thinking 24`, `go: jump go` would never end its turn. Nor can a price of 0 be written out, as rule 16 needs. So such a text is refused at its `scale` line, like one that goes over 10,000. Raising the price to 1 would accept it, but would silently charge what the text doesn't say. To make thinking that cheap, scale the senses, the actions and the allowance up instead.
 
 ## Rules that must always hold
 These hold under any house rules.
@@ -21,6 +21,7 @@ These hold under any house rules.
 13. All the entrants of a tournament play under equal rules.
 14. My world hears only requests that the rules allow, paid for at the house's prices, with just the words that the ant gave.
 15. No text can crash the reading of rules.
+16. A game under scaled prices is the same game as under those prices written out one by one.
 
 ## Other rules
 - Every entrant fields the same number of ants, and every ant gets the same fuel. A stopped ant's fuel isn't passed to its sisters.
@@ -33,5 +34,7 @@ These hold under any house rules.
 - An ant can be given at most 2^63 - 1 fuel in its life. Going past that is the organiser's mistake, and panics before anything changes.
 - Code that can't be reached is checked at loading like any other, and its jumps' targets start blocks.
 - A number in house rules may start with zeros. A comma doesn't separate rules or their words, so a rule with one is refused.
+- A banned instruction has no price, so it can't be what takes a `scale` line out of range.
+- If one `scale` line takes a price to 0 and another takes one over 10,000, the text is refused at the one that goes over, whichever comes first.
 - A ban is on what an entry's bytes hold. With `jump` banned, a block still runs on into the next one. Rules that ban every way to end a program are accepted, and no entry loads under them.
 - An instruction that's banned and also malformed is refused as malformed.
