@@ -35,7 +35,7 @@ demo/ is a whole tournament to start from, with a meadow and four entrants. Buil
 |-|-|
 | `assemble(text)` | Returns a program's bytes, or fails with the line and the mistake. |
 | `Program.load(bytes)` | Checks and prepares a program, or fails with a `LoadError`. |
-| `HouseRules.parse(text)` | Reads [house rules](#house-rules), or fails with a `RulesError`, which has the first bad line and the mistake. |
+| `HouseRules.parse(text)` | Reads [house rules](#house-rules), or fails with a `RulesError`, which has the line and the mistake. |
 | `assemble_under(text, rules)`, `HouseProgram.load(bytes, rules)` | Assemble and load under those rules. They can also fail with `BannedAtLine` and `BannedAtByte`. |
 | `program.to_house()` | Turns a `Program` into the `HouseProgram` that an empty text's rules would give. |
 | `rules.sense_number(name)`, `rules.action_number(name)` | Return the number of a sense or an action, or none. |
@@ -93,7 +93,7 @@ A word is a signed 32-bit integer, and arithmetic wraps. Each ant has its own st
 - **A fault** is popping an empty stack, pushing on a full one, a 65th nested call or a `ret` with no call. It stops that ant for good.
 
 ## House rules
-An organiser can publish rules as text, to change prices, ban instructions, and add senses and actions:
+An organiser can publish rules as text, to change or scale prices, ban instructions, and add senses and actions:
 
 ```stet
 import local/antfuel { Action, AntId, Sense, Tournament, Word, World }
@@ -145,16 +145,20 @@ A line holds one rule or none, and may end in a `; comment`. Lines end at LF or 
 |-|-|
 | `price INSTRUCTION FUEL` | Changes a standard instruction's price. |
 | `ban INSTRUCTION` | Forbids one. An entry that has it is refused, even where it can't be reached. |
+| `scale GROUP PERCENT` | Makes each price in a group that percentage of what it would be without the line. |
 | `sense NAME costs FUEL takes WORDS` | Adds a sense. They're numbered from 9, in the order of their lines, up to 255. |
 | `act NAME costs FUEL takes WORDS` | Adds an action. They're numbered from 6 in the same way. |
 
 - **INSTRUCTION** has no operand, as in `mul` or `push`, except that each standard sense and action stands alone, as in `act move`. Only one line may price or ban each.
-- **FUEL** is 1 to 10,000, and **WORDS** is 0 to 2, in plain decimal digits.
+- **GROUP** is `senses`, `actions` or `thinking`. The first two cover every sense or every action, standard or new, and `thinking` covers all the other instructions. Only one line may scale each.
+- **FUEL** is 1 to 10,000, **PERCENT** is 1 to 1,000, and **WORDS** is 0 to 2, in plain decimal digits.
+- **Scaling** rounds each price by itself to the nearest whole number, with halves going up, so under `scale thinking 250`, `push` costs 3 and `jump` 5. It also scales the prices that earlier or later lines give. What's banned stays banned.
+- **A scaled price has to be 1 to 10,000 too.** If every line is sound in itself, the text is refused at the first `scale` line that takes a price over 10,000, or if none does, at the first that rounds one to 0. So at the standard prices, the lowest percentages are 50 for `thinking`, 10 for `senses` and 3 for `actions`.
 - **A NAME** is a lowercase ASCII letter, and then any of those, digits or underscores. No two senses share one, nor do two actions, standard or banned ones included. An entry uses it like a standard one, as in `sense foe_at`.
 - **Blocks** start where they always do, and cost the house's prices.
 - **A new sense or action pops its words,** and the world's `house_sense` or `house_act` gets them in the order in which they were pushed. The ant gets the answer, or 1 or 0 for an action. Too few words is an underflow, and no room for the answer is an overflow. The world then hears nothing of that request.
 - **A world can leave out `house_sense` and `house_act`.** The new requests then give 0, at their full price.
-- **Rules are equal** just when they have the same prices and bans, and new senses and actions with the same names, numbers and counts of words. An empty text gives the rules of `assemble` and `Program.load`.
+- **Rules are equal** just when they have the same prices and bans, and new senses and actions with the same names, numbers and counts of words. It makes no difference whether a price was scaled or written out. An empty text gives the rules of `assemble` and `Program.load`.
 - **A tournament's entrants all have to be loaded under equal rules,** even if it has no ants. Bytes don't say which rules they were assembled under, so assemble and load with the same ones.
 - **A `HouseProgram`** has `block_costs()` and `==`, as a `Program` does. To compare the two kinds or enter them in one tournament, call `to_house()` on the `Program`.
 

@@ -1,5 +1,5 @@
-// An organiser's house rules: prices and bans for the standard instructions, and new senses and
-// actions.
+// An organiser's house rules: prices and bans for the standard instructions, new senses and
+// actions, and percentages that scale whole groups of prices.
 
 must not panic
 
@@ -41,6 +41,15 @@ type Change = unchanged | priced(Price) | banned
 // A new sense or action. They're numbered on from the standard ones.
 data Addition { name: Text, price: Price, takes: WordCount }
 
+// A `scale` line. It's applied once every line has been read, and the book only keeps its results.
+data Scale { line: Int, group: Group, percent: Percent }
+
+type Group = senses | actions | thinking
+
+const max_percent = 1000
+
+type Percent = Int where 1 <= it <= max_percent
+
 // What the rules say of an instruction.
 pub type Ruling = allowed(price: Price, takes: WordCount) | banned | unknown
 
@@ -54,6 +63,11 @@ pub type RuleMistake =
   | bad_name
   | repeated_name
   | too_many
+  | unknown_group
+  | repeated_group
+  | bad_percent
+  | scaled_too_high
+  | scaled_to_zero
 
 // Lines are numbered from 1.
 pub data RulesError { line: Int, mistake: RuleMistake }
@@ -61,10 +75,10 @@ pub data RulesError { line: Int, mistake: RuleMistake }
 pub RulesError is Shown {
   fn text(self) -> Text {
     reason = match @mistake {
-      :unknown_rule => "a rule has to start with price, ban, sense or act"
+      :unknown_rule => "a rule has to start with price, ban, scale, sense or act"
       :wrong_form => {
         "a rule has to be \"price INSTRUCTION FUEL\", \"ban INSTRUCTION\", "
-          + "or sense or act and then \"NAME costs FUEL takes WORDS\""
+          + "\"scale GROUP PERCENT\", or sense or act and then \"NAME costs FUEL takes WORDS\""
       }
       :unknown_instruction => "that isn't a standard instruction, such as mul, push or act move"
       :repeated_instruction => "an earlier line prices or bans that instruction"
@@ -73,6 +87,11 @@ pub RulesError is Shown {
       :bad_name => "a name has to be a lowercase letter, and then any of those, digits or _"
       :repeated_name => "that name is already in use"
       :too_many => "senses and actions can only be numbered up to 255"
+      :unknown_group => "a group has to be senses, actions or thinking"
+      :repeated_group => "an earlier line scales that group"
+      :bad_percent => "a percentage has to be from 1 to {max_percent}, in plain digits"
+      :scaled_too_high => "that takes a price over {max_price}"
+      :scaled_to_zero => "that rounds a price down to 0, and no instruction may be free"
     }
 
     "line {@line}: {reason}"
@@ -84,11 +103,20 @@ pub fn HouseRules.parse(source: Str) -> HouseRules fails RulesError {
   claim terminates
   claim never panics
 
-  var book = Book {}, is_settled = [false; change_count]
+  var book = Book {}, is_settled = [false; change_count], scales = List<Scale>()
   for index, text in source.lines() {
     (rule, _) = text.cut(';')
-    book.read_rule(rule.words().list(), edit is_settled) catch mistake {
-      fail RulesError { line: index + 1, mistake }
+    line = index + 1
+    book.read_rule(rule.words().list(), line, edit is_settled, edit scales) catch mistake {
+      fail RulesError { line, mistake }
+    }
+  }
+
+  // The lines that raise prices go first, in their order, so that a price that's too high is
+  // reported ahead of one that's 0.
+  for scale in scales.sorted_by(scale => scale.percent < 100) {
+    book.scale(scale.group, scale.percent) catch mistake {
+      fail RulesError { line: scale.line, mistake }
     }
   }
 
@@ -116,25 +144,39 @@ pub fn HouseRules.sense_number(self, name: Str) -> u8? { u8.of(try @book.number_
 // The same, of an action.
 pub fn HouseRules.action_number(self, name: Str) -> u8? { u8.of(try @book.number_of(:act, name)) }
 
-// `is_settled` says which of the changes an earlier line has made.
-fn Book.read_rule(edit self, words: [Str], edit is_settled: [Bool; change_count])
-    fails RuleMistake {
+// `is_settled` says which of the changes an earlier line has made, and `scales` has the `scale`
+// lines so far.
+fn Book.read_rule(
+  edit self,
+  words: [Str],
+  line: Int,
+  edit is_settled: [Bool; change_count],
+  edit scales: List<Scale>,
+) fails RuleMistake {
   match words {
     [] => {}
     ["price", _, fuel] | ["price", _, _, fuel] => {
       (opcode, position) = settle(words[1..words.size - 1], edit is_settled)
-      price = parse_price(fuel)
-      @changes[position] = if price == opcode.price { :unchanged } else { :priced(price) }
+      @changes[position] = change_to(opcode, parse_price(fuel))
     }
     ["ban", _] | ["ban", _, _] => {
       (_, position) = settle(words[1..], edit is_settled)
       @changes[position] = :banned
     }
+    ["scale", name, percent] => {
+      group = Group.from_name(name) else fail :unknown_group
+      if scales.any(scale => scale.group == group) { fail :repeated_group }
+      scales.push(Scale { line, group, percent: parse_percent(percent) })
+    }
     ["sense", name, "costs", fuel, "takes", count] => @add(:sense, name, fuel, count)
     ["act", name, "costs", fuel, "takes", count] => @add(:act, name, fuel, count)
-    ["price" | "ban" | "sense" | "act", ..] => fail :wrong_form
+    ["price" | "ban" | "scale" | "sense" | "act", ..] => fail :wrong_form
     else => fail :unknown_rule
   }
+}
+
+fn change_to(opcode: Opcode, price: Price) -> Change {
+  if price == opcode.price { :unchanged } else { :priced(price) }
 }
 
 // Finds the standard instruction that a line prices or bans, which no later line may. Returns its
@@ -168,6 +210,46 @@ fn position_of(opcode: Opcode, operand: Int) -> Int? {
     :sense | :act => none
     else => Int(opcode)
   }
+}
+
+// The opcode of the instruction that's at a position in a book's changes. It's none at the places
+// of the opcodes `sense` and `act` themselves, which aren't used.
+fn opcode_at(position: Size) -> Opcode? {
+  if Opcode.all.get(position) is some(opcode) {
+    return if opcode is :sense | :act { none } else { opcode }
+  }
+
+  if position < Opcode.all.size + Sense.all.size { :sense } else { :act }
+}
+
+// Scales every price in a group. A failure may leave some of them scaled.
+fn Book.scale(edit self, group: Group, percent: Percent) fails RuleMistake {
+  for position, edit change in @changes {
+    if opcode_at(position) is some(opcode) and group_of(opcode) == group {
+      change = match change {
+        :unchanged => change_to(opcode, scaled(opcode.price, percent))
+        :priced(price) => change_to(opcode, scaled(price, percent))
+        :banned => :banned
+      }
+    }
+  }
+
+  if group is :thinking { return }
+  edit additions = if group is :senses { @senses } else { @actions }
+  for edit addition in additions { addition.price = scaled(addition.price, percent) }
+}
+
+table group_of(opcode: Opcode) -> Group {
+  :sense => :senses
+  :act   => :actions
+  else   => :thinking
+}
+
+// Rounds to the nearest whole number, with halves going up.
+fn scaled(price: Price, percent: Percent) -> Price fails RuleMistake {
+  rounded = (Int(price) * percent + 50) / 100
+  if rounded == 0 { fail :scaled_to_zero }
+  Price.of(rounded) else fail :scaled_too_high
 }
 
 type Kind = sense | act
@@ -207,6 +289,10 @@ fn parse_price(word: Str) -> Price fails RuleMistake {
 
 fn parse_word_count(word: Str) -> WordCount fails RuleMistake {
   WordCount.of(word.parse_digits(10) else fail :bad_word_count) else fail :bad_word_count
+}
+
+fn parse_percent(word: Str) -> Percent fails RuleMistake {
+  Percent.of(word.parse_digits(10) else fail :bad_percent) else fail :bad_percent
 }
 
 // The rest of this file is for claims, and is never compiled.

@@ -45,6 +45,23 @@ test "a bad rule is refused with its line and its reason" {
     ("act café costs 5 takes 0", RuleMistake.bad_name),
     ("act move costs 5 takes 0", RuleMistake.repeated_name),
     ("sense random costs 5 takes 0", RuleMistake.repeated_name),
+    ("Scale actions 200", RuleMistake.unknown_rule),
+    ("scale", RuleMistake.wrong_form),
+    ("scale 200", RuleMistake.wrong_form),
+    ("scale actions", RuleMistake.wrong_form),
+    ("scale actions 50 %", RuleMistake.wrong_form),
+    ("scale act move 200", RuleMistake.wrong_form),
+    ("scale mul 200", RuleMistake.unknown_group),
+    ("scale sense 200", RuleMistake.unknown_group),
+    ("scale Thinking 200", RuleMistake.unknown_group),
+    ("scale actions 0", RuleMistake.bad_percent),
+    ("scale actions 1001", RuleMistake.bad_percent),
+    ("scale actions 18446744073709551716", RuleMistake.bad_percent),
+    ("scale actions 50%", RuleMistake.bad_percent),
+    ("scale actions 1.5", RuleMistake.bad_percent),
+    ("scale actions +50", RuleMistake.bad_percent),
+    ("scale actions -50", RuleMistake.bad_percent),
+    ("scale actions 1,000", RuleMistake.bad_percent),
   )
 
   expect refusal_of("{text}\nnonsense") == RulesError { line: 1, mistake }
@@ -64,6 +81,8 @@ test "a rule that clashes with an earlier one is refused" {
     ("sense hour costs 5 takes 0", "ban sense hour", RuleMistake.unknown_instruction),
     ("act bite costs 5 takes 0", "act bite costs 5 takes 0", RuleMistake.repeated_name),
     ("ban sense random", "sense random costs 5 takes 0", RuleMistake.repeated_name),
+    ("scale senses 200", "scale senses 200", RuleMistake.repeated_group),
+    ("scale thinking 100", "scale thinking 50", RuleMistake.repeated_group),
   )
 
   expect refusal_of("{first}\n{second}") == RulesError { line: 2, mistake }
@@ -73,10 +92,61 @@ test "a rule that clashes with an earlier one is refused" {
 test "a refusal says what's wrong in plain words" {
   expect refusal_of("\nprice add 0").map(error => "{error}")
     == "line 2: fuel has to be from 1 to 10000, in plain digits"
+  expect refusal_of("price mul 6000\nscale thinking 200").map(error => "{error}")
+    == "line 2: that takes a price over 10000"
+  expect refusal_of("scale thinking 49").map(error => "{error}")
+    == "line 1: that rounds a price down to 0, and no instruction may be free"
+}
+
+test "a price that's scaled over the limit is refused at the first scale line that does it" {
+  (text, line) = each(
+    ("scale actions 1000\nact bite costs 1001 takes 0", 1),
+    ("price mul 6000\nprice act move 6000\nscale actions 200\nscale thinking 200", 3),
+    ("price mul 6000\nprice act move 6000\nscale thinking 200\nscale actions 900", 3),
+    ("scale thinking 200\nscale senses 150\nprice sense random 6667", 2),  // 10,000.5
+    ("price mul 10000\nscale thinking 656", 2),  // 65,600 is 64 more than a u16 holds.
+    ("scale senses 1\nprice mul 6000\nscale thinking 200", 3),
+  )
+
+  expect refusal_of(text) == RulesError { line, mistake: :scaled_too_high }
+}
+
+test "so is one that's scaled to 0, since a free loop would never end its turn" {
+  (text, line) = each(
+    ("scale thinking 24", 1),
+    ("scale thinking 49", 1),
+    ("scale senses 9", 1),
+    ("scale thinking 200\nscale actions 2\nscale senses 1", 2),
+    ("sense hour costs 1 takes 0\nscale senses 49", 2),
+    ("scale actions 49\nprice act mark 1", 1),
+  )
+
+  expect refusal_of(text) == RulesError { line, mistake: :scaled_to_zero }
+}
+
+test "a bad line is reported ahead of either, even if it comes later" {
+  text = each("scale actions 1000\nact bite costs 1001 takes 0", "scale thinking 1\n")
+  expect refusal_of("{text}\nban fly") == RulesError { line: 3, mistake: :unknown_instruction }
+}
+
+test "prices can be scaled right to their limits" {
+  expect refusal_of(
+    each(
+      "scale thinking 50\nscale senses 10\nscale actions 3",
+      "scale thinking 1000\nscale senses 1000\nscale actions 1000",
+      "price mul 9901\nscale thinking 101",  // 10,000.01
+    )
+  ) is none
+}
+
+test "only the prices that the group's allowed instructions end up with count" {
+  others = Action.all[1..].map(action => "ban act {action.name}\n").join("")
+  expect HouseRules.parse("scale actions 1\n{others}price act move 50")
+    == HouseRules.parse("{others}price act move 1")
 }
 
 test "a sense may share its name with an action, an instruction or a word of the rules" {
-  name = each("move", "add", "costs", "sense", "x", "z_9")
+  name = each("move", "add", "costs", "sense", "scale", "x", "z_9")
   rules = HouseRules.parse("sense {name} costs 5 takes 0\nact random costs 10000 takes 2")
   expect rules.sense_number(name) == 9 and rules.action_number("random") == 6
 }
@@ -95,6 +165,9 @@ test "rules are equal if they only differ in how they're written" {
     ("", "price add 1 ; as ever\nprice act move 20\nprice sense random 5"),
     ("price mul 1\nban div", "ban div\nprice mul 1"),
     ("price mul 1", " price\tmul  0001;ban div"),
+    ("", "scale actions 100"),
+    ("", "scale senses 109"),
+    ("scale senses 200", " scale\tsenses  0200;scale senses 300"),
     (
       "sense a costs 1 takes 0\nact b costs 1 takes 0",
       "act b costs 1 takes 0\nsense a costs 1 takes 0",
@@ -114,6 +187,9 @@ test "they're unequal if they differ in any one way" {
   texts = standard.flat_map(name => ["ban {name}", "price {name} 99"].list()) + [
     "",
     "price add 98",
+    "scale senses 110",
+    "scale actions 110",
+    "scale thinking 110",
     "sense a costs 1 takes 0",
     "sense a costs 2 takes 0",
     "sense a costs 1 takes 1",

@@ -196,3 +196,86 @@ test "a tournament refuses a mix of rules, even with no ants, and names the firs
   expect Tournament.from_house([other, plain, same, other], count) fails MixedRules { entrant: 1 }
   expect "{MixedRules { entrant: 2 }}" == "entrant 2's rules differ from entrant 0's"
 }
+
+const scales = "scale thinking 250\nscale senses 50\nscale actions 75\n"
+
+const unscaled = """
+  price act move 50
+  ban sense random
+  sense foe_at costs 9 takes 2
+  act bite costs 30 takes 1
+
+  """
+
+fn scaled_rules() -> HouseRules { HouseRules.parse(scales + unscaled) }
+
+fn first_cost(rules: HouseRules, source: Str) -> Int {
+  program_under(rules, source).block_costs()[0].cost
+}
+
+test "a scale line changes each price in its group, with halves going up" {
+  (instruction, price) = each(
+    ("push 1", 3),
+    ("halt", 3),
+    ("load 0", 5),
+    ("jump end", 5),
+    ("mul", 8),
+    ("call end", 10),
+    ("div", 20),
+    ("sense food_here", 3),
+    ("sense foe_at", 5),
+    ("act mark", 15),
+    ("act move", 38),
+    ("act bite", 23),
+  )
+
+  expect first_cost(scaled_rules(), "{instruction}\nend: jump end") == price
+}
+
+test "what's banned stays banned when its group is scaled" {
+  expect assemble_under("sense random, halt", scaled_rules()) fails BannedAtLine { line: 1 }
+  expect HouseProgram.load([0x40, 8, 0x35], scaled_rules()) fails BannedAtByte { at: 0 }
+}
+
+test "a block waits until its scaled prices are paid" {
+  program = program_under(scaled_rules(), "push 3, push -4, sense foe_at, act bite, store 0, halt")
+  expect program.block_costs() == [BlockCost { offset: 0, cost: 42 }]
+
+  var ant = Ant.from_house(program), world = Arena {}
+  ant.run(41, edit world)
+  expect world.heard.is_empty()
+
+  ant.run(1, edit world)
+  expect world.heard == ["foe_at [3, -4]", "bite [26]"]
+  expect ant.status == :halted and ant.fuel == 0 and ant.stack().is_empty() and ant.memory()[0] == 1
+}
+
+test "an ant pays prices that were each rounded before they were added up" {
+  (rules, cost, actions, fuel) =
+    each((scaled_rules(), 81, 24, 28), (HouseRules.parse("scale actions 50"), 30, 66, 10))
+
+  program =
+    program_under(rules, "go: push 6, push 7, mul, drop, act move, drop, act mark, drop, jump go")
+  expect program.block_costs() == [BlockCost { offset: 0, cost }]
+
+  var ant = Ant.from_house(program), world = Plain {}
+  for _ in 0..100 { ant.run(10, edit world) }
+  expect world.actions == actions and ant.fuel == fuel
+}
+
+test "it makes no difference where the scale lines are" {
+  expect HouseRules.parse(unscaled + scales) == scaled_rules()
+}
+
+test "scaled prices equal those that are written out, and their programs make a tournament" {
+  written_out = Action.all.map(action => "price act {action.name} 30\n").join("")
+  expect HouseRules.parse("scale actions 150") == HouseRules.parse(written_out)
+
+  entrants = [halt_under("scale actions 150"), halt_under(written_out)]
+  expect Tournament.from_house(entrants, 3).ants.size == 6
+}
+
+test "a price can be scaled to the highest that there is" {
+  rules = HouseRules.parse("scale actions 1000\nact bite costs 1000 takes 0")
+  expect first_cost(rules, "act bite\nend: jump end") == 10_000
+}
