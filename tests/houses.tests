@@ -12,7 +12,7 @@ import ./programs { forgetful_source, random_source, steady_source, tricky_sourc
 // `rules` and `house` say the same. There's an entry of each kind, which may break their bans.
 pub data Trial { rules: HouseRules, house: House, entries: List<List<u8>> }
 
-pub fn random_trial(edit rng: Rng, has_bans: Bool = false) -> Trial {
+pub fn random_trial(edit rng: Rng, has_bans: Bool = false, has_scales: Bool = false) -> Trial {
   var house = House {}, lines = "", bans = ""
   for (name, key) in standard_instructions() {
     if has_bans and rng.chance(0.03) {
@@ -39,6 +39,14 @@ pub fn random_trial(edit rng: Rng, has_bans: Bool = false) -> Trial {
     }
   }
 
+  // These percentages keep every price in range.
+  if has_scales {
+    for name in ["senses", "actions", "thinking"] {
+      house.percents[name] = rng.between(50, 300)
+      lines.add("scale {name} {house.percents[name]}\n")
+    }
+  }
+
   sources = [
     random_source(edit rng),
     steady_source(edit rng),
@@ -56,7 +64,7 @@ fn random_price(edit rng: Rng) -> Int {
 }
 
 // Each one's name in a rule, and how the model knows it.
-fn standard_instructions() -> List<(Text, (u8, u8))> {
+pub fn standard_instructions() -> List<(Text, (u8, u8))> {
   Opcode.all
       .filter(opcode => opcode is not (:sense | :act))
       .map(opcode => ("{opcode.name}", (opcode.code, u8(0))))

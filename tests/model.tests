@@ -8,15 +8,28 @@ pub data House {
   prices: Map<(u8, u8), Int> = Map(),  // Each new sense and action has one.
   bans: Set<(u8, u8)> = Set(),
   word_counts: Map<(u8, u8), Int> = Map(),
+  percents: Map<Text, Int> = Map(),  // By the name of the group that's scaled.
 }
 
 fn key_at(bytes: [u8], at: Int) -> (u8, u8) {
   (bytes[at], if bytes[at] is 0x40 | 0x41 { bytes[at + 1] } else { 0 })
 }
 
+fn House.price_at(self, bytes: [u8], at: Int) -> Int? { @price_of(key_at(bytes, at)) }
+
 // It's none if there's no such instruction, or it's banned.
-fn House.price_at(self, bytes: [u8], at: Int) -> Int? {
-  key = key_at(bytes, at)
+pub fn House.price_of(self, key: (u8, u8)) -> Int? {
+  hundredths = (try @unscaled_price_of(key)) * (@percents.get(group(key.0)) else 100)
+  hundredths / 100 + Int(hundredths % 100 >= 50)
+}
+
+pub table group(code: u8) -> Str {
+  0x40 => "senses"
+  0x41 => "actions"
+  else => "thinking"
+}
+
+fn House.unscaled_price_of(self, key: (u8, u8)) -> Int? {
   if @bans.has(key) { return none }
   if @prices.get(key) is some(changed) { return changed }
   if key is (0x40, 9..=255) | (0x41, 6..=255) { none } else { price(key.0) }

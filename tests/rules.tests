@@ -161,8 +161,16 @@ test "a tournament goes as it would if each ant were counted by the instruction,
 }
 
 test "so does one under house rules" (seed: u64) {
+  expect_house_tournament_like_models(seed, has_scales: false)
+}
+
+test "so does one under scaled prices" (seed: u64) {
+  expect_house_tournament_like_models(seed, has_scales: true)
+}
+
+fn expect_house_tournament_like_models(seed: u64, has_scales: Bool) {
   var rng = random.new(seed)
-  trial = random_trial(edit rng)
+  trial = random_trial(edit rng, has_scales: has_scales)
   programs = trial.entries.map(bytes => HouseProgram.load(bytes, trial.rules))
   tournament = Tournament.from_house(programs, colony_size(edit rng), seed)
   expect_tournament_like_models(tournament, trial.entries, trial.house, seed, edit rng)
