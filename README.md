@@ -183,6 +183,7 @@ All of this holds under any house rules.
 **House rules**
 - Reading any text as rules ends, without a panic.
 - With no house rules, a program may have just the standard instructions, at their standard prices.
+- Scaling a group, unless it's refused, gives each of its allowed instructions that percentage of its price, rounded as "House rules" says. No other price changes, nor what's allowed, nor how many words anything takes. Which instructions are in each group, that a text's `scale` lines are each applied once, and when they're refused, are only tested.
 - All of a tournament's ants have equal rules. `Tournament.from_house` refuses just the mixes, and names the first entrant that differs.
 - A world only hears senses and actions that the ant's rules have and don't ban, each with as many words as its rule takes. That those are the words that the ant pushed is only tested.
 
@@ -221,7 +222,7 @@ To prove that your own program can't panic or hang in the package, put `claim ne
 - The world hears each ant's turn in one piece, in the order that "The order of turns" gives. A round leaves the world as the plain machine's turns in that order would, and tournaments of nine sizes are tried from every first ant in both directions. Equal colonies win about equal shares of a race.
 - When two ants are equal. Ants that get different answers are compared in pairs, and so are their plain machines.
 - A refused program gets the right error.
-- What a text of rules means, which texts are refused and why, and when two sets of rules are equal.
+- What a text of rules means, which texts are refused and why, and when two sets of rules are equal. Random texts with `scale` lines are compared with their prices written out one by one (tests/scales.tests), and tournaments under scaled prices with the plain machine.
 - Each instruction has the byte, the operand and the price that "The machine" gives it. The proofs take those from machine/instructions.stet, as the code does.
 - What `position()`, `stack()`, `memory()` and `block_costs()` report.
 - The time to load a program is in proportion to its size. test/loading_time.stet tries 70 awkward programs of the largest size.

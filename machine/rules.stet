@@ -204,6 +204,10 @@ fn parse_instruction(words: [Str]) -> (Opcode, Int)? {
 
 // Where an instruction is in a book's changes. It's none unless the instruction is a standard one.
 fn position_of(opcode: Opcode, operand: Int) -> Int? {
+  claim if result is some(position) {
+    0 <= position < change_count and opcode_at(position) == opcode
+  }
+
   match opcode {
     :sense if 0 <= operand < Sense.all.size => Opcode.all.size + operand
     :act if 0 <= operand < Action.all.size => Opcode.all.size + Sense.all.size + operand
@@ -224,7 +228,28 @@ fn opcode_at(position: Size) -> Opcode? {
 
 // Scales every price in a group. A failure may leave some of them scaled.
 fn Book.scale(edit self, group: Group, percent: Percent) fails RuleMistake {
+  claim if succeeds {
+    every opcode: Opcode {
+      every operand: Word {
+        if group_of(opcode) == group {
+          is_scaled(ruling_in(old self, opcode, operand), ruling_in(self, opcode, operand), percent)
+        } else {
+          ruling_in(self, opcode, operand) == ruling_in(old self, opcode, operand)
+        }
+      }
+    }
+  }
+
   for position, edit change in @changes {
+    invariant every at in position..change_count { @changes[at] == (old @changes)[at] }
+    invariant every at in 0..position {
+      if opcode_at(at) is some(opcode) and group_of(opcode) == group {
+        is_scaled(ruling_of((old @changes)[at], opcode), ruling_of(@changes[at], opcode), percent)
+      } else {
+        @changes[at] == (old @changes)[at]
+      }
+    }
+
     if opcode_at(position) is some(opcode) and group_of(opcode) == group {
       change = match change {
         :unchanged => change_to(opcode, scaled(opcode.price, percent))
@@ -234,8 +259,18 @@ fn Book.scale(edit self, group: Group, percent: Percent) fails RuleMistake {
     }
   }
 
-  if group is :thinking { return }
-  edit additions = if group is :senses { @senses } else { @actions }
+  if group is :senses { scale_additions(edit @senses, percent) }
+  if group is :actions { scale_additions(edit @actions, percent) }
+}
+
+fn scale_additions(edit additions: [Addition], percent: Percent) fails RuleMistake {
+  claim if succeeds {
+    every at, before in old additions {
+      additions[at].takes == before.takes
+        and is_rounded(Int(before.price) * percent, additions[at].price)
+    }
+  }
+
   for edit addition in additions { addition.price = scaled(addition.price, percent) }
 }
 
@@ -247,6 +282,9 @@ table group_of(opcode: Opcode) -> Group {
 
 // Rounds to the nearest whole number, with halves going up.
 fn scaled(price: Price, percent: Percent) -> Price fails RuleMistake {
+  claim if succeeds { is_rounded(Int(price) * percent, result) }
+  claim succeeds == (50 <= Int(price) * percent < 100 * max_price + 50)
+
   rounded = (Int(price) * percent + 50) / 100
   if rounded == 0 { fail :scaled_to_zero }
   Price.of(rounded) else fail :scaled_too_high
@@ -298,3 +336,24 @@ fn parse_percent(word: Str) -> Percent fails RuleMistake {
 // The rest of this file is for claims, and is never compiled.
 
 internal spec fn HouseRules.has_bans(self) -> Bool { @book.changes.has(:banned) }
+
+spec fn ruling_in(book: Book, opcode: Opcode, operand: Word) -> Ruling {
+  HouseRules { book: Frozen.of(book) }.ruling_on(opcode, operand)
+}
+
+spec fn ruling_of(change: Change, opcode: Opcode) -> Ruling {
+  match change {
+    :unchanged => :allowed(opcode.price, 0)
+    :priced(price) => :allowed(price, 0)
+    :banned => :banned
+  }
+}
+
+// Whether two rulings differ only in their price, by this percentage.
+spec fn is_scaled(before: Ruling, after: Ruling, percent: Int) -> Bool {
+  :allowed(old_price, old_takes) = before else return after == before
+  after is :allowed(price, takes) and takes == old_takes and is_rounded(old_price * percent, price)
+}
+
+// Whether `whole` is the nearest whole number, or the higher one if two are as near.
+spec fn is_rounded(hundredths: Int, whole: Int) -> Bool { -50 <= hundredths - 100 * whole < 50 }
