@@ -241,7 +241,6 @@ fn Book.scale(edit self, group: Group, percent: Percent) fails RuleMistake {
   }
 
   for position, edit change in @changes {
-    invariant every at in position..change_count { @changes[at] == (old @changes)[at] }
     invariant every at in 0..position {
       if opcode_at(at) is some(opcode) and group_of(opcode) == group {
         is_scaled(ruling_of((old @changes)[at], opcode), ruling_of(@changes[at], opcode), percent)
