@@ -178,37 +178,37 @@ bench/ peaks at 1.5 MB. An ant takes 64 bytes, and 1.3 KB more if its program wr
 - **In short turns, the ants' calculations are sorted by operation** (machine/round.stet), so that the host has few branches to guess. The world still hears every request in the order of the turns.
 
 ## What's proved
-All of this holds under any house rules.
+All of this holds under any house rules. Loading translates each block's instructions into *steps*, which are what an ant really runs. The proofs about running are about those steps, and that they do what the instructions say is only tested.
 
 **House rules**
 - Reading any text as rules ends, without a panic.
 - With no house rules, a program may have just the standard instructions, at their standard prices.
-- Scaling a group, unless it's refused, gives each of its allowed instructions that percentage of its price, rounded as "House rules" says. No other price changes, nor what's allowed, nor how many words anything takes. Which instructions are in each group, that a text's `scale` lines are each applied once, and when they're refused, are only tested.
+- Scaling a group, unless it's refused, makes each of its prices that percentage of what it was, rounded as "House rules" says. It doesn't change any other price, what's banned, or how many words a sense or an action takes.
 - All of a tournament's ants have equal rules. `Tournament.from_house` refuses just the mixes, and names the first entrant that differs.
-- A world only hears senses and actions that the ant's rules have and don't ban, each with as many words as its rule takes. That those are the words that the ant pushed is only tested.
+- A world only hears senses and actions that the ant's rules have and don't ban, each with as many words as its rule takes.
 
 **Loading**
 - Loading any bytes ends, without a panic.
-- They're accepted unless they're something that "The machine" says loading refuses, or have an instruction that the rules ban.
-- If they're accepted, the program has just the instructions and operands that they hold, and the rules allow each of them. Every jump and call lands on the start of an instruction, and the last instruction is `jump`, `ret` or `halt`.
+- Bytes are accepted unless "The machine" says that loading refuses them, or they hold a banned instruction.
+- An accepted program has just the instructions and operands that its bytes hold, and the rules allow each of them. Every jump and call lands on the start of an instruction, and the last instruction is `jump`, `ret` or `halt`.
 - Each instruction is in exactly one block, and blocks start just where "The machine" says. A block's cost is the sum of its instructions' prices under the rules, and no block is free.
-- A jump or a call leads to the block at its target, and a branch to that block or the next one. That holds for the steps that an ant really runs too, unless it faults first, and only a block that ends with `halt` can halt it.
+- A jump or a call leads to the block at its target, and a branch to that block or the next one. A running ant goes just that way, unless it faults first, and only a block that ends with `halt` can halt it.
 
 **Turns and rounds,** for both `ant.run` and `tournament.play_round`
-- Every turn and every round ends, without a panic, whatever the programs are and whatever the world answers.
+- Every turn and every round ends, without a panic, whatever the programs are and whatever the world answers. The one exception is the limit on an ant's fuel, which is [checked at run time](#whats-checked-at-run-time).
 - No step of a block runs until the block's whole cost has been paid, and nothing else is ever charged. The rest of the fuel is kept.
 - No ant is left waiting at a block that it could pay for. One that has stopped, or still can't pay, only gains the allowance: nothing else about it changes, and the world doesn't hear from it.
 - Many small helpings leave an ant just as their total would, having made the same requests with the same words, if the world gives the same answers to the same requests.
-- An ant in a tournament fares just as it would alone, with the same total and the same answers. So a rival's fault can't stop it or cost it fuel, and it can't see what a rival left in a borrowed processor.
+- An ant in a tournament fares just as it would alone, with the same total and the same answers. So a rival's fault can't stop it or cost it fuel, and it can't read a rival's stack or memory.
 - Each colony runs its own entrant's program. All the ants have always been given the same fuel, and each round adds exactly its allowance to each of them, whatever the seed.
 
 The proofs about fuel go by way of machine/replay.stet, a plain machine that runs one step at a time and knows nothing of turns. Every ant is always where that would be, given all of the ant's fuel at once. machine/proved.stet draws the conclusions.
 
 ### Where the proofs stop
-- **They're about a block's steps, and not about what its instructions mean.** A step that added where it should multiply would keep every claim.
-- **They take the rules as they were read.** The claims ask `HouseRules.ruling_on` what an instruction costs and whether it's allowed, as the code does. That its answers are those of the text is only tested.
-- **They take the world's own code to return without a panic,** and memory not to run out. The laws in machine/proved.stet are proved for a world that answers from any list. The other claims are proved for that one too, and for the worlds in bench/, demo/ and test/full_size.stet.
-- **They know what the world was asked and what it answered from a record** that `Processor.execute` keeps for them, beside its calls of `ask`. It's proved that `ask` passes on one request, its words and its answer unchanged, and that `ant.run` has no other way to the world. Only the tests show that the record leaves out no call of `ask` and has the same words, and that a round, which runs each ant with the same code, adds no way of its own.
+- **They don't say what a block does once it's paid for.** A block that added where it should multiply, acted twice for one `act`, gave the world the wrong words or faulted for no reason would keep every claim. So it's proved that each block is paid for, but only tested that an ant gets just the senses and actions that it paid for.
+- **They take the rules as they were read.** That their prices and bans are those of the text is only tested. That includes which instructions are in each group, that each `scale` line is applied once, and when one is refused.
+- **They take the world's own code to return without a panic,** and memory not to run out. In place of your world, they use one that may give any answers.
+- **They trust a record of each ant's requests and answers,** which `Processor.execute` keeps for them. That the record matches what the world really heard is only tested. Requests go through one function, `ask`, which is proved to pass each one and its answer on unchanged. That there's no other way to the world is proved for `ant.run`, and only tested for a round.
 
 Run `stet prove` in the package, or `stet prove deps` in a project that has added it (slow/prove_deps.sh checks that). A project's own release proves just the claims that it relies on.
 
@@ -218,7 +218,7 @@ To prove that your own program can't panic or hang in the package, put `claim ne
 - An ant is given at most 2^63 - 1 fuel in its life. A turn or a round that would pass that panics before it changes anything.
 
 ## What's only tested
-- What each instruction does, which way a branch goes, which call a `ret` goes back to, and that an ant faults just when and where it should. Random programs are compared after every turn with a plain machine that counts one instruction at a time (tests/model.tests), with no house rules and with random ones. Plain tests add the dearest blocks, the longest code and every cell of memory.
+- What each instruction does, that each `sense` or `act` reaches the world once and with the ant's words, which way a branch goes, which call a `ret` goes back to, and that an ant faults just when and where it should. Random programs are compared after every turn with a plain machine that counts one instruction at a time (tests/model.tests), with no house rules and with random ones. Plain tests add the dearest blocks, the longest code and every cell of memory.
 - The world hears each ant's turn in one piece, in the order that "The order of turns" gives. A round leaves the world as the plain machine's turns in that order would, and tournaments of nine sizes are tried from every first ant in both directions. Equal colonies win about equal shares of a race.
 - When two ants are equal. Ants that get different answers are compared in pairs, and so are their plain machines.
 - A refused program gets the right error.
