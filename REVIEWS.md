@@ -20,3 +20,21 @@ README.md or NOTES.md names each of these, so none is counted as a bug.
 
 ### What's called proved
 Two slips were tried in a scratch copy, and each left all 310 claims proved. One made every standard `act` reach the world twice for one price, which 23 tests caught. The other turned `halt` into a fault. README.md already said that faults are only tested, but not that this is so of how often a paid block senses or acts. It now does.
+
+## 2027-01-07, of 6a864c8
+**No bug was found.** This review looked where the one above didn't, and left out what's called proved.
+
+### What was tried
+- **Every short block,** in place of random ones, was compared with a new model of README.md's machine. That was every run of 4 pieces from a set of 34, which has each operator, the extreme words and two house requests, of 5 from 24 of them, and of 6 from 16. Each ran with and without a branch at its end, and with the stack in registers and out of them. None of the 104 million programs differed, nor did 10 million with long blocks of a few kinds of instruction. The comparison caught all three slips that were put into a scratch copy of the translator.
+- **Other kinds of importer** were proved and released: a server, a web page, a package, a program that imports that package, and a Python library, which eight threads called at once. So were programs with two worlds, with a generic world that wraps another, and with a world that borrows, sleeps or calls a port, and ones that keep a tournament in a shared type, assemble at build time or write a status as JSON.
+- **The tests as JavaScript and as Wasm.** None failed. In both, the test of the assembler's spacing ran out of time, and Wasm leaves out the test of the limit on fuel. Both scripts in slow/ pass.
+- **The demo,** with one entrant, five, a bad one, CR LF and a byte order mark. With the same entrant in all four nests for 200 seeds, the nests' totals were within 4% of each other.
+- **A thousand different entrants** of about 6,000 instructions, with one ant each, took 1.2 to 2.6 s for 150 million fuel, in turns of 1 to 1,000. A search through 2,500 straight-line programs of the largest size found none that's slower to load than README.md says. Thirty odd texts of assembly and rules were each read rightly or refused.
+
+### For the owner to decide
+The six above still stand. None of these is counted as a bug either.
+
+1. **`must only panic explicitly` needs a line that README.md doesn't mention,** though it calls that "fine". Under it, even the first `play_round(10, …)` of a new tournament is rejected, with "Can't prove `tournament.granted <= 9223372036854775797`". The program is released once it tests `tournament.granted` before each round, and panics if that's too high.
+2. **A loaded entry can take about 150 times its size in memory,** and README.md only gives what an ant takes. A hundred loads of `call a, call a, halt` and then `a: push 0`, 65,500 of `load_at`, `drop` and `ret` held 1 GB. The thousand entrants above held 525 MB. That would matter to an organiser who keeps many strangers' entries loaded.
+3. **The demo is offered as a start, but gives no seed,** so a copy of it plays in an order that entrants can know, which README.md warns against. It also stops at a bad entry with just "line 1: there's no such label", and doesn't say whose it is.
+4. **`stet publish` passes, but warns that some tests won't run for the package's users,** since machine/linker.tests imports a path that starts with `/`. It also notes that there's no LICENSE.
