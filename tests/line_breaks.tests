@@ -1,6 +1,7 @@
 // A line ends at LF or CR LF, and is refused if it holds any other line break.
 
 import antfuel { BlockCost, HouseRules, Program, assemble, assemble_under }
+import random
 import /machine/helpers { example_rules }
 
 const stray_breaks: [Str] = ["\r", "\u{b}", "\u{c}", "\u{85}", "\u{2028}", "\u{2029}"]
@@ -65,4 +66,67 @@ test "CR LF ends a line, a comment may hold a tab or an accent, and a text may s
   bytes = assemble("{start}go: act move, drop ; walk{remark}\r\nact mark, drop\njump go")
   expect bytes == [0x41, 0, 0x02, 0x41, 5, 0x02, 0x30, 0, 0]
   expect Program.load(bytes).block_costs() == [BlockCost { offset: 0, cost: 44 }]
+}
+
+// Lines that are sound together, each of which changes what its text means.
+const rule_lines: [Str] = ["ban mul", "price add 7", "scale actions 200", "act dig costs 9 takes 1"]
+const entry_lines: [Str] = ["go: act move, drop", "push 1", "store 9", "jump go"]
+
+// Returns the lines with comments and breaks after them, and the first line that holds a stray one.
+fn written(lines: [Str], seed: u64) -> (Text, Int?) {
+  var rng = random.new(seed), text = "", first_stray: Int? = none
+  for index, line in lines {
+    text.add(line)
+    text.add(["", " ", ";", " ; é\t, a: b"][rng.below(4)])
+    if rng.below(6) == 0 {
+      text.add(stray_breaks[rng.below(stray_breaks.size)])
+      first_stray = first_stray else index + 1
+      text.add(["", "\r\n"][rng.below(2)])
+    } else {
+      text.add(["\n", "\r\n"][rng.below(2)])
+    }
+  }
+
+  (text, first_stray)
+}
+
+test "whatever breaks its lines, a text means all that they say, or is refused at the first stray" (
+  seed: u64,
+) {
+  (rules, stray_rule) = written(rule_lines, seed)
+  if stray_rule is some(line) {
+    expect rules_refusal(rules) == refusal_for_break(line)
+  } else {
+    expect HouseRules.parse(rules) == HouseRules.parse(rule_lines.join("\n"))
+  }
+
+  (entry, stray_entry) = written(entry_lines, seed)
+  if stray_entry is some(line) {
+    expect entry_refusal(entry) == refusal_for_break(line)
+  } else {
+    expect assemble(entry) == assemble(entry_lines.join("\n"))
+  }
+}
+
+test "a stray line break is refused wherever it's put in a sound text" {
+  stray = each(stray_breaks)
+  is_rules = each(false, true)
+  lines = if is_rules { rule_lines } else { entry_lines }
+  text = "{lines[0]} ; a\r\n\r\n;\r\n{lines[1..].join("\r\n")}"
+  for at in 0..=text.size {
+    damaged = "{text[..at]}{stray}{text[at..]}"
+    refusal = if is_rules { rules_refusal(damaged) } else { entry_refusal(damaged) }
+    expect refusal == refusal_for_break(1 + text[..at].count("\n"))
+  }
+}
+
+test "a comment may hold every other character" {
+  var comment = ";"
+  for number in 0..=0x10_ffff {
+    character = Char.of(u32(number)) else continue
+    if number is not (0x0a..=0x0d | 0x85 | 0x2028 | 0x2029) { comment.push_char(character) }
+  }
+
+  expect HouseRules.parse("{comment}\nban mul") == HouseRules.parse("ban mul")
+  expect assemble("{comment}\nhalt") == [0x35]
 }
