@@ -22,6 +22,7 @@ These hold under any house rules.
 14. My world hears only requests that the rules allow, paid for at the house's prices, with just the words that the ant gave.
 15. No text can crash the reading of rules.
 16. A game under scaled prices is the same game as under those prices written out one by one.
+17. In rules and in assembly, nothing after a line break is ever taken for part of a comment or of the line before it, whether that's an LF, a CR, a vertical tab, a form feed, U+0085, U+2028 or U+2029.
 
 ## Other rules
 - Every entrant fields the same number of ants, and every ant gets the same fuel. A stopped ant's fuel isn't passed to its sisters.
@@ -38,3 +39,4 @@ These hold under any house rules.
 - If one `scale` line takes a price to 0 and another takes one over 10,000, the text is refused at the one that goes over, whichever comes first.
 - A ban is on what an entry's bytes hold. With `jump` banned, a block still runs on into the next one. Rules that ban every way to end a program are accepted, and no entry loads under them.
 - An instruction that's banned and also malformed is refused as malformed.
+- A line with a stray line break is refused for that, whatever else is wrong with it. In an entry, it's reported ahead of a bad operand, an unknown label or a banned instruction on an earlier line, as an unknown instruction is.

@@ -88,6 +88,7 @@ A word is a signed 32-bit integer, and arithmetic wraps. Each ant has its own st
 - **Senses,** numbered from 0: `food_here`, `food_ahead`, `carrying`, `at_nest`, `nest_bearing`, `blocked_ahead`, `scent_here`, `scent_ahead` and `random`. machine/instructions.stet says what each should answer.
 - **Actions,** numbered from 0: `move`, `turn_left`, `turn_right`, `pick_up`, `put_down` and `mark`.
 - **A line of assembly** may have a `label:`, instructions that are separated by commas, and a `; comment`, in that order. A label is one word, with no comma in it. A line ends at LF or CR LF.
+- **Any other line break** gets its line refused, even in a comment or at the text's very end. Those are a CR with no LF after it, a vertical tab, a form feed, U+0085, U+2028 and U+2029.
 - **A block** starts at the program's start, at each target of a jump or a call, and after each of the instructions 30 to 35.
 - **Loading refuses** a jump or a call that doesn't land on the start of an instruction, an unknown opcode, sense or action, an instruction that's cut short, a program that doesn't end with `jump`, `ret` or `halt`, an empty one, and one of over 65,536 bytes, which is as far as a jump can reach.
 - **A fault** is popping an empty stack, pushing on a full one, a 65th nested call or a `ret` with no call. It stops that ant for good.
@@ -139,7 +140,7 @@ fn main() {
 }
 ```
 
-A line holds one rule or none, and may end in a `; comment`. Lines end at LF or CR LF, and spaces or tabs separate words. Any other text is refused.
+A line holds one rule or none, and may end in a `; comment`. Lines end at LF or CR LF, and spaces or tabs separate words. Any other text is refused, and so is a line that holds [any other line break](#the-machine), even in its comment.
 
 | Rule | What it does |
 |-|-|
@@ -227,4 +228,5 @@ To prove that your own program can't panic or hang in the package, put `claim ne
 - What `position()`, `stack()`, `memory()` and `block_costs()` report.
 - The time to load a program is in proportion to its size. test/loading_time.stet tries 70 awkward programs of the largest size.
 - The assembler.
+- In rules and in assembly, a line with any other line break than LF or CR LF is refused, so nothing after one is taken for part of a comment (tests/line_breaks.tests).
 - A program that imports the package can be proved and released, whichever parts it uses, unless it has one of those two `must` lines. test/callers.sh, test/house_callers.sh and test/each_part.sh try that in new projects, and run the example of house rules as it's shown.

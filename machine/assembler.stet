@@ -1,6 +1,7 @@
 // Turns a program's text into bytes, so that entrants needn't work out offsets by hand.
 
 import ./instructions { Opcode, Operand, Word, max_program_size }
+import ./lines { stray_break_reason, without_comment }
 import ./rules { HouseRules, standard_rules }
 
 pub type Mistake =
@@ -11,6 +12,7 @@ pub type Mistake =
   | repeated_label
   | unknown_label
   | too_large
+  | stray_line_break
 
 // Lines are numbered from 1.
 pub data AssemblyError { line: Int, mistake: Mistake }
@@ -25,6 +27,7 @@ pub AssemblyError is Shown {
       :repeated_label => "that label is already in use"
       :unknown_label => "there's no such label"
       :too_large => "this reaches past the {max_program_size} bytes that a program can have"
+      :stray_line_break => stray_break_reason
     }
 
     "line {@line}: {reason}"
@@ -59,7 +62,7 @@ pub fn assemble_under(source: Str, rules: HouseRules) -> List<u8>
   var statements = List<Statement>(), labels = Map<Str, Int>(), size = 0
   for index, text in source.lines() {
     line = index + 1
-    (code, _) = text.cut(';')
+    code = without_comment(text) else fail AssemblyError { line, mistake: :stray_line_break }
     (before_colon, after_colon) = code.cut(':')
     if after_colon is not none {
       label = parse_label(before_colon) else fail AssemblyError { line, mistake: :bad_label }

@@ -4,6 +4,7 @@
 must not panic
 
 import ./instructions { Action, Opcode, Price, Sense, Word, WordCount, max_price, max_words }
+import ./lines { stray_break_reason, without_comment }
 
 // Copies share what they hold, so they're cheap however long the names are.
 pub type HouseRules { book: Frozen<Book> }
@@ -68,6 +69,7 @@ pub type RuleMistake =
   | bad_percent
   | scaled_too_high
   | scaled_to_zero
+  | stray_line_break
 
 // Lines are numbered from 1.
 pub data RulesError { line: Int, mistake: RuleMistake }
@@ -92,6 +94,7 @@ pub RulesError is Shown {
       :bad_percent => "a percentage has to be from 1 to {max_percent}, in plain digits"
       :scaled_too_high => "that takes a price over {max_price}"
       :scaled_to_zero => "that rounds a price down to 0, and no instruction may be free"
+      :stray_line_break => stray_break_reason
     }
 
     "line {@line}: {reason}"
@@ -105,8 +108,8 @@ pub fn HouseRules.parse(source: Str) -> HouseRules fails RulesError {
 
   var book = Book {}, is_settled = [false; change_count], scales = List<Scale>()
   for index, text in source.lines() {
-    (rule, _) = text.cut(';')
     line = index + 1
+    rule = without_comment(text) else fail RulesError { line, mistake: :stray_line_break }
     book.read_rule(rule.words().list(), line, edit is_settled, edit scales) catch mistake {
       fail RulesError { line, mistake }
     }

@@ -105,6 +105,7 @@ table kind_of_mistake(mistake: Mistake) -> Str {
   :unknown_instruction or :wrong_operand_count or :bad_operand => "instruction"
   :bad_label or :repeated_label or :unknown_label              => "label"
   :too_large                                                   => "size"
+  :stray_line_break                                            => "line"
 }
 
 fn load_all(sources: [Str]) -> List<Program> fails AssemblyError | LoadError {
