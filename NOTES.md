@@ -1,7 +1,7 @@
 # Notes
 
 ## Open questions about the spec
-- **Should a price that's scaled to 0 be refused, or raised to 1?** The ticket's rounding gives 0 for anything under a half, as `scale thinking 49` does for `push`. But free instructions would break rule 2: under `scale thinking 24`, `go: jump go` would never end its turn. Nor can a price of 0 be written out, as rule 16 needs. So such a text is refused at its `scale` line, like one that goes over 10,000. Raising the price to 1 would accept it, but would silently charge what the text doesn't say. To make thinking that cheap, scale the senses, the actions and the allowance up instead.
+None.
 
 ## Rules that must always hold
 These hold under any house rules.
