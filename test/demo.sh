@@ -3,24 +3,32 @@
 # spoils them in a copy of the package.
 set -eu
 
+package=$PWD
 copy=$(mktemp -d)
 trap 'rm -rf "$copy"' EXIT
 cp -R package.stet antfuel.stet machine demo "$copy"
 cd "$copy"
 
-# Usage: check_refusal FILE ENTRY REASON
+# Usage: check_refusal ENTRY REASON FILE...
+# Puts the entry in each of the files. All of those have to be named, and no others.
 check_refusal() {
-  mv "demo/entrants/$1" kept
-  echo "$2" >"demo/entrants/$1"
+  entry=$1 reason=$2
+  shift 2
+  cp "$package"/demo/entrants/* demo/entrants
+  for file; do echo "$entry" >"demo/entrants/$file"; done
   stet build demo/main.stet --dev -o spoiled
-  mv kept "demo/entrants/$1"
 
   status=0
   ./spoiled >printed 2>logged || status=$?
-  echo "$1: $3" | diff - logged
+  for file; do echo "$file: $reason"; done | diff - logged
   diff /dev/null printed
   [ "$status" = 1 ]
 }
 
-check_refusal hoarder.ant 'jump nowhere' "line 1: there's no such label"
-check_refusal hoarder.ant 'push 1' 'the last instruction, at byte 0, has to be jump, ret or halt'
+# Any entry may be refused, by the assembler or by the loader, and so may several at once.
+for file in $(ls demo/entrants); do
+  check_refusal 'jump nowhere' "line 1: there's no such label" "$file"
+  check_refusal 'push 1' 'the last instruction, at byte 0, has to be jump, ret or halt' "$file"
+done
+
+check_refusal '; Nothing yet.' 'the program is empty' dreamer.ant tracker.ant
