@@ -1,6 +1,7 @@
 // A foraging tournament between the programs in entrants/, which has room for four.
 
 import antfuel { Program, Tournament, assemble }
+import io
 import ./meadow { Meadow }
 
 const entrants = embed "entrants/"
@@ -8,8 +9,19 @@ const ants_per_colony = 12
 const rounds = 300
 const allowance = 100
 
-fn main() {
-  programs = entrants.map(((_, source)) => Program.load(assemble(source.utf8_lossy())))
+fn main() -> u8 {
+  var programs = List<Program>()
+  for (name, source) in entrants {
+    program = Program.load(assemble(source.utf8_lossy())) catch error {
+      io.print_error("{name}: {error}")
+      continue
+    }
+
+    programs.push(program)
+  }
+
+  if programs.size < entrants.size { return 1 }
+
   var tournament = Tournament(programs, ants_per_colony)
   var meadow = Meadow(programs.size, ants_per_colony)
   for _ in 0..rounds {
@@ -30,4 +42,6 @@ fn main() {
       }
     }
   }
+
+  0
 }
