@@ -40,3 +40,4 @@ These hold under any house rules.
 - A ban is on what an entry's bytes hold. With `jump` banned, a block still runs on into the next one. Rules that ban every way to end a program are accepted, and no entry loads under them.
 - An instruction that's banned and also malformed is refused as malformed.
 - A line with a stray line break is refused for that, whatever else is wrong with it. In an entry, it's reported ahead of a bad operand, an unknown label or a banned instruction on an earlier line, as an unknown instruction is.
+- The demo's seed may start with zeros, and is printed without them. The demo exits with 2 for bad arguments, which it looks at first, and with 1 for a bad entry. Either way it prints only the reasons, on standard error.

@@ -29,7 +29,7 @@ fn main() {
 
 A tool that only assembles or checks entries needs no world, and is proved and released like any other program.
 
-demo/ is a whole tournament to start from, with a meadow and four entrants. Build and run it with `stet build demo/main.stet -o tmp/demo && tmp/demo`.
+demo/ is a whole tournament to start from, with a meadow and four entrants. Build and run it with `stet build demo/main.stet -o tmp/demo && tmp/demo 7`. Its argument is the seed for [the order of turns](#the-order-of-turns), from 0 to 2^64 - 1 in plain decimal digits, and is 0 if it's left out. If any entries can't be assembled or loaded, it gives each one's file name and the reason, and plays nothing.
 
 | Call | What it does |
 |-|-|

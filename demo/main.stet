@@ -1,4 +1,5 @@
-// A foraging tournament between the programs in entrants/, which has room for four.
+// A foraging tournament between the programs in entrants/, which has room for four. Its one
+// argument is the seed for the order of turns, so choose that once entries have closed.
 
 import antfuel { Program, Tournament, assemble }
 import io
@@ -10,6 +11,11 @@ const rounds = 300
 const allowance = 100
 
 fn main() -> u8 {
+  seed = seed_from_arguments() else {
+    io.print_error("give no argument, or one seed from 0 to {u64.max_value()}, in plain digits")
+    return 2
+  }
+
   var programs = List<Program>()
   for (name, source) in entrants {
     program = Program.load(assemble(source.utf8_lossy())) catch error {
@@ -22,7 +28,8 @@ fn main() -> u8 {
 
   if programs.size < entrants.size { return 1 }
 
-  var tournament = Tournament(programs, ants_per_colony)
+  Console.print("Seed {seed}")
+  var tournament = Tournament(programs, ants_per_colony, seed)
   var meadow = Meadow(programs.size, ants_per_colony)
   for _ in 0..rounds {
     tournament.play_round(allowance, edit meadow)
@@ -44,4 +51,12 @@ fn main() -> u8 {
   }
 
   0
+}
+
+fn seed_from_arguments() -> u64? {
+  match Env.args() {
+    [] => 0
+    [seed] => seed.to_u64()
+    else => none
+  }
 }
