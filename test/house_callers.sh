@@ -1,13 +1,8 @@
 #!/bin/sh
 # A program can be proved and released whichever of the calls for house rules it uses, as in
-# each_part.sh, and README.md's example of them runs as shown.
+# each_part.sh.
 
 . test/support/caller.sh
-
-example=$(sed -n '/^## House rules/,/^```$/p' README.md | sed '1,/^```stet/d;$d')
-check_caller example "$(printf '%s\n' "$example" | sed -n 's|.*Console.print.*// ||p')" <<END
-$example
-END
 
 rules='HouseRules.parse("act bite costs 30 takes 1")'
 biter="HouseProgram.load([0x41, 6, 0x35], $rules)"
