@@ -13,7 +13,7 @@ These hold under any house rules.
 5. A stack fault stops only the ant that made it, and nothing that an entrant's program does can crash the host.
 6. Every entrant gets the same fuel in every round.
 7. No entrant can make loading slow. No fuel pays for it, so its time is in proportion to the program's size.
-8. I can prove and release a program that uses the package, whichever parts of it I use.
+8. I can prove and release a program that uses the package, whichever parts of it I use, and what the README says about releasing it is true. The owner has accepted the README's limits under the three `must` lines.
 9. The README calls proved only what is proved.
 10. Every ant gets exactly one turn in every round, whatever the seed.
 11. No seat is favoured: the world hears the ants in the drawn order, which depends only on the seed, the round's number and the number of ants.

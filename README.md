@@ -213,10 +213,55 @@ The proofs about fuel go by way of machine/replay.stet, a plain machine that run
 
 Run `stet prove` in the package, or `stet prove deps` in a project that has added it (slow/prove_deps.sh checks that). A project's own release proves just the claims that it relies on.
 
-To prove that your own program can't panic or hang in the package, put `claim never panics` and `claim terminates` on the function that calls it, as slow/never_panics.sh does. **A program that loads entries can't be released under `must not panic` or `must terminate`.** Stet won't use a package's proofs for those lines if its claims call ordinary code, and ours call the linker, among other things. `must only panic explicitly` is fine.
+To prove that your own program can't panic or hang in the package, put `claim never panics` and `claim terminates` on the function that calls it, as slow/never_panics.sh does. **A program that loads entries can't be released under `must not panic` or `must terminate`.** Stet won't use a package's proofs for those lines if its claims call ordinary code, and ours call the linker, among other things. `must only panic explicitly` works, if you [test the fuel before each turn](#whats-checked-at-run-time).
 
 ## What's checked at run time
 - An ant is given at most 2^63 - 1 fuel in its life. A turn or a round that would pass that panics before it changes anything.
+
+**Under `must only panic explicitly`, test the fuel granted so far before each turn or round,** even the first. Otherwise the release can be rejected, since it can't prove that you keep to that limit. No other call needs a test, but the line also covers your own code, such as your world's indexes.
+
+```stet
+must only panic explicitly
+
+import local/antfuel { Action, Ant, AntId, Fuel, Program, Sense, Tournament, Word, World, assemble }
+
+data Counter { actions: Int = 0 }
+
+Counter is World {
+  fn sense(edit self, _ant: AntId, _sense: Sense) -> Word { 0 }
+
+  fn act(edit self, _ant: AntId, _action: Action) -> Bool {
+    @actions += 1
+    true
+  }
+}
+
+fn play_tournament(program: Program, allowance: Fuel) -> Int {
+  var tournament = Tournament([program, program], ants_per_colony: 3), counter = Counter {}
+  for _ in 0..100 {
+    if tournament.granted > Int.max_value() - allowance { panic("that's too much fuel") }
+    tournament.play_round(allowance, edit counter)
+  }
+
+  counter.actions
+}
+
+fn run_alone(program: Program, allowance: Fuel) -> Int {
+  var ant = Ant(program), counter = Counter {}
+  for _ in 0..100 {
+    if ant.granted > Int.max_value() - allowance { panic("that's too much fuel") }
+    ant.run(allowance, edit counter)
+  }
+
+  counter.actions
+}
+
+fn main() {
+  walker = Program.load(assemble("go: act move, drop, jump go"))
+  Console.print("{play_tournament(walker, 10)} actions")  // 258 actions
+  Console.print("{run_alone(walker, 10)} actions")  // 43 actions
+}
+```
 
 ## What's only tested
 - What each instruction does, that each `sense` or `act` reaches the world once and with the ant's words, which way a branch goes, which call a `ret` goes back to, and that an ant faults just when and where it should. Random programs are compared after every turn with a plain machine that counts one instruction at a time (tests/model.tests), with no house rules and with random ones. Plain tests add the dearest blocks, the longest code and every cell of memory.
@@ -229,4 +274,4 @@ To prove that your own program can't panic or hang in the package, put `claim ne
 - The time to load a program is in proportion to its size. test/loading_time.stet tries 70 awkward programs of the largest size.
 - The assembler.
 - In rules and in assembly, a line with any other line break than LF or CR LF is refused, so nothing after one is taken for part of a comment (tests/line_breaks.tests).
-- A program that imports the package can be proved and released, whichever parts it uses, unless it has one of those two `must` lines. test/callers.sh, test/house_callers.sh and test/each_part.sh try that in new projects, and run the example of house rules as it's shown.
+- A program that imports the package can be proved and released, whichever parts it uses, unless it has `must not panic` or `must terminate`. test/callers.sh, test/house_callers.sh and test/each_part.sh try that in new projects. test/explicit_panics.sh tries it under `must only panic explicitly`, with the fuel tested as above, and test/examples.sh releases and runs each program on this page as it's shown.
