@@ -172,11 +172,26 @@ bench/ plays eight colonies of 125 ants, half foragers and half planners, until 
 | 100 | 1.0 s | 0.08 s | 0.15 s |
 | 1,000 (bench/) or 10,000 | 0.8 s | 0.07 s | 0.16 s |
 
-bench/ peaks at 1.5 MB. An ant takes 64 bytes, and 1.3 KB more if its program writes to memory or keeps words on the stack from block to block. If its stack isn't in registers, that takes up to 1.5 KB besides. The most awkward programs that we've found, of the largest size, load in about 5 ms.
+The most awkward programs that we've found, of the largest size, load in about 20 ms.
 
 - **Loading translates each block into a few steps on registers** (machine/translator.stet), and an ant pays for the block on its way to the first of them.
 - **The stack is kept in registers too,** and calls become jumps, if loading can work out the stack's depth on every path (machine/visits.stet). A program that recurses, piles up words in a loop, goes over 48 words deep or has a great many chains of calls gets the same results for the same fuel, but takes the host longer. The slowest case that we've found is a long block that then faults, since each ant translates it again up to the fault: 1,000 ants in one of the largest size take 1.7 s, once.
 - **In short turns, the ants' calculations are sorted by operation** (machine/round.stet), so that the host has few branches to guess. The world still hears every request in the order of the turns.
+
+## Memory
+bench/main.stet peaks at 1.5 MB. An ant takes 64 bytes, and 1.3 KB more if its program writes to memory or keeps words on the stack from block to block. If its stack isn't in registers, that takes up to 1.5 KB besides.
+
+**An ordinary loaded entry takes about 30 times its size, but for a stranger's, plan on 21 MB.** That's the most that we've found one to take, and isn't a proved limit. Each load takes this again, but a program's copies and ants share it. These figures are what each load added to the peak resident memory of bench/memory.stet, over a hundred loads or more:
+
+| Entry | Its bytes | Each load takes |
+|-|-|-|
+| `tracker`, the demo's winner | 142 | 5 KB |
+| `planner`, the last of the bench's | 4,555 | 150 KB |
+| `called_twice`, one long subroutine | 65,514 | 11 MB |
+| `many_blocks`, whose stack isn't in registers | 65,536 | 18 MB |
+| `heaviest`, with as many chains of calls as loading will copy | 65,536 | 21 MB |
+
+Loading the heaviest needs about 10 MB more while it lasts. If you have many entries, keep their bytes, and load just the ones that are about to play.
 
 ## What's proved
 All of this holds under any house rules. Loading translates each block's instructions into *steps*, which are what an ant really runs. The proofs about running are about those steps, and that they do what the instructions say is only tested.
@@ -273,5 +288,6 @@ fn main() {
 - What `position()`, `stack()`, `memory()` and `block_costs()` report.
 - The time to load a program is in proportion to its size. test/loading_time.stet tries 70 awkward programs of the largest size.
 - The assembler.
+- What a loaded entry takes is measured by hand. bench/memory.tests checks that those entries' instructions, blocks and steps still fit the figures.
 - In rules and in assembly, a line with any other line break than LF or CR LF is refused, so nothing after one is taken for part of a comment (tests/line_breaks.tests).
 - A program that imports the package can be proved and released, whichever parts it uses, unless it has `must not panic` or `must terminate`. test/callers.sh, test/house_callers.sh and test/each_part.sh try that in new projects. test/explicit_panics.sh tries it under `must only panic explicitly`, with the fuel tested as above, and test/examples.sh releases and runs each program on this page as it's shown.

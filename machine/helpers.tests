@@ -31,6 +31,13 @@ pub fn has_stack_in_slots(program: HouseProgram) -> Bool {
 
 pub fn has_state(program: HouseProgram) -> Bool { program.parts.code.has_state }
 
+// What a program's lists hold, without their spare room. These are the items' sizes in a release.
+// They can't be measured here, since a test lays a step out in 72 bytes.
+pub fn bytes_held(program: HouseProgram) -> Int {
+  parts = program.parts
+  12 * parts.instructions.size + 56 * parts.blocks.size + 64 * parts.code.steps.size
+}
+
 pub type Request =
   | sensed(AntId, Sense)
   | acted(AntId, Action)
