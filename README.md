@@ -160,7 +160,8 @@ A line holds one rule or none, and may end in a `; comment`. Lines end at LF or 
 - **A new sense or action pops its words,** and the world's `house_sense` or `house_act` gets them in the order in which they were pushed. The ant gets the answer, or 1 or 0 for an action. Too few words is an underflow, and no room for the answer is an overflow. The world then hears nothing of that request.
 - **A world can leave out `house_sense` and `house_act`.** The new requests then give 0, at their full price.
 - **Rules are equal** just when they have the same prices and bans, and new senses and actions with the same names, numbers and counts of words. It makes no difference whether a price was scaled or written out. An empty text gives the rules of `assemble` and `Program.load`.
-- **A tournament's entrants all have to be loaded under equal rules,** even if it has no ants. Bytes don't say which rules they were assembled under, so assemble and load with the same ones.
+- **A tournament's entrants all have to be loaded under equal rules,** even if it has no ants.
+- **Changing the rules can silently change what an entry's bytes do.** Bytes hold a sense's or an action's number, and don't say which rules they were assembled under. Assemble `push 1, act bite, halt` under rules that add `bite` and then `flee`, and swap those two lines: the bytes still load, and the ant flees. Removing a line, or adding one in the middle, renumbers the later ones too. So **add new senses and actions after the old ones, or assemble the entries again.**
 - **A `HouseProgram`** has `block_costs()` and `==`, as a `Program` does. To compare the two kinds or enter them in one tournament, call `to_house()` on the `Program`.
 
 ## Speed

@@ -49,6 +49,18 @@ fn after_turn(source: Str, allowance: Int) -> (Ant, Arena) {
   (ant, world)
 }
 
+test "bytes keep their meaning if actions are added after the old ones, but not if they're swapped" {
+  (bite, flee) = ("act bite costs 30 takes 1\n", "act flee costs 30 takes 1\n")
+  source = "push 1, act bite, halt"
+  bytes = assemble_under(source, HouseRules.parse(bite + flee))
+
+  longer = HouseRules.parse(bite + flee + "act dig costs 9 takes 0\nsense hour costs 1 takes 0")
+  expect HouseProgram.load(bytes, longer) == program_under(longer, source)
+
+  swapped = HouseRules.parse(flee + bite)
+  expect HouseProgram.load(bytes, swapped) == program_under(swapped, "push 1, act flee, halt")
+}
+
 const biter = "push 3, push -4, sense foe_at, dup, store 0, act bite, sense hour, halt"
 
 test "new senses and actions are assembled by name, and loaded at their prices" {
