@@ -1,4 +1,4 @@
-import /machine/helpers { bytes_held }
+import ../machine/helpers { bytes_held }
 
 test "an entry whose long subroutine is called twice still loads" {
   bytes = assemble(Entry.called_twice.source())

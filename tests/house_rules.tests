@@ -4,7 +4,7 @@ import antfuel { Action, Ant, AntId, BannedAtByte, BannedAtLine, BlockCost, Hous
 import antfuel {
   AssemblyError, HouseProgram, MixedRules, Sense, Tournament, Word, World, assemble, assemble_under,
 }
-import /machine/helpers { example_rules, program_under }
+import ../machine/helpers { example_rules, program_under }
 
 // A world that knows nothing of house rules.
 data Plain { actions: Int = 0 }

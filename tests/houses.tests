@@ -4,8 +4,8 @@ import antfuel {
   Action, Ant, BannedAtByte, BannedAtLine, HouseProgram, HouseRules, Program, Sense, assemble_under,
 }
 import random { Rng }
-import /machine/helpers { Recorder, has_stack_in_slots, has_state }
-import /machine/instructions { Opcode }
+import ../machine/helpers { Recorder, has_stack_in_slots, has_state }
+import ../machine/instructions { Opcode }
 import ./model { House }
 import ./programs { forgetful_source, random_source, steady_source, tricky_source }
 

@@ -2,7 +2,7 @@
 
 import antfuel { BlockCost, HouseRules, Program, assemble, assemble_under }
 import random
-import /machine/helpers { example_rules }
+import ../machine/helpers { example_rules }
 
 const stray_breaks: [Str] = ["\r", "\u{b}", "\u{c}", "\u{85}", "\u{2028}", "\u{2029}"]
 

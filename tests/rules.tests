@@ -6,7 +6,7 @@ import antfuel {
 import random { Rng }
 import sim
 import tasks
-import /machine/helpers { Recorder, Request, has_stack_in_slots, has_state }
+import ../machine/helpers { Recorder, Request, has_stack_in_slots, has_state }
 import ./houses { random_trial }
 import ./model { House, Model, is_sound, order_of_turns }
 import ./programs { forgetful_program, random_program, steady_program, tricky_program }
