@@ -26,6 +26,7 @@ test "another seed is printed first, and gives another game" {
   (argument, seed, food) = each(
     ("1", "1", "17 0 46 85"),
     ("001", "1", "17 0 46 85"),
+    ("7", "7", "19 0 43 75"),
     ("18446744073709551615", "18446744073709551615", "18 0 41 79"),
   )
 

@@ -68,6 +68,21 @@ test "an ant suspends at a block that it can't pay for, and keeps the remainder"
   expect ant.fuel == 0 and ant.spent() == 26 and recorder.requests.size == 1
 }
 
+test "a jump that can't be reached still starts a block, at which an ant waits" {
+  program = program_of("push 1\na: drop, halt, jump a")
+  expect program.block_costs().map(block => (block.offset, block.cost)) == [(0, 1), (5, 2), (7, 2)]
+
+  var ant = Ant(program), recorder = Recorder {}
+  for fuel in [0, 1] {
+    ant.run(1, edit recorder)
+    expect ant.status == :suspended and ant.position() == 5
+    expect ant.stack() == [1] and ant.fuel == fuel
+  }
+
+  ant.run(1, edit recorder)
+  expect ant.status == :halted and ant.stack().is_empty() and ant.fuel == 0
+}
+
 test "a block is charged in full, even if it's as dear as a program can make it" {
   (body, count, cost, actions) = each(
     ("act move, drop,", 4000, 84_002, 4000),

@@ -29,6 +29,23 @@ test "an instruction in front of a label isn't taken for part of its name" {
   expect assemble(source) fails AssemblyError { line: 2, mistake: :bad_label }
 }
 
+test "a label may be an instruction's name or a number, and its case counts" {
+  expect assemble(each("halt: jump halt", "5: jump 5")) == [0x30, 0, 0]
+  expect assemble("a: jump A") fails AssemblyError { line: 1, mistake: :unknown_label }
+}
+
+test "a label at the very end is assembled, and loading refuses a jump to it" {
+  bytes = assemble("jump end\nend:")
+  expect bytes == [0x30, 3, 0]
+  expect decoded(bytes) fails :bad_jump(0)
+}
+
+test "a number may start with zeros or a plus, but has to be in plain decimal digits" {
+  expect assemble("push 007") == [0x01, 7, 0, 0, 0] and assemble("push +5") == [0x01, 5, 0, 0, 0]
+  source = each("push 0x10", "push 1_000")
+  expect assemble(source) fails AssemblyError { line: 1, mistake: :bad_operand }
+}
+
 test "any word that's pushed is decoded as itself" (word: i32) {
   expect decoded(assemble("push {word}\nhalt"))[0].operand == word
 }

@@ -57,3 +57,21 @@ test "a jump can reach the last byte of the largest program" {
   bytes.push(halt)
   expect decoded(bytes) fails :too_large
 }
+
+fn reason_for_refusing(bytes: [u8]) -> Text? {
+  _ = decoded(bytes) catch error { return "{error}" }
+  none
+}
+
+test reason_for_refusing {
+  []                        => "the program is empty"
+  List.filled(65_537, halt) => "the program is over 65536 bytes, the most that jumps can reach"
+  [halt, 0xff]              => "byte 1 isn't an opcode"
+  [halt, 0x10]              => "the instruction at byte 1 is cut short"
+  [0x41, 6, halt]           => "the instruction at byte 0 names no known sense or action"
+}
+
+test "a bad jump is reported after an unknown opcode, and ahead of how the program ends" {
+  expect decoded([0x30, 1, 0, 0x02]) fails :bad_jump(0)
+  expect decoded([0x30, 1, 0, 0xff]) fails :unknown_opcode(3)
+}

@@ -38,6 +38,19 @@ test "a round with no allowance counts, and no round reorders the list of ants" 
   expect names(tournament.ants.map(ant => ant.id)) == "0.0 1.0 2.0 0.1 1.1 2.1"
 }
 
+test "a copy of a tournament plays on as the first would, and leaves the first as it was" {
+  var first = Tournament(walkers(3), 2, seed: 7)
+  expect names(first.askers(23)) == "1.0 0.0 2.1 1.1 0.1 2.0"
+
+  later_rounds = ["0.0 1.0 2.0 0.1 1.1 2.1", "0.1 1.1 2.1 0.0 1.0 2.0"]
+  var second = copy first
+  for heard in later_rounds { expect names(second.askers(23)) == heard }
+  expect first.granted == 23
+
+  for heard in later_rounds { expect names(first.askers(23)) == heard }
+  expect first.ants == second.ants
+}
+
 test "a thousand ants' turns wrap round the list, either way" {
   var tournament = Tournament(walkers(8), 125, seed: 7)
   ids = tournament.ants.map(ant => ant.id)

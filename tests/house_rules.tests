@@ -183,6 +183,24 @@ test "a ban on jump doesn't stop a block from running on into the next" {
   expect ant.status == :halted
 }
 
+test "an instruction that's banned and also malformed is refused as malformed" {
+  rules = HouseRules.parse("ban push")
+  expect assemble_under("push x", rules) fails AssemblyError { line: 1, mistake: :bad_operand }
+  expect assemble_under("push", rules) fails AssemblyError {
+    line: 1,
+    mistake: :wrong_operand_count,
+  }
+
+  expect assemble_under("push 1", rules) fails BannedAtLine { line: 1 }
+  expect HouseProgram.load([0x01, 5], rules) fails :cut_short(0)
+}
+
+test "rules may ban every way to end a program, and then nothing loads" {
+  rules = HouseRules.parse("ban jump\nban ret\nban halt")
+  expect HouseProgram.load([0x35], rules) fails BannedAtByte { at: 0 }
+  expect HouseProgram.load([0x02], rules) fails :runs_off_end(0)
+}
+
 fn halt_under(rules: Str) -> HouseProgram { program_under(HouseRules.parse(rules), "halt") }
 
 test "programs and their ants are only equal under equal rules, even rules that they don't use" {
