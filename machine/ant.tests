@@ -1,5 +1,4 @@
-import ./helpers { Recorder, program_of }
-import ./instructions { Action, Sense }
+import ./helpers { Recorder, Steady, program_of }
 
 fn ant_after(source: Str, fuel: Fuel = 10_000) -> Ant {
   var ant = Ant(program_of(source)), recorder = Recorder {}
@@ -155,15 +154,6 @@ test "ants aren't equal if they differ in only one way" {
   expect ant_after(source, 1) != ant_after(source, 2)
   expect Ant(program_of(source)) != Ant(program_of(source), AntId { colony: 1, number: 0 })
   expect Ant(program_of("push 1, halt")) != Ant(program_of("push 2, halt"))
-}
-
-// A world that gives every sense the same answer.
-data Steady { answer: Word }
-
-Steady is World {
-  fn sense(edit self, _ant: AntId, _sense: Sense) -> Word { @answer }
-
-  fn act(edit self, _ant: AntId, _action: Action) -> Bool { true }
 }
 
 fn ant_answered(answer: Word, source: Str, fuel: Fuel) -> Ant {

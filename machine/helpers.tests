@@ -1,8 +1,8 @@
 import ./assembler { assemble, assemble_under }
 import ./decoder { decode }
-import ./instructions { Action, Instruction, Sense, Word }
+import ./instructions { Action, Instruction, Opcode, Sense, Word }
 import ./program { HouseProgram, Program }
-import ./rules { HouseRules, standard_rules }
+import ./rules { HouseRules, RulesError, standard_rules }
 import ./world { AntId, World }
 
 pub fn program_of(source: Str) -> Program { Program.load(assemble(source)) }
@@ -23,6 +23,20 @@ pub fn example_rules() -> HouseRules {
     act bite costs 30 takes 1
     sense hour costs 1 takes 0
     """)
+}
+
+pub fn refusal_of(source: Str) -> RulesError? {
+  _ = HouseRules.parse(source) catch error { return error }
+  none
+}
+
+// Each one's name in a rule, and how the model knows it.
+pub fn standard_instructions() -> List<(Text, (u8, u8))> {
+  Opcode.all
+      .filter(opcode => opcode is not (:sense | :act))
+      .map(opcode => ("{opcode.name}", (opcode.code, u8(0))))
+    + Sense.all.map(sense => ("sense {sense.name}", (u8(0x40), u8(Int(sense)))))
+    + Action.all.map(action => ("act {action.name}", (u8(0x41), u8(Int(action)))))
 }
 
 pub fn has_stack_in_slots(program: HouseProgram) -> Bool {
@@ -67,5 +81,20 @@ pub Recorder is World {
   fn house_act(edit self, ant: AntId, number: u8, words: [Word]) -> Bool {
     @requests.push(:house_acted(ant, number, words))
     @requests.size % 3 != 0
+  }
+}
+
+// A world whose answers don't depend on the order of the requests, and which knows nothing of house
+// rules. It counts the actions. Given an `answer`, it gives that to every sense.
+pub data Steady { answer: Word? = none, actions: Int = 0 }
+
+pub Steady is World {
+  fn sense(edit self, ant: AntId, sense: Sense) -> Word {
+    @answer else i32((ant.number + Int(sense)) % 5)
+  }
+
+  fn act(edit self, ant: AntId, action: Action) -> Bool {
+    @actions += 1
+    (ant.number + Int(action)) % 3 != 0
   }
 }

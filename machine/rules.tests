@@ -1,4 +1,4 @@
-import ./helpers { example_rules }
+import ./helpers { example_rules, refusal_of, standard_instructions }
 
 test "new senses and actions are numbered on from the standard ones, in the order of their lines" {
   rules = example_rules()
@@ -67,11 +67,6 @@ test "a bad rule is refused with its line and its reason" {
   expect refusal_of("{text}\nnonsense") == RulesError { line: 1, mistake }
 }
 
-fn refusal_of(source: Str) -> RulesError? {
-  _ = HouseRules.parse(source) catch error { return error }
-  none
-}
-
 test "a rule that clashes with an earlier one is refused" {
   (first, second, mistake) = each(
     ("ban mul", "price mul 2", RuleMistake.repeated_instruction),
@@ -96,6 +91,10 @@ test "a refusal says what's wrong in plain words" {
     == "line 2: that takes a price over 10000"
   expect refusal_of("scale thinking 49").map(error => "{error}")
     == "line 1: that rounds a price down to 0, and no instruction may be free"
+  expect refusal_of("ban fly").map(error => "{error}")
+    == "line 1: that isn't a standard instruction, such as mul, push or act move"
+  expect refusal_of("\nban\rmul").map(error => "{error}")
+    == "line 2: this holds a line break other than LF or CR LF"
 }
 
 test "a price that's scaled over the limit is refused at the first scale line that does it" {
@@ -179,25 +178,21 @@ test "rules are equal if they only differ in how they're written" {
 }
 
 test "they're unequal if they differ in any one way" {
-  standard = Opcode.all
-      .filter(opcode => opcode is not (:sense | :act))
-      .map(opcode => "{opcode.name}")
-    + Sense.all.map(sense => "sense {sense.name}")
-    + Action.all.map(action => "act {action.name}")
-  texts = standard.flat_map(name => ["ban {name}", "price {name} 99"].list()) + [
-    "",
-    "price add 98",
-    "scale senses 110",
-    "scale actions 110",
-    "scale thinking 110",
-    "sense a costs 1 takes 0",
-    "sense a costs 2 takes 0",
-    "sense a costs 1 takes 1",
-    "sense b costs 1 takes 0",
-    "act a costs 1 takes 0",
-    "sense a costs 1 takes 0\nsense b costs 1 takes 0",
-    "sense b costs 1 takes 0\nsense a costs 1 takes 0",
-  ]
+  texts = standard_instructions().flat_map(((name, _)) => ["ban {name}", "price {name} 99"].list())
+    + [
+      "",
+      "price add 98",
+      "scale senses 110",
+      "scale actions 110",
+      "scale thinking 110",
+      "sense a costs 1 takes 0",
+      "sense a costs 2 takes 0",
+      "sense a costs 1 takes 1",
+      "sense b costs 1 takes 0",
+      "act a costs 1 takes 0",
+      "sense a costs 1 takes 0\nsense b costs 1 takes 0",
+      "sense b costs 1 takes 0\nsense a costs 1 takes 0",
+    ]
 
   all_rules = texts.map(text => HouseRules.parse(text))
   for i, one in all_rules {

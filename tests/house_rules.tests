@@ -4,19 +4,7 @@ import antfuel { Action, Ant, AntId, BannedAtByte, BannedAtLine, BlockCost, Hous
 import antfuel {
   AssemblyError, HouseProgram, MixedRules, Sense, Tournament, Word, World, assemble, assemble_under,
 }
-import ../machine/helpers { example_rules, program_under }
-
-// A world that knows nothing of house rules.
-data Plain { actions: Int = 0 }
-
-Plain is World {
-  fn sense(edit self, _ant: AntId, _sense: Sense) -> Word { 0 }
-
-  fn act(edit self, _ant: AntId, _action: Action) -> Bool {
-    @actions += 1
-    true
-  }
-}
+import ../machine/helpers { Steady, example_rules, program_under }
 
 // A world for the example's rules, which notes each request for a new sense or action.
 data Arena { heard: List<Text> = [], askers: List<Text> = [] }
@@ -86,7 +74,7 @@ test "the world hears their words in the order that they were pushed, once they'
 }
 
 test "in a world that doesn't handle them, they give 0 at their full price" {
-  var ant = Ant.from_house(program_under(example_rules(), biter)), world = Plain {}
+  var ant = Ant.from_house(program_under(example_rules(), biter)), world = Steady {}
   ant.run(100, edit world)
   expect ant.status == :halted and ant.spent() == 45 and ant.stack() == [0, 0]
   expect world.actions == 0
@@ -142,7 +130,7 @@ test "an ant pays the house's prices" {
   )
 
   expect program.block_costs() == [BlockCost { offset: 0, cost }]
-  var ant = Ant.from_house(program), world = Plain {}
+  var ant = Ant.from_house(program), world = Steady {}
   for _ in 0..100 { ant.run(10, edit world) }
   expect world.actions == actions and ant.fuel == fuel
 }
@@ -152,7 +140,7 @@ test "the dearest block that there can be is charged in full" {
   program = program_under(rules, "drop\n".repeat(65_535) + "halt")
   expect program.block_costs() == [BlockCost { offset: 0, cost: 655_360_000 }]
 
-  var ant = Ant.from_house(program), world = Plain {}
+  var ant = Ant.from_house(program), world = Steady {}
   ant.run(655_359_999, edit world)
   expect ant.status == :suspended and ant.spent() == 0
 
@@ -178,7 +166,7 @@ test "a ban has a reason of its own" {
 test "a ban on jump doesn't stop a block from running on into the next" {
   var ant =
     Ant.from_house(program_under(HouseRules.parse("ban jump"), "push 0\na: jump_if a, halt"))
-  var world = Plain {}
+  var world = Steady {}
   ant.run(4, edit world)
   expect ant.status == :halted
 }
@@ -288,7 +276,7 @@ test "an ant pays prices that were each rounded before they were added up" {
     program_under(rules, "go: push 6, push 7, mul, drop, act move, drop, act mark, drop, jump go")
   expect program.block_costs() == [BlockCost { offset: 0, cost }]
 
-  var ant = Ant.from_house(program), world = Plain {}
+  var ant = Ant.from_house(program), world = Steady {}
   for _ in 0..100 { ant.run(10, edit world) }
   expect world.actions == actions and ant.fuel == fuel
 }

@@ -1,10 +1,10 @@
 // Makes house rules at random, for both the package and the model, and programs that use them.
 
 import antfuel {
-  Action, Ant, BannedAtByte, BannedAtLine, HouseProgram, HouseRules, Program, Sense, assemble_under,
+  Ant, BannedAtByte, BannedAtLine, HouseProgram, HouseRules, Program, assemble_under,
 }
 import random { Rng }
-import ../machine/helpers { Recorder, has_stack_in_slots, has_state }
+import ../machine/helpers { Recorder, has_stack_in_slots, has_state, standard_instructions }
 import ../machine/instructions { Opcode }
 import ./model { House }
 import ./programs { forgetful_source, random_source, steady_source, tricky_source }
@@ -61,15 +61,6 @@ pub fn random_trial(edit rng: Rng, has_bans: Bool = false, has_scales: Bool = fa
 
 fn random_price(edit rng: Rng) -> Int {
   rng.between(1, if rng.chance(0.02) { 300 } else { 8 })
-}
-
-// Each one's name in a rule, and how the model knows it.
-pub fn standard_instructions() -> List<(Text, (u8, u8))> {
-  Opcode.all
-      .filter(opcode => opcode is not (:sense | :act))
-      .map(opcode => ("{opcode.name}", (opcode.code, u8(0))))
-    + Sense.all.map(sense => ("sense {sense.name}", (u8(0x40), u8(Int(sense)))))
-    + Action.all.map(action => ("act {action.name}", (u8(0x41), u8(Int(action)))))
 }
 
 // Swaps some instructions for new senses and actions that do the same to the stack's depth.

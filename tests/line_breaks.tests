@@ -1,18 +1,15 @@
 // A line ends at LF or CR LF, and is refused if it holds any other line break.
 
-import antfuel { BlockCost, HouseRules, Program, assemble, assemble_under }
+import antfuel { BlockCost, HouseRules, Program, RulesError, assemble, assemble_under }
 import random
-import ../machine/helpers { example_rules }
+import ../machine/helpers { example_rules, refusal_of }
 
 const stray_breaks: [Str] = ["\r", "\u{b}", "\u{c}", "\u{85}", "\u{2028}", "\u{2029}"]
 
-fn refusal_for_break(line: Int) -> Text {
-  "line {line}: this holds a line break other than LF or CR LF"
-}
+fn rules_error_at(line: Int) -> RulesError { RulesError { line, mistake: :stray_line_break } }
 
-fn rules_refusal(source: Str) -> Text? {
-  _ = HouseRules.parse(source) catch error { return "{error}" }
-  none
+fn entry_error_at(line: Int) -> Text {
+  "line {line}: this holds a line break other than LF or CR LF"
 }
 
 // It has to be the same with house rules and without.
@@ -36,25 +33,24 @@ test "rules with a stray line break are refused at its line" {
 
   stray = each(stray_breaks)
 
-  expect rules_refusal(text.replace("\r", stray)) == refusal_for_break(line)
+  expect refusal_of(text.replace("\r", stray)) == rules_error_at(line)
 }
 
 test "so is an entry" {
   (text, line) =
     each(("go: act move, drop ; walk\ract mark, drop\njump go", 1), ("halt\npush\r1, halt", 2))
 
-  expect entry_refusal(text.replace("\r", each(stray_breaks))) == refusal_for_break(line)
+  expect entry_refusal(text.replace("\r", each(stray_breaks))) == entry_error_at(line)
 }
 
 test "such a line is reported in its turn, like any other that's malformed" {
   stray = each(stray_breaks)
-  expect rules_refusal("ban fly\n; a{stray}b")
-    == "line 1: that isn't a standard instruction, such as mul, push or act move"
+  expect refusal_of("ban fly\n; a{stray}b") == RulesError { line: 1, mistake: :unknown_instruction }
   expect entry_refusal("fly\n; a{stray}b") == "line 1: there's no such instruction"
 
   // Operands are only looked at once every line has been read.
   expect entry_refusal("jump nowhere\nfly") == "line 2: there's no such instruction"
-  expect entry_refusal("jump nowhere\n; a{stray}b") == refusal_for_break(2)
+  expect entry_refusal("jump nowhere\n; a{stray}b") == entry_error_at(2)
 }
 
 test "CR LF ends a line, a comment may hold a tab or an accent, and a text may start with a BOM" {
@@ -95,14 +91,14 @@ test "whatever breaks its lines, a text means all that they say, or is refused a
 ) {
   (rules, stray_rule) = written(rule_lines, seed)
   if stray_rule is some(line) {
-    expect rules_refusal(rules) == refusal_for_break(line)
+    expect refusal_of(rules) == rules_error_at(line)
   } else {
     expect HouseRules.parse(rules) == HouseRules.parse(rule_lines.join("\n"))
   }
 
   (entry, stray_entry) = written(entry_lines, seed)
   if stray_entry is some(line) {
-    expect entry_refusal(entry) == refusal_for_break(line)
+    expect entry_refusal(entry) == entry_error_at(line)
   } else {
     expect assemble(entry) == assemble(entry_lines.join("\n"))
   }
@@ -115,8 +111,12 @@ test "a stray line break is refused wherever it's put in a sound text" {
   text = "{lines[0]} ; a\r\n\r\n;\r\n{lines[1..].join("\r\n")}"
   for at in 0..=text.size {
     damaged = "{text[..at]}{stray}{text[at..]}"
-    refusal = if is_rules { rules_refusal(damaged) } else { entry_refusal(damaged) }
-    expect refusal == refusal_for_break(1 + text[..at].count("\n"))
+    line = 1 + text[..at].count("\n")
+    if is_rules {
+      expect refusal_of(damaged) == rules_error_at(line)
+    } else {
+      expect entry_refusal(damaged) == entry_error_at(line)
+    }
   }
 }
 

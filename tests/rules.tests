@@ -1,12 +1,10 @@
 // Tries the rules in NOTES.md on generated programs, through the package's public names.
 
-import antfuel {
-  Action, Ant, AntId, HouseProgram, Program, Sense, Tournament, Word, World, assemble,
-}
+import antfuel { Ant, HouseProgram, Program, Tournament, assemble }
 import random { Rng }
 import sim
 import tasks
-import ../machine/helpers { Recorder, Request, has_stack_in_slots, has_state }
+import ../machine/helpers { Recorder, Request, Steady, has_stack_in_slots, has_state }
 import ./houses { random_trial }
 import ./model { House, Model, is_sound, order_of_turns }
 import ./programs { forgetful_program, random_program, steady_program, tricky_program }
@@ -37,17 +35,8 @@ fn expect_helpings_like_total(ant: Ant, helpings: [u8]) {
   expect sipper == gulper and sipper_world == gulper_world
 }
 
-// A world whose answers don't depend on the order of the requests.
-data Still {}
-
-Still is World {
-  fn sense(edit self, ant: AntId, sense: Sense) -> Word { i32((ant.number + Int(sense)) % 5) }
-
-  fn act(edit self, ant: AntId, action: Action) -> Bool { (ant.number + Int(action)) % 3 != 0 }
-}
-
 test "so do many short rounds, in which the ants are sorted" (seed: u64) {
-  var rng = random.new(seed), world = Still {}
+  var rng = random.new(seed), world = Steady {}
   entrants = [steady_program(edit rng), random_program(edit rng)].map(bytes => Program.load(bytes))
   var sippers = Tournament(entrants, 32), gulpers = Tournament(entrants, 32)
   for _ in 0..20 { sippers.play_round(rng.below(40), edit world) }
@@ -302,12 +291,12 @@ test "fuel past an ant's limit is refused with a panic, and fuel up to it isn't"
   excess = each(0, 1)
   allowances = [Int.max_value() - left, Int(left) + excess]
   in_turns = did_panic(() => {
-    var ant = Ant(program), world = Still {}
+    var ant = Ant(program), world = Steady {}
     for allowance in allowances { ant.run(allowance, edit world) }
   })
 
   in_rounds = did_panic(() => {
-    var tournament = Tournament([program], 2), world = Still {}
+    var tournament = Tournament([program], 2), world = Steady {}
     for allowance in allowances { tournament.play_round(allowance, edit world) }
   })
 

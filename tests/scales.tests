@@ -2,7 +2,7 @@
 
 import antfuel { HouseRules, RuleMistake, RulesError }
 import random { Rng }
-import ./houses { standard_instructions }
+import ../machine/helpers { standard_instructions }
 import ./model { House, group }
 
 // Each one's name in a rule, and how the model knows it.
