@@ -32,7 +32,7 @@ test "a word on the stack keeps its value when the cell that it came from change
   expect stack_after("push 2, push 3, mul, push 0, load_at, swap, store 0, load 0") == [0, 6]
 }
 
-test "that goes for every cell, whichever way it's written" {
+test "a word on the stack keeps its value when any cell is written, in either way" {
   for cell in 0..memory_cells {
     for write in ["store {cell}", "push {cell}, store_at"] {
       source = "push 7, store {cell}, load {cell}, push 9, {write}, load {cell}"

@@ -110,7 +110,7 @@ test "a price that's scaled over the limit is refused at the first scale line th
   expect refusal_of(text) == RulesError { line, mistake: :scaled_too_high }
 }
 
-test "so is one that's scaled to 0, since a free loop would never end its turn" {
+test "a price that's scaled to 0 is refused, since a free loop would never end its turn" {
   (text, line) = each(
     ("scale thinking 24", 1),
     ("scale thinking 49", 1),
@@ -123,7 +123,7 @@ test "so is one that's scaled to 0, since a free loop would never end its turn" 
   expect refusal_of(text) == RulesError { line, mistake: :scaled_to_zero }
 }
 
-test "a bad line is reported ahead of either, even if it comes later" {
+test "a bad line is reported ahead of a price that's scaled out of range, even if it comes later" {
   text = each("scale actions 1000\nact bite costs 1001 takes 0", "scale thinking 1\n")
   expect refusal_of("{text}\nban fly") == RulesError { line: 3, mistake: :unknown_instruction }
 }
@@ -177,7 +177,7 @@ test "rules are equal if they only differ in how they're written" {
   expect HouseRules.parse("") == standard_rules()
 }
 
-test "they're unequal if they differ in any one way" {
+test "rules are unequal if they differ in any one way" {
   texts = standard_instructions().flat_map(((name, _)) => ["ban {name}", "price {name} 99"].list())
     + [
       "",

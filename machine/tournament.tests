@@ -156,7 +156,7 @@ test "four equal colonies share the crumbs" {
   expect crumbs_won(Tournament(grabbers(4), 1, seed: 1), 23) == [238, 247, 263, 252]
 }
 
-test "so do two that only act in every second round" {
+test "two equal colonies that only act in every second round share the crumbs" {
   expect crumbs_won(Tournament(grabbers(2, grabs: 2), 1), 22) == [246, 254]
 }
 

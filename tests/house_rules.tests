@@ -59,7 +59,7 @@ test "new senses and actions are assembled by name, and loaded at their prices" 
     == [BlockCost { offset: 0, cost: 45 }]
 }
 
-test "the world hears their words in the order that they were pushed, once they're paid for" {
+test "the world hears a request's words in the order that they were pushed, once it's paid for" {
   var ant = Ant.from_house(program_under(example_rules(), biter)), world = Arena {}
   ant.run(44, edit world)
   expect world.heard.is_empty()
@@ -73,7 +73,7 @@ test "the world hears their words in the order that they were pushed, once they'
   expect (sipper, sipper_world) == (ant, world) and after_turn(biter, 45) == (ant, world)
 }
 
-test "in a world that doesn't handle them, they give 0 at their full price" {
+test "new senses and actions give 0 at their full price, in a world that doesn't handle them" {
   var ant = Ant.from_house(program_under(example_rules(), biter)), world = Steady {}
   ant.run(100, edit world)
   expect ant.status == :halted and ant.spent() == 45 and ant.stack() == [0, 0]
@@ -86,7 +86,7 @@ test "a request with too few words underflows, and isn't heard" {
   expect world.heard == ["bite [5]"]
 }
 
-test "one with no room for its answer overflows, and isn't heard" {
+test "a request with no room for its answer overflows, and isn't heard" {
   (ant, world) = after_turn("go: sense hour, jump go", 1000)
   expect ant.status == :faulted(:stack_overflow, 0) and ant.fuel == 229
   expect world.heard == List.filled(256, Text("hour []"))
@@ -110,7 +110,7 @@ test "a sense or an action that the rules don't have is refused" {
   expect assemble("sense hour") fails AssemblyError { line: 1, mistake: :bad_operand }
 }
 
-test "the world hears whole turns in the drawn order" {
+test "the world hears whole turns of new requests in the drawn order" {
   program = program_under(example_rules(), "go: sense hour, act bite, drop, jump go")
   var tournament = Tournament.from_house([program, program, program], 2, seed: 1), world = Arena {}
   tournament.play_round(20, edit world)
@@ -281,7 +281,7 @@ test "an ant pays prices that were each rounded before they were added up" {
   expect world.actions == actions and ant.fuel == fuel
 }
 
-test "it makes no difference where the scale lines are" {
+test "scale lines mean the same before the other rules and after them" {
   expect HouseRules.parse(unscaled + scales) == scaled_rules()
 }
 

@@ -78,7 +78,7 @@ fn with_new_requests(source: Str, edit rng: Rng) -> Text {
     .join("\n")
 }
 
-test "the entries make each kind of new request, however they're translated" {
+test "the random entries make each kind of new request, however they're translated" {
   var rng = random.new(1), kinds = Set<(Text, Bool, Bool, Int)>()
   for _ in 0..100 {
     trial = random_trial(edit rng)

@@ -36,14 +36,14 @@ test "rules with a stray line break are refused at its line" {
   expect refusal_of(text.replace("\r", stray)) == rules_error_at(line)
 }
 
-test "so is an entry" {
+test "an entry with a stray line break is refused at its line" {
   (text, line) =
     each(("go: act move, drop ; walk\ract mark, drop\njump go", 1), ("halt\npush\r1, halt", 2))
 
   expect entry_refusal(text.replace("\r", each(stray_breaks))) == entry_error_at(line)
 }
 
-test "such a line is reported in its turn, like any other that's malformed" {
+test "a line with a stray break is reported in its turn, like any other that's malformed" {
   stray = each(stray_breaks)
   expect refusal_of("ban fly\n; a{stray}b") == RulesError { line: 1, mistake: :unknown_instruction }
   expect entry_refusal("fly\n; a{stray}b") == "line 1: there's no such instruction"

@@ -18,7 +18,10 @@ test "many small helpings reach the same state as their total" (seed: u64, helpi
   expect_helpings_like_total(Ant(program), helpings)
 }
 
-test "so they do under house rules" (seed: u64, helpings: List<u8>) {
+test "many small helpings reach the same state as their total under house rules" (
+  seed: u64,
+  helpings: List<u8>,
+) {
   var rng = random.new(seed)
   trial = random_trial(edit rng)
   program = HouseProgram.load(trial.entries[rng.below(4)], trial.rules)
@@ -35,7 +38,9 @@ fn expect_helpings_like_total(ant: Ant, helpings: [u8]) {
   expect sipper == gulper and sipper_world == gulper_world
 }
 
-test "so do many short rounds, in which the ants are sorted" (seed: u64) {
+test "many short rounds, in which the ants are sorted, reach the same state as one long one" (
+  seed: u64,
+) {
   var rng = random.new(seed), world = Steady {}
   entrants = [steady_program(edit rng), random_program(edit rng)].map(bytes => Program.load(bytes))
   var sippers = Tournament(entrants, 32), gulpers = Tournament(entrants, 32)
@@ -74,24 +79,28 @@ test "an ant does and pays what one that's counted by the instruction does" (see
   _ = ant_checked_against_model(random_program(edit rng), edit rng)
 }
 
-test "so does an ant whose stack is in registers" (seed: u64) {
+test "an ant whose stack is in registers does and pays what the model does" (seed: u64) {
   var rng = random.new(seed)
   _ = ant_checked_against_model(steady_program(edit rng), edit rng)
 }
 
-test "so does one whose instructions are folded into each other" (seed: u64) {
+test "an ant whose instructions are folded into each other does and pays what the model does" (
+  seed: u64,
+) {
   var rng = random.new(seed)
   for _ in 0..20 {
     _ = ant_checked_against_model(tricky_program(edit rng), edit rng)
   }
 }
 
-test "so does an ant that borrows its registers" (seed: u64) {
+test "an ant that borrows its registers does and pays what the model does" (seed: u64) {
   var rng = random.new(seed)
   _ = ant_checked_against_model(forgetful_program(edit rng), edit rng)
 }
 
-test "so does any of those under house rules, and the world hears just its words" (seed: u64) {
+test "under house rules, an ant of any kind does, pays and tells the world what the model does" (
+  seed: u64,
+) {
   var rng = random.new(seed)
   trial = random_trial(edit rng)
   for bytes in trial.entries {
@@ -149,11 +158,11 @@ test "a tournament goes as it would if each ant were counted by the instruction,
   expect_tournament_like_models(tournament, entrants, House {}, seed, edit rng)
 }
 
-test "so does one under house rules" (seed: u64) {
+test "a tournament under house rules goes as its ants' models do, in turn" (seed: u64) {
   expect_house_tournament_like_models(seed, has_scales: false)
 }
 
-test "so does one under scaled prices" (seed: u64) {
+test "a tournament under scaled prices goes as its ants' models do, in turn" (seed: u64) {
   expect_house_tournament_like_models(seed, has_scales: true)
 }
 
@@ -221,7 +230,7 @@ test "ants are equal just when they read alike and have the same calls to return
 }
 
 // Random programs seldom bring two ants to one place, for the same fuel, by different calls.
-test "that holds however they came to a routine, wherever their stack is and however they end" {
+test "ants in a routine are equal just when their models are, however they came there and will end" {
   opening = each("", "push 7, store 0,", "push 1, ".repeat(50) + "drop, ".repeat(50))
   (one_way, other_way) = each(
     ("call f, halt", "call f, halt"),
@@ -268,7 +277,7 @@ test "a damaged program is loaded exactly when it's still sound" (seed: u64) {
   }
 }
 
-test "under house rules, it's loaded exactly when it's sound and they allow all of it" (seed: u64) {
+test "a program is loaded exactly when it's sound and the house rules allow all of it" (seed: u64) {
   var rng = random.new(seed)
   trial = random_trial(edit rng, has_bans: true)
   for bytes in trial.entries {

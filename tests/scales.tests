@@ -94,7 +94,7 @@ test "scaled rules equal their prices written out, and are refused just when tho
   _ = check_random_text(edit rng)
 }
 
-test "the texts that are compared end in every way" {
+test "the random texts with scale lines are accepted, and are refused in both ways" {
   var rng = random.new(1), endings = Map<Text, Int>()
   for _ in 0..500 {
     endings.increment(check_random_text(edit rng)?.name else "accepted")
