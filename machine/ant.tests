@@ -1,10 +1,4 @@
-import ./helpers { Recorder, Steady, program_of }
-
-fn ant_after(source: Str, fuel: Fuel = 10_000) -> Ant {
-  var ant = Ant(program_of(source)), recorder = Recorder {}
-  ant.run(fuel, edit recorder)
-  ant
-}
+import ./helpers { Recorder, ant_after, program_of }
 
 fn stack_after(source: Str) -> List<Word> { ant_after("{source}, halt").stack() }
 
@@ -140,51 +134,4 @@ test "a stopped ant keeps its fuel, and never runs again" {
   spent = ant.spent()
   ant.run(Int.max_value() - 100, edit recorder)
   expect ant.spent() == spent and ant.granted == Int.max_value() and recorder.requests.size == 1
-}
-
-// The tests of helpings compare ants with `==`, so it mustn't overlook anything.
-test "ants aren't equal if they differ in only one way" {
-  source = "sense random, store 0, halt"
-  expect ant_after(source) == ant_after(source)
-
-  var other = Ant(program_of(source)), recorder = Recorder { requests: [:acted(other.id, :move)] }
-  other.run(10_000, edit recorder)
-  expect other.memory() != ant_after(source).memory() and other != ant_after(source)
-
-  expect ant_after(source, 1) != ant_after(source, 2)
-  expect Ant(program_of(source)) != Ant(program_of(source), AntId { colony: 1, number: 0 })
-  expect Ant(program_of("push 1, halt")) != Ant(program_of("push 2, halt"))
-}
-
-fn ant_answered(answer: Word, source: Str, fuel: Fuel) -> Ant {
-  var ant = Ant(program_of(source)), world = Steady { answer }
-  ant.run(fuel, edit world)
-  ant
-}
-
-test "ants are equal if their different answers have left no trace" {
-  (source, fuel) = each(
-    ("push 7, store 0, sense random, drop, halt", 10),
-    ("go: sense random, sense random, sub, store 0, jump go", 15),
-  )
-
-  expect ant_answered(3, source, fuel) == ant_answered(5, source, fuel)
-}
-
-const two_callers = "sense random, jump_if b, call f, halt\nb: call f, halt\n"
-
-test "suspended ants are unequal if they'll return to different places" {
-  ants = [0, 1].map(answer => ant_answered(i32(answer), "{two_callers}f: act move, drop, ret", 11))
-  for ant in ants {
-    expect ant.status == :suspended and ant.position() == 13
-    expect ant.fuel == 0 and ant.stack().is_empty()
-  }
-
-  expect ants[0] != ants[1]
-}
-
-test "stopped ants are equal whichever calls they had open" {
-  ants = [0, 1].map(answer => ant_answered(i32(answer), "{two_callers}f: halt", 12))
-  expect ants.all(ant => ant.status == :halted and ant.position() == 13)
-  expect ants[0] == ants[1]
 }

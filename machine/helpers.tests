@@ -1,3 +1,7 @@
+// What the tests share, here and in other folders. It's in this one so that it can look inside a
+// program.
+
+import ./ant { Ant, Fuel }
 import ./assembler { assemble, assemble_under }
 import ./decoder { decode }
 import ./instructions { Action, Instruction, Opcode, Sense, Word }
@@ -9,6 +13,14 @@ pub fn program_of(source: Str) -> Program { Program.load(assemble(source)) }
 
 pub fn program_under(rules: HouseRules, source: Str) -> HouseProgram {
   HouseProgram.load(assemble_under(source, rules), rules)
+}
+
+pub fn halt_under(rules: Str) -> HouseProgram { program_under(HouseRules.parse(rules), "halt") }
+
+pub fn ant_after(source: Str, fuel: Fuel = 10_000) -> Ant {
+  var ant = Ant(program_of(source)), recorder = Recorder {}
+  ant.run(fuel, edit recorder)
+  ant
 }
 
 pub fn decoded(bytes: [u8]) -> List<Instruction> { decode(bytes, standard_rules()) }

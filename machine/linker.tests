@@ -1,5 +1,5 @@
 import random
-import ../tests/programs { random_program, steady_program }
+import ../tests/support/random_programs { random_program, steady_program }
 import ./program { Program }
 import ./helpers { has_stack_in_slots, has_state, program_of }
 

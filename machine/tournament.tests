@@ -1,4 +1,4 @@
-import ../tests/model { order_of_turns }
+import ../tests/support/model { order_of_turns }
 import ./helpers { Recorder, program_of }
 import ./instructions { Action, Sense, Word }
 

@@ -1,4 +1,4 @@
-// That the steps do what the instructions would is tested in tests/rules.tests.
+// That the steps do what the instructions would is tested in tests/against_model.tests.
 
 import ./assembler { assemble }
 import ./helpers { decoded }

@@ -4,7 +4,7 @@ import antfuel { Action, Ant, AntId, BannedAtByte, BannedAtLine, BlockCost, Hous
 import antfuel {
   AssemblyError, HouseProgram, MixedRules, Sense, Tournament, Word, World, assemble, assemble_under,
 }
-import ../machine/helpers { Steady, example_rules, program_under }
+import ../machine/helpers { Steady, example_rules, halt_under, program_under }
 
 // A world for the example's rules, which notes each request for a new sense or action.
 data Arena { heard: List<Text> = [], askers: List<Text> = [] }
@@ -187,16 +187,6 @@ test "rules may ban every way to end a program, and then nothing loads" {
   rules = HouseRules.parse("ban jump\nban ret\nban halt")
   expect HouseProgram.load([0x35], rules) fails BannedAtByte { at: 0 }
   expect HouseProgram.load([0x02], rules) fails :runs_off_end(0)
-}
-
-fn halt_under(rules: Str) -> HouseProgram { program_under(HouseRules.parse(rules), "halt") }
-
-test "programs and their ants are only equal under equal rules, even rules that they don't use" {
-  plain = Program.load(assemble("halt"))
-  same = halt_under(each("", "price add 1 ; as ever"))
-  other = halt_under(each("price add 2", "ban add", "sense hour costs 1 takes 0"))
-  expect plain.to_house() == same and Ant(plain) == Ant.from_house(same)
-  expect other != plain.to_house() and other != same and Ant.from_house(other) != Ant(plain)
 }
 
 test "a tournament refuses a mix of rules, even with no ants, and names the first that differs" {

@@ -3,7 +3,7 @@
 import antfuel { HouseRules, RuleMistake, RulesError }
 import random { Rng }
 import ../machine/helpers { standard_instructions }
-import ./model { House, group }
+import ./support/model { House, group }
 
 // Each one's name in a rule, and how the model knows it.
 const additions: List<(Text, (u8, u8))> = [

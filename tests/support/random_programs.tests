@@ -2,7 +2,7 @@
 
 import antfuel { Action, Sense, assemble }
 import random { Rng }
-import ../machine/instructions { Opcode }
+import ../../machine/instructions { Opcode }
 
 const operators = "add sub mul div rem bit_and bit_or bit_xor shl shr equal less greater"
 const edge_words = [0, 1, -1, 2, 31, 32, 255, 256, 2_147_483_647, -2_147_483_648]

@@ -4,10 +4,10 @@ import antfuel {
   Ant, BannedAtByte, BannedAtLine, HouseProgram, HouseRules, Program, assemble_under,
 }
 import random { Rng }
-import ../machine/helpers { Recorder, has_stack_in_slots, has_state, standard_instructions }
-import ../machine/instructions { Opcode }
+import ../../machine/helpers { Recorder, has_stack_in_slots, has_state, standard_instructions }
+import ../../machine/instructions { Opcode }
 import ./model { House }
-import ./programs { forgetful_source, random_source, steady_source, tricky_source }
+import ./random_programs { forgetful_source, random_source, steady_source, tricky_source }
 
 // `rules` and `house` say the same. There's an entry of each kind, which may break their bans.
 pub data Trial { rules: HouseRules, house: House, entries: List<List<u8>> }
