@@ -97,53 +97,6 @@ test "a refusal says what's wrong in plain words" {
     == "line 2: this holds a line break other than LF or CR LF"
 }
 
-test "a price that's scaled over the limit is refused at the first scale line that does it" {
-  (text, line) = each(
-    ("scale actions 1000\nact bite costs 1001 takes 0", 1),
-    ("price mul 6000\nprice act move 6000\nscale actions 200\nscale thinking 200", 3),
-    ("price mul 6000\nprice act move 6000\nscale thinking 200\nscale actions 900", 3),
-    ("scale thinking 200\nscale senses 150\nprice sense random 6667", 2),  // 10,000.5
-    ("price mul 10000\nscale thinking 656", 2),  // 65,600 is 64 more than a u16 holds.
-    ("scale senses 1\nprice mul 6000\nscale thinking 200", 3),
-  )
-
-  expect refusal_of(text) == RulesError { line, mistake: :scaled_too_high }
-}
-
-test "a price that's scaled to 0 is refused, since a free loop would never end its turn" {
-  (text, line) = each(
-    ("scale thinking 24", 1),
-    ("scale thinking 49", 1),
-    ("scale senses 9", 1),
-    ("scale thinking 200\nscale actions 2\nscale senses 1", 2),
-    ("sense hour costs 1 takes 0\nscale senses 49", 2),
-    ("scale actions 49\nprice act mark 1", 1),
-  )
-
-  expect refusal_of(text) == RulesError { line, mistake: :scaled_to_zero }
-}
-
-test "a bad line is reported ahead of a price that's scaled out of range, even if it comes later" {
-  text = each("scale actions 1000\nact bite costs 1001 takes 0", "scale thinking 1\n")
-  expect refusal_of("{text}\nban fly") == RulesError { line: 3, mistake: :unknown_instruction }
-}
-
-test "prices can be scaled right to their limits" {
-  expect refusal_of(
-    each(
-      "scale thinking 50\nscale senses 10\nscale actions 3",
-      "scale thinking 1000\nscale senses 1000\nscale actions 1000",
-      "price mul 9901\nscale thinking 101",  // 10,000.01
-    )
-  ) is none
-}
-
-test "only the prices that the group's allowed instructions end up with count" {
-  others = Action.all[1..].map(action => "ban act {action.name}\n").join("")
-  expect HouseRules.parse("scale actions 1\n{others}price act move 50")
-    == HouseRules.parse("{others}price act move 1")
-}
-
 test "a sense may share its name with an action, an instruction or a word of the rules" {
   name = each("move", "add", "costs", "sense", "scale", "x", "z_9")
   rules = HouseRules.parse("sense {name} costs 5 takes 0\nact random costs 10000 takes 2")

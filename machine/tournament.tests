@@ -1,5 +1,5 @@
 import ../tests/support/model { order_of_turns }
-import ./helpers { Recorder, program_of }
+import ./helpers { Recorder, halt_under, program_of }
 import ./instructions { Action, Sense, Word }
 
 const walker = "walk: act move, drop, jump walk"  // Each step costs 23.
@@ -121,6 +121,22 @@ test "a tournament may have no ants" {
   var tournament = each(Tournament([], 2, seed: 1), Tournament(walkers(3), 0, seed: 1))
   for allowance in [0, 23] { tournament.play_round(allowance, edit recorder) }
   expect recorder.requests.is_empty() and tournament.granted == 23
+}
+
+test "a tournament refuses a mix of rules, even with no ants, and names the first that differs" {
+  (plain, same, other) = (
+    Program.load([0x35]).to_house(),
+    halt_under("price add 1 ; as ever"),
+    halt_under("price add 2"),
+  )
+  count = each(0, 1, 3)
+  expect Tournament.from_house([plain, same], count).ants.size == 2 * count
+  expect Tournament.from_house([other, halt_under("price add 2")], count).ants.size == 2 * count
+  expect Tournament.from_house([], count) succeeds
+
+  expect Tournament.from_house([plain, same, other], count) fails MixedRules { entrant: 2 }
+  expect Tournament.from_house([other, plain, same, other], count) fails MixedRules { entrant: 1 }
+  expect "{MixedRules { entrant: 2 }}" == "entrant 2's rules differ from entrant 0's"
 }
 
 // A world with one crumb in each round, which goes to the first ant to act.

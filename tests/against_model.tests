@@ -95,6 +95,29 @@ test "the programs that are compared with the model end in every way" {
   expect endings.get("suspended") is some(count) and count >= 250
 }
 
+test "the random entries make each kind of new request, however they're translated" {
+  var rng = random.new(1), kinds = Set<(Text, Bool, Bool, Int)>()
+  for _ in 0..100 {
+    trial = random_trial(edit rng)
+    for program in trial.entries.map(bytes => HouseProgram.load(bytes, trial.rules)) {
+      var ant = Ant.from_house(program), world = Recorder {}
+      ant.run(2000, edit world)
+      for request in world.requests {
+        (kind, count) = match request {
+          :house_sensed(_, _, words) => ("sense", words.size)
+          :house_acted(_, _, words) => ("act", words.size)
+          :sensed(_, _) | :acted(_, _) => continue
+        }
+
+        kinds.add((kind, has_stack_in_slots(program), has_state(program), count))
+      }
+    }
+  }
+
+  // A stack that isn't in the slots is state, so there are three ways to be translated.
+  expect kinds.size == 2 * 3 * 3
+}
+
 const recursive = """
   top:  sense random, call down, drop, jump top
   down: dup, jump_unless done, push 1, sub, call down

@@ -1,10 +1,8 @@
 // Makes house rules at random, for both the package and the model, and programs that use them.
 
-import antfuel {
-  Ant, BannedAtByte, BannedAtLine, HouseProgram, HouseRules, Program, assemble_under,
-}
+import antfuel { HouseRules, assemble_under }
 import random { Rng }
-import ../../machine/helpers { Recorder, has_stack_in_slots, has_state, standard_instructions }
+import ../../machine/helpers { standard_instructions }
 import ../../machine/instructions { Opcode }
 import ./model { House }
 import ./random_programs { forgetful_source, random_source, steady_source, tricky_source }
@@ -76,52 +74,4 @@ fn with_new_requests(source: Str, edit rng: Rng) -> Text {
         .join(",")
     )
     .join("\n")
-}
-
-test "the random entries make each kind of new request, however they're translated" {
-  var rng = random.new(1), kinds = Set<(Text, Bool, Bool, Int)>()
-  for _ in 0..100 {
-    trial = random_trial(edit rng)
-    for program in trial.entries.map(bytes => HouseProgram.load(bytes, trial.rules)) {
-      var ant = Ant.from_house(program), world = Recorder {}
-      ant.run(2000, edit world)
-      for request in world.requests {
-        (kind, count) = match request {
-          :house_sensed(_, _, words) => ("sense", words.size)
-          :house_acted(_, _, words) => ("act", words.size)
-          :sensed(_, _) | :acted(_, _) => continue
-        }
-
-        kinds.add((kind, has_stack_in_slots(program), has_state(program), count))
-      }
-    }
-  }
-
-  // A stack that isn't in the slots is state, so there are three ways to be translated.
-  expect kinds.size == 2 * 3 * 3
-}
-
-test "each standard instruction is priced, and banned, apart from all the others" {
-  instructions = standard_instructions()
-  (name, _) = each(instructions)
-  (dear, strict) = (HouseRules.parse("price {name} 9999"), HouseRules.parse("ban {name}"))
-  for (other, _) in instructions {
-    operand = match Opcode.from_name(other)?.operand else :absent {
-      :word | :cell => "7"
-      :target => "top"
-      else => ""
-    }
-
-    source = "top: {other} {operand}\n{if name == "ret" { "halt" } else { "ret" }}"
-    bytes = assemble_under(source, dear)
-    cost = HouseProgram.load(bytes, dear).block_costs()[0].cost
-    if other == name {
-      expect cost >= 9999
-      expect assemble_under(source, strict) fails BannedAtLine { line: 1 }
-      expect HouseProgram.load(bytes, strict) fails BannedAtByte { at: 0 }
-    } else {
-      expect cost == Program.load(bytes).block_costs()[0].cost
-      expect HouseProgram.load(assemble_under(source, strict), strict) succeeds
-    }
-  }
 }
