@@ -146,7 +146,7 @@ internal fn Ant.grant(edit self, allowance: Fuel) {
 }
 
 // Pays for the next step and runs it. The caller knows that it's this calculation.
-internal inline fn Ant.calculate(edit self, operation: Operation) {
+internal inline fn Ant.take_step(edit self, operation: Operation) {
   proved require @can_go() and @has_state() and @at.leads_to(operation)
   proved require Int(operation) < Int(Operation.sense)
   claim @follows(old self) and @status is :suspended and @has_state()

@@ -36,21 +36,55 @@ pub fn give_turns(
   }
 
   if allowance > max_sorted_allowance or ants.size < min_sorted_ants {
-    var index: Int = order.first
-    for turn in 0..ants.size {
-      invariant spare.is_blank() and 0 <= index < ants.size
-      invariant turn == ants.size or order.turn_of(index, ants.size) == turn
-      invariant every i, ant in ants {
-        is_turn_over(ant, (old ants)[i], allowance, order.turn_of(i, ants.size) < turn)
-      }
+    give_plain_turns(edit ants, allowance, order, edit spare, edit world)
+  } else {
+    give_sorted_turns(edit ants, allowance, order, edit spare, edit world)
+  }
+}
 
-      edit ant = ants[index]
-      index = order.after(index, ants.size)
-      ant.grant(allowance)
-      if ant.status is :suspended { ant.resume(edit spare, edit world) }
+// Runs each ant's whole turn before it starts the next.
+fn give_plain_turns(
+  edit ants: [Ant],
+  allowance: Fuel,
+  order: Order,
+  edit spare: Processor,
+  edit world: any World,
+) {
+  proved require can_be_given(ants, allowance) and spare.is_blank() and order.first < ants.size
+  claim is_each_given(ants, old ants, allowance) and spare.is_blank()
+  claim every ant in ants { ant.is_at_rest() }
+  claim before ask(asker, operation, step, words) {
+    may_ask(asker, operation, step, words, old ants, allowance)
+  }
+
+  var index: Int = order.first
+  for turn in 0..ants.size {
+    invariant spare.is_blank() and 0 <= index < ants.size
+    invariant turn == ants.size or order.turn_of(index, ants.size) == turn
+    invariant every i, ant in ants {
+      is_turn_over(ant, (old ants)[i], allowance, order.turn_of(i, ants.size) < turn)
     }
 
-    return
+    edit ant = ants[index]
+    index = order.after(index, ants.size)
+    ant.grant(allowance)
+    if ant.status is :suspended { ant.resume(edit spare, edit world) }
+  }
+}
+
+// Takes the ants a group at a time. A group's turns are all started, and then finished in order.
+fn give_sorted_turns(
+  edit ants: [Ant],
+  allowance: Fuel,
+  order: Order,
+  edit spare: Processor,
+  edit world: any World,
+) {
+  proved require can_be_given(ants, allowance) and spare.is_blank() and order.first < ants.size
+  claim is_each_given(ants, old ants, allowance) and spare.is_blank()
+  claim every ant in ants { ant.is_at_rest() }
+  claim before ask(asker, operation, step, words) {
+    may_ask(asker, operation, step, words, old ants, allowance)
   }
 
   // An ant's number in its group and its place in the group's turns differ by these bits.
@@ -81,7 +115,7 @@ pub fn give_turns(
 
     group = groups.after(group, group_count)
     (low, high) = bounds_of(group, ants.size)
-    give_sorted_turns(edit ants[low..high], allowance, flip, edit spare, edit world)
+    give_group_turns(edit ants[low..high], allowance, flip, edit spare, edit world)
   }
 
   finish_turns(edit ants[start..end], edit unfinished, 0, flip, edit spare, edit world)
@@ -91,7 +125,7 @@ fn bounds_of(group: Int, ant_count: Size) -> (Int, Int) {
   (group * group_size, min((group + 1) * group_size, ant_count))
 }
 
-fn give_sorted_turns(
+fn give_group_turns(
   edit group: [Ant],
   allowance: Fuel,
   flip: u8,
@@ -342,27 +376,27 @@ inline fn Queues.serve(edit self, operation: Operation, count: Int, edit group: 
   claim total_work(group) + result <= total_work(old group) + count
 
   match operation {
-    :add => @calculate(:add, count, edit group)
-    :sub => @calculate(:sub, count, edit group)
-    :mul => @calculate(:mul, count, edit group)
-    :div => @calculate(:div, count, edit group)
-    :rem => @calculate(:rem, count, edit group)
-    :bit_and => @calculate(:bit_and, count, edit group)
-    :bit_or => @calculate(:bit_or, count, edit group)
-    :bit_xor => @calculate(:bit_xor, count, edit group)
-    :shl => @calculate(:shl, count, edit group)
-    :shr => @calculate(:shr, count, edit group)
-    :equal => @calculate(:equal, count, edit group)
-    :less => @calculate(:less, count, edit group)
-    :load_at => @calculate(:load_at, count, edit group)
-    :store_at => @calculate(:store_at, count, edit group)
-    :exchange => @calculate(:exchange, count, edit group)
+    :add => @serve_queue(:add, count, edit group)
+    :sub => @serve_queue(:sub, count, edit group)
+    :mul => @serve_queue(:mul, count, edit group)
+    :div => @serve_queue(:div, count, edit group)
+    :rem => @serve_queue(:rem, count, edit group)
+    :bit_and => @serve_queue(:bit_and, count, edit group)
+    :bit_or => @serve_queue(:bit_or, count, edit group)
+    :bit_xor => @serve_queue(:bit_xor, count, edit group)
+    :shl => @serve_queue(:shl, count, edit group)
+    :shr => @serve_queue(:shr, count, edit group)
+    :equal => @serve_queue(:equal, count, edit group)
+    :less => @serve_queue(:less, count, edit group)
+    :load_at => @serve_queue(:load_at, count, edit group)
+    :store_at => @serve_queue(:store_at, count, edit group)
+    :exchange => @serve_queue(:exchange, count, edit group)
     else => panic("that isn't a calculation")
   }
 }
 
 // Has each ant in a queue take one step, and admits it again. Returns the new count of arrivals.
-inline fn Queues.calculate(
+inline fn Queues.serve_queue(
   edit self,
   operation: Operation,
   old_count: Int,
@@ -387,7 +421,7 @@ inline fn Queues.calculate(
       and queue == Int(operation)
       and height == chain.size - 1
     edit ant = group[member]
-    ant.calculate(operation)
+    ant.take_step(operation)
     @chains = proof_only(@chains.with_item_at(Int(operation), chain[..chain.size - 1]))
     @places = proof_only(@places.with_item_at(member, :outside))
     count = @admit(count, u8(member), ant)
