@@ -6,8 +6,9 @@
 // by a loop that has nothing to guess. Then those that have requests finish their turns in order.
 
 import ./ant { Ant, Fuel }
+import ./ant_set { AntSet, group_size, position, with_bit, without_lowest_bit }
 import ./instructions { Word }
-import ./order { Order }
+import ./order { Direction, Order }
 import ./processor { Processor, ask }
 import ./steps { Operation, Step }
 import ./world { AntId, World }
@@ -15,9 +16,6 @@ import ./world { AntId, World }
 // Sorting only pays for many ants with short turns. These limits were found by timing.
 const max_sorted_allowance = 48
 const min_sorted_ants = 64
-
-// The ants are sorted in groups that stay in the host's cache, and that a byte can number.
-const group_size = 256
 
 // The spare processor is lent to ants that have none.
 pub fn give_turns(
@@ -87,17 +85,15 @@ fn give_sorted_turns(
     may_ask(asker, operation, step, words, old ants, allowance)
   }
 
-  // An ant's number in its group and its place in the group's turns differ by these bits.
-  flip: u8 = if order.is_reversed { 255 } else { 0 }
   group_count = ants.size.ceil_div(group_size)
   groups = Order { ..order, first: order.first / group_size }
 
   // The round starts partway through a group, and comes back to the rest of it at the end. That
   // group is still sorted as one, since its two parts might be too small for sorting to pay.
   (start, end) = bounds_of(groups.first, ants.size)
-  var unfinished = start_turns(edit ants[start..end], allowance, flip)
-  first_turn = u8(order.first - start) ^ flip
-  finish_turns(edit ants[start..end], edit unfinished, first_turn, flip, edit spare, edit world)
+  unfinished = start_turns(edit ants[start..end], allowance, order.direction)
+  (late, early) = unfinished.split_at(order.direction.orient(order.first - start))
+  finish_turns(edit ants[start..end], early, order.direction, edit spare, edit world)
 
   spec started = ants
   var group: Int = groups.first
@@ -115,10 +111,10 @@ fn give_sorted_turns(
 
     group = groups.after(group, group_count)
     (low, high) = bounds_of(group, ants.size)
-    give_group_turns(edit ants[low..high], allowance, flip, edit spare, edit world)
+    give_group_turns(edit ants[low..high], allowance, order.direction, edit spare, edit world)
   }
 
-  finish_turns(edit ants[start..end], edit unfinished, 0, flip, edit spare, edit world)
+  finish_turns(edit ants[start..end], late, order.direction, edit spare, edit world)
 }
 
 fn bounds_of(group: Int, ant_count: Size) -> (Int, Int) {
@@ -128,102 +124,86 @@ fn bounds_of(group: Int, ant_count: Size) -> (Int, Int) {
 fn give_group_turns(
   edit group: [Ant],
   allowance: Fuel,
-  flip: u8,
+  direction: Direction,
   edit spare: Processor,
   edit world: any World,
 ) {
   require group.size <= group_size
-  proved require can_be_given(group, allowance) and spare.is_blank() and flip is 0 | 255
+  proved require can_be_given(group, allowance) and spare.is_blank()
   claim is_each_given(group, old group, allowance) and spare.is_blank()
   claim every ant in group { ant.is_at_rest() }
   claim before ask(asker, operation, step, words) {
     may_ask(asker, operation, step, words, old group, allowance)
   }
 
-  var unfinished = start_turns(edit group, allowance, flip)
-  finish_turns(edit group, edit unfinished, 0, flip, edit spare, edit world)
+  unfinished = start_turns(edit group, allowance, direction)
+  finish_turns(edit group, unfinished, direction, edit spare, edit world)
 }
 
-// Finishes a group's turns in order, from `first_turn` on, and takes those out of the set.
+// Finishes the turns of the members of a set, in its order.
 fn finish_turns(
   edit group: [Ant],
-  edit unfinished: AntSet,
-  first_turn: u8,
-  flip: u8,
+  unfinished: AntSet,
+  direction: Direction,
   edit spare: Processor,
   edit world: any World,
 ) {
-  proved require are_unfinished(unfinished, group, flip) and spare.is_blank() and flip is 0 | 255
+  proved require spare.is_blank()
+  proved require every member in 0..group_size {
+    if unfinished.has(position(member, direction)) { can_go(group, member) }
+  }
+
   claim is_each_given(group, old group, 0) and spare.is_blank()
-  claim are_unfinished(unfinished, group, flip)
-  claim every turn in 0..group_size {
-    has_turn(unfinished, turn) == (turn < first_turn and has_turn(old unfinished, turn))
+  claim every member in 0..group_size {
+    can_go(group, member)
+      == (can_go(old group, member) and not unfinished.has(position(member, direction)))
   }
 
   claim before ask(asker, operation, step, words) {
     may_ask(asker, operation, step, words, old group, 0)
   }
 
-  for word in Int(first_turn) / 64..unfinished.size {
+  for word in 0..unfinished.words.size {
     invariant is_each_given(group, old group, 0) and spare.is_blank()
-    invariant are_unfinished(unfinished, group, flip)
-    invariant every turn in 0..group_size {
-      has_turn(unfinished, turn)
-        == (not first_turn <= turn < 64 * word and has_turn(old unfinished, turn))
+    invariant every member in 0..group_size {
+      is_over =
+        unfinished.has(position(member, direction)) and position(member, direction) < 64 * word
+      can_go(group, member) == (can_go(old group, member) and not is_over)
     }
 
-    var bits = take_bits_from(edit unfinished[word], max(first_turn - 64 * word, 0))
+    var bits = unfinished.words[word]
     while bits != 0 {
       invariant is_each_given(group, old group, 0) and spare.is_blank()
       invariant every member in 0..group_size {
-        turn = turn_of(member, flip)
-        can_go(group, member)
-          == (has_turn(unfinished, turn) or turn / 64 == word and has_bit(bits, turn % 64))
+        at = position(member, direction)
+        is_left = at / 64 > word or at / 64 == word and has_bit(bits, at % 64)
+        can_go(group, member) == (can_go(old group, member) and (is_left or not unfinished.has(at)))
       }
 
-      invariant every k in 0..64 { not (has_bit(bits, k) and has_bit(unfinished[word], k)) }
+      invariant every k in 0..64 { has_bit(unfinished.words[word], k) or not has_bit(bits, k) }
       decreases bits
 
-      proof clear_lowest_bit(bits)
-      member = (64 * word + bits.trailing_zeros()) ^ flip
-      prove member == turn_of(64 * word + bits.trailing_zeros(), flip)
+      member = direction.orient(64 * word + bits.trailing_zeros())
       prove can_go(group, member)
       group[member].resume(edit spare, edit world)
-      bits &= bits - 1
+      bits = without_lowest_bit(bits)
     }
   }
 }
 
-// Removes the bits from a position up, and returns them.
-fn take_bits_from(edit bits: u64, position: Int) -> u64 {
-  proved require 0 <= position < 64
-  claim every k in 0..64 {
-    has_bit(result, k) == (has_bit(old bits, k) and k >= position)
-  }
-
-  claim every k in 0..64 { has_bit(bits, k) == (has_bit(old bits, k) and k < position) }
-
-  taken = bits & (u64.max_value() <<% position)
-  bits ^= taken
-  taken
-}
-
-// A bit for each ant in a group, in the order of their turns.
-type AntSet = [u64; group_size / 64]
-
 // Gives each ant its fuel, and runs it at most as far as its first request. Returns the ants that
 // can go on from there.
-fn start_turns(edit group: [Ant], allowance: Fuel, flip: u8) -> AntSet {
+fn start_turns(edit group: [Ant], allowance: Fuel, direction: Direction) -> AntSet {
   require group.size <= group_size
-  proved require can_be_given(group, allowance) and flip is 0 | 255
+  proved require can_be_given(group, allowance)
   claim terminates
   claim never panics
-  claim is_each_given(group, old group, allowance) and are_unfinished(result, group, flip)
+  claim is_each_given(group, old group, allowance) and are_unfinished(result, group, direction)
 
-  var queues = Queues {}, unfinished: AntSet = [0; group_size / 64]
-  count = hand_out(edit group, allowance, flip, edit queues, edit unfinished)
+  var queues = Queues {}, unfinished = AntSet {}
+  count = hand_out(edit group, allowance, direction, edit queues, edit unfinished)
   queues.serve_all(count, edit group)
-  queues.add_to(edit unfinished, flip)
+  queues.add_to(edit unfinished, direction)
   unfinished
 }
 
@@ -232,18 +212,18 @@ fn start_turns(edit group: [Ant], allowance: Fuel, flip: u8) -> AntSet {
 inline fn hand_out(
   edit group: [Ant],
   allowance: Fuel,
-  flip: u8,
+  direction: Direction,
   edit queues: Queues,
   edit stateless: AntSet,
 ) -> Int {
-  proved require group.size <= group_size and can_be_given(group, allowance) and flip is 0 | 255
+  proved require group.size <= group_size and can_be_given(group, allowance)
   proved require queues.is_linked(0, 0) and queues.has_heads()
   proved require (every place in queues.places { place is :outside })
-  proved require every bits in stateless { bits == 0 }
+  proved require every bits in stateless.words { bits == 0 }
   claim is_each_given(group, old group, allowance)
   claim queues.is_linked(0, result) and queues.has_heads() and queues.holds(group)
   claim every member in 0..group_size {
-    has_turn(stateless, turn_of(member, flip)) == can_go_unsorted(group, member)
+    stateless.has(position(member, direction)) == can_go_unsorted(group, member)
   }
 
   var count = 0
@@ -252,7 +232,7 @@ inline fn hand_out(
 
     invariant is_handed_out(group, old group, allowance, queues, start)
     invariant every member in 0..group_size {
-      has_turn(stateless, turn_of(member, flip))
+      stateless.has(position(member, direction))
         == (member < start and can_go_unsorted(group, member))
     }
 
@@ -262,7 +242,7 @@ inline fn hand_out(
       invariant is_handed_out(group, old group, allowance, queues, member)
       invariant every earlier in 0..64 * word { identical(group[earlier], before[earlier]) }
       invariant every other in 64 * word..64 * word + 64 {
-        has_bit(bits, turn_of(other, flip) % 64)
+        has_bit(bits, position(other, direction) % 64)
           == (other < member and can_go_unsorted(group, other))
       }
 
@@ -272,14 +252,11 @@ inline fn hand_out(
       if ant.has_state() {
         count = queues.admit(count, u8(member), ant)
       } else {
-        prove member ^ flip == turn_of(member, flip)
-        proof add_bit(bits, turn_of(member, flip) % 64, ant.can_pay())
-        bits |= u64(ant.can_pay()) << ((member ^ flip) % 64)
+        bits = with_bit(bits, direction.orient(member) % 64, ant.can_pay())
       }
     }
 
-    prove word ^ (flip / 64) == turn_of(64 * word, flip) / 64
-    stateless[word ^ (flip / 64)] = bits
+    stateless.words[direction.orient(64 * word) / 64] = bits
   }
 
   count
@@ -432,25 +409,24 @@ inline fn Queues.serve_queue(
 }
 
 // Adds every ant that's in a queue to a set.
-inline fn Queues.add_to(self, edit set: AntSet, flip: u8) {
-  proved require @is_linked(0, 0) and @has_heads() and flip is 0 | 255
+inline fn Queues.add_to(self, edit set: AntSet, direction: Direction) {
+  proved require @is_linked(0, 0) and @has_heads()
   claim every member, place in @places {
-    has_turn(set, turn_of(member, flip))
-      == (has_turn(old set, turn_of(member, flip)) or place is not :outside)
+    set.has(position(member, direction))
+      == ((old set).has(position(member, direction)) or place is not :outside)
   }
 
   for queue, first in @firsts {
-    invariant @has_added(set, old set, flip, queue - 1, 0)
+    invariant @has_added(set, old set, direction, queue - 1, 0)
 
     var member = first
     spec var height = @chains[queue].size
     while member < nobody {
       invariant 0 <= height <= @chains[queue].size and member == head(@chains[queue][..height])
-      invariant @has_added(set, old set, flip, queue, height)
+      invariant @has_added(set, old set, direction, queue, height)
       decreases height
 
-      prove member ^ flip == turn_of(member, flip)
-      set[(member ^ flip) / 64] |= u64(1) << ((member ^ flip) % 64)
+      set.add(u8(direction.orient(member)))
       member = @behind[member]
       spec height -= 1
     }
@@ -528,18 +504,10 @@ spec fn total_work(group: [Ant]) -> Int {
   group.sum(ant => ant.work_left())
 }
 
-spec fn turn_of(member: Int, flip: u8) -> Int {
-  if flip == 0 { member } else { group_size - 1 - member }
-}
-
-spec fn has_turn(set: AntSet, turn: Int) -> Bool {
-  0 <= turn < group_size and has_bit(set[turn / 64], turn % 64)
-}
-
 // The set has just the ants that can go on.
-spec fn are_unfinished(set: AntSet, group: [Ant], flip: u8) -> Bool {
+spec fn are_unfinished(set: AntSet, group: [Ant], direction: Direction) -> Bool {
   every member in 0..group_size {
-    has_turn(set, turn_of(member, flip)) == can_go(group, member)
+    set.has(position(member, direction)) == can_go(group, member)
   }
 }
 
@@ -603,14 +571,14 @@ spec fn Queues.has_added(
   self,
   set: AntSet,
   before: AntSet,
-  flip: u8,
+  direction: Direction,
   queue: Int,
   height: Int,
 ) -> Bool {
   every member, place in @places {
     is_added = place is :queued(its_queue, its_height)
       and (its_queue < queue or its_queue == queue and its_height >= height)
-    has_turn(set, turn_of(member, flip)) == (has_turn(before, turn_of(member, flip)) or is_added)
+    set.has(position(member, direction)) == (before.has(position(member, direction)) or is_added)
   }
 }
 
@@ -622,19 +590,4 @@ proof fn has_room(queues: Queues, count: Int, member: u8) {
   members = range_list(0, count + 1)
     .map(index => if 0 <= index < count { queues.arrivals[index].member } else { member })
   pigeonhole_in_range(members, each => Int(each), 0, group_size)
-}
-
-proof fn add_bit(bits: u64, position: Int, is_set: Bool) {
-  require 0 <= position < 64
-  claim every k in 0..64 {
-    has_bit(bits | (u64(is_set) << position), k) == (has_bit(bits, k) or is_set and k == position)
-  }
-}
-
-proof fn clear_lowest_bit(bits: u64) {
-  require bits != 0
-  claim has_bit(bits, bits.trailing_zeros()) and bits & (bits - 1) < bits
-  claim every k in 0..64 {
-    has_bit(bits & (bits - 1), k) == (has_bit(bits, k) and k != bits.trailing_zeros())
-  }
 }
