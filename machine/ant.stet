@@ -265,6 +265,14 @@ spec fn Ant.has_only_gained(self, before: Ant, allowance: Int) -> Bool {
 
 internal spec fn Ant.follows(self, before: Ant) -> Bool { @has_been_given(before, 0) }
 
+pub spec fn can_be_given(ants: [Ant], allowance: Int) -> Bool {
+  every ant in ants { ant.granted + allowance <= Int.max_value() }
+}
+
+pub spec fn is_each_given(ants: [Ant], before: [Ant], allowance: Int) -> Bool {
+  ants.size == before.size and every i, ant in ants { ant.has_been_given(before[i], allowance) }
+}
+
 internal spec fn Ant.can_go(self) -> Bool {
   claim result == not @is_at_rest()
 
