@@ -148,7 +148,7 @@ internal fn Ant.grant(edit self, allowance: Fuel) {
 // Pays for the next step and runs it. The caller knows that it's this calculation.
 internal inline fn Ant.take_step(edit self, operation: Operation) {
   proved require @can_go() and @has_state() and @at.leads_to(operation)
-  proved require Int(operation) < Int(Operation.sense)
+  proved require operation.is_calculation()
   claim @follows(old self) and @status is :suspended and @has_state()
   claim @work_left() < (old self).work_left()
 

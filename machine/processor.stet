@@ -1,7 +1,7 @@
 // An ant's registers and stacks, and the inner loops that run steps on them.
 
 import ./code { Code }
-import ./instructions { Fault, Word, max_call_depth, stack_capacity }
+import ./instructions { Word, max_call_depth, stack_capacity }
 import ./replay { Event, Machine, replay, replay_in_parts, request_of, run_step, work }
 import ./steps { Link, Operation, Step, Value, max_steps, register_count, zero_register }
 import ./world { AntId, World }
@@ -234,7 +234,7 @@ fn Processor.think(
 
 // Runs one step, whose operation is this calculation. Returns where to go next.
 pub inline fn Processor.run_one(edit self, operation: Operation, step: Step) -> Link {
-  proved require Int(operation) < Int(Operation.sense)
+  proved require operation.is_calculation()
   claim @stack == old @stack and @returns == old @returns
   claim result == step.if_true or result == step.if_false
   claim if step.operation == operation { run_step(old self, step, 0) == (self, result.step()) }

@@ -81,8 +81,8 @@ inline fn hand_out(
   count
 }
 
-// The operations that come first are the calculations.
-const calculation_count = Int(Operation.sense)
+// A bit for each operation that's a calculation.
+const calculations = u32(Operation.all.sum(each => Int(each.is_calculation()) << Int(each)))
 
 // There's a queue for each operation, which is a chain that starts in `firsts` and goes on in
 // `behind`. Ants wait in `arrivals` to be sorted, which is quicker in a loop of its own.
@@ -133,7 +133,7 @@ inline fn Queues.serve_all(edit self, arrived: Int, edit group: [Ant]) {
     var count = 0
     while waiting != 0 {
       invariant @is_valid(count, group) and is_each_ahead(group, old group)
-      invariant waiting < 1 << calculation_count and total_work(group) + count <= work
+      invariant are_calculations(waiting) and total_work(group) + count <= work
       decreases waiting
 
       count = @serve(Operation.all[waiting.trailing_zeros()], count, edit group)
@@ -147,7 +147,7 @@ inline fn Queues.serve_all(edit self, arrived: Int, edit group: [Ant]) {
 // Puts the arrivals in their queues. Returns a bit for each calculation that any are waiting for.
 inline fn Queues.sort(edit self, count: Int, group: ProofOnly<List<Ant>>) -> u32 {
   proved require @is_valid(count, group)
-  claim @is_valid(0, group) and result < 1 << calculation_count and (count > 0 or result == 0)
+  claim @is_valid(0, group) and are_calculations(result) and (count > 0 or result == 0)
 
   var waiting: u32 = 0
   for index in 0..count {
@@ -162,12 +162,12 @@ inline fn Queues.sort(edit self, count: Int, group: ProofOnly<List<Ant>>) -> u32
     waiting |= u32(1) << operation_number
   }
 
-  waiting & ((1 << calculation_count) - 1)
+  waiting & calculations
 }
 
 // Each operation gets its own copy of the loop.
 inline fn Queues.serve(edit self, operation: Operation, count: Int, edit group: [Ant]) -> Int {
-  proved require @is_valid(count, group) and Int(operation) < calculation_count
+  proved require @is_valid(count, group) and operation.is_calculation()
   claim @is_valid(result, group) and is_each_ahead(group, old group)
   claim total_work(group) + result <= total_work(old group) + count
 
@@ -198,7 +198,7 @@ inline fn Queues.serve_queue(
   old_count: Int,
   edit group: [Ant],
 ) -> Int {
-  proved require @is_valid(old_count, group) and Int(operation) < calculation_count
+  proved require @is_valid(old_count, group) and operation.is_calculation()
   claim @is_valid(result, group) and is_each_ahead(group, old group)
   claim total_work(group) + result <= total_work(old group) + old_count
 
@@ -299,6 +299,8 @@ pub spec fn are_unfinished(set: AntSet, group: [Ant], direction: Direction) -> B
     set.has(position(member, direction)) == can_go(group, member)
   }
 }
+
+spec fn are_calculations(bits: u32) -> Bool { bits & calculations == bits }
 
 spec type Place = outside | arrived(index: Int) | queued(queue: Int, height: Int)
 

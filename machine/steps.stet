@@ -27,6 +27,7 @@ pub fn Value.plus(self, word: Word) -> Value { Value { ..self, constant: @consta
 // A word passes if it's under the limit once the bias is added. By default none does.
 pub data Test { bias: Word = 0, limit: Word = i32.min_value() }
 
+// The order of the cases doesn't matter. The functions below say which kind each is.
 pub type Operation =
   // Calculations, which only use the registers.
   | add
@@ -57,6 +58,16 @@ pub type Operation =
   | pop
   | call  // Goes on to `if_false`, and comes back to `if_true`.
   | ret
+
+// It works out a word from its two values, and does nothing else.
+pub fn Operation.is_arithmetic(self) -> Bool {
+  self is :add | :sub | :mul | :div | :rem | :equal | :less
+    or self is :bit_and | :bit_or | :bit_xor | :shl | :shr
+}
+
+pub fn Operation.is_calculation(self) -> Bool {
+  @is_arithmetic() or self is :load_at | :store_at | :exchange
+}
 
 pub fn Operation.is_request(self) -> Bool { self is :sense | :act | :house_sense | :house_act }
 

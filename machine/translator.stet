@@ -156,7 +156,7 @@ fn Translator.add(edit self, instruction: Instruction) {
 }
 
 fn Translator.combine(edit self, operation: Operation) {
-  proved require @pending.size >= 2 and Int(operation) <= Int(Operation.less)
+  proved require @pending.size >= 2 and operation.is_arithmetic()
   claim @follows(old self, 1) and @level() == (old self).level()
   claim @pending.size == old @pending.size - 1
 
