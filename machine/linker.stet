@@ -38,9 +38,13 @@ type Linker {
 // `next` has the pieces to go to if its last step's test passes, and if it doesn't.
 data Piece { entry: Link, last: Size, next: (Size, Size) }
 
-// The most steps that a piece can have for each of its block's instructions. Even the most visits
-// then have no more steps than a link can number.
-const steps_per_instruction = max_steps / max_visited
+// The most steps that a piece can have for each of its block's instructions. The worst is a block
+// of one: the translator allows `max_steps_each` for that and again for the block's end, and the
+// linker adds at most a step before those and a step after.
+const steps_per_instruction = 2 * max_steps_each + 2
+
+// Even the most visits have no more steps than a link can number.
+claim steps_per_instruction * max_visited <= max_steps
 
 pub fn link(decoded: [Instruction], blocks: [Block]) -> Code {
   proved require is_divided(blocks, decoded)

@@ -17,8 +17,15 @@ data Calls { count: Int = 0, outer: Size = 0, return_to: BlockIndex = 0 }
 
 data Arrival { block: BlockIndex, depth: Int, calls: Size }
 
+// A block is translated again for each visit, so these limit the memory and the time that copies
+// take. A program may have this many copied instructions for each of its own, and a few more so
+// that a short one can still call a routine many times, but never more than `max_copied` in all.
+const copies_per_instruction = 7
+const extra_copies = 256
+const max_copied = max_program_size
+
 // The most instructions that the visits can have between them.
-pub const max_visited = 2 * max_program_size
+pub const max_visited = max_program_size + max_copied
 
 // Returns the visits, with the program's start first. It's none if the stack can outgrow the
 // registers, or if the visits would be many times the size of the program, as with recursion.
@@ -28,8 +35,9 @@ pub fn find_visits(blocks: [Block], instruction_count: Size) -> List<Visit>? {
   claim never panics
   claim if result is some(visits) { are_visits(visits, blocks) }
 
-  // How many instructions may be translated in all. This only bounds the memory that copies take.
-  var room = instruction_count + min(7 * instruction_count + 256, 65_536)
+  // `room` is how many more instructions may be translated.
+  copies = min(copies_per_instruction * instruction_count + extra_copies, max_copied)
+  var room = instruction_count + copies
   var visits = List<Visit>(), arrivals = Numbering<Arrival> {}, chains = Numbering<Calls> {}
   _ = arrivals.number(Arrival { block: 0, depth: 0, calls: chains.number(Calls {}) })
 
