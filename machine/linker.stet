@@ -1,6 +1,6 @@
 // Joins a program's translated blocks into one list of steps.
 
-import ./blocks { Block, BlockIndex, first_fault, is_divided, is_measured }
+import ./blocks { Block, BlockIndex, Exit, first_fault, is_divided, is_measured }
 import ./blocks { growth_of, needs_of, reach_of_prefix, suits }
 import ./code { Code, Depths, needs_state }
 import ./code { any_depth, belongs_in, depths_after, follows_exit, is_first, is_sound_inside }
@@ -8,7 +8,7 @@ import ./instructions { Fault, Instruction, max_program_size, stack_capacity }
 import ./steps { Link, Operation, Step, Value, max_steps, slot_count }
 import ./translator { Translation, translate }
 import ./translator { is_body, max_steps_each, operations_of, rise, stays_within }
-import ./visits { Visit, are_joined, find_visits, is_visit, max_visited, total_length }
+import ./visits { Onward, Visit, are_joined, find_visits, is_visit, max_visited, total_length }
 
 // The steps are added in pieces, with one for each visit or else for each block.
 type Linker {
@@ -54,36 +54,23 @@ pub fn link(decoded: [Instruction], blocks: [Block]) -> Code {
   claim result.is_entry(result.entry) and result.steps[0].block == 0
   claim every step in result.steps { step.comes_from(decoded) }
 
-  if find_visits(blocks, decoded.size) is some(visits) {
-    var linker = Linker {
-      decoded: proof_only(decoded),
-      blocks: proof_only(blocks),
-      plan: proof_only(visits.map(visit => Int(visit.block))),
-    }
-
-    for index, visit in visits {
-      invariant linker.pieces.size == index and linker.suits_any_stack()
-      invariant linker.steps.size <= steps_per_instruction * total_length(visits[..index], blocks)
-
-      prove total_length(visits[..index + 1], blocks) <= total_length(visits, blocks)
-      linker.add_visit(visit, blocks[visit.block], decoded)
-    }
-
-    return linker.finish()
-  }
-
+  visits = find_visits(blocks, decoded.size)
   var linker = Linker {
     decoded: proof_only(decoded),
     blocks: proof_only(blocks),
-    plan: proof_only(range_list(0, blocks.size)),
+    plan: proof_only(plan_for(visits, blocks)),
   }
 
-  for index, block in blocks {
+  for index in 0..(visits?.size else blocks.size) {
     invariant linker.pieces.size == index and linker.suits_any_stack()
-    invariant linker.steps.size
-      <= steps_per_instruction * (blocks.get(index)?.first else decoded.size)
+    invariant linker.steps.size <= steps_per_instruction * length_before(index, visits, blocks)
 
-    linker.add_checked(u16(index), block, decoded)
+    if visits is some(all) {
+      prove total_length(all[..index + 1], blocks) <= total_length(all, blocks)
+      linker.add_visit(all[index], blocks[all[index].block], decoded)
+    } else {
+      linker.add_checked(u16(index), blocks[index], decoded)
+    }
   }
 
   linker.finish()
@@ -127,14 +114,8 @@ fn Linker.add_visit(edit self, visit: Visit, block: Block, decoded: [Instruction
 
   proof reach_of_prefix(run, count)
   Translation { steps: body, is_inverted } = translate(run[..count], visit.depth)
-  var steps = body, next: (Size, Size) = (0, 0)
-  match visit.exit {
-    :jump(target) => next = (target, target)
-    :branch(if_true, if_false) if is_inverted => next = (if_false, if_true)
-    :branch(if_true, if_false) => next = (if_true, if_false)
-    :halt => steps.push(Step { operation: :halt })
-    :fault(fault) => steps.push(faulting(:fault, fault, last))
-  }
+  var steps = body
+  next = end_piece(edit steps, visit.exit, is_inverted, last)
 
   // A stopped ant's stack isn't the one that it waited with, so it doesn't wait where it stops.
   does_stop = visit.exit is :halt | :fault(_)
@@ -152,7 +133,7 @@ fn Linker.add_checked(edit self, index: BlockIndex, block: Block, decoded: [Inst
   run = decoded[block.first..block.end]
   last = run[run.size - 1]
   Translation { steps: body, is_inverted } = translate(run, none)
-  var steps = body, next: (Size, Size) = (0, 0)
+  var steps = body
   proof body_keeps_stack(steps, depths_for(run))
   if block.needs > 0 or block.growth > 0 {
     left = Value { constant: i32(block.needs) }
@@ -162,23 +143,45 @@ fn Linker.add_checked(edit self, index: BlockIndex, block: Block, decoded: [Inst
   }
 
   spec checked = steps
-  match block.exit {
-    :jump(target) => next = (target, target)
-    :branch(if_true, if_false) if is_inverted => next = (if_false, if_true)
-    :branch(if_true, if_false) => next = (if_true, if_false)
-    :call(target, return_to) => {
-      steps.push(faulting(:call, :too_many_calls, last))
-      next = (return_to, target)
-    }
-    :ret => steps.push(faulting(:ret, :return_without_call, last))
-    :halt => steps.push(Step { operation: :halt })
-  }
-
+  next = end_piece(edit steps, onward_of(block.exit), is_inverted, last)
   proof if steps.size > checked.size {
     ending_keeps_stack(checked, steps[checked.size], any_depth())
   }
 
   @add(steps, block.cost, index, none, next, proof_only(any_depth()))
+}
+
+// Without visits, each block's piece has the block's own number.
+table onward_of(exit: Exit) -> Onward {
+  :jump(target)              => :jump(target)
+  :branch(if_true, if_false) => :branch(if_true, if_false)
+  :call(target, return_to)   => :call(target, return_to)
+  :ret                       => :ret
+  :halt                      => :halt
+}
+
+// Adds the step that ends a piece, if it needs one, and returns the piece's `next`. Any fault is
+// blamed on `last`.
+fn end_piece(
+  edit steps: List<Step>,
+  exit: Onward,
+  is_inverted: Bool,
+  last: Instruction,
+) -> (Size, Size) {
+  match exit {
+    :jump(target) => return (target, target)
+    :branch(if_true, if_false) if is_inverted => return (if_false, if_true)
+    :branch(if_true, if_false) => return (if_true, if_false)
+    :call(target, return_to) => {
+      steps.push(faulting(:call, :too_many_calls, last))
+      return (return_to, target)
+    }
+    :ret => steps.push(faulting(:ret, :return_without_call, last))
+    :halt => steps.push(Step { operation: :halt })
+    :fault(fault) => steps.push(faulting(:fault, fault, last))
+  }
+
+  (0, 0)  // The last three don't follow a link.
 }
 
 fn faulting(operation: Operation, fault: Fault, instruction: Instruction) -> Step {
@@ -285,6 +288,23 @@ fn Linker.finish(take self) -> Code {
 }
 
 // The claims above are written in these terms, which are never compiled.
+
+// The block of each piece.
+spec fn plan_for(visits: List<Visit>?, blocks: [Block]) -> List<Int> {
+  all = visits else return range_list(0, blocks.size)
+  all.map(visit => Int(visit.block))
+}
+
+// How many instructions the pieces before this one have.
+spec fn length_before(piece: Int, visits: List<Visit>?, blocks: [Block]) -> Int {
+  require 0 <= piece <= (visits?.size else blocks.size)
+
+  if visits is some(all) {
+    total_length(all[..piece], blocks)
+  } else {
+    blocks.get(piece - 1)?.end else 0
+  }
+}
 
 spec fn is_piece(piece: Piece, block: Int, steps: [Step], blocks: [Block], plan: [Int]) -> Bool {
   first = steps.get(piece.entry.step()) else return false

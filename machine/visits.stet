@@ -9,8 +9,15 @@ import ./steps { slot_count }
 // each.
 pub data Visit { block: BlockIndex, depth: Int, exit: Onward }
 
-// What follows a visit: another, by its position in the list, or the ant's end.
-pub type Onward = jump(Size) | branch(if_true: Size, if_false: Size) | halt | fault(Fault)
+// What follows a visit: another, by its position in the list, or the ant's end. The linker uses it
+// for plain blocks too, and only those call or return, since a visit just jumps.
+pub type Onward =
+  | jump(Size)
+  | branch(if_true: Size, if_false: Size)
+  | call(target: Size, return_to: Size)
+  | ret
+  | halt
+  | fault(Fault)
 
 // A chain of open calls. The first in a list of them is the empty one.
 data Calls { count: Int = 0, outer: Size = 0, return_to: BlockIndex = 0 }
@@ -150,6 +157,7 @@ pub spec fn is_visit(visit: Visit, blocks: [Block], visited: [Int]) -> Bool {
           and visited[a] == if_true
           and visited[b] == if_false
       }
+      :call(_, _) | :ret => false
       :halt => block.exit is :halt
       :fault(_) => true
     }
