@@ -10,6 +10,7 @@ import ./machine/assembler
 import ./machine/decoder
 import ./machine/instructions
 import ./machine/program
+import ./machine/rule_reader
 import ./machine/rules
 import ./machine/tournament
 import ./machine/world
@@ -42,8 +43,8 @@ pub type Word = instructions.Word
 
 // The organiser's own prices, bans, senses and actions.
 pub type HouseRules = rules.HouseRules
-pub type RulesError = rules.RulesError
-pub type RuleMistake = rules.RuleMistake
+pub type RulesError = rule_reader.RulesError
+pub type RuleMistake = rule_reader.RuleMistake
 
 // Writing a program as text.
 pub type AssemblyError = assembler.AssemblyError

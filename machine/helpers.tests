@@ -6,7 +6,8 @@ import ./assembler { assemble, assemble_under }
 import ./decoder { decode }
 import ./instructions { Action, Instruction, Opcode, Sense, Word }
 import ./program { HouseProgram, Program }
-import ./rules { HouseRules, RulesError, standard_rules }
+import ./rule_reader { RulesError }
+import ./rules { HouseRules, standard_rules }
 import ./world { AntId, World }
 
 pub fn program_of(source: Str) -> Program { Program.load(assemble(source)) }

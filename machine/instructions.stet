@@ -36,7 +36,7 @@ pub table Operand | size: u8 {
 }
 
 // An instruction needs `pops` words on the stack, and leaves `pushes` in their place. House rules
-// may change its price.
+// may change its price. `sense` and `act` have to come last, which book.stet relies on and proves.
 pub table Opcode | code: u8 | operand: Operand | price: Price | pops: u8 | pushes: u8 {
   push           | 0x01     | :word            | 1            | 0        | 1
   drop           | 0x02     | :absent          | 1            | 1        | 0
