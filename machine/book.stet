@@ -80,12 +80,17 @@ fn Book.additions(self, group: Group) -> edit List<Addition>? {
 
 // The operand only matters for a sense or an action.
 pub fn Book.ruling_on(self, opcode: Opcode, operand: Word) -> Ruling {
-  group = group_of(opcode)
-  number = if group is :thinking { Int(opcode) } else { Int(operand) }
-  standard = @standard(group)
+  match group_of(opcode) {
+    :senses => ruling_among(@senses, @new_senses, operand)
+    :actions => ruling_among(@actions, @new_actions, operand)
+    :thinking => ruling_of(@thinking[Int(opcode)])
+  }
+}
+
+fn ruling_among(standard: [Terms], additions: [Addition], number: Word) -> Ruling {
   if standard.get(number) is some(terms) { return ruling_of(terms) }
 
-  addition = @additions(group)?.get(number - standard.size) else return :unknown
+  addition = additions.get(Int(number) - standard.size) else return :unknown
   :allowed(addition.price, addition.takes)
 }
 

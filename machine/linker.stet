@@ -162,7 +162,7 @@ table onward_of(exit: Exit) -> Onward {
 
 // Adds the step that ends a piece, if it needs one, and returns the piece's `next`. Any fault is
 // blamed on `last`.
-fn end_piece(
+inline fn end_piece(
   edit steps: List<Step>,
   exit: Onward,
   is_inverted: Bool,
