@@ -18,7 +18,7 @@ pub fn AntSet.add(edit self, at: u8) {
 
 // Returns the bits that are below a limit, and the rest.
 pub fn AntSet.split_at(self, limit: Int) -> (AntSet, AntSet) {
-  proved require 0 <= limit < group_size
+  require 0 <= limit < group_size
   claim every at in 0..group_size {
     result.0.has(at) == (@has(at) and at < limit) and result.1.has(at) == (@has(at) and at >= limit)
   }
@@ -48,7 +48,7 @@ fn split_bits(bits: u64, at: Int) -> (u64, u64) {
 
 // Adds a bit if `is_set`, with no branch for the host to guess.
 pub fn with_bit(bits: u64, at: Int, is_set: Bool) -> u64 {
-  proved require 0 <= at < 64
+  require 0 <= at < 64
   claim every k in 0..64 {
     has_bit(result, k) == (has_bit(bits, k) or is_set and k == at)
   }

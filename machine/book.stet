@@ -1,6 +1,8 @@
 // Keeps what house rules say of each instruction: its price or its ban, and the words that it
 // takes. It knows nothing of the text that they were read from.
 
+// Keep `proved require` out of this file. If this line rests on one, then `stet add` has to prove
+// the whole package, which takes a minute or more.
 must not panic
 
 import ./instructions { Action, Opcode, Price, Sense, Word, WordCount, max_price }
@@ -99,6 +101,15 @@ table ruling_of(terms: Terms) -> Ruling {
   :banned        => :banned
 }
 
+// Whether a group has a standard instruction with this number.
+pub fn is_standard(group: Group, number: Int) -> Bool {
+  0 <= number < match group {
+    :senses => Sense.all.size
+    :actions => Action.all.size
+    :thinking => thinking_count
+  }
+}
+
 // The number of a standard instruction in its group.
 pub fn standard_number(group: Group, name: Str) -> Int? {
   claim if result is some(number) { is_standard(group, number) }
@@ -119,7 +130,7 @@ pub fn Book.number_of(self, group: Group, name: Str) -> Int? {
 }
 
 pub fn Book.set(edit self, group: Group, number: Int, terms: Terms) {
-  proved require is_standard(group, number)
+  require is_standard(group, number)
 
   @standard(group)[number] = terms
 }
@@ -185,10 +196,6 @@ fn scaled(price: Price, percent: Percent) -> Price fails OutOfRange {
 }
 
 // The rest of this file is for claims, and is never compiled.
-
-pub spec fn is_standard(group: Group, number: Int) -> Bool {
-  0 <= number < Book {}.standard(group).size
-}
 
 pub spec fn Book.has_bans(self) -> Bool {
   @thinking.has(:banned) or @senses.has(:banned) or @actions.has(:banned)
