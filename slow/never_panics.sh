@@ -4,16 +4,19 @@
 
 . test/support/caller.sh
 
-check_caller never_panics "1 block, 92 spent at byte 0, with 0 words and 256 cells, equal: true" <<END
-import local/antfuel { Action, Ant, AntId, Fuel, Program, Sense, Tournament, Word, World, assemble }
-
+# This world can't panic, as the counter's sum could.
+still='
 data Still {}
 
 Still is World {
   fn sense(edit self, _ant: AntId, _sense: Sense) -> Word { 0 }
 
   fn act(edit self, _ant: AntId, _action: Action) -> Bool { true }
-}
+}'
+
+check_caller never_panics "1 block, 92 spent at byte 0, with 0 words and 256 cells, equal: true" <<END
+import local/antfuel { Action, Ant, AntId, Fuel, Program, Sense, Tournament, Word, World, assemble }
+$still
 
 fn try_out(entry: Str, allowance: Fuel, seed: u64) -> Text {
   claim never panics
@@ -81,14 +84,7 @@ END
 check_caller has_house_rules "2 ants spent 30" <<END
 import local/antfuel { Action, AntId, Fuel, Sense, Tournament, Word, World }
 import local/antfuel { HouseProgram, HouseRules, assemble_under }
-
-data Still {}
-
-Still is World {
-  fn sense(edit self, _ant: AntId, _sense: Sense) -> Word { 0 }
-
-  fn act(edit self, _ant: AntId, _action: Action) -> Bool { true }
-}
+$still
 
 fn load(text: Str, entry: Str) -> HouseProgram {
   claim never panics
@@ -113,4 +109,4 @@ fn main() {
 }
 END
 
-[ "$failures" = 0 ]
+all_passed

@@ -11,4 +11,4 @@ $example
 END
 done
 
-[ "$failures" = 0 ]
+all_passed

@@ -49,4 +49,4 @@ $(printf '%s\n' "$example" | grep -A1 'if .*granted' | grep -v '^--')
 }
 END
 
-[ "$failures" = 0 ]
+all_passed

@@ -1,9 +1,11 @@
 # For scripts that try the package from outside, as its users do. They start in the package's folder.
+#
+# The two folders' names are Stet's. test/ has scripts, which only `stet test --scripts` runs, and
+# which aren't published. tests/ has .tests files, which go to the package's users.
 
 package=$PWD
 projects=$(mktemp -d)
 trap 'rm -rf "$projects"' EXIT
-failures=0
 
 # The text of the program that the callers load, and a world for those that give it turns.
 walker='"go: act move, drop, jump go"'
@@ -22,13 +24,19 @@ Counter is World {
 # Usage: check_caller NAME OUTPUT <SOURCE
 # Makes a new project that adds the package. It has to be proved, be released and print OUTPUT.
 check_caller() {
-  if release_and_run "$1" >"$projects/log" 2>&1 && [ "$(cat "$projects/$1/printed")" = "$2" ]; then
+  if release_and_run "$1" >"$projects/$1.log" 2>&1 && [ "$(cat "$projects/$1/printed")" = "$2" ]; then
     echo "ok: $1"
   else
     echo "FAILED: $1, which should be released and print: $2"
-    cat "$projects/log"
-    failures=$((failures + 1))
+    cat "$projects/$1.log"
+    touch "$projects/failed"
   fi
+}
+
+# A script ends with this, which waits for any callers that it started in the background.
+all_passed() {
+  wait
+  [ ! -e "$projects/failed" ]
 }
 
 release_and_run() (
@@ -42,16 +50,3 @@ release_and_run() (
     out/caller >printed &&
     cat printed
 )
-
-# Usage: check_part NAME IMPORTS VALUE OUTPUT [DECLARATIONS]
-check_part() {
-  check_caller "$1" "$4" <<END
-import local/antfuel { $2 }
-${5-}
-
-fn main() {
-  value = $3
-  Console.print("{value}")
-}
-END
-}
