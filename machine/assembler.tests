@@ -1,4 +1,4 @@
-import ./helpers { decoded }
+import ./helpers { decoded, program_of }
 
 test "a program is assembled, with labels before and after their uses" {
   source = """
@@ -121,4 +121,15 @@ test "however a line is arranged and spaced, it gives all of its instructions or
   } else {
     expect assemble(line) fails AssemblyError { line: 1, .. }
   }
+}
+
+test "README.md's first entry has the blocks that it says" {
+  entry = program_of("""
+    look: sense food_here    ; The world's answer goes on the stack.
+          jump_unless walk   ; This takes it off, and jumps if it's 0.
+          act pick_up, drop  ; An action answers 1 if it worked. `drop` discards that.
+    walk: act move, drop, jump look
+    """)
+
+  expect entry.block_costs().map(block => block.cost) == [7, 21, 23]
 }
