@@ -25,10 +25,6 @@ pub fn AntSet.split_at(self, limit: Int) -> (AntSet, AntSet) {
 
   var below = AntSet {}, rest = AntSet {}
   for word, bits in @words {
-    invariant every at in 0..64 * word {
-      below.has(at) == (@has(at) and at < limit) and rest.has(at) == (@has(at) and at >= limit)
-    }
-
     (below.words[word], rest.words[word]) = split_bits(bits, limit - 64 * word)
   }
 

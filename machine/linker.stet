@@ -66,7 +66,6 @@ pub fn link(decoded: [Instruction], blocks: [Block]) -> Code {
     invariant linker.steps.size <= steps_per_instruction * length_before(index, visits, blocks)
 
     if visits is some(all) {
-      prove total_length(all[..index + 1], blocks) <= total_length(all, blocks)
       linker.add_visit(all[index], blocks[all[index].block], decoded)
     } else {
       linker.add_checked(u16(index), blocks[index], decoded)
@@ -277,6 +276,7 @@ fn Linker.finish(take self) -> Code {
 
   // Joining only changed the links out of each piece, so the steps inside one are as sound as ever.
   prove every i in 0..before.size { is_sound_inside(code.steps, code.blocks, code.depths, i) } by {
+    // Each was sound before the joining.
     prove is_sound_inside(before, code.blocks, code.depths, i)
   }
 

@@ -56,10 +56,8 @@ inline fn hand_out(
     }
 
     var bits: u64 = 0
-    spec before = group
     for member in 64 * word..min(64 * word + 64, group.size) {
       invariant is_handed_out(group, old group, allowance, queues, member)
-      invariant every earlier in 0..64 * word { identical(group[earlier], before[earlier]) }
       invariant every other in 64 * word..64 * word + 64 {
         has_bit(bits, position(other, direction) % 64)
           == (other < member and can_go_unsorted(group, other))
@@ -236,6 +234,7 @@ inline fn Queues.add_to(self, edit set: AntSet, direction: Direction) {
   }
 
   for queue, first in @firsts {
+    // The earlier queues have been added whole.
     invariant @has_added(set, old set, direction, queue - 1, 0)
 
     var member = first

@@ -57,7 +57,6 @@ fn give_plain_turns(
 
   var index: Int = order.first
   for turn in 0..ants.size {
-    invariant spare.is_blank() and 0 <= index < ants.size
     invariant turn == ants.size or order.turn_of(index, ants.size) == turn
     invariant every i, ant in ants {
       is_turn_over(ant, (old ants)[i], allowance, order.turn_of(i, ants.size) < turn)
@@ -184,7 +183,18 @@ fn finish_turns(
       decreases bits
 
       member = direction.orient(64 * word + bits.trailing_zeros())
-      prove can_go(group, member)
+
+      // Its bit is the lowest that's left, so it can go. These steps save the prover a long search.
+      prove position(member, direction) / 64 == word
+          and position(member, direction) % 64 == bits.trailing_zeros() by {
+        cases direction.is_down()
+      }
+
+      prove can_go(group, member) by {
+        prove has_bit(bits, bits.trailing_zeros())
+        prove unfinished.has(position(member, direction))
+      }
+
       group[member].resume(edit spare, edit world)
       bits = without_lowest_bit(bits)
     }
